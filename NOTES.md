@@ -1,0 +1,15 @@
+# Notes
+
+## Open questions about the spec
+- **Does a blocked fiber keep its context?** In the original design of scheduler activations it does, but then thousands of blocked fibers need thousands of contexts, and the spec wants a small pool. Here the kernel saves the fiber's registers and recycles the context at once.
+- **How does an app hear that it lost its last core?** An upcall would be a running context with no core. So the notice waits for the app's next core, and so does a lock section that was cut short.
+- **Who gets the cores?** The spec gives no policy. Here apps get equal shares of what they can use, and take turns with the cores that don't divide evenly.
+
+## Rules that always hold
+1. My app has exactly as many running contexts as it has been granted cores.
+2. If my fiber is preempted while it holds the scheduler's lock, it finishes that section before anything else gets the lock or touches the ready queue.
+3. A fiber that the kernel wakes returns to my ready queue exactly once.
+4. One blocking call never freezes my other fibers.
+5. I'm told of every block, wake, preemption and change of cores, on a fresh context from a small pool that never runs out.
+6. Switching from one of my fibers to another never enters the kernel.
+7. Another app can't starve mine, and no core is left free while I have a fiber to run.
