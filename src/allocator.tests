@@ -1,0 +1,78 @@
+const quantum = 10
+
+fn allocator_for(cores: CoreCount, wants: [Size]) -> Allocator {
+  var allocator = Allocator.new(cores, quantum)
+  for wanted in wants {
+    app = allocator.add_app()
+    allocator.request(app, wanted)
+    _ = allocator.settle(0)
+  }
+
+  allocator
+}
+
+// Makes every move that's due, and returns how many cores each app then has.
+fn Allocator.settle(edit self, now: Time) -> List<Int> {
+  while @next_move(now) is not none {}
+  @shares.map(share => share.cores.size)
+}
+
+// The plain version deals the cores out like cards, and skips an app that has enough.
+fn dealt(cores: Int, wants: [Size]) -> List<Int> {
+  var hands = List.filled(wants.size, 0)
+  for _ in 0..cores {
+    for app, wanted in wants {
+      if hands[app] < wanted and hands.sum() < cores { hands[app] += 1 }
+    }
+  }
+
+  hands
+}
+
+test "shares are as even as dealing the cores out would make them" {
+  for cores in 1..=7 {
+    for n in 0..6 * 6 * 6 {
+      wants: List<Size> = [n % 6, n / 6 % 6, n / 36]
+      var allocator = allocator_for(cores, wants)
+      for round in 0..3 {
+        held = allocator.settle(round * quantum)
+        expect held.sorted() == dealt(cores, wants).sorted()
+        for app, wanted in wants { expect held[app] <= wanted }
+      }
+    }
+  }
+}
+
+test "the odd core changes hands after each quantum, and no sooner" {
+  var allocator = allocator_for(3, [3, 3])
+  expect allocator.settle(9) == [2, 1]
+  expect allocator.settle(10) == [1, 2]
+  expect allocator.settle(19) == [1, 2]
+  expect allocator.settle(20) == [2, 1]
+}
+
+test "equal shares stay put" { expect allocator_for(4, [4, 4]).next_deadline() is none }
+
+test "busy apps get equal time in the long run" {
+  cores = each(1..=7)
+  apps = each(2..=6)
+  var allocator = allocator_for(cores, List.filled(apps, cores)), turns = List.filled(apps, 0)
+  for round in 0..100 * apps {
+    for app, held in allocator.settle(round * quantum) { turns[app] += held }
+  }
+
+  for total in turns { expect (total - 100 * cores).abs() <= 1 }
+}
+
+test "asking for more doesn't cost an app its place in line" {
+  var allocator = allocator_for(1, [1, 1, 1])
+  allocator.request(AppId(1), 2)
+  expect allocator.settle(quantum) == [0, 1, 0]
+}
+
+test "a released core goes to a hungry app at once, and isn't offered back" {
+  var allocator = allocator_for(3, [3, 3])
+  allocator.release(AppId(0), 0, 1)
+  expect allocator.settle(1) == [1, 2]
+  expect allocator.next_deadline() is none
+}
