@@ -5,6 +5,14 @@ pub type AppId = distinct Int where it >= 0
 pub type Core = Size
 pub type Context = Size
 
+// Where a fiber is kept in its app's tables. A slot is reused once its fiber has exited.
+pub type Slot = Size
+
+// `number` counts an app's fibers from 0 and is never reused, so no two fibers have the same id.
+pub type FiberId { pub readonly app: AppId, pub readonly number: Size, internal slot: Slot }
+
+pub fn fiber_id(app: AppId, number: Size, slot: Slot) -> FiberId { FiberId { app, number, slot } }
+
 pub type CoreCount = Size where it >= 1
 
 // Time is simulated, and counted in ticks from 0. A tick can stand for any unit.
@@ -16,3 +24,7 @@ pub type Ticks = Int where it >= 1
 pub type Deadline = u64
 
 pub fn deadline(start: Time, length: Time) -> Deadline { u64(start) + u64(length) }
+
+pub fn earlier(a: Deadline?, b: Deadline?) -> Deadline? {
+  if a is some(x) and b is some(y) { min(x, y) } else { a else b }
+}

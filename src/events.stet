@@ -1,0 +1,62 @@
+// What the kernel tells an app, and the record of all that happens on a machine.
+
+import ./ids { AppId, Context, Core, FiberId, Time }
+import ./processors { Registers }
+
+pub type Notice =
+  | gained_core(Core)
+  | lost_core(Core)
+  | blocked(FiberId)
+  | woke(FiberId)
+  | preempted(Registers)
+
+// A fresh context that starts on a core, with all that its app hasn't yet been told, oldest first.
+// `granted` is how many cores the app now has.
+pub data Upcall { app: AppId, core: Core, context: Context, granted: Size, notices: List<Notice> }
+
+pub type EventKind =
+  // The kernel does these.
+  | granted(Core)
+  | revoked(Core)
+  | upcall(Upcall)
+  | recycled(Context)
+  | preempted(FiberId)
+  | woke(FiberId)
+  // An app enters the kernel for these.
+  | requested(Size)
+  | released(Core)
+  | blocked(FiberId)
+
+pub data Event { time: Time, app: AppId, kind: EventKind }
+
+pub data Stats {
+  upcalls: Int = 0,
+  // Blocking calls, requests for cores, and cores that were given back.
+  kernel_calls: Int = 0,
+  preemptions: Int = 0,
+  wakes: Int = 0,
+}
+
+// Counts every event, and keeps them too if it's tracing.
+pub type Journal {
+  is_tracing: Bool,
+  events: List<Event> = [],
+  pub readonly stats: Stats = Stats {},
+}
+
+pub fn Journal.new(is_tracing: Bool) -> Journal { Journal { is_tracing } }
+
+// This is inline so that each call's match folds down to one addition.
+pub inline fn Journal.record(edit self, time: Time, app: AppId, kind: EventKind) {
+  match kind {
+    :upcall(_) => @stats.upcalls += 1
+    :requested(_) | :released(_) | :blocked(_) => @stats.kernel_calls += 1
+    :preempted(_) => @stats.preemptions += 1
+    :woke(_) => @stats.wakes += 1
+    :granted(_) | :revoked(_) | :recycled(_) => {}
+  }
+
+  if @is_tracing { @events.push(Event { time, app, kind }) }
+}
+
+pub fn Journal.take_events(edit self) -> List<Event> { replace(edit @events, []) }
