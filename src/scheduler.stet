@@ -1,0 +1,193 @@
+// One app's scheduler: where each of its fibers is, its ready queue, and the lock that guards it.
+//
+// An upcall can come while the lock is held. So a fiber that becomes runnable first goes in an
+// inbox, which needs no lock, and is admitted to the ready queue once the lock is free.
+
+import ./ids { Core, Slot }
+
+pub type Place =
+  | vacant
+  // In the inbox, on its way to the back of the ready queue.
+  | arriving
+  // In the inbox, on its way to the front, so that a preemption never costs a fiber its turn.
+  | preempted
+  | ready
+  | running(Core)
+  | blocked
+
+// What a fiber does as it lets go of the lock.
+pub type Ending = carry_on | yield | exit
+
+pub type Scheduler {
+  // By slot.
+  pub readonly places: List<Place> = [],
+  vacancies: List<Slot> = [],
+  inbox: Deque<Slot> = Deque(),
+  ready: Deque<Slot> = Deque(),
+  pub readonly holder: Slot? = none,
+  // The fibers that have asked for the lock, oldest first. One that's preempted keeps its place.
+  waiters: Deque<Slot> = Deque(),
+  pub readonly runnable: Int = 0,
+}
+  // A fiber is queued exactly once, where its place says, or else not at all.
+  claim every slot: Slot { copies(@ready.items(), slot) == Int(@place(slot) is :ready) }
+  claim every slot: Slot {
+    copies(@inbox.items(), slot) == Int(@place(slot) is :arriving | :preempted)
+  }
+  claim every slot: Slot {
+    copies(@vacancies, slot) == Int(slot < @places.size and @place(slot) is :vacant)
+  }
+  claim @runnable == @places.count(place => place is not :vacant and place is not :blocked)
+  // The lock's holder is never left in a queue, where it would wait for its own lock.
+  claim if @holder is some(slot) { @place(slot) is :running(_) }
+  // Until a section ends, nothing else gets the lock or touches the ready queue.
+  claim every pub method except [unlock] {
+    if old @holder is not none {
+      @holder == old @holder and @ready.items() == old @ready.items()
+    }
+  }
+  // Only a wake gets a blocked fiber going again.
+  claim every pub method except [wake] {
+    every slot: Slot {
+      if (old self).place(slot) is :blocked { @place(slot) is :blocked }
+    }
+  }
+
+pub fn Scheduler.new() -> Scheduler { Scheduler {} }
+
+pub fn Scheduler.spawn(edit self) -> Slot {
+  claim (old self).place(result) is :vacant and @only_moved(old self, result, :arriving)
+
+  slot = @vacancies.pop() else {
+    @places.push(:vacant)
+    Slot(@places.size - 1)
+  }
+
+  @places[slot] = :arriving
+  @inbox.push_back(slot)
+  @runnable += 1
+  slot
+}
+
+pub fn Scheduler.block(edit self, slot: Slot) {
+  require @is_running(slot) and @holder != slot
+  claim @only_moved(old self, slot, :blocked)
+
+  @places[slot] = :blocked
+  @runnable -= 1
+}
+
+pub fn Scheduler.wake(edit self, slot: Slot) {
+  require slot < @places.size and @places[slot] is :blocked
+  claim @only_moved(old self, slot, :arriving)
+  claim copies(@inbox.items(), slot) == 1 and copies(@ready.items(), slot) == 0
+
+  @places[slot] = :arriving
+  @inbox.push_back(slot)
+  @runnable += 1
+}
+
+// Takes back a fiber that the kernel stopped. If it holds the lock, it carries on at once on the
+// core of the upcall that brought the news, and the result is true.
+pub fn Scheduler.preempt(edit self, slot: Slot, upcall_core: Core) -> Bool {
+  require @is_running(slot)
+  claim result == (@holder == slot)
+  claim @only_moved(old self, slot, if result { :running(upcall_core) } else { :preempted })
+
+  if @holder == slot {
+    @places[slot] = :running(upcall_core)
+    return true
+  }
+
+  @places[slot] = :preempted
+  @inbox.push_back(slot)
+  false
+}
+
+// Moves the inbox's oldest fiber to the ready queue, if the lock is free.
+pub fn Scheduler.admit(edit self) -> Slot? {
+  claim result == if @holder is none { (old @inbox.items()).first() } else { none }
+  claim if result is some(slot) {
+    @only_moved(old self, slot, :ready) and copies(old @ready.items(), slot) == 0
+  } else {
+    @places == old @places
+  }
+
+  if @holder is not none { return none }
+  slot = try @inbox.pop_front()
+  if @places[slot] is :preempted { @ready.push_front(slot) } else { @ready.push_back(slot) }
+  @places[slot] = :ready
+  slot
+}
+
+// Gives the first ready fiber to a core, if the lock is free.
+pub fn Scheduler.dispatch(edit self, core: Core) -> Slot? {
+  claim result == if @holder is none { (old @ready.items()).first() } else { none }
+  claim if result is some(slot) {
+    @only_moved(old self, slot, :running(core))
+  } else {
+    @places == old @places
+  }
+
+  if @holder is not none { return none }
+  slot = try @ready.pop_front()
+  @places[slot] = :running(core)
+  slot
+}
+
+pub fn Scheduler.ask_for_lock(edit self, slot: Slot) {
+  require @is_running(slot) and @holder != slot
+
+  @waiters.push_back(slot)
+}
+
+// If the lock is free, gives it to the running fiber that has waited longest, and returns that.
+pub fn Scheduler.pass_lock(edit self) -> (Slot, Core)? {
+  if @holder is not none { return none }
+  for at in 0..@waiters.size {
+    slot = @waiters[at]
+    :running(core) = @places[slot] else continue
+    @waiters.remove(at)
+    @holder = slot
+    return (slot, core)
+  }
+
+  none
+}
+
+pub fn Scheduler.unlock(edit self, slot: Slot, ending: Ending) {
+  require @holder == slot
+  claim @holder is none
+  claim @only_moved(old self, slot, match ending {
+    :carry_on => (old self).place(slot)
+    :yield => :arriving
+    :exit => :vacant
+  })
+
+  @holder = none
+  match ending {
+    :carry_on => {}
+    :yield => {
+      @places[slot] = :arriving
+      @inbox.push_back(slot)
+    }
+    :exit => {
+      @places[slot] = :vacant
+      @vacancies.push(slot)
+      @runnable -= 1
+    }
+  }
+}
+
+pub fn Scheduler.is_running(self, slot: Slot) -> Bool {
+  slot < @places.size and @places[slot] is :running(_)
+}
+
+spec fn Scheduler.place(self, slot: Slot) -> Place { @places.get(slot) else :vacant }
+
+// Whether one fiber is now at a given place, and all the others are where they were.
+spec fn Scheduler.only_moved(self, before: Scheduler, slot: Slot, to: Place) -> Bool {
+  @place(slot) == to and every other: Slot { other == slot or @place(other) == before.place(other) }
+}
+
+spec fn copies(queue: [Slot], slot: Slot) -> Int { queue.count(each => each == slot) }
