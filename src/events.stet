@@ -26,6 +26,16 @@ pub type EventKind =
   | requested(Size)
   | released(Core)
   | blocked(FiberId)
+  // An app's scheduler does these by itself.
+  | spawned(FiberId)
+  | readied(FiberId)
+  | dispatched(FiberId, Core)
+  | locked(FiberId)
+  // A fiber that was preempted with the lock carries on, on the upcall's core.
+  | recovered(FiberId, Core)
+  | unlocked(FiberId)
+  | yielded(FiberId)
+  | exited(FiberId)
 
 pub data Event { time: Time, app: AppId, kind: EventKind }
 
@@ -35,6 +45,9 @@ pub data Stats {
   kernel_calls: Int = 0,
   preemptions: Int = 0,
   wakes: Int = 0,
+  // Fibers that were taken from a ready queue and run.
+  switches: Int = 0,
+  recoveries: Int = 0,
 }
 
 // Counts every event, and keeps them too if it's tracing.
@@ -53,7 +66,10 @@ pub inline fn Journal.record(edit self, time: Time, app: AppId, kind: EventKind)
     :requested(_) | :released(_) | :blocked(_) => @stats.kernel_calls += 1
     :preempted(_) => @stats.preemptions += 1
     :woke(_) => @stats.wakes += 1
+    :dispatched(_, _) => @stats.switches += 1
+    :recovered(_, _) => @stats.recoveries += 1
     :granted(_) | :revoked(_) | :recycled(_) => {}
+    :spawned(_) | :readied(_) | :locked(_) | :unlocked(_) | :yielded(_) | :exited(_) => {}
   }
 
   if @is_tracing { @events.push(Event { time, app, kind }) }

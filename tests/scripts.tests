@@ -1,0 +1,39 @@
+// Fibers that follow a fixed list of steps, and then exit.
+
+import upcalls { AppId, Event, Machine, Options, Step, Ticks, CoreCount, Turn }
+
+pub data Script { steps: List<Step>, done: Size = 0 }
+
+pub fn follow(edit script: Script, _turn: Turn) -> Step {
+  step = script.steps.get(script.done) else return :exit
+  script.done += 1
+  step
+}
+
+// Each app is a list of fibers, and each fiber is a list of steps.
+pub fn machine_with(
+  cores: CoreCount,
+  apps: [List<List<Step>>],
+  quantum: Ticks = 1000,
+) -> Machine<Script> {
+  var machine = Machine<Script>.new(cores, Options { quantum, is_tracing: true })
+  for fibers in apps { _ = add_app(edit machine, fibers) }
+  machine
+}
+
+pub fn add_app(edit machine: Machine<Script>, fibers: [List<Step>]) -> AppId {
+  app = machine.add_app()
+  for steps in fibers { machine.spawn(app, Script { steps }) }
+  app
+}
+
+// Returns the number of each of an app's fibers that exited, and when it did.
+pub fn exits(events: [Event], app: AppId = AppId(0)) -> List<(Int, Int)> {
+  events.filter_map(event => {
+    if event.app == app and event.kind is :exited(fiber) {
+      (Int(fiber.number), Int(event.time))
+    } else {
+      none
+    }
+  })
+}
