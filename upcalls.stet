@@ -20,7 +20,7 @@ pub type CoreCount = ids.CoreCount
 pub type Context = ids.Context
 pub type Time = ids.Time
 pub type Ticks = ids.Ticks
-pub type Step = apps.Step
+pub type Step<State: Owned> = apps.Step<State>
 pub type Upcall = events.Upcall
 pub type Notice = events.Notice
 pub type Registers = processors.Registers
@@ -31,7 +31,7 @@ pub type Stats = events.Stats
 pub data Options {
   // How long an app keeps a core when the cores don't divide evenly between the apps.
   quantum: Ticks = 1000,
-  // How long the scheduler's lock is held to yield or exit.
+  // How long the scheduler's lock is held to spawn, yield or exit.
   switch_ticks: Ticks = 1,
   // Whether to keep every event until `take_events` is called.
   is_tracing: Bool = false,
@@ -82,8 +82,10 @@ pub fn Machine.spawn(edit self, app: AppId, take state: State) -> ignorable Fibe
 // Runs until every fiber has exited. `next_step` is the fibers' code: it's called when a fiber
 // starts, and again after each of its steps. If it fails, the run stops there, and the next run
 // asks that fiber again.
-pub fn Machine.run<State: Owned, E>(edit self, next_step: fn(edit State, Turn) -> Step fails E)
-    fails E | OutOfTime {
+pub fn Machine.run<State: Owned, E>(
+  edit self,
+  next_step: fn(edit State, Turn) -> Step<State> fails E,
+) fails E | OutOfTime {
   @run_through(Int.max_value(), next_step)
   if @next_deadline() is not none { fail OutOfTime {} }
 }
@@ -92,7 +94,7 @@ pub fn Machine.run<State: Owned, E>(edit self, next_step: fn(edit State, Turn) -
 pub fn Machine.run_until<State: Owned, E>(
   edit self,
   end: Time,
-  next_step: fn(edit State, Turn) -> Step fails E,
+  next_step: fn(edit State, Turn) -> Step<State> fails E,
 ) fails E {
   require end >= @now()
 
@@ -121,7 +123,7 @@ pub fn Machine.take_events(edit self) -> List<Event> { @world.journal.take_event
 fn Machine.run_through<State: Owned, E>(
   edit self,
   end: Time,
-  next_step: fn(edit State, Turn) -> Step fails E,
+  next_step: fn(edit State, Turn) -> Step<State> fails E,
 ) fails E {
   loop {
     while @kernel.next_upcall(edit @world) is some(upcall) {

@@ -7,17 +7,21 @@ import ./scheduler { Ending, Scheduler }
 import ./world { World }
 
 // What a fiber does next. Every step takes time, so a fiber that polls can't stop the clock.
-pub type Step =
+pub type Step<State: Owned> =
   // Uses a core for this long. The kernel may preempt it partway.
   | compute(Ticks)
   // Makes a blocking call that lasts this long, during which its core runs other fibers.
   | block(Ticks)
+  // Waits for the scheduler's lock, and then computes for this long while holding it.
+  | critical(Ticks)
+  // Adds a fiber to the same app, and carries on.
+  | spawn(State)
   // Goes to the back of the ready queue.
   | yield
   | exit
 
-// Work that's done with the scheduler's lock held.
-type Section { ticks: Ticks, ending: Ending }
+// Work that's done with the scheduler's lock held. If there's a child, it's spawned at the end.
+type Section<State: Owned> { ticks: Ticks, ending: Ending = :carry_on, child: State? = none }
 
 type Fiber<State: Owned> {
   id: FiberId,
@@ -25,7 +29,7 @@ type Fiber<State: Owned> {
   // What remains of a step that was preempted, until the fiber runs again.
   ticks_left: Time = 0,
   // The section that it's in, or is waiting to begin.
-  section: Section? = none,
+  section: Section<State>? = none,
 }
 
 pub type App<State: Owned> {
@@ -88,14 +92,16 @@ pub fn App.begin_step(
   edit world: World,
   core: Core,
   fiber: FiberId,
-  step: Step,
+  take step: Step<State>,
 ) {
-  section = match step {
+  section: Section<State> = match take step {
     :compute(ticks) => return world.processors.execute(core, fiber, world.now, ticks)
     :block(ticks) => {
       upcall = kernel.block(edit world, core, ticks)
       return @handle_upcall(edit kernel, edit world, upcall)
     }
+    :critical(ticks) => Section { ticks }
+    :spawn(child) => Section { ticks: @switch_ticks, child }
     :yield => Section { ticks: @switch_ticks, ending: :yield }
     :exit => Section { ticks: @switch_ticks, ending: :exit }
   }
@@ -114,6 +120,7 @@ pub fn App.end_section(
   fiber: FiberId,
 ) {
   section = @fiber(fiber.slot).section.take() else panic("the lock's holder is in a section")
+  if take section.child is some(child) { _ = @add_fiber(edit world, child) }
   @scheduler.unlock(fiber.slot, section.ending)
   world.record(@id, :unlocked(fiber))
   match section.ending {

@@ -2,9 +2,9 @@
 
 import upcalls { AppId, Event, Machine, Options, Step, Ticks, CoreCount, Turn }
 
-pub data Script { steps: List<Step>, done: Size = 0 }
+pub data Script { steps: List<Step<Script>>, done: Size = 0 }
 
-pub fn follow(edit script: Script, _turn: Turn) -> Step {
+pub fn follow(edit script: Script, _turn: Turn) -> Step<Script> {
   step = script.steps.get(script.done) else return :exit
   script.done += 1
   step
@@ -13,7 +13,7 @@ pub fn follow(edit script: Script, _turn: Turn) -> Step {
 // Each app is a list of fibers, and each fiber is a list of steps.
 pub fn machine_with(
   cores: CoreCount,
-  apps: [List<List<Step>>],
+  apps: [List<List<Step<Script>>>],
   quantum: Ticks = 1000,
 ) -> Machine<Script> {
   var machine = Machine<Script>.new(cores, Options { quantum, is_tracing: true })
@@ -21,7 +21,7 @@ pub fn machine_with(
   machine
 }
 
-pub fn add_app(edit machine: Machine<Script>, fibers: [List<Step>]) -> AppId {
+pub fn add_app(edit machine: Machine<Script>, fibers: [List<Step<Script>>]) -> AppId {
   app = machine.add_app()
   for steps in fibers { machine.spawn(app, Script { steps }) }
   app

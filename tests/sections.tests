@@ -1,0 +1,64 @@
+import upcalls { AppId, Event, Machine, Options }
+import ./scripts { Script, add_app, exits, follow, machine_with }
+
+// What happened to the first app's lock.
+fn lock_history(events: [Event]) -> List<Text> {
+  events.filter(event => event.app == AppId(0)).filter_map(event => match event.kind {
+    :locked(fiber) => some("{fiber.number} locks at {event.time}")
+    :recovered(fiber, _) => some("{fiber.number} is recovered at {event.time}")
+    :unlocked(fiber) => some("{fiber.number} unlocks at {event.time}")
+    else => none
+  })
+}
+
+test "a holder whose core is taken finishes on the core of the fiber that was waiting for it" {
+  var machine = machine_with(2, [[[:compute(1), :critical(5)], [:critical(20)]]])
+  machine.run_until(10, follow)
+  _ = add_app(edit machine, [[:compute(100)]])
+  machine.run_until(21, follow)
+
+  // Fiber 1 then has the only core, and takes the lock once more in order to exit.
+  expect lock_history(machine.take_events()) == [
+    "1 locks at 0",
+    "1 is recovered at 10",
+    "1 unlocks at 20",
+    "1 locks at 20",
+    "1 unlocks at 21",
+    "0 locks at 21",
+  ]
+}
+
+test "a holder on an app's last core is the first to run when the app gets one back" {
+  var machine = machine_with(1, [[[:block(12)], [:critical(15)]], [[:compute(100)]]], quantum: 10)
+  machine.run_until(25, follow)
+  expect lock_history(machine.take_events())
+    == ["1 locks at 0", "1 is recovered at 20", "1 unlocks at 25", "1 locks at 25"]
+}
+
+test "a wake that interrupts a section is queued once, when the section ends" {
+  var machine = machine_with(1, [[[:block(each(1..=20))], [:critical(20)]]])
+  machine.run_until(0, follow)
+  _ = machine.take_events()
+  machine.run(follow)
+  readied = machine.take_events().filter(event => event.kind is :readied(_))
+  expect readied.map(event => Int(event.time)) == [20]
+  expect machine.stats().recoveries == 1
+}
+
+test "fibers that spawn fibers spread over the cores" {
+  var machine = Machine<Int>.new(4, Options { switch_ticks: 3 }), leaves = 0, cores = Set<Int>()
+  machine.spawn(machine.add_app(), 10)
+  machine.run((edit depth, turn) => {
+    cores.add(turn.core)
+    if depth == 0 {
+      leaves += 1
+      return :exit
+    }
+
+    depth -= 1
+    :spawn(depth)
+  })
+
+  expect leaves == 1024 and cores.size == 4
+  expect machine.now() == 3 * (1023 + 1024)
+}
