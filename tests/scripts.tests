@@ -1,5 +1,6 @@
 // Fibers that follow a fixed list of steps, and then exit.
 
+import random { Rng }
 import upcalls { AppId, Event, Machine, Options, Step, Ticks, CoreCount, Turn }
 
 pub data Script { steps: List<Step<Script>>, done: Size = 0 }
@@ -35,5 +36,16 @@ pub fn exits(events: [Event], app: AppId = AppId(0)) -> List<(Int, Int)> {
     } else {
       none
     }
+  })
+}
+
+// The steps are short, so that many things happen in the same tick.
+pub fn random_steps(edit rng: Rng, generations: Size = 2) -> List<Step<Script>> {
+  List.filled_by(rng.below(8), _ => match rng.below(9) {
+    0 | 1 => Step<Script>.compute(1 + rng.below(9))
+    2 | 3 | 4 => :block(1 + rng.below(12))
+    5 | 6 => :critical(1 + rng.below(5))
+    7 if generations > 0 => :spawn(Script { steps: random_steps(edit rng, generations - 1) })
+    else => :yield
   })
 }

@@ -1,0 +1,186 @@
+// Follows a machine's events tick by tick, and expects each rule in NOTES.md to hold. It keeps its
+// own books, and shares no code with the package.
+
+import upcalls { AppId, Context, Core, Event, FiberId, Machine, Step, Upcall }
+import ./scripts { Script }
+
+type Status = runnable | queued | running(Core) | blocked
+
+// How the ticks have been spent since the fiber began its latest step.
+data FiberBook {
+  status: Status = :runnable,
+  step: Step<Script>? = none,
+  running: Int = 0,
+  holding: Int = 0,
+  blocked: Int = 0,
+}
+
+type News = gained(Core) | lost(Core) | blocked(FiberId) | woke(FiberId) | preempted(FiberId)
+
+data AppBook { untold: List<News> = [], holder: FiberId? = none, starved_for: Int = 0 }
+
+pub data Auditor {
+  cores: Int,
+  quantum: Int,
+  owners: Map<Core, AppId> = Map(),
+  contexts: Map<Context, AppId> = Map(),
+  last_contexts: Map<Core, Context> = Map(),
+  apps: Map<AppId, AppBook> = Map(),
+  fibers: Map<FiberId, FiberBook> = Map(),
+  // The core whose fiber has yielded, until it has another.
+  switching: Core? = none,
+}
+
+// A fiber that's asked for a step must have been given exactly the time that its last one needed.
+pub fn Auditor.see_step(edit self, fiber: FiberId, step: Step<Script>) {
+  edit book = @fibers.get_or_insert(fiber, FiberBook {})
+  if book.step is some(last) {
+    match last {
+      :compute(ticks) => expect (book.running, book.holding, book.blocked) == (ticks, 0, 0)
+      :block(ticks) => expect (book.running, book.holding, book.blocked) == (0, 0, ticks)
+      :critical(ticks) => expect (book.holding, book.blocked) == (ticks, 0)
+      :spawn(_) | :yield => expect (book.holding, book.blocked) == (1, 0)
+      :exit => panic("a fiber ran after it exited")
+    }
+  }
+
+  book = FiberBook { status: book.status, step }
+}
+
+pub fn Auditor.see_event(edit self, event: Event) {
+  app = event.app
+  if event.kind is :upcall(_) | :requested(_) | :released(_) { expect @switching is none }
+  if event.kind is :readied(_) | :dispatched(_, _) | :locked(_) { expect @app(app).holder is none }
+
+  match event.kind {
+    :granted(core) => {
+      expect core < @cores and not @owners.has(core)
+      @owners[core] = app
+      @app(app).untold.push(:gained(core))
+    }
+    :revoked(core) => {
+      expect @owners.swap_remove(core) == app
+      @app(app).untold.push(:lost(core))
+    }
+    :released(core) => {
+      expect @owners.swap_remove(core) == app and not @is_busy(core)
+      _ = @last_contexts.swap_remove(core)
+
+      // The app has run all that it could, so new work in the same tick begins a new wait.
+      @app(app).starved_for = 0
+    }
+    :requested(_) => {}
+    :upcall(upcall) => @see_upcall(upcall)
+    :recycled(context) => expect @contexts.swap_remove(context) == app
+    :preempted(fiber) => {
+      expect @move(fiber, :runnable) is :running(_)
+      @app(app).untold.push(:preempted(fiber))
+    }
+    :blocked(fiber) => {
+      expect @move(fiber, :blocked) is :running(_)
+      @app(app).untold.push(:blocked(fiber))
+    }
+    :woke(fiber) => {
+      expect @move(fiber, :runnable) is :blocked
+      @app(app).untold.push(:woke(fiber))
+    }
+    :spawned(fiber) => {
+      _ = @apps.get_or_insert(app, AppBook {})
+      expect @fibers.get_or_insert(fiber, FiberBook {}).status is :runnable
+    }
+    :readied(fiber) => expect @move(fiber, :queued) is :runnable
+    :dispatched(fiber, core) => {
+      expect @owners.get(core) == app and not @is_busy(core)
+      expect @move(fiber, :running(core)) is :queued
+      if @switching == core { @switching = none }
+    }
+    :recovered(fiber, core) => {
+      expect @owners.get(core) == app and not @is_busy(core) and @app(app).holder == fiber
+      expect @move(fiber, :running(core)) is :runnable
+    }
+    :locked(fiber) => @app(app).holder = fiber
+    :unlocked(fiber) => expect @app(app).holder.take() == fiber
+    :yielded(fiber) => {
+      :running(core) = @move(fiber, :runnable) else panic("a fiber yielded with no core")
+      @switching = core
+    }
+    :exited(fiber) => expect @fibers.swap_remove(fiber)?.step is some(:exit)
+  }
+}
+
+// Checks the state that a tick ends in, and charges that tick to the fibers.
+pub fn Auditor.end_tick(edit self, machine: Machine<Script>) {
+  most = @apps.map((app, _) => @granted(app)).max() else 0
+  for app in @apps.keys() {
+    granted = @granted(app)
+    expect @contexts.count((_, owner) => owner == app) == granted
+    expect machine.granted_cores(app) == granted and machine.running_contexts(app) == granted
+
+    running = @fibers.count((fiber, book) => fiber.app == app and book.status is :running(_))
+    runnable = @fibers.count((fiber, book) => fiber.app == app and book.status is not :blocked)
+    if runnable > granted { expect @owners.size == @cores and granted >= most - 1 }
+    if granted > 0 {
+      expect @app(app).untold == []
+      if @app(app).holder is some(holder) {
+        expect @fibers.get(holder)?.status is some(:running(_))
+      } else {
+        expect running == granted
+      }
+    }
+
+    @app(app).starved_for = if granted == 0 and runnable > 0 {
+      @app(app).starved_for + 1
+    } else {
+      0
+    }
+
+    expect @app(app).starved_for <= (@apps.size - 1) * @quantum
+  }
+
+  for fiber in @fibers.keys() {
+    is_holder = @app(fiber.app).holder == fiber
+    edit book = @fiber(fiber)
+    if book.status is :blocked { book.blocked += 1 }
+    if book.status is :running(_) {
+      book.running += 1
+      book.holding += Int(is_holder)
+    }
+  }
+}
+
+fn Auditor.see_upcall(edit self, upcall: Upcall) {
+  expect @owners.get(upcall.core) == upcall.app and not @is_busy(upcall.core)
+  expect upcall.granted == @granted(upcall.app)
+  expect upcall.context < 2 * @cores and not @contexts.has(upcall.context)
+  expect @last_contexts.get(upcall.core) != upcall.context
+  @contexts[upcall.context] = upcall.app
+  @last_contexts[upcall.core] = upcall.context
+
+  told = upcall.notices.map(notice => match notice {
+    :gained_core(core) => News.gained(core)
+    :lost_core(core) => News.lost(core)
+    :blocked(fiber) => News.blocked(fiber)
+    :woke(fiber) => News.woke(fiber)
+    :preempted(saved) => News.preempted(saved.fiber)
+  })
+
+  expect not told.is_empty() and told == @app(upcall.app).untold
+  @app(upcall.app).untold.clear()
+}
+
+// Returns the status that the fiber had.
+fn Auditor.move(edit self, fiber: FiberId, to: Status) -> Status {
+  replace(edit @fiber(fiber).status, to)
+}
+
+fn Auditor.granted(self, app: AppId) -> Int { @owners.count((_, owner) => owner == app) }
+
+fn Auditor.is_busy(self, core: Core) -> Bool {
+  @fibers.any((_, book) => book.status == :running(core))
+}
+
+fn Auditor.app(self, app: AppId) -> edit AppBook { @apps.get(app) else panic("no such app") }
+
+fn Auditor.fiber(self, fiber: FiberId) -> edit FiberBook {
+  @fibers.get(fiber) else panic("no such fiber")
+}

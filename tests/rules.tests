@@ -1,0 +1,44 @@
+import random
+import upcalls { AppId, Machine, Time }
+import ./auditor { Auditor }
+import ./scripts { Script, follow, machine_with, random_steps }
+
+fn run_audited(edit machine: Machine<Script>, edit auditor: Auditor, end: Time) {
+  machine.run_until(end, (edit script, turn) => {
+    step = follow(edit script, turn)
+    auditor.see_step(turn.fiber, step)
+    step
+  })
+
+  for event in machine.take_events() { auditor.see_event(event) }
+}
+
+test "every rule holds at every tick, as apps compete for the cores" (seed: u64) {
+  var rng = random.new(seed)
+  (cores, apps, quantum) = (1 + rng.below(6), 1 + rng.below(4), 1 + rng.below(8))
+  var machine = machine_with(cores, List.filled(apps, []), quantum)
+  var auditor = Auditor { cores, quantum }
+
+  for tick in 0..10_000 {
+    run_audited(edit machine, edit auditor, tick)
+    while tick < 40 and rng.chance(0.25) {
+      machine.spawn(AppId(rng.below(apps)), Script { steps: random_steps(edit rng) })
+    }
+
+    run_audited(edit machine, edit auditor, tick)
+    auditor.end_tick(machine)
+    if tick >= 40 and auditor.fibers.is_empty() { break }
+  }
+
+  expect auditor.fibers.is_empty() and auditor.owners.is_empty()
+}
+
+test "jumping from one deadline to the next gives the same run as visiting every tick" (seed: u64) {
+  var rng = random.new(seed)
+  apps = List.filled_by(3, _ => List.filled_by(3, _ => random_steps(edit rng)))
+  var jumping = machine_with(1 + rng.below(5), apps, 1 + rng.below(8))
+  var ticking = copy jumping
+  jumping.run(follow)
+  for tick in 0..=jumping.now() { ticking.run_until(tick, follow) }
+  expect jumping.take_events() == ticking.take_events()
+}
