@@ -13,3 +13,13 @@
 5. I'm told of every block, wake, preemption and change of cores, on a fresh context from a small pool that never runs out.
 6. Switching from one of my fibers to another never enters the kernel.
 7. Another app can't starve mine, and no core is left free while I have a fiber to run.
+
+## Other rules
+- An app's fibers are cooperative: one keeps its turn until it blocks, yields or exits. A preempted fiber goes to the front of the ready queue, and a new, woken or yielding one to the back.
+- The scheduler's lock is a spin lock, so waiting for it uses a core. It goes to the running fiber that has waited longest.
+- An upcall that comes while the lock is held on another core waits for that section to end, and so does any fiber that it interrupted.
+- A fiber whose section was recovered keeps the upcall's core after the section.
+- A wake counts as a request for one more core. If the app can't have one, the kernel interrupts one of the app's cores to tell it, as it does to report a lost core.
+- An app gives a core back as soon as it has no fiber for it, and gets no notice of that.
+- Within a tick the kernel acts first, and then the fibers, lowest core first. Calls that end together wake in the order that they were made.
+- The clock stops at the largest Int. `run` does all that fits before then, and fails with `OutOfTime` if any work is left.
