@@ -1,7 +1,9 @@
 // Follows a machine's events tick by tick, and expects each rule in NOTES.md to hold. It keeps its
 // own books, and shares no code with the package.
 
-import upcalls { AppId, Context, Core, Event, FiberId, Machine, Step, Upcall }
+import upcalls {
+  AppId, Context, Core, Event, EventKind, FiberId, Machine, Stats, Step, Turn, Upcall,
+}
 import ./scripts { Script }
 
 type Status = runnable | queued | running(Core) | blocked
@@ -17,11 +19,19 @@ data FiberBook {
 
 type News = gained(Core) | lost(Core) | blocked(FiberId) | woke(FiberId) | preempted(FiberId)
 
-data AppBook { untold: List<News> = [], holder: FiberId? = none, starved_for: Int = 0 }
+data AppBook {
+  untold: List<News> = [],
+  holder: FiberId? = none,
+  starved_for: Int = 0,
+  spawned: Int = 0,
+}
 
 pub data Auditor {
   cores: Int,
   quantum: Int,
+  switch_ticks: Int,
+  now: Int = 0,
+  stats: Stats = Stats {},
   owners: Map<Core, AppId> = Map(),
   contexts: Map<Context, AppId> = Map(),
   last_contexts: Map<Core, Context> = Map(),
@@ -32,14 +42,18 @@ pub data Auditor {
 }
 
 // A fiber that's asked for a step must have been given exactly the time that its last one needed.
-pub fn Auditor.see_step(edit self, fiber: FiberId, step: Step<Script>) {
-  edit book = @fibers.get_or_insert(fiber, FiberBook {})
+// Every event before its turn has to have been seen.
+pub fn Auditor.see_step(edit self, turn: Turn, step: Step<Script>) {
+  expect turn.now == @now and @fiber(turn.fiber).status == :running(turn.core)
+
+  switch_ticks = @switch_ticks
+  edit book = @fiber(turn.fiber)
   if book.step is some(last) {
     match last {
       :compute(ticks) => expect (book.running, book.holding, book.blocked) == (ticks, 0, 0)
       :block(ticks) => expect (book.running, book.holding, book.blocked) == (0, 0, ticks)
       :critical(ticks) => expect (book.holding, book.blocked) == (ticks, 0)
-      :spawn(_) | :yield => expect (book.holding, book.blocked) == (1, 0)
+      :spawn(_) | :yield => expect (book.holding, book.blocked) == (switch_ticks, 0)
       :exit => panic("a fiber ran after it exited")
     }
   }
@@ -49,6 +63,8 @@ pub fn Auditor.see_step(edit self, fiber: FiberId, step: Step<Script>) {
 
 pub fn Auditor.see_event(edit self, event: Event) {
   app = event.app
+  expect event.time == @now
+  count(edit @stats, event.kind)
   if event.kind is :upcall(_) | :requested(_) | :released(_) { expect @switching is none }
   if event.kind is :readied(_) | :dispatched(_, _) | :locked(_) { expect @app(app).holder is none }
 
@@ -86,7 +102,9 @@ pub fn Auditor.see_event(edit self, event: Event) {
     }
     :spawned(fiber) => {
       _ = @apps.get_or_insert(app, AppBook {})
-      expect @fibers.get_or_insert(fiber, FiberBook {}).status is :runnable
+      expect fiber.app == app and fiber.number == @app(app).spawned
+      @app(app).spawned += 1
+      @fibers[fiber] = FiberBook {}
     }
     :readied(fiber) => expect @move(fiber, :queued) is :runnable
     :dispatched(fiber, core) => {
@@ -104,17 +122,22 @@ pub fn Auditor.see_event(edit self, event: Event) {
       :running(core) = @move(fiber, :runnable) else panic("a fiber yielded with no core")
       @switching = core
     }
-    :exited(fiber) => expect @fibers.swap_remove(fiber)?.step is some(:exit)
+    :exited(fiber) => {
+      expect @fiber(fiber).step is some(:exit) and @fiber(fiber).holding == @switch_ticks
+      _ = @fibers.swap_remove(fiber)
+    }
   }
 }
 
 // Checks the state that a tick ends in, and charges that tick to the fibers.
 pub fn Auditor.end_tick(edit self, machine: Machine<Script>) {
+  expect machine.now() == @now and machine.stats() == @stats
   most = @apps.map((app, _) => @granted(app)).max() else 0
   for app in @apps.keys() {
     granted = @granted(app)
     expect @contexts.count((_, owner) => owner == app) == granted
     expect machine.granted_cores(app) == granted and machine.running_contexts(app) == granted
+    expect machine.live_fibers(app) == @fibers.count((fiber, _) => fiber.app == app)
 
     running = @fibers.count((fiber, book) => fiber.app == app and book.status is :running(_))
     runnable = @fibers.count((fiber, book) => fiber.app == app and book.status is not :blocked)
@@ -146,6 +169,17 @@ pub fn Auditor.end_tick(edit self, machine: Machine<Script>) {
       book.holding += Int(is_holder)
     }
   }
+
+  @now += 1
+}
+
+fn count(edit stats: Stats, kind: EventKind) {
+  stats.upcalls += Int(kind is :upcall(_))
+  stats.kernel_calls += Int(kind is :requested(_) | :released(_) | :blocked(_))
+  stats.preemptions += Int(kind is :preempted(_))
+  stats.wakes += Int(kind is :woke(_))
+  stats.switches += Int(kind is :dispatched(_, _))
+  stats.recoveries += Int(kind is :recovered(_, _))
 }
 
 fn Auditor.see_upcall(edit self, upcall: Upcall) {

@@ -1,4 +1,4 @@
-import upcalls { AppId, Machine, OutOfTime }
+import upcalls { AppId, Machine, OutOfTime, Step }
 import ./scripts { Script, add_app, exits, follow, machine_with }
 
 test "a blocking call doesn't hold up the other fibers, even on one core" {
@@ -24,6 +24,23 @@ test "switches never enter the kernel" {
   before = machine.stats()
   machine.run_until(1000, follow)
   expect machine.stats() == upcalls.Stats { ..before, switches: before.switches + 1000 }
+}
+
+test "the stats count what one blocking call costs" {
+  var machine = machine_with(1, [[[:block(5)], [:compute(10)]]])
+  machine.run(follow)
+
+  // The app asks for a core, blocks and gives the core back. The wake interrupts the other fiber.
+  expect machine.stats()
+    == upcalls.Stats { upcalls: 3, kernel_calls: 3, preemptions: 1, wakes: 1, switches: 4 }
+}
+
+test "a spawn, a yield and an exit each hold the lock for switch_ticks" {
+  switch_ticks = each(1, 7)
+  steps: List<Step<Script>> = [:spawn(Script { steps: [] }), :yield]
+  var machine = machine_with(1, [[steps]], 1000, switch_ticks)
+  machine.run(follow)
+  expect exits(machine.take_events()) == [(1, 3 * switch_ticks), (0, 4 * switch_ticks)]
 }
 
 test "a new app gets its share at once, and the first gets the cores back later" {

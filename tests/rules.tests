@@ -1,23 +1,38 @@
 import random
-import upcalls { AppId, Machine, Time }
+import upcalls { AppId, Machine, Time, Turn }
 import ./auditor { Auditor }
 import ./scripts { Script, follow, machine_with, random_steps }
 
-fn run_audited(edit machine: Machine<Script>, edit auditor: Auditor, end: Time) {
-  machine.run_until(end, (edit script, turn) => {
-    step = follow(edit script, turn)
-    auditor.see_step(turn.fiber, step)
-    step
-  })
+data Paused {}
 
-  for event in machine.take_events() { auditor.see_event(event) }
+// Events can't be taken during a run. So it's stopped before each step, for the auditor to catch
+// up, and then has to resume with the same turn.
+fn run_audited(edit machine: Machine<Script>, edit auditor: Auditor, end: Time) {
+  var paused_at: Turn? = none
+  loop {
+    _ = machine.run_until(end, (edit script, turn) => {
+      expected = paused_at.take() else {
+        paused_at = turn
+        fail Paused {}
+      }
+
+      expect turn == expected
+      step = follow(edit script, turn)
+      auditor.see_step(turn, step)
+      step
+    }) catch Paused {} {}
+
+    for event in machine.take_events() { auditor.see_event(event) }
+    if paused_at is none { return }
+  }
 }
 
 test "every rule holds at every tick, as apps compete for the cores" (seed: u64) {
   var rng = random.new(seed)
   (cores, apps, quantum) = (1 + rng.below(6), 1 + rng.below(4), 1 + rng.below(8))
-  var machine = machine_with(cores, List.filled(apps, []), quantum)
-  var auditor = Auditor { cores, quantum }
+  switch_ticks = 1 + rng.below(3)
+  var machine = machine_with(cores, List.filled(apps, []), quantum, switch_ticks)
+  var auditor = Auditor { cores, quantum, switch_ticks }
 
   for tick in 0..10_000 {
     run_audited(edit machine, edit auditor, tick)

@@ -16,8 +16,9 @@ pub fn machine_with(
   cores: CoreCount,
   apps: [List<List<Step<Script>>>],
   quantum: Ticks = 1000,
+  switch_ticks: Ticks = 1,
 ) -> Machine<Script> {
-  var machine = Machine<Script>.new(cores, Options { quantum, is_tracing: true })
+  var machine = Machine<Script>.new(cores, Options { quantum, switch_ticks, is_tracing: true })
   for fibers in apps { _ = add_app(edit machine, fibers) }
   machine
 }
