@@ -17,11 +17,29 @@ data FiberBook {
   blocked: Int = 0,
 }
 
+// Whether it has had all that its latest step needs.
+fn FiberBook.is_done(self, switch_ticks: Int) -> Bool {
+  step = @step else return true
+  match step {
+    :compute(ticks) => @running == ticks
+    :block(ticks) => @blocked == ticks
+    :critical(ticks) => @holding == ticks
+    :spawn(_) | :yield | :exit => @holding == switch_ticks
+  }
+}
+
 type News = gained(Core) | lost(Core) | blocked(FiberId) | woke(FiberId) | preempted(FiberId)
 
+// A fiber that its app knows to be runnable, but hasn't yet put in the ready queue.
+data Arrival { fiber: FiberId, was_preempted: Bool = false }
+
+// Each list has its oldest first.
 data AppBook {
   untold: List<News> = [],
+  arrivals: List<Arrival> = [],
+  ready: List<FiberId> = [],
   holder: FiberId? = none,
+  waiters: List<FiberId> = [],
   starved_for: Int = 0,
   spawned: Int = 0,
 }
@@ -37,6 +55,8 @@ pub data Auditor {
   last_contexts: Map<Core, Context> = Map(),
   apps: Map<AppId, AppBook> = Map(),
   fibers: Map<FiberId, FiberBook> = Map(),
+  // In the order that they blocked.
+  sleepers: List<FiberId> = [],
   // The core whose fiber has yielded, until it has another.
   switching: Core? = none,
 }
@@ -45,6 +65,10 @@ pub data Auditor {
 // Every event before its turn has to have been seen.
 pub fn Auditor.see_step(edit self, turn: Turn, step: Step<Script>) {
   expect turn.now == @now and @fiber(turn.fiber).status == :running(turn.core)
+  @expect_next_to_act(turn.fiber)
+  if step is not :compute(_) and step is not :block(_) {
+    @app(turn.fiber.app).waiters.push(turn.fiber)
+  }
 
   switch_ticks = @switch_ticks
   edit book = @fiber(turn.fiber)
@@ -95,31 +119,51 @@ pub fn Auditor.see_event(edit self, event: Event) {
     :blocked(fiber) => {
       expect @move(fiber, :blocked) is :running(_)
       @app(app).untold.push(:blocked(fiber))
+      @sleepers.push(fiber)
     }
     :woke(fiber) => {
       expect @move(fiber, :runnable) is :blocked
+      expect @next_to_wake() == fiber
       @app(app).untold.push(:woke(fiber))
+      @sleepers.retain(other => other != fiber)
     }
     :spawned(fiber) => {
       _ = @apps.get_or_insert(app, AppBook {})
       expect fiber.app == app and fiber.number == @app(app).spawned
       @app(app).spawned += 1
+      @app(app).arrivals.push(Arrival { fiber })
       @fibers[fiber] = FiberBook {}
     }
-    :readied(fiber) => expect @move(fiber, :queued) is :runnable
+    :readied(fiber) => {
+      expect @move(fiber, :queued) is :runnable
+      edit book = @app(app)
+      arrival = book.arrivals.remove(0)
+      expect arrival.fiber == fiber
+      if arrival.was_preempted { book.ready.insert(0, fiber) } else { book.ready.push(fiber) }
+    }
     :dispatched(fiber, core) => {
       expect @owners.get(core) == app and not @is_busy(core)
       expect @move(fiber, :running(core)) is :queued
+      expect @app(app).arrivals == [] and @app(app).ready.first() == fiber
+      @app(app).ready.remove(0)
       if @switching == core { @switching = none }
     }
     :recovered(fiber, core) => {
       expect @owners.get(core) == app and not @is_busy(core) and @app(app).holder == fiber
       expect @move(fiber, :running(core)) is :runnable
     }
-    :locked(fiber) => @app(app).holder = fiber
-    :unlocked(fiber) => expect @app(app).holder.take() == fiber
+    :locked(fiber) => {
+      expect @app(app).arrivals == [] and @next_to_lock(app) == fiber
+      @app(app).waiters.retain(other => other != fiber)
+      @app(app).holder = fiber
+    }
+    :unlocked(fiber) => {
+      @expect_next_to_act(fiber)
+      expect @app(app).holder.take() == fiber
+    }
     :yielded(fiber) => {
       :running(core) = @move(fiber, :runnable) else panic("a fiber yielded with no core")
+      @app(app).arrivals.push(Arrival { fiber })
       @switching = core
     }
     :exited(fiber) => {
@@ -147,7 +191,10 @@ pub fn Auditor.end_tick(edit self, machine: Machine<Script>) {
       if @app(app).holder is some(holder) {
         expect @fibers.get(holder)?.status is some(:running(_))
       } else {
-        expect running == granted
+        expect running == granted and @next_to_lock(app) is none
+
+        // Only a fiber that was spawned from outside may still be on its way to the queue.
+        for arrival in @app(app).arrivals { expect @fiber(arrival.fiber).step is none }
       }
     }
 
@@ -199,7 +246,34 @@ fn Auditor.see_upcall(edit self, upcall: Upcall) {
   })
 
   expect not told.is_empty() and told == @app(upcall.app).untold
-  @app(upcall.app).untold.clear()
+  edit book = @app(upcall.app)
+  book.untold.clear()
+  for news in told {
+    if news is :woke(fiber) { book.arrivals.push(Arrival { fiber }) }
+    if news is :preempted(fiber) and book.holder != fiber {
+      book.arrivals.push(Arrival { fiber, was_preempted: true })
+    }
+  }
+}
+
+// Within a tick the kernel acts first, and then the fibers, lowest core first.
+fn Auditor.expect_next_to_act(self, fiber: FiberId) {
+  expect @next_to_wake() is none
+  for app, book in @apps { expect book.untold == [] or @granted(app) == 0 }
+
+  due = @fibers.filter_map((id, book) => {
+    if book.status is :running(core) and book.is_done(@switch_ticks) { (core, id) } else { none }
+  })
+
+  expect due.min_by(((core, _)) => core)?.1 == fiber
+}
+
+fn Auditor.next_to_wake(self) -> FiberId? {
+  @sleepers.first_where(fiber => @fiber(fiber).is_done(@switch_ticks))
+}
+
+fn Auditor.next_to_lock(self, app: AppId) -> FiberId? {
+  @app(app).waiters.first_where(fiber => @fiber(fiber).status is :running(_))
 }
 
 // Returns the status that the fiber had.
