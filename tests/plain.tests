@@ -1,7 +1,8 @@
-// On one core, upcalls should make no difference to who runs when. So a lone app has to match a
-// plain round-robin loop that has no kernel, contexts or lock.
+// On one core, or with a core for every fiber, upcalls should make no difference to who runs when.
+// So a run has to match a plain loop that has no kernel, contexts or lock.
 
 import random
+import upcalls { AppId, Step }
 import ./scripts { Script, exits, follow, machine_with, random_steps }
 
 data Thread { number: Int, script: Script, wakes_at: Int = 0 }
@@ -53,4 +54,133 @@ test "one app on one core runs as plain round robin would" (seed: u64) {
   var machine = machine_with(1, [fibers], quantum: 3)
   machine.run(follow)
   expect exits(machine.take_events()) == round_robin(fibers.map(steps => Script { steps }))
+}
+
+// The first task in an app's queue is the one that's running, or that will be when the app next is.
+data Task { app: Int, number: Int, script: Script, step: Step<Script>? = none, ticks_left: Int = 0 }
+
+data TimeSharing {
+  quantum: Int,
+  switch_ticks: Int,
+  // By app.
+  queues: List<List<Task>>,
+  spawned: List<Int>,
+  finished: List<List<(Int, Int)>>,
+  // The apps that have work. The first has had the core since `since`.
+  line: List<Int> = [],
+  since: Int = 0,
+  asleep: List<(Int, Task)> = [],
+}
+
+// Apps take turns with one core, and each app's tasks take turns within that.
+fn time_sharing(apps: [List<List<Step<Script>>>], quantum: Int, switch_ticks: Int) -> TimeSharing {
+  var model = TimeSharing {
+    quantum,
+    switch_ticks,
+    queues: List.filled(apps.size, []),
+    spawned: List.filled(apps.size, 0),
+    finished: List.filled(apps.size, []),
+  }
+
+  for app, fibers in apps {
+    for steps in fibers { model.spawn(app, Script { steps }) }
+  }
+
+  var now = 0
+  while not (model.line.is_empty() and model.asleep.is_empty()) {
+    model.tick(now)
+    now += 1
+  }
+
+  model
+}
+
+fn TimeSharing.tick(edit self, now: Int) {
+  if @line.is_empty() { @since = now }
+  for (_, task) in @asleep.filter(((wakes_at, _)) => wakes_at == now) { @enqueue(task) }
+  @asleep.retain(((wakes_at, _)) => wakes_at > now)
+  if @line.size > 1 and now - @since >= @quantum {
+    @line.push(@line.remove(0))
+    @since = now
+  }
+
+  while @line.first() is some(app) {
+    if @queues[app].is_empty() {
+      @line.remove(0)
+      @since = now
+    } else if @queues[app][0].ticks_left == 0 {
+      @advance(@queues[app].remove(0), now)
+    } else {
+      @queues[app][0].ticks_left -= 1
+      return
+    }
+  }
+}
+
+// Ends a task's step, or else begins its next one.
+fn TimeSharing.advance(edit self, take task: Task, now: Int) {
+  if task.step.take() is some(ended) {
+    if ended is :yield { return @enqueue(task) }
+    if ended is :exit { return @finished[task.app].push((task.number, now)) }
+    if ended is :spawn(script) { @spawn(task.app, script) }
+  }
+
+  step = if task.script.steps.is_empty() { :exit } else { task.script.steps.remove(0) }
+  task.ticks_left = match step {
+    :block(ticks) => return @asleep.push((now + ticks, task))
+    :compute(ticks) | :critical(ticks) => ticks
+    :spawn(_) | :yield | :exit => @switch_ticks
+  }
+
+  @queues[task.app].insert(0, Task { ..task, step })
+}
+
+fn TimeSharing.spawn(edit self, app: Int, script: Script) {
+  @enqueue(Task { app, number: @spawned[app], script })
+  @spawned[app] += 1
+}
+
+fn TimeSharing.enqueue(edit self, task: Task) {
+  @queues[task.app].push(task)
+  @line.push_unique(task.app)
+}
+
+test "apps that share one core run as plain time sharing would" (seed: u64) {
+  var rng = random.new(seed)
+  (quantum, switch_ticks) = (1 + rng.below(12), 1 + rng.below(3))
+  apps =
+    List.filled_by(1 + rng.below(4), _ => List.filled_by(rng.below(4), _ => random_steps(edit rng)))
+  var machine = machine_with(1, apps, quantum, switch_ticks)
+  machine.run(follow)
+  events = machine.take_events()
+  expect List.filled_by(apps.size, app => exits(events, AppId(app)))
+    == time_sharing(apps, quantum, switch_ticks).finished
+}
+
+test "with a core for every fiber, no step waits for another fiber's" (seed: u64) {
+  var rng = random.new(seed)
+  apps = List.filled_by(1 + rng.below(4), _ => List.filled_by(1 + rng.below(4), _ => {
+    List.filled_by(rng.below(8), _ => {
+      if rng.chance(0.5) {
+        Step<Script>.compute(1 + rng.below(9))
+      } else {
+        :block(1 + rng.below(9))
+      }
+    })
+  }))
+
+  // Each fiber's last step outlasts the test, so that nothing needs the lock.
+  endless = apps.map(fibers => fibers.map(steps => steps + [:compute(1000)]))
+  var machine = machine_with(apps.sum(fibers => fibers.size), endless, 1 + rng.below(8)), turns = 0
+  machine.run_until(100, (edit script, turn) => {
+    expect turn.now == script.steps[..script.done].sum(step => match step {
+      :compute(ticks) | :block(ticks) => Int(ticks)
+      else => 0
+    })
+
+    turns += 1
+    follow(edit script, turn)
+  })
+
+  expect turns == endless.sum(fibers => fibers.sum(steps => steps.size))
 }
