@@ -1,6 +1,8 @@
 // A priority queue of small whole numbers, such as cores or apps, whose ranks can change. It's a
 // binary heap with a table of positions, so a change takes logarithmic time and hashes nothing.
 
+must only panic explicitly
+
 // The lowest major comes first, and minor breaks ties.
 pub data Entry { key: Size, major: u64, minor: Int }
 
@@ -31,7 +33,6 @@ pub fn Ranking.first(self) -> Entry? {
 }
 
 pub fn Ranking.get(self, key: Size) -> Entry? {
-  claim never panics
   claim result == @entry(key)
   claim if result is some(entry) { entry.key == key }
 
@@ -40,7 +41,6 @@ pub fn Ranking.get(self, key: Size) -> Entry? {
 
 // Adds an entry, or replaces the one that has the same key.
 pub fn Ranking.put(edit self, entry: Entry) {
-  claim never panics
   claim every key: Size {
     @entry(key) == if key == entry.key { entry } else { (old self).entry(key) }
   }
@@ -52,14 +52,13 @@ pub fn Ranking.put(edit self, entry: Entry) {
 }
 
 pub fn Ranking.remove(edit self, key: Size) {
-  claim never panics
   claim every other: Size {
     @entry(other) == if other == key { none } else { (old self).entry(other) }
   }
 
   at = @position(key) else return
   @positions[key] = none
-  last = @heap.pop() else panic("a key with a position is in the heap")
+  last = @heap.pop() else never
   if at < @heap.size { settle(edit @heap, edit @positions, at, last) }
 }
 
@@ -73,7 +72,6 @@ fn Ranking.position(self, key: Size) -> Size? { try @positions.get(key) }
 // Moves a hole up or down the heap until the entry belongs there, and then fills it.
 fn settle(edit heap: List<Entry>, edit positions: List<Size?>, start: Size, entry: Entry) {
   proved require has_hole(heap, positions, start, entry.key)
-  claim never panics
   claim is_indexed(heap, positions) and is_ordered(heap)
   claim every key: Size {
     lookup(heap, positions, key)
