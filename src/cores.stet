@@ -3,6 +3,8 @@
 // A context that stops keeps nothing, so it goes straight back to the pool. That's why the pool's
 // size depends on the cores alone, however many fibers are blocked.
 
+must only panic explicitly
+
 import ./ids { AppId, Context, Core, CoreCount }
 
 pub data Grant { app: AppId, context: Context }
@@ -52,10 +54,10 @@ pub fn Cores.grant(edit self, core: Core, app: AppId) -> Context {
   require core < @grants.size and @grants[core] is none
   claim never panics
   claim result < @seats.size and (old @seats)[result] is none
-  claim @grants[core] == Grant { app, context: result }
+  claim result == (old self).next_context() and @grants[core] == Grant { app, context: result }
   claim only_changed(core, old @grants, @grants)
 
-  context = @pool.pop_front() else panic("there are more contexts than cores")
+  context = @pool.pop_front() else never
   @seats[context] = Seat { app, core }
   @grants[core] = Grant { app, context }
   context
@@ -66,9 +68,10 @@ pub fn Cores.revoke(edit self, core: Core) -> Grant {
   require core < @grants.size and @grants[core] is not none
   claim never panics
   claim (old @grants)[core] == result and @grants[core] is none
+  claim @next_context() is some(next) and (old @seats).get(next) is some(none)
   claim only_changed(core, old @grants, @grants)
 
-  grant = @grants[core] else panic("the core is granted")
+  grant = @grants[core] else never
   @grants[core] = none
   @seats[grant.context] = none
   @pool.push_back(grant.context)
@@ -83,8 +86,8 @@ pub fn Cores.refresh(edit self, core: Core) -> Context {
   claim @grants[core]?.context == result and @grants[core]?.app == (old @grants)[core]?.app
   claim only_changed(core, old @grants, @grants)
 
-  Grant { app, context: stopped } = @grants[core] else panic("the core is granted")
-  context = @pool.pop_front() else panic("there are more contexts than cores")
+  Grant { app, context: stopped } = @grants[core] else never
+  context = @pool.pop_front() else never
   @seats[stopped] = none
   @seats[context] = Seat { app, core }
   @grants[core] = Grant { app, context }
@@ -99,6 +102,8 @@ pub fn Cores.running_contexts(self, app: AppId) -> Int {
 
   @seats.count(seat => seat?.app == app)
 }
+
+pub spec fn Cores.next_context(self) -> Context? { @pool.items().first() }
 
 spec fn only_changed(core: Int, before: [Grant?], after: [Grant?]) -> Bool {
   after.size == before.size

@@ -1,5 +1,7 @@
 // What the kernel tells an app, and the record of all that happens on a machine.
 
+must only panic explicitly
+
 import ./ids { AppId, Context, Core, FiberId, Time }
 import ./processors { Registers }
 
@@ -9,6 +11,36 @@ pub type Notice =
   | blocked(FiberId)
   | woke(FiberId)
   | preempted(Registers)
+
+// These count the notices of each kind about one core or fiber.
+pub spec fn gains(notices: [Notice], core: Core) -> Int {
+  notices.count(notice => notice == :gained_core(core))
+}
+
+pub spec fn losses(notices: [Notice], core: Core) -> Int {
+  notices.count(notice => notice == :lost_core(core))
+}
+
+pub spec fn blocks(notices: [Notice], fiber: FiberId) -> Int {
+  notices.count(notice => notice == :blocked(fiber))
+}
+
+pub spec fn wakes(notices: [Notice], fiber: FiberId) -> Int {
+  notices.count(notice => notice == :woke(fiber))
+}
+
+pub spec fn preemptions(notices: [Notice], fiber: FiberId) -> Int {
+  notices.count(notice => notice is :preempted(saved) and saved.fiber == fiber)
+}
+
+// Whether a notice names no fiber of another app's.
+pub spec fn is_for(notice: Notice, app: AppId) -> Bool {
+  match notice {
+    :gained_core(_) | :lost_core(_) => true
+    :blocked(fiber) | :woke(fiber) => fiber.app == app
+    :preempted(saved) => saved.fiber.app == app
+  }
+}
 
 // A fresh context that starts on a core, with all that its app hasn't yet been told, oldest first.
 // `granted` is how many cores the app now has.

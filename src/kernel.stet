@@ -1,9 +1,11 @@
 // The kernel: it grants cores, serves blocking calls, and tells each app what happened by upcalls.
 // It knows nothing of an app's ready queue or its lock.
 
+must only panic explicitly
+
 import ./allocator { Allocator, Move }
 import ./cores { Cores }
-import ./events { Notice, Upcall }
+import ./events { Notice, Upcall, blocks, gains, is_for, losses, preemptions, wakes }
 import ./ids { AppId, Context, Core, CoreCount, Deadline, FiberId, Ticks, deadline, earlier }
 import ./world { World }
 
@@ -21,22 +23,49 @@ pub type Kernel {
 }
 
 pub fn Kernel.new(cores: CoreCount, quantum: Ticks) -> Kernel {
+  claim result.is_valid() and result.app_count() == 0 and result.cores.grants.size == cores
+  claim every core: Core { result.owner(core) is none }
+
   Kernel { cores: Cores.new(cores), allocator: Allocator.new(cores, quantum) }
 }
 
 pub fn Kernel.add_app(edit self) -> AppId {
+  proved require @is_valid()
+  claim @is_valid() and Int(result) == (old self).app_count() and @app_count() == Int(result) + 1
+  claim @untold(result) == [] and @demand(result) == 0
+  claim every core: Core {
+    @owner(core) == (old self).owner(core) and @owner(core) != result
+  }
+
+  claim every fiber: FiberId { fiber.app != result or @asleep(fiber) == 0 }
+  claim @only_served(old self, result)
+
   @pending.push([])
   @allocator.add_app()
 }
 
 // A system call: the app can use this many cores in all.
 pub fn Kernel.request(edit self, edit world: World, app: AppId, wanted: Size) {
+  proved require @is_valid() and @has_app(app)
+  claim @is_valid() and @app_count() == (old self).app_count() and @only_served(old self, app)
+  claim @demand(app) == max((old self).demand(app), wanted)
+
   world.record(app, :requested(wanted))
   @allocator.request(app, wanted)
 }
 
 // A system call: the context on this core has nothing to run. Returns how many cores its app keeps.
 pub fn Kernel.release(edit self, edit world: World, core: Core) -> Size {
+  proved require @controls(world) and world.processors.fiber(core) is none
+  proved require @owner(core) is some(app) and @untold(app) == []
+  claim @controls(world) and @app_count() == (old self).app_count()
+  claim (old self).owner(core) is some(app)
+    and @only_served(old self, app)
+    and @demand(app) == result
+  claim every other: Core {
+    @owner(other) == if other == core { none } else { (old self).owner(other) }
+  }
+
   grant = @cores.revoke(core)
   world.record(grant.app, :released(core))
   world.record(grant.app, :recycled(grant.context))
@@ -46,7 +75,23 @@ pub fn Kernel.release(edit self, edit world: World, core: Core) -> Size {
 
 // A system call: the fiber on this core blocks. Its app keeps the core, and gets an upcall on it.
 pub fn Kernel.block(edit self, edit world: World, core: Core, ticks: Ticks) -> Upcall {
-  registers = world.processors.halt(core, world.now) else panic("only a fiber can block")
+  proved require @controls(world)
+  proved require world.processors.fiber(core) is some(fiber) and @untold(fiber.app) == []
+  claim @controls(world)
+    and @app_count() == (old self).app_count()
+    and @only_served(old self, result.app)
+  claim world.processors.only_changed(old world.processors, core)
+  claim result.core == core and @is_fresh(old self, world, result)
+  claim @demand(result.app) == (old self).demand(result.app)
+  claim every other: Core { @owner(other) == (old self).owner(other) }
+  claim (old world).processors.fiber(core) is some(fiber)
+    and result.app == fiber.app
+    and result.notices == [:blocked(fiber)]
+    and every other: FiberId {
+      @asleep(other) == (old self).asleep(other) + Int(other == fiber)
+    }
+
+  registers = world.processors.halt(core, world.now) else never
   fiber = registers.fiber
   @calls_made += 1
   @calls.push(
@@ -60,18 +105,42 @@ pub fn Kernel.block(edit self, edit world: World, core: Core, ticks: Ticks) -> U
 
 // Returns when the kernel next has work to do, once `next_upcall` has returned none.
 pub fn Kernel.next_deadline(self) -> Deadline? {
+  proved require @is_valid()
+  claim if result is none {
+    every fiber: FiberId { @asleep(fiber) == 0 }
+  }
+
   earlier(@calls.peek()?.ends, @allocator.next_deadline())
 }
 
 // Does the work that's due, as far as its next upcall. Call this until it returns none before any
 // fiber runs, since until then an app may be wrong about which of its fibers are running.
 pub fn Kernel.next_upcall(edit self, edit world: World) -> Upcall? {
+  proved require @controls(world)
+  claim @controls(world) and @app_count() == (old self).app_count()
+  claim @has_reported(world, old self, old world, result)
+  claim if result is some(upcall) {
+    @is_fresh(old self, world, upcall)
+  } else {
+    @is_quiet(world.now)
+  }
+
   @wake_fibers(edit world)
 
   // Moves come first, because a new core carries its app's notices without interrupting another.
-  if @allocator.next_move(world.now) is some(move) { return @move_core(edit world, move) }
+  @move_core(edit world) else @interrupt(edit world)
+}
+
+// Takes over one core of the next app that has notices, in order to tell it.
+fn Kernel.interrupt(edit self, edit world: World) -> Upcall? {
+  proved require @controls(world)
+  claim @controls(world) and @app_count() == (old self).app_count()
+  claim @has_reported(world, old self, old world, result)
+  claim if result is some(upcall) { @is_fresh(old self, world, upcall) } else { @has_told_all() }
 
   while @uninformed.pop_front() is some(app) {
+    invariant @is_valid()
+
     if @pending[Int(app)].is_empty() { continue }
 
     // An app with no core is told when it next gets one.
@@ -84,8 +153,17 @@ pub fn Kernel.next_upcall(edit self, edit world: World) -> Upcall? {
 }
 
 fn Kernel.wake_fibers(edit self, edit world: World) {
+  proved require @is_valid()
+  claim @is_valid() and @app_count() == (old self).app_count()
+  claim @has_reported(world, old self, old world, none)
+  claim if @calls.peek() is some(call) { call.ends > world.now }
+
   while @calls.peek()?.ends is some(ends) and ends <= u64(world.now) {
-    call = @calls.pop(ends_first) else panic("the heap has a first call")
+    invariant @is_valid() and @app_count() == (old self).app_count()
+    invariant @has_reported(world, old self, old world, none)
+    decreases @calls.size
+
+    call = @calls.pop(ends_first) else never
     app = call.fiber.app
     world.record(app, :woke(call.fiber))
     @post(app, :woke(call.fiber))
@@ -95,8 +173,20 @@ fn Kernel.wake_fibers(edit self, edit world: World) {
   }
 }
 
-fn Kernel.move_core(edit self, edit world: World, move: Move) -> Upcall {
-  Move { core, from, to } = move
+// Moves one core to another app, if a move is due.
+fn Kernel.move_core(edit self, edit world: World) -> Upcall? {
+  proved require @controls(world)
+  claim @controls(world) and @app_count() == (old self).app_count()
+  claim @has_reported(world, old self, old world, result)
+  claim if result is some(upcall) {
+    @is_fresh(old self, world, upcall)
+  } else {
+    identical(self, old self)
+      and @allocator.is_fair()
+      and if @allocator.next_deadline() is some(next) { next > world.now }
+  }
+
+  Move { core, from, to } = try @allocator.next_move(world.now)
   if from is some(loser) {
     @preempt(edit world, core)
     grant = @cores.revoke(core)
@@ -105,14 +195,27 @@ fn Kernel.move_core(edit self, edit world: World, move: Move) -> Upcall {
     @post(loser, :lost_core(core))
   }
 
+  prove @reported_cores(old self, none)
+  spec freed = self
   context = @cores.grant(core, to)
   world.record(to, :granted(core))
   @post(to, :gained_core(core))
+  prove @reported_cores(freed, none)
+  prove @reported_cores(old self, none)
   @deliver(edit world, to, core, context)
 }
 
 // Halts a core. If its context was between fibers, there's nothing to tell the app.
 fn Kernel.preempt(edit self, edit world: World, core: Core) {
+  proved require @has_notices()
+    and core < world.processors.fibers.size
+    and world.processors.is_on_time(world.now)
+  proved require if world.processors.fiber(core) is some(fiber) { @has_app(fiber.app) }
+  claim @has_notices() and @keeps_line(old self)
+  claim world.processors.only_changed(old world.processors, core)
+  claim world.processors.fiber(core) is none and world.processors.ends(core) is none
+  claim @reported_fibers(world, old self, old world, none) and @reported_cores(old self, none)
+
   registers = world.processors.halt(core, world.now) else return
   world.record(registers.fiber.app, :preempted(registers.fiber))
   @post(registers.fiber.app, :preempted(registers))
@@ -120,13 +223,23 @@ fn Kernel.preempt(edit self, edit world: World, core: Core) {
 
 // Makes an upcall on a halted core that its app keeps.
 fn Kernel.upcall_in_place(edit self, edit world: World, core: Core) -> Upcall {
-  stopped = @cores.grants[core] else panic("the core is granted")
+  proved require @has_notices()
+    and @owner(core) is some(app)
+    and @has_app(app)
+    and @allocator.has_app(app)
+
+  stopped = @cores.grants[core] else never
   context = @cores.refresh(core)
   world.record(stopped.app, :recycled(stopped.context))
   @deliver(edit world, stopped.app, core, context)
 }
 
 fn Kernel.post(edit self, app: AppId, notice: Notice) {
+  proved require @has_notices() and @has_app(app) and is_for(notice, app)
+  claim @has_notices() and @keeps_line(old self)
+  claim @untold(app) == (old self).untold(app) + [notice]
+  claim every other: AppId { other == app or @untold(other) == (old self).untold(other) }
+
   edit notices = @pending[Int(app)]
   if notices.is_empty() { @uninformed.push_back(app) }
   notices.push(notice)
@@ -139,6 +252,12 @@ fn Kernel.deliver(
   core: Core,
   context: Context,
 ) -> Upcall {
+  proved require @has_notices() and @has_app(app) and @allocator.has_app(app)
+  claim @has_notices() and @keeps_line(old self) and @untold(app) == []
+  claim result.app == app and result.core == core and result.context == context
+  claim result.granted == @allocator.held(app)
+  claim every other: AppId { @news(other, result) == (old self).untold(other) }
+
   notices = replace(edit @pending[Int(app)], [])
   upcall = Upcall { app, core, context, granted: @allocator.cores_of(app).size, notices }
   world.record(app, :upcall(upcall))
@@ -146,3 +265,172 @@ fn Kernel.deliver(
 }
 
 fn ends_first(a: BlockedCall, b: BlockedCall) -> Bool { (a.ends, a.number) < (b.ends, b.number) }
+
+pub spec fn Kernel.app_count(self) -> Int { @pending.size }
+
+pub spec fn Kernel.has_app(self, app: AppId) -> Bool { Int(app) < @pending.size }
+
+pub spec fn Kernel.owner(self, core: Core) -> AppId? {
+  if core < @cores.grants.size { @cores.grants[core]?.app } else { none }
+}
+
+pub spec fn Kernel.demand(self, app: AppId) -> Int { @allocator.demand(app) }
+
+// How many of the blocking calls under way are a fiber's.
+pub spec fn Kernel.asleep(self, fiber: FiberId) -> Int {
+  @calls.items().count(call => call.fiber == fiber)
+}
+
+pub spec fn Kernel.untold(self, app: AppId) -> [Notice] {
+  if Int(app) < @pending.size { @pending[Int(app)] } else { [] }
+}
+
+// What an app has yet to act on, while an upcall may be on its way.
+pub spec fn Kernel.news(self, app: AppId, upcall: Upcall?) -> [Notice] {
+  if upcall is some(sent) and sent.app == app { sent.notices } else { @untold(app) }
+}
+
+// Whether each wake, preemption and change of cores since `before` has added exactly one notice,
+// no notice has been lost or made up, and only the upcall's core has been disturbed.
+pub spec fn Kernel.has_reported(
+  self,
+  world: World,
+  before: Kernel,
+  was: World,
+  upcall: Upcall?,
+) -> Bool {
+  @reported_fibers(world, before, was, upcall)
+    and @reported_cores(before, upcall)
+    and (every app: AppId { @demand(app) >= before.demand(app) })
+    and every core: Core {
+      upcall?.core == core
+        or (@owner(core) == before.owner(core)
+          and world.processors.fiber(core) == was.processors.fiber(core)
+          and world.processors.ends(core) == was.processors.ends(core))
+    }
+}
+
+spec fn Kernel.reported_fibers(
+  self,
+  world: World,
+  before: Kernel,
+  was: World,
+  upcall: Upcall?,
+) -> Bool {
+  every fiber: FiberId {
+    (news, old_news) = (@news(fiber.app, upcall), before.untold(fiber.app))
+    woken = before.asleep(fiber) - @asleep(fiber)
+    halted = was.processors.copies(fiber) - world.processors.copies(fiber)
+    wakes(news, fiber) == wakes(old_news, fiber) + woken
+      and preemptions(news, fiber) == preemptions(old_news, fiber) + halted
+      and blocks(news, fiber) == blocks(old_news, fiber)
+  }
+}
+
+spec fn Kernel.reported_cores(self, before: Kernel, upcall: Upcall?) -> Bool {
+  every app: AppId {
+    every core: Core {
+      (news, old_news) = (@news(app, upcall), before.untold(app))
+      (had, has) = (before.owner(core) == app, @owner(core) == app)
+      gains(news, core) == gains(old_news, core) + Int(has and not had)
+        and losses(news, core) == losses(old_news, core) + Int(had and not has)
+    }
+  }
+}
+
+// Whether an upcall has a halted core of its app's, a context that wasn't running, and all the
+// news.
+pub spec fn Kernel.is_fresh(self, before: Kernel, world: World, upcall: Upcall) -> Bool {
+  @can_start(world, upcall)
+    and @cores.grants[upcall.core]?.context == upcall.context
+    and before.cores.seats.get(upcall.context) is some(none)
+    and upcall.granted == @cores.granted_cores(upcall.app)
+}
+
+pub spec fn Kernel.can_start(self, world: World, upcall: Upcall) -> Bool {
+  @owner(upcall.core) == upcall.app
+    and @has_app(upcall.app)
+    and world.processors.fiber(upcall.core) is none
+    and world.processors.ends(upcall.core) is none
+    and @untold(upcall.app) == []
+    and (every notice in upcall.notices { is_for(notice, upcall.app) })
+    and upcall.granted <= @demand(upcall.app)
+}
+
+// Whether the kernel has nothing left to do at this time.
+pub spec fn Kernel.is_quiet(self, now: Int) -> Bool {
+  @is_valid()
+    and @has_told_all()
+    and @allocator.is_fair()
+    and if @next_deadline() is some(next) { next > now }
+}
+
+// Whether every app that has a core has been told everything.
+pub spec fn Kernel.has_told_all(self) -> Bool {
+  every core: Core {
+    if @owner(core) is some(app) { @untold(app) == [] }
+  }
+}
+
+// Whether the other apps are as they were, and nobody has any more to be told.
+pub spec fn Kernel.only_served(self, before: Kernel, app: AppId) -> Bool {
+  @cores.grants.size == before.cores.grants.size
+    and (every other: AppId {
+      @untold(other) == before.untold(other)
+        and (other == app or @demand(other) == before.demand(other))
+    })
+    and (every fiber: FiberId { fiber.app == app or @asleep(fiber) == before.asleep(fiber) })
+    and every core: Core {
+      @owner(core) == before.owner(core) or (before.owner(core) == app and @owner(core) is none)
+    }
+}
+
+// Whether the kernel is valid, and each core only executes a fiber of the app that it's granted to.
+pub spec fn Kernel.controls(self, world: World) -> Bool {
+  @is_valid()
+    and world.processors.fibers.size == @cores.grants.size
+    and world.processors.is_on_time(world.now)
+    and every core: Core {
+      if world.processors.fiber(core) is some(fiber) { @owner(core) == fiber.app }
+    }
+}
+
+pub spec fn Kernel.is_valid(self) -> Bool {
+  @has_tables()
+    and @has_notices()
+    and (every app: AppId { @allocator.held(app) == 0 or @is_in_line(app) })
+    // A block is reported at once, and an app with a wake to hear of is in line for a core.
+    and every fiber: FiberId {
+      blocks(@untold(fiber.app), fiber) == 0
+        and (wakes(@untold(fiber.app), fiber) == 0 or @demand(fiber.app) > 0)
+    }
+}
+
+// Whether the allocator's lists have just the cores that are granted, and all is for known apps.
+spec fn Kernel.has_tables(self) -> Bool {
+  @allocator.is_valid()
+    and @allocator.app_count() == @pending.size
+    and @allocator.owners.size == @cores.grants.size
+    and (every core, grant in @cores.grants { grant?.app == @allocator.owners[core] })
+    and (every app: AppId {
+      @allocator.held(app) == @cores.grants.count(grant => grant?.app == app)
+    })
+    and every call in @calls.items() { @has_app(call.fiber.app) }
+}
+
+spec fn Kernel.has_notices(self) -> Bool {
+  (every app in @uninformed.items() { @has_app(app) }) and every app: AppId {
+    every notice in @untold(app) { is_for(notice, app) }
+  }
+}
+
+// Whether an app is in line to be told all that it has to be.
+spec fn Kernel.is_in_line(self, app: AppId) -> Bool {
+  @untold(app) == [] or @uninformed.items().has(app)
+}
+
+spec fn Kernel.keeps_line(self, before: Kernel) -> Bool {
+  @app_count() == before.app_count() and every app: AppId {
+    if before.is_in_line(app) { @is_in_line(app) }
+  }
+}

@@ -92,6 +92,9 @@ pub fn Processors.first_due(self, now: Time) -> (Core, FiberId)? {
 
 pub spec fn Processors.fiber(self, core: Core) -> FiberId? { @fibers.get(core) else none }
 
+// How many cores have a fiber on them.
+pub spec fn Processors.copies(self, fiber: FiberId) -> Int { @fibers.count(each => each == fiber) }
+
 // When a core's work ends. It's none if the core is halted or spinning.
 pub spec fn Processors.ends(self, core: Core) -> Deadline? { @timers.entry(core)?.major }
 
@@ -103,7 +106,12 @@ pub spec fn Processors.is_on_time(self, now: Time) -> Bool {
 }
 
 pub spec fn Processors.only_changed(self, before: Processors, core: Core) -> Bool {
-  @fibers.size == before.fibers.size and every other: Core {
-    other == core or (@fiber(other) == before.fiber(other) and @ends(other) == before.ends(other))
-  }
+  @fibers.size == before.fibers.size
+    and (every other: Core {
+      other == core or (@fiber(other) == before.fiber(other) and @ends(other) == before.ends(other))
+    })
+    and every fiber: FiberId {
+      @copies(fiber) - Int(@fiber(core) == fiber)
+        == before.copies(fiber) - Int(before.fiber(core) == fiber)
+    }
 }
