@@ -3,6 +3,8 @@
 // An upcall can come while the lock is held. So a fiber that becomes runnable first goes in an
 // inbox, which needs no lock, and is admitted to the ready queue once the lock is free.
 
+must only panic explicitly
+
 import ./ids { Core, Slot }
 
 pub type Place =
@@ -40,12 +42,13 @@ pub type Scheduler {
   claim @runnable == @places.count(place => place is not :vacant and place is not :blocked)
   // The lock's holder is never left in a queue, where it would wait for its own lock.
   claim if @holder is some(slot) { @place(slot) is :running(_) }
-  // Until a section ends, nothing else gets the lock or touches the ready queue.
-  claim every pub method except [unlock] {
-    if old @holder is not none {
-      @holder == old @holder and @ready.items() == old @ready.items()
-    }
+  // A fiber is in line for the lock at most once, and only while it's runnable and doesn't have it.
+  claim every slot: Slot {
+    copies(@waiters.items(), slot)
+      <= Int(@place(slot) is not :vacant and @place(slot) is not :blocked and @holder != slot)
   }
+  // Until a section ends, nothing else gets the lock or touches the ready queue.
+  claim every pub method except [unlock] { @keeps_section(old self) }
   // Only a wake gets a blocked fiber going again.
   claim every pub method except [wake] {
     every slot: Slot {
@@ -57,6 +60,8 @@ pub fn Scheduler.new() -> Scheduler { Scheduler {} }
 
 pub fn Scheduler.spawn(edit self) -> Slot {
   claim (old self).place(result) is :vacant and @only_moved(old self, result, :arriving)
+  claim result <= old @places.size and @places.size == max(old @places.size, result + 1)
+  claim @runnable == old @runnable + 1
 
   slot = @vacancies.pop() else {
     @places.push(:vacant)
@@ -71,6 +76,7 @@ pub fn Scheduler.spawn(edit self) -> Slot {
 
 pub fn Scheduler.block(edit self, slot: Slot) {
   require @is_running(slot) and @holder != slot
+  proved require not @is_waiting(slot)
   claim @only_moved(old self, slot, :blocked)
 
   @places[slot] = :blocked
@@ -113,6 +119,17 @@ pub fn Scheduler.admit(edit self) -> Slot? {
     @places == old @places
   }
 
+  claim if result is some(slot) {
+    (old self).place(slot) is :arriving | :preempted
+      and @inbox.items() == (old @inbox.items())[1..]
+      and @ready.items()
+        == if (old self).place(slot) is :preempted {
+          [slot] + old @ready.items()
+        } else {
+          old @ready.items() + [slot]
+        }
+  }
+
   if @holder is not none { return none }
   slot = try @inbox.pop_front()
   if @places[slot] is :preempted { @ready.push_front(slot) } else { @ready.push_back(slot) }
@@ -129,6 +146,10 @@ pub fn Scheduler.dispatch(edit self, core: Core) -> Slot? {
     @places == old @places
   }
 
+  claim if result is some(slot) {
+    (old self).place(slot) is :ready and @ready.items() == (old @ready.items())[1..]
+  }
+
   if @holder is not none { return none }
   slot = try @ready.pop_front()
   @places[slot] = :running(core)
@@ -137,12 +158,35 @@ pub fn Scheduler.dispatch(edit self, core: Core) -> Slot? {
 
 pub fn Scheduler.ask_for_lock(edit self, slot: Slot) {
   require @is_running(slot) and @holder != slot
+  proved require not @is_waiting(slot)
+  claim @waiters.items() == old @waiters.items() + [slot]
+  claim every other: Slot {
+    @is_waiting(other) == (other == slot or (old self).is_waiting(other))
+  }
 
   @waiters.push_back(slot)
 }
 
 // If the lock is free, gives it to the running fiber that has waited longest, and returns that.
 pub fn Scheduler.pass_lock(edit self) -> (Slot, Core)? {
+  claim if result is some((slot, core)) {
+    old @holder is none
+      and @holder == slot
+      and @place(slot) == :running(core)
+      and (old self).is_waiting(slot)
+      and every other: Slot {
+        @is_waiting(other) == (other != slot and (old self).is_waiting(other))
+      }
+  } else {
+    identical(self, old self) and (@holder is not none or not @has_spinner())
+  }
+
+  claim if result is some((slot, _)) {
+    (old @waiters.items()).find_where(each => @place(each) is :running(_)) is some(at)
+      and (old @waiters.items())[at] == slot
+      and @waiters.items() == (old @waiters.items()).without(at)
+  }
+
   if @holder is not none { return none }
   for at in 0..@waiters.size {
     slot = @waiters[at]
@@ -185,10 +229,28 @@ pub fn Scheduler.is_running(self, slot: Slot) -> Bool {
   slot < @places.size and @places[slot] is :running(_)
 }
 
-spec fn Scheduler.place(self, slot: Slot) -> Place { @places.get(slot) else :vacant }
+pub spec fn Scheduler.place(self, slot: Slot) -> Place { @places.get(slot) else :vacant }
+
+pub spec fn Scheduler.is_waiting(self, slot: Slot) -> Bool { copies(@waiters.items(), slot) > 0 }
+
+// Whether a fiber is using a core to wait for the lock.
+pub spec fn Scheduler.has_spinner(self) -> Bool {
+  any slot: Slot { @is_waiting(slot) and @place(slot) is :running(_) }
+}
+
+pub spec fn Scheduler.inbox_size(self) -> Int { @inbox.size }
+
+pub spec fn Scheduler.ready_size(self) -> Int { @ready.size }
+
+// Whether a section that was under way still is, and the ready queue is as it was.
+pub spec fn Scheduler.keeps_section(self, before: Scheduler) -> Bool {
+  if before.holder is not none {
+    @holder == before.holder and @ready.items() == before.ready.items()
+  }
+}
 
 // Whether one fiber is now at a given place, and all the others are where they were.
-spec fn Scheduler.only_moved(self, before: Scheduler, slot: Slot, to: Place) -> Bool {
+pub spec fn Scheduler.only_moved(self, before: Scheduler, slot: Slot, to: Place) -> Bool {
   @place(slot) == to and every other: Slot { other == slot or @place(other) == before.place(other) }
 }
 
