@@ -1,9 +1,12 @@
 // An app's runtime: it handles upcalls, carries out its fibers' steps, and keeps its cores busy.
 
-import ./events { Upcall }
-import ./ids { AppId, Core, CoreCount, FiberId, Slot, Ticks, Time, fiber_id }
+must only panic explicitly
+
+import ./events { Notice, Upcall, blocks, counts_after, is_for, losses, preemptions, wakes }
+import ./ids { AppId, Core, CoreCount, FiberId, Slot, Ticks, Time, deadline, fiber_id }
 import ./kernel { Kernel }
-import ./scheduler { Ending, Scheduler }
+import ./processors { Processors }
+import ./scheduler { Ending, Place, Scheduler }
 import ./world { World }
 
 // What a fiber does next. Every step takes time, so a fiber that polls can't stop the clock.
@@ -33,10 +36,10 @@ type Fiber<State: Owned> {
 }
 
 pub type App<State: Owned> {
-  id: AppId,
-  machine_cores: CoreCount,
+  pub readonly id: AppId,
+  pub readonly machine_cores: CoreCount,
   switch_ticks: Ticks,
-  scheduler: Scheduler = Scheduler.new(),
+  pub readonly scheduler: Scheduler = Scheduler.new(),
   // By slot.
   fibers: List<Fiber<State>?> = [],
   spawned: Size = 0,
@@ -46,6 +49,10 @@ pub type App<State: Owned> {
   // The kernel knows that the app can use at least this many cores.
   asked: Size = 0,
 }
+  // Until a section ends, nothing else gets the lock or touches the ready queue.
+  claim every method except [end_section, unlock, state, fiber] {
+    @scheduler.keeps_section(old @scheduler)
+  }
 
 pub fn App.new(id: AppId, machine_cores: CoreCount, switch_ticks: Ticks) -> App<State> {
   App { id, machine_cores, switch_ticks }
@@ -53,26 +60,45 @@ pub fn App.new(id: AppId, machine_cores: CoreCount, switch_ticks: Ticks) -> App<
 
 // Adds a fiber from outside the app, which may have no core to run its scheduler on.
 pub fn App.spawn(edit self, edit kernel: Kernel, edit world: World, take state: State) -> FiberId {
-  id = @add_fiber(edit world, state)
+  proved require kernel.controls(world) and @is_settled(kernel, world.processors)
+  claim kernel.controls(world) and @is_settled(kernel, world.processors)
+  claim kernel.only_served(old kernel, @id)
+  claim @live_fibers == old @live_fibers + 1
+
+  id = @add_fiber(edit world, state, proof_only(kernel))
   @ask_for_cores(edit kernel, edit world)
   id
 }
 
 pub fn App.handle_upcall(edit self, edit kernel: Kernel, edit world: World, upcall: Upcall) {
+  proved require kernel.controls(world) and kernel.can_start(world, upcall) and upcall.app == @id
+  proved require @agrees(kernel, world.processors, upcall.notices, upcall.core)
+  claim kernel.controls(world) and @is_settled(kernel, world.processors)
+  claim kernel.only_served(old kernel, @id) and world.processors.only_ran(old world.processors, @id)
+
+  // The fibers that it's told of go to the ready queue at once, unless the lock is held.
+  claim old @scheduler.holder is not none or @scheduler.inbox_size() == 0
+
   var is_recovering = false
-  for notice in upcall.notices {
-    match notice {
-      :gained_core(_) => @asked = max(@asked, upcall.granted)
-      :lost_core(core) => @forget_idle(core)
-      :blocked(fiber) => @scheduler.block(fiber.slot)
-      :woke(fiber) => @scheduler.wake(fiber.slot)
-      :preempted(saved) => if @scheduler.preempt(saved.fiber.slot, upcall.core) {
-        is_recovering = true
-        world.record(@id, :recovered(saved.fiber, upcall.core))
-        world.processors.execute(upcall.core, saved.fiber, world.now, saved.ticks_left)
-      } else {
-        @fiber(saved.fiber.slot).ticks_left = saved.ticks_left
-      }
+  for at, notice in upcall.notices {
+    invariant kernel.controls(world) and world.processors.only_ran(old world.processors, @id)
+    invariant @agrees(kernel, world.processors, upcall.notices[at..], upcall.core)
+    invariant @scheduler.keeps_section(old @scheduler)
+      and @scheduler.holder == old @scheduler.holder
+    invariant if world.processors.fiber(upcall.core) is some(fiber) {
+      is_recovering and @scheduler.holder == fiber.slot
+    } else {
+      not is_recovering
+    }
+
+    if @act_on(
+      edit world,
+      upcall,
+      notice,
+      proof_only(kernel),
+      proof_only(upcall.notices[at + 1..]),
+    ) {
+      is_recovering = true
     }
   }
 
@@ -82,7 +108,80 @@ pub fn App.handle_upcall(edit self, edit kernel: Kernel, edit world: World, upca
   @schedule(edit kernel, edit world)
 }
 
-pub fn App.state(self, fiber: FiberId) -> edit State { @fiber(fiber.slot).state }
+// Returns true if the notice put the lock's holder on the upcall's core. `rest` is the later
+// notices.
+fn App.act_on(
+  edit self,
+  edit world: World,
+  upcall: Upcall,
+  notice: Notice,
+  kernel: ProofOnly<Kernel>,
+  rest: ProofOnly<List<Notice>>,
+) -> Bool {
+  proved require kernel.controls(world) and kernel.owner(upcall.core) == @id
+  proved require is_for(notice, @id) and upcall.granted <= kernel.demand(@id)
+  proved require @agrees(kernel, world.processors, [notice] + rest, upcall.core)
+  proved require if world.processors.fiber(upcall.core) is some(fiber) {
+    @scheduler.holder == fiber.slot
+  }
+
+  claim kernel.controls(world) and world.processors.only_ran(old world.processors, @id)
+  claim @agrees(kernel, world.processors, rest, upcall.core)
+  claim @scheduler.holder == old @scheduler.holder
+  claim if notice is :woke(fiber) {
+    (old self).place(fiber) is :blocked and @place(fiber) is :arriving
+  }
+
+  claim if notice is :preempted(saved) and @scheduler.holder == saved.fiber.slot {
+    result
+      and world.processors.fiber(upcall.core) == saved.fiber
+      and world.processors.ends(upcall.core) == deadline(world.now, saved.ticks_left)
+  } else {
+    not result and identical(world.processors, old world.processors)
+  }
+
+  proof {
+    counts_after(notice, rest)
+    if notice is :preempted(saved) {
+      prove preemptions([notice] + rest, saved.fiber) > 0
+      prove @place(saved.fiber) is :running(_) and world.processors.copies(saved.fiber) == 0
+      world.processors.find_copies(saved.fiber)
+    }
+
+    if notice is :blocked(fiber) {
+      prove blocks([notice] + rest, fiber) > 0
+      prove @place(fiber) is :running(_) and world.processors.copies(fiber) == 0
+      world.processors.find_copies(fiber)
+    }
+
+    if notice is :woke(fiber) {
+      prove wakes([notice] + rest, fiber) > 0
+      prove @place(fiber) is :blocked
+    }
+  }
+
+  match notice {
+    :gained_core(_) => @asked = max(@asked, upcall.granted)
+    :lost_core(core) => @forget_idle(core)
+    :blocked(fiber) => @scheduler.block(fiber.slot)
+    :woke(fiber) => @scheduler.wake(fiber.slot)
+    :preempted(saved) => if @scheduler.preempt(saved.fiber.slot, upcall.core) {
+      world.record(@id, :recovered(saved.fiber, upcall.core))
+      world.processors.execute(upcall.core, saved.fiber, world.now, saved.ticks_left)
+      return true
+    } else {
+      @fiber(saved.fiber.slot).ticks_left = saved.ticks_left
+    }
+  }
+
+  false
+}
+
+pub fn App.state(self, fiber: FiberId) -> edit State {
+  require fiber.slot < @fibers.size and @fibers[fiber.slot] is not none
+
+  @fiber(fiber.slot).state
+}
 
 pub fn App.holds_lock(self, fiber: FiberId) -> Bool { @scheduler.holder == fiber.slot }
 
@@ -94,6 +193,14 @@ pub fn App.begin_step(
   fiber: FiberId,
   take step: Step<State>,
 ) {
+  proved require @is_due(kernel, world, core, fiber) and not @holds_lock(fiber)
+  claim kernel.controls(world) and @is_settled(kernel, world.processors)
+  claim kernel.only_served(old kernel, @id) and world.processors.only_ran(old world.processors, @id)
+
+  // Only a blocking call enters the kernel.
+  claim step is :block(_) or identical(kernel, old kernel)
+
+  prove @place(fiber) == :running(core) and @id_at(fiber.slot) == fiber
   section: Section<State> = match take step {
     :compute(ticks) => return world.processors.execute(core, fiber, world.now, ticks)
     :block(ticks) => {
@@ -109,7 +216,7 @@ pub fn App.begin_step(
   @fiber(fiber.slot).section = section
   @scheduler.ask_for_lock(fiber.slot)
   world.processors.spin(core, fiber)
-  @switch_fibers(edit world)
+  @switch_fibers(edit world, proof_only(kernel))
 }
 
 pub fn App.end_section(
@@ -119,43 +226,149 @@ pub fn App.end_section(
   core: Core,
   fiber: FiberId,
 ) {
-  section = @fiber(fiber.slot).section.take() else panic("the lock's holder is in a section")
-  if take section.child is some(child) { _ = @add_fiber(edit world, child) }
+  proved require @is_due(kernel, world, core, fiber) and @holds_lock(fiber)
+  claim kernel.controls(world) and @is_settled(kernel, world.processors)
+  claim kernel.only_served(old kernel, @id) and world.processors.only_ran(old world.processors, @id)
+
+  // The fibers that arrived during the section go to the ready queue now.
+  claim @scheduler.inbox_size() == 0
+
+  // It only enters the kernel if it has spawned a fiber, or has a core and no fiber for it.
+  claim if (old @fibers).get(fiber.slot) is some(some(holder)) and holder.section is some(section) {
+    section.child is not none
+      or old @idle.size + Int(section.ending is :exit) > (old self).queued()
+      or identical(kernel, old kernel)
+  }
+
+  prove @id_at(fiber.slot) == fiber and @ending(fiber.slot) is not none
+  edit section = @fiber(fiber.slot).section else never
+  if section.child.take() is some(child) { _ = @add_fiber(edit world, child, proof_only(kernel)) }
+  @unlock(edit world, core, fiber, proof_only(kernel))
+  @schedule(edit kernel, edit world)
+}
+
+fn App.unlock(edit self, edit world: World, core: Core, fiber: FiberId, kernel: ProofOnly<Kernel>) {
+  proved require kernel.controls(world) and @agrees(kernel, world.processors, [], none)
+  proved require world.processors.fiber(core) == fiber and fiber.app == @id and @holds_lock(fiber)
+  claim kernel.controls(world) and @agrees(kernel, world.processors, [], none)
+  claim world.processors.only_ran(old world.processors, @id)
+  claim @scheduler.holder is none and @scheduler.runnable <= old @scheduler.runnable
+  claim (old self).ending(fiber.slot) is some(ending)
+    and @idle.size == old @idle.size + Int(ending is not :carry_on)
+    and @queued() == (old self).queued() + Int(ending is :yield)
+    and @live_fibers == old @live_fibers - Int(ending is :exit)
+
+  section = @fiber(fiber.slot).section.take() else never
   @scheduler.unlock(fiber.slot, section.ending)
   world.record(@id, :unlocked(fiber))
   match section.ending {
-    :carry_on => world.processors.execute(core, fiber, world.now, 0)
-    :yield => {
-      world.record(@id, :yielded(fiber))
-      @vacate(edit world, core)
-    }
+    :carry_on => return world.processors.execute(core, fiber, world.now, 0)
+    :yield => world.record(@id, :yielded(fiber))
     :exit => {
       world.record(@id, :exited(fiber))
       @fibers[fiber.slot] = none
       @live_fibers -= 1
-      @vacate(edit world, core)
     }
   }
 
-  @schedule(edit kernel, edit world)
+  _ = world.processors.halt(core, world.now)
+  @idle.push(core)
 }
 
 // Puts the app's cores to work, and then enters the kernel only if it has too many or too few.
 fn App.schedule(edit self, edit kernel: Kernel, edit world: World) {
-  @switch_fibers(edit world)
-  if not @scheduler.has_queued_fibers() {
-    while @idle.pop() is some(core) { @asked = kernel.release(edit world, core) }
+  proved require kernel.controls(world) and kernel.has_app(@id) and kernel.untold(@id) == []
+  proved require @agrees(kernel, world.processors, [], none)
+  claim kernel.controls(world) and @is_settled(kernel, world.processors)
+  claim kernel.only_served(old kernel, @id) and world.processors.only_ran(old world.processors, @id)
+  claim if old @scheduler.holder is none {
+    @scheduler.inbox_size() == 0
+      and if old @idle.size <= (old self).queued() and (old self).has_asked() {
+        identical(kernel, old kernel)
+      }
   }
 
+  @switch_fibers(edit world, proof_only(kernel))
+  if not @scheduler.has_queued_fibers() { @release_idle_cores(edit kernel, edit world) }
   @ask_for_cores(edit kernel, edit world)
 }
 
-// Does all that was waiting for the lock, if it's free. This has no way to reach the kernel.
-fn App.switch_fibers(edit self, edit world: World) {
-  while @scheduler.admit() is some(slot) { world.record(@id, :readied(@fiber(slot).id)) }
+fn App.release_idle_cores(edit self, edit kernel: Kernel, edit world: World) {
+  proved require kernel.controls(world) and kernel.untold(@id) == []
+  proved require @agrees(kernel, world.processors, [], none)
+  claim kernel.controls(world) and @agrees(kernel, world.processors, [], none)
+  claim kernel.only_served(old kernel, @id) and @idle.is_empty()
+  claim if old @idle.is_empty() { identical(kernel, old kernel) and @asked == old @asked }
+
+  while @idle.pop() is some(core) {
+    invariant kernel.controls(world) and @agrees(kernel, world.processors, [], none)
+    invariant kernel.only_served(old kernel, @id)
+    invariant if old @idle.is_empty() {
+      @idle.is_empty() and identical(kernel, old kernel) and @asked == old @asked
+    }
+
+    @asked = kernel.release(edit world, core)
+  }
+}
+
+// Does all that was waiting for the lock, if it's free. This has no way to reach the kernel, which
+// only its proof can read.
+fn App.switch_fibers(edit self, edit world: World, kernel: ProofOnly<Kernel>) {
+  proved require kernel.controls(world) and @agrees(kernel, world.processors, [], none)
+  claim kernel.controls(world) and @agrees(kernel, world.processors, [], none)
+  claim world.processors.only_ran(old world.processors, @id)
+  claim @scheduler.runnable == old @scheduler.runnable
+  claim @scheduler.holder is not none or not @scheduler.has_spinner()
+  claim if old @scheduler.holder is none {
+    @scheduler.inbox_size() == 0
+      and (@idle.is_empty() or @queued() == 0)
+      and @idle.size - @queued() == old @idle.size - (old self).queued()
+      and @idle.size <= old @idle.size
+  }
+
+  @admit_fibers(edit world, kernel)
+  @dispatch_fibers(edit world, kernel)
+
+  // This comes last, or a run of sections could keep woken fibers out of the queue forever.
+  @pass_lock(edit world, kernel)
+}
+
+fn App.admit_fibers(edit self, edit world: World, kernel: ProofOnly<Kernel>) {
+  proved require @agrees(kernel, world.processors, [], none)
+  claim @agrees(kernel, world.processors, [], none)
+  claim @scheduler.runnable == old @scheduler.runnable and @queued() == (old self).queued()
+  claim @scheduler.holder is not none or @scheduler.inbox_size() == 0
+
+  while @scheduler.admit() is some(slot) {
+    invariant @agrees(kernel, world.processors, [], none)
+      and @scheduler.keeps_section(old @scheduler)
+    invariant @scheduler.runnable == old @scheduler.runnable and @queued() == (old self).queued()
+    decreases @scheduler.inbox_size()
+
+    world.record(@id, :readied(@fiber(slot).id))
+  }
+}
+
+fn App.dispatch_fibers(edit self, edit world: World, kernel: ProofOnly<Kernel>) {
+  proved require kernel.controls(world) and @agrees(kernel, world.processors, [], none)
+  claim kernel.controls(world) and @agrees(kernel, world.processors, [], none)
+  claim world.processors.only_ran(old world.processors, @id)
+  claim @scheduler.runnable == old @scheduler.runnable
+  claim @idle.size - @queued() == old @idle.size - (old self).queued()
+    and @idle.size <= old @idle.size
+  claim @scheduler.holder is not none or @idle.is_empty() or @scheduler.ready_size() == 0
 
   // The newest idle core is served first, so that a core whose fiber yields always gets another.
   while @idle.last() is some(core) and @scheduler.dispatch(core) is some(slot) {
+    invariant kernel.controls(world) and @agrees(kernel, world.processors, [], none)
+    invariant world.processors.only_ran(old world.processors, @id)
+    invariant @scheduler.runnable == old @scheduler.runnable
+      and @scheduler.keeps_section(old @scheduler)
+    invariant @idle.size - @queued() == old @idle.size - (old self).queued()
+      and @idle.size <= old @idle.size
+
+    prove @idle_copies(core) > 0
+    prove kernel.owner(core) == @id and world.processors.fiber(core) is none
     _ = @idle.pop()
     edit fiber = @fiber(slot)
     world.record(fiber.id.app, :dispatched(fiber.id, core))
@@ -165,23 +378,48 @@ fn App.switch_fibers(edit self, edit world: World) {
       world.processors.spin(core, fiber.id)
     }
   }
+}
 
-  // This comes last, or a run of sections could keep woken fibers out of the queue forever.
+fn App.pass_lock(edit self, edit world: World, kernel: ProofOnly<Kernel>) {
+  proved require kernel.controls(world) and @agrees(kernel, world.processors, [], none)
+  claim kernel.controls(world) and @agrees(kernel, world.processors, [], none)
+  claim world.processors.only_ran(old world.processors, @id)
+  claim @scheduler.holder is not none or not @scheduler.has_spinner()
+
   (slot, core) = @scheduler.pass_lock() else return
   fiber = @fiber(slot)
-  ticks = fiber.section?.ticks else panic("a fiber only waits for the lock to begin a section")
+  prove (old self).place(fiber.id) == :running(core) and world.processors.copies(fiber.id) == 1
+  proof world.processors.find_copies(fiber.id)
+  prove world.processors.fiber(core) == fiber.id
+  ticks = fiber.section?.ticks else never
   world.record(@id, :locked(fiber.id))
   world.processors.execute(core, fiber.id, world.now, ticks)
 }
 
 fn App.ask_for_cores(edit self, edit kernel: Kernel, edit world: World) {
+  proved require kernel.controls(world) and kernel.has_app(@id)
+  proved require @agrees(kernel, world.processors, kernel.untold(@id), none)
+  claim kernel.controls(world) and kernel.only_served(old kernel, @id)
+  claim @agrees(kernel, world.processors, kernel.untold(@id), none) and @has_asked()
+  claim if (old self).has_asked() { identical(kernel, old kernel) }
+
   usable = Size(min(@scheduler.runnable, @machine_cores))
   if usable <= @asked { return }
   @asked = usable
   kernel.request(edit world, @id, usable)
 }
 
-fn App.add_fiber(edit self, edit world: World, take state: State) -> FiberId {
+fn App.add_fiber(
+  edit self,
+  edit world: World,
+  take state: State,
+  kernel: ProofOnly<Kernel>,
+) -> FiberId {
+  proved require @agrees(kernel, world.processors, kernel.untold(@id), none)
+  claim @agrees(kernel, world.processors, kernel.untold(@id), none)
+  claim @scheduler.only_moved(old @scheduler, result.slot, :arriving)
+    and @live_fibers == old @live_fibers + 1
+
   slot = @scheduler.spawn()
   id = fiber_id(@id, @spawned, slot)
   if slot == @fibers.size { @fibers.push(none) }
@@ -192,15 +430,125 @@ fn App.add_fiber(edit self, edit world: World, take state: State) -> FiberId {
   id
 }
 
-fn App.vacate(edit self, edit world: World, core: Core) {
-  _ = world.processors.halt(core, world.now)
-  @idle.push(core)
-}
-
 fn App.forget_idle(edit self, core: Core) {
+  claim every other: Core {
+    @idle_copies(other) == max(0, (old self).idle_copies(other) - Int(other == core))
+  }
+
   if @idle.find(core) is some(at) { _ = @idle.remove(at) }
 }
 
 fn App.fiber(self, slot: Slot) -> edit Fiber<State> {
-  @fibers[slot] else panic("the scheduler only names live fibers")
+  require slot < @fibers.size and @fibers[slot] is not none
+
+  @fibers[slot] else never
+}
+
+// Where the scheduler thinks that a fiber is. One that has exited is vacant, even if its slot
+// isn't.
+pub spec fn App.place(self, fiber: FiberId) -> Place {
+  if @id_at(fiber.slot) == fiber { @scheduler.place(fiber.slot) } else { :vacant }
+}
+
+pub spec fn App.id_at(self, slot: Slot) -> FiberId? {
+  if slot < @fibers.size { @fibers[slot]?.id } else { none }
+}
+
+// How a fiber's section will end. It's none if the fiber isn't in one, or waiting to begin one.
+spec fn App.ending(self, slot: Slot) -> Ending? {
+  if slot < @fibers.size and @fibers[slot] is some(fiber) { fiber.section?.ending } else { none }
+}
+
+pub spec fn App.idle_copies(self, core: Core) -> Int { @idle.count(each => each == core) }
+
+spec fn App.queued(self) -> Int { @scheduler.inbox_size() + @scheduler.ready_size() }
+
+pub spec fn App.has_asked(self) -> Bool { @asked >= min(@scheduler.runnable, @machine_cores) }
+
+// Whether a fiber has a core and isn't spinning, and its app has heard all of its news.
+pub spec fn App.is_due(self, kernel: Kernel, world: World, core: Core, fiber: FiberId) -> Bool {
+  kernel.controls(world)
+    and @is_settled(kernel, world.processors)
+    and kernel.untold(@id) == []
+    and fiber.app == @id
+    and world.processors.fiber(core) == fiber
+    and world.processors.ends(core) is not none
+}
+
+// What holds between any two calls. Nothing waits for a lock that's free.
+pub spec fn App.is_settled(self, kernel: Kernel, processors: Processors) -> Bool {
+  kernel.has_app(@id)
+    and @agrees(kernel, processors, kernel.untold(@id), none)
+    and @has_asked()
+    and if @scheduler.holder is none { @idle.is_empty() and not @scheduler.has_spinner() }
+}
+
+// Whether the app's view of the machine is right, apart from just what some news will tell it.
+// `fresh` is the core of the upcall that it's handling.
+pub spec fn App.agrees(
+  self,
+  kernel: Kernel,
+  processors: Processors,
+  news: [Notice],
+  fresh: Core?,
+) -> Bool {
+  @has_tables()
+    and @knows_fibers(kernel, processors, news)
+    and @knows_loads(processors)
+    and @knows_cores(kernel, processors, news, fresh)
+    and @asked <= kernel.demand(@id)
+}
+
+// Whether the app and its scheduler have the same fibers, and agree on which are in sections.
+spec fn App.has_tables(self) -> Bool {
+  @fibers.size == @scheduler.places.size
+    and @live_fibers == @fibers.count(fiber => fiber is not none)
+    and every slot: Slot {
+      (if @id_at(slot) is some(id) {
+        id.slot == slot and id.app == @id and @scheduler.place(slot) is not :vacant
+      } else {
+        @scheduler.place(slot) is :vacant
+      })
+        and (@ending(slot) is not none)
+          == (@scheduler.holder == slot or @scheduler.is_waiting(slot))
+    }
+}
+
+// A fiber that's thought to be running is on one core, or else there's one notice of why it isn't.
+// One that's thought to be blocked has one call under way, or else one notice that it woke.
+spec fn App.knows_fibers(self, kernel: Kernel, processors: Processors, news: [Notice]) -> Bool {
+  every fiber: FiberId {
+    if fiber.app == @id {
+      processors.copies(fiber) + preemptions(news, fiber) + blocks(news, fiber)
+          == Int(@place(fiber) is :running(_))
+        and kernel.asleep(fiber) + wakes(news, fiber)
+          == Int(@place(fiber) is :blocked) + blocks(news, fiber)
+        and (blocks(news, fiber) == 0 or (kernel.asleep(fiber) > 0 and @ending(fiber.slot) is none))
+    }
+  }
+}
+
+// A fiber is on the core that it's thought to be on, and spins just if it's waiting for the lock.
+spec fn App.knows_loads(self, processors: Processors) -> Bool {
+  every core: Core {
+    if processors.fiber(core) is some(fiber) and fiber.app == @id {
+      @place(fiber) == :running(core)
+        and (processors.ends(core) is none) == @scheduler.is_waiting(fiber.slot)
+    }
+  }
+}
+
+// The idle cores are the app's cores that have no fiber, and those that it has yet to hear it lost.
+spec fn App.knows_cores(
+  self,
+  kernel: Kernel,
+  processors: Processors,
+  news: [Notice],
+  fresh: Core?,
+) -> Bool {
+  every core: Core {
+    is_empty = kernel.owner(core) == @id and processors.fiber(core) is none
+    @idle_copies(core) <= 1
+      and (fresh == core or is_empty == (@idle_copies(core) == 1 and losses(news, core) == 0))
+  }
 }

@@ -33,6 +33,19 @@ pub spec fn preemptions(notices: [Notice], fiber: FiberId) -> Int {
   notices.count(notice => notice is :preempted(saved) and saved.fiber == fiber)
 }
 
+pub proof fn counts_after(first: Notice, rest: [Notice]) {
+  claim every core: Core {
+    losses([first] + rest, core) == Int(first == :lost_core(core)) + losses(rest, core)
+  }
+
+  claim every fiber: FiberId {
+    blocks([first] + rest, fiber) == Int(first == :blocked(fiber)) + blocks(rest, fiber)
+      and wakes([first] + rest, fiber) == Int(first == :woke(fiber)) + wakes(rest, fiber)
+      and preemptions([first] + rest, fiber)
+        == Int(first is :preempted(saved) and saved.fiber == fiber) + preemptions(rest, fiber)
+  }
+}
+
 // Whether a notice names no fiber of another app's.
 pub spec fn is_for(notice: Notice, app: AppId) -> Bool {
   match notice {

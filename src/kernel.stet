@@ -38,7 +38,9 @@ pub fn Kernel.add_app(edit self) -> AppId {
   }
 
   claim every fiber: FiberId { fiber.app != result or @asleep(fiber) == 0 }
-  claim @only_served(old self, result)
+  claim every app: AppId {
+    @untold(app) == (old self).untold(app) and @demand(app) == (old self).demand(app)
+  }
 
   @pending.push([])
   @allocator.add_app()
@@ -47,7 +49,7 @@ pub fn Kernel.add_app(edit self) -> AppId {
 // A system call: the app can use this many cores in all.
 pub fn Kernel.request(edit self, edit world: World, app: AppId, wanted: Size) {
   proved require @is_valid() and @has_app(app)
-  claim @is_valid() and @app_count() == (old self).app_count() and @only_served(old self, app)
+  claim @is_valid() and @only_served(old self, app)
   claim @demand(app) == max((old self).demand(app), wanted)
 
   world.record(app, :requested(wanted))
@@ -375,6 +377,7 @@ pub spec fn Kernel.has_told_all(self) -> Bool {
 // Whether the other apps are as they were, and nobody has any more to be told.
 pub spec fn Kernel.only_served(self, before: Kernel, app: AppId) -> Bool {
   @cores.grants.size == before.cores.grants.size
+    and @app_count() == before.app_count()
     and (every other: AppId {
       @untold(other) == before.untold(other)
         and (other == app or @demand(other) == before.demand(other))

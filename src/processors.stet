@@ -5,7 +5,7 @@
 
 must only panic explicitly
 
-import ./ids { Core, CoreCount, Deadline, FiberId, Time, deadline }
+import ./ids { AppId, Core, CoreCount, Deadline, FiberId, Time, deadline }
 import ./ranking { Entry, Ranking }
 
 // What it takes to resume a fiber. One that was between steps, or spinning, has no ticks left.
@@ -95,6 +95,16 @@ pub spec fn Processors.fiber(self, core: Core) -> FiberId? { @fibers.get(core) e
 // How many cores have a fiber on them.
 pub spec fn Processors.copies(self, fiber: FiberId) -> Int { @fibers.count(each => each == fiber) }
 
+pub proof fn Processors.find_copies(self, fiber: FiberId) {
+  claim if @copies(fiber) > 0 {
+    any core: Core { @fiber(core) == fiber }
+  } else {
+    every core: Core { @fiber(core) != fiber }
+  }
+
+  if @fibers.find_where(each => each == fiber) is some(at) { prove @fiber(Core(at)) == fiber }
+}
+
 // When a core's work ends. It's none if the core is halted or spinning.
 pub spec fn Processors.ends(self, core: Core) -> Deadline? { @timers.entry(core)?.major }
 
@@ -113,5 +123,15 @@ pub spec fn Processors.only_changed(self, before: Processors, core: Core) -> Boo
     and every fiber: FiberId {
       @copies(fiber) - Int(@fiber(core) == fiber)
         == before.copies(fiber) - Int(before.fiber(core) == fiber)
+    }
+}
+
+// Whether all the changes since `before` are to one app's fibers.
+pub spec fn Processors.only_ran(self, before: Processors, app: AppId) -> Bool {
+  @fibers.size == before.fibers.size
+    and (every fiber: FiberId { fiber.app == app or @copies(fiber) == before.copies(fiber) })
+    and every core: Core {
+      (@fiber(core) == before.fiber(core) and @ends(core) == before.ends(core))
+        or ((@fiber(core)?.app else app) == app and (before.fiber(core)?.app else app) == app)
     }
 }
