@@ -6,6 +6,9 @@
 
 pub module
 
+// Every index, `require` and `never` in the package has to be proved.
+must only panic explicitly
+
 import ./src/app as apps { App }
 import ./src/events
 import ./src/ids { earlier }
@@ -57,6 +60,15 @@ pub type Machine<State: Owned> {
   world: World,
   apps: List<App<State>> = [],
 }
+  // The kernel's tables agree with each other, and with what the cores are executing.
+  claim @kernel.controls(@world)
+  claim @kernel.cores.grants.size == @cores and @kernel.app_count() == @apps.size
+  // Each app's scheduler agrees with them too, apart from just the notices that it's due.
+  claim every index, app in @apps {
+    Int(app.id) == index
+      and app.machine_cores == @cores
+      and app.is_settled(@kernel, @world.processors)
+  }
 
 pub fn Machine.new(cores: CoreCount, options: Options = Options {}) -> Machine<State> {
   Machine {
@@ -76,7 +88,16 @@ pub fn Machine.add_app(edit self) -> AppId {
 
 // Adds a fiber to an app, before a run or between two.
 pub fn Machine.spawn(edit self, app: AppId, take state: State) -> ignorable FiberId {
-  @apps[Int(app)].spawn(edit @kernel, edit @world, state)
+  require @has_app(app)
+
+  fiber = @apps[Int(app)].spawn(edit @kernel, edit @world, state)
+  prove every index, other in @apps {
+    index == Int(app) or other.is_settled(@kernel, @world.processors)
+  } by {
+    other.ignores(app, @kernel, @world, old @kernel, old @world)
+  }
+
+  fiber
 }
 
 // Runs until every fiber has exited. `next_step` is the fibers' code: it's called when a fiber
@@ -104,7 +125,11 @@ pub fn Machine.run_until<State: Owned, E>(
 
 pub fn Machine.now(self) -> Time { @world.now }
 
-pub fn Machine.live_fibers(self, app: AppId) -> Size { @apps[Int(app)].live_fibers }
+pub fn Machine.live_fibers(self, app: AppId) -> Size {
+  require @has_app(app)
+
+  @apps[Int(app)].live_fibers
+}
 
 pub fn Machine.granted_cores(self, app: AppId) -> Int { @kernel.cores.granted_cores(app) }
 
@@ -125,19 +150,17 @@ fn Machine.run_through<State: Owned, E>(
   end: Time,
   next_step: fn(edit State, Turn) -> Step<State> fails E,
 ) fails E {
-  loop {
-    while @kernel.next_upcall(edit @world) is some(upcall) {
-      @apps[Int(upcall.app)].handle_upcall(edit @kernel, edit @world, upcall)
-    }
+  claim @apps.size == old @apps.size and old @now() <= @now() <= max(end, old @now())
+  claim if succeeds {
+    @is_at_rest() and if @next_deadline() is some(next) { next > end }
+  }
 
+  loop {
+    invariant @apps.size == old @apps.size and old @now() <= @now() <= max(end, old @now())
+
+    if @make_upcall() { continue }
     if @world.processors.first_due(@world.now) is some((core, fiber)) {
-      edit app = @apps[Int(fiber.app)]
-      if app.holds_lock(fiber) {
-        app.end_section(edit @kernel, edit @world, core, fiber)
-      } else {
-        step = next_step(edit app.state(fiber), Turn { fiber, now: @world.now, core })
-        app.begin_step(edit @kernel, edit @world, core, fiber, step)
-      }
+      @take_turn(Turn { fiber, now: @world.now, core }, next_step)
     } else if @next_deadline() is some(next) and next <= u64(end) {
       @world.now = Time(next)
     } else {
@@ -146,6 +169,63 @@ fn Machine.run_through<State: Owned, E>(
   }
 }
 
+// Has the kernel do the work that's due, as far as one upcall. Returns false if it has finished.
+fn Machine.make_upcall(edit self) -> Bool {
+  claim @apps.size == old @apps.size and (result or @kernel.is_quiet(@world.now))
+
+  sent = @kernel.next_upcall(edit @world)
+  prove every app in @apps {
+    if sent is some(upcall) and upcall.app == app.id {
+      app.agrees(@kernel, @world.processors, upcall.notices, upcall.core)
+    } else {
+      app.is_settled(@kernel, @world.processors)
+    }
+  } by {
+    app.follows_kernel(@kernel, @world, old @kernel, old @world, sent)
+  }
+
+  upcall = sent else return false
+  spec (kernel, world) = (@kernel, @world)
+  @apps[Int(upcall.app)].handle_upcall(edit @kernel, edit @world, upcall)
+  prove every index, other in @apps {
+    index == Int(upcall.app) or other.is_settled(@kernel, @world.processors)
+  } by {
+    other.ignores(upcall.app, @kernel, @world, kernel, world)
+  }
+
+  true
+}
+
+fn Machine.take_turn<State: Owned, E>(
+  edit self,
+  turn: Turn,
+  next_step: fn(edit State, Turn) -> Step<State> fails E,
+) fails E {
+  proved require @kernel.has_told_all() and @world.processors.fiber(turn.core) == turn.fiber
+  proved require @world.processors.ends(turn.core) is not none
+  claim @apps.size == old @apps.size
+
+  Turn { fiber, core, .. } = turn
+  edit app = @apps[Int(fiber.app)]
+  if app.holds_lock(fiber) {
+    app.end_section(edit @kernel, edit @world, core, fiber)
+  } else {
+    step = next_step(edit app.state(fiber), turn)
+    app.begin_step(edit @kernel, edit @world, core, fiber, step)
+  }
+
+  prove every index, other in @apps {
+    index == Int(fiber.app) or other.is_settled(@kernel, @world.processors)
+  } by {
+    other.ignores(fiber.app, @kernel, @world, old @kernel, old @world)
+  }
+}
+
+fn Machine.has_app(self, app: AppId) -> Bool { Int(app) < @apps.size }
+
 fn Machine.next_deadline(self) -> ids.Deadline? {
   earlier(@kernel.next_deadline(), @world.processors.next_deadline())
 }
+
+// Whether the kernel has done all that it has to at this time, as it has after a run.
+pub spec fn Machine.is_at_rest(self) -> Bool { @kernel.has_told_all() and @kernel.is_fair() }

@@ -1,7 +1,5 @@
 // An app's runtime: it handles upcalls, carries out its fibers' steps, and keeps its cores busy.
 
-must only panic explicitly
-
 import ./events { Notice, Upcall, blocks, counts_after, is_for, losses, preemptions, wakes }
 import ./ids { AppId, Core, CoreCount, FiberId, Slot, Ticks, Time, deadline, fiber_id }
 import ./kernel { Kernel }
@@ -551,4 +549,39 @@ spec fn App.knows_cores(
     @idle_copies(core) <= 1
       and (fresh == core or is_empty == (@idle_copies(core) == 1 and losses(news, core) == 0))
   }
+}
+
+// The kernel's work changes nothing that an app isn't told of.
+pub proof fn App.follows_kernel(
+  self,
+  kernel: Kernel,
+  world: World,
+  before: Kernel,
+  was: World,
+  upcall: Upcall?,
+) {
+  require before.controls(was) and @is_settled(before, was.processors)
+  require kernel.controls(world) and kernel.app_count() == before.app_count()
+  require kernel.has_reported(world, before, was, upcall)
+  require if upcall is some(sent) { kernel.can_start(world, sent) }
+  claim if upcall is some(sent) and sent.app == @id {
+    @agrees(kernel, world.processors, sent.notices, sent.core)
+  } else {
+    @is_settled(kernel, world.processors)
+  }
+}
+
+// Another app's work changes nothing of this one's.
+pub proof fn App.ignores(
+  self,
+  other: AppId,
+  kernel: Kernel,
+  world: World,
+  before: Kernel,
+  was: World,
+) {
+  require other != @id and before.controls(was) and @is_settled(before, was.processors)
+  require kernel.controls(world) and kernel.only_served(before, other)
+  require world.processors.only_ran(was.processors, other)
+  claim @is_settled(kernel, world.processors)
 }

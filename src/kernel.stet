@@ -1,8 +1,6 @@
 // The kernel: it grants cores, serves blocking calls, and tells each app what happened by upcalls.
 // It knows nothing of an app's ready queue or its lock.
 
-must only panic explicitly
-
 import ./allocator { Allocator, Move }
 import ./cores { Cores }
 import ./events { Notice, Upcall, blocks, gains, is_for, losses, preemptions, wakes }
@@ -363,9 +361,11 @@ pub spec fn Kernel.can_start(self, world: World, upcall: Upcall) -> Bool {
 pub spec fn Kernel.is_quiet(self, now: Int) -> Bool {
   @is_valid()
     and @has_told_all()
-    and @allocator.is_fair()
+    and @is_fair()
     and if @next_deadline() is some(next) { next > now }
 }
+
+pub spec fn Kernel.is_fair(self) -> Bool { @allocator.is_fair() }
 
 // Whether every app that has a core has been told everything.
 pub spec fn Kernel.has_told_all(self) -> Bool {

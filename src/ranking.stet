@@ -1,8 +1,6 @@
 // A priority queue of small whole numbers, such as cores or apps, whose ranks can change. It's a
 // binary heap with a table of positions, so a change takes logarithmic time and hashes nothing.
 
-must only panic explicitly
-
 // The lowest major comes first, and minor breaks ties.
 pub data Entry { key: Size, major: u64, minor: Int }
 
@@ -109,6 +107,8 @@ fn settle(edit heap: List<Entry>, edit positions: List<Size?>, start: Size, entr
 }
 
 fn store(edit heap: List<Entry>, edit positions: List<Size?>, at: Size, entry: Entry) {
+  proved require at < heap.size and entry.key < positions.size
+
   heap[at] = entry
   positions[entry.key] = at
 }

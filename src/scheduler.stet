@@ -3,8 +3,6 @@
 // An upcall can come while the lock is held. So a fiber that becomes runnable first goes in an
 // inbox, which needs no lock, and is admitted to the ready queue once the lock is free.
 
-must only panic explicitly
-
 import ./ids { Core, Slot }
 
 pub type Place =
