@@ -6,8 +6,7 @@
 
 pub module
 
-// Every index, `require` and `never` in the package has to be proved.
-must only panic explicitly
+part proofs/rules
 
 import ./src/app as apps { App }
 import ./src/events
@@ -91,11 +90,7 @@ pub fn Machine.spawn(edit self, app: AppId, take state: State) -> ignorable Fibe
   require @has_app(app)
 
   fiber = @apps[Int(app)].spawn(edit @kernel, edit @world, state)
-  prove every index, other in @apps {
-    index == Int(app) or other.is_settled(@kernel, @world.processors)
-  } by {
-    other.ignores(app, @kernel, @world, old @kernel, old @world)
-  }
+  proof keeps_others(@apps, app, @kernel, @world, old @kernel, old @world)
 
   fiber
 }
@@ -107,8 +102,15 @@ pub fn Machine.run<State: Owned, E>(
   edit self,
   next_step: fn(edit State, Turn) -> Step<State> fails E,
 ) fails E | OutOfTime {
+  claim if succeeds {
+    every index in 0..@apps.size { @live_fibers(AppId(index)) == 0 }
+  }
+
   @run_through(Int.max_value(), next_step)
   if @next_deadline() is not none { fail OutOfTime {} }
+  prove every index in 0..@apps.size { @apps[index].live_fibers == 0 } by {
+    @stops_only_when_done(AppId(index))
+  }
 }
 
 // Like `run`, but does only what happens up to and at `end`, and leaves the clock there.
@@ -118,6 +120,7 @@ pub fn Machine.run_until<State: Owned, E>(
   next_step: fn(edit State, Turn) -> Step<State> fails E,
 ) fails E {
   require end >= @now()
+  claim if succeeds { @now() == end and @is_at_rest() }
 
   @run_through(end, next_step)
   @world.now = end
@@ -144,34 +147,55 @@ pub fn Machine.stats(self) -> Stats { @world.journal.stats }
 // Returns the events since the last call, oldest first. There are none unless it's tracing.
 pub fn Machine.take_events(edit self) -> List<Event> { @world.journal.take_events() }
 
-// The clock jumps from one deadline to the next. Within a tick, the kernel goes before the fibers.
+// Each user's release proves this again for its own `next_step`, so it does as little as it can.
 fn Machine.run_through<State: Owned, E>(
   edit self,
   end: Time,
   next_step: fn(edit State, Turn) -> Step<State> fails E,
 ) fails E {
-  claim @apps.size == old @apps.size and old @now() <= @now() <= max(end, old @now())
-  claim if succeeds {
-    @is_at_rest() and if @next_deadline() is some(next) { next > end }
+  claim old @now() <= @now() <= max(end, old @now())
+  claim if succeeds { @is_done_through(end) }
+
+  while @next_turn(end) is some(turn) {
+    invariant old @now() <= @now() <= max(end, old @now())
+
+    // `next_turn` proves that this can't panic. With `never`, a user's release would be refused,
+    // since a guard here can't rest on a claim.
+    edit state = @state(turn.fiber) else panic("only a live fiber gets a turn")
+    step = next_step(edit state, turn)
+    @begin_step(turn, step)
+  }
+}
+
+// Runs until a fiber has to be asked for its next step, or else through `end`. The clock jumps from
+// one deadline to the next. Within a tick, the kernel goes before the fibers.
+fn Machine.next_turn(edit self, end: Time) -> Turn? {
+  claim old @now() <= @now() <= max(end, old @now())
+  claim if result is some(turn) {
+    @is_due(turn) and not @holds_lock(turn.fiber) and @state(turn.fiber) is not none
+  } else {
+    @is_done_through(end)
   }
 
   loop {
-    invariant @apps.size == old @apps.size and old @now() <= @now() <= max(end, old @now())
+    invariant old @now() <= @now() <= max(end, old @now())
 
     if @make_upcall() { continue }
     if @world.processors.first_due(@world.now) is some((core, fiber)) {
-      @take_turn(Turn { fiber, now: @world.now, core }, next_step)
+      turn = Turn { fiber, now: @world.now, core }
+      if not @holds_lock(fiber) { return turn }
+      @end_section(turn)
     } else if @next_deadline() is some(next) and next <= u64(end) {
       @world.now = Time(next)
     } else {
-      return
+      return none
     }
   }
 }
 
 // Has the kernel do the work that's due, as far as one upcall. Returns false if it has finished.
 fn Machine.make_upcall(edit self) -> Bool {
-  claim @apps.size == old @apps.size and (result or @kernel.is_quiet(@world.now))
+  claim result or @kernel.is_quiet(@world.now)
 
   sent = @kernel.next_upcall(edit @world)
   prove every app in @apps {
@@ -187,38 +211,35 @@ fn Machine.make_upcall(edit self) -> Bool {
   upcall = sent else return false
   spec (kernel, world) = (@kernel, @world)
   @apps[Int(upcall.app)].handle_upcall(edit @kernel, edit @world, upcall)
-  prove every index, other in @apps {
-    index == Int(upcall.app) or other.is_settled(@kernel, @world.processors)
-  } by {
-    other.ignores(upcall.app, @kernel, @world, kernel, world)
-  }
+  proof keeps_others(@apps, upcall.app, @kernel, @world, kernel, world)
 
   true
 }
 
-fn Machine.take_turn<State: Owned, E>(
-  edit self,
-  turn: Turn,
-  next_step: fn(edit State, Turn) -> Step<State> fails E,
-) fails E {
-  proved require @kernel.has_told_all() and @world.processors.fiber(turn.core) == turn.fiber
-  proved require @world.processors.ends(turn.core) is not none
-  claim @apps.size == old @apps.size
+fn Machine.begin_step(edit self, turn: Turn, take step: Step<State>) {
+  proved require @is_due(turn) and not @holds_lock(turn.fiber)
 
-  Turn { fiber, core, .. } = turn
-  edit app = @apps[Int(fiber.app)]
-  if app.holds_lock(fiber) {
-    app.end_section(edit @kernel, edit @world, core, fiber)
-  } else {
-    step = next_step(edit app.state(fiber), turn)
-    app.begin_step(edit @kernel, edit @world, core, fiber, step)
-  }
+  app = turn.fiber.app
+  @apps[Int(app)].begin_step(edit @kernel, edit @world, turn.core, turn.fiber, step)
+  proof keeps_others(@apps, app, @kernel, @world, old @kernel, old @world)
+}
 
-  prove every index, other in @apps {
-    index == Int(fiber.app) or other.is_settled(@kernel, @world.processors)
-  } by {
-    other.ignores(fiber.app, @kernel, @world, old @kernel, old @world)
-  }
+fn Machine.end_section(edit self, turn: Turn) {
+  proved require @is_due(turn) and @holds_lock(turn.fiber)
+
+  app = turn.fiber.app
+  @apps[Int(app)].end_section(edit @kernel, edit @world, turn.core, turn.fiber)
+  proof keeps_others(@apps, app, @kernel, @world, old @kernel, old @world)
+}
+
+fn Machine.state(self, fiber: FiberId) -> edit State? {
+  (try @apps.get(Int(fiber.app))).state(fiber)
+}
+
+fn Machine.holds_lock(self, fiber: FiberId) -> Bool {
+  proved require @has_app(fiber.app)
+
+  @apps[Int(fiber.app)].holds_lock(fiber)
 }
 
 fn Machine.has_app(self, app: AppId) -> Bool { Int(app) < @apps.size }
@@ -229,3 +250,16 @@ fn Machine.next_deadline(self) -> ids.Deadline? {
 
 // Whether the kernel has done all that it has to at this time, as it has after a run.
 pub spec fn Machine.is_at_rest(self) -> Bool { @kernel.has_told_all() and @kernel.is_fair() }
+
+spec fn Machine.is_done_through(self, end: Time) -> Bool {
+  @is_at_rest() and if @next_deadline() is some(next) { next > end }
+}
+
+// Whether a fiber's work on a core ends just now, and its app has heard all of its news.
+spec fn Machine.is_due(self, turn: Turn) -> Bool {
+  @has_app(turn.fiber.app)
+    and @kernel.has_told_all()
+    and turn.now == @world.now
+    and @world.processors.fiber(turn.core) == turn.fiber
+    and @world.processors.ends(turn.core) == u64(turn.now)
+}

@@ -4,6 +4,8 @@
 // from the free list or else from the app with the most. If those two apps are only one core apart,
 // a move just swaps their places, so the richer one keeps its cores for a quantum first.
 
+must only panic explicitly
+
 import ./ids { AppId, Core, CoreCount, Deadline, Ticks, Time, deadline }
 import ./ranking { Entry, Ranking }
 

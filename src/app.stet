@@ -175,11 +175,7 @@ fn App.act_on(
   false
 }
 
-pub fn App.state(self, fiber: FiberId) -> edit State {
-  require fiber.slot < @fibers.size and @fibers[fiber.slot] is not none
-
-  @fiber(fiber.slot).state
-}
+pub fn App.state(self, fiber: FiberId) -> edit State? { (try try @fibers.get(fiber.slot)).state }
 
 pub fn App.holds_lock(self, fiber: FiberId) -> Bool { @scheduler.holder == fiber.slot }
 
@@ -445,7 +441,14 @@ fn App.fiber(self, slot: Slot) -> edit Fiber<State> {
 // Where the scheduler thinks that a fiber is. One that has exited is vacant, even if its slot
 // isn't.
 pub spec fn App.place(self, fiber: FiberId) -> Place {
-  if @id_at(fiber.slot) == fiber { @scheduler.place(fiber.slot) } else { :vacant }
+  if @is_live(fiber) { @scheduler.place(fiber.slot) } else { :vacant }
+}
+
+pub spec fn App.is_live(self, fiber: FiberId) -> Bool { @id_at(fiber.slot) == fiber }
+
+// How many times a fiber is in the ready queue, or on its way there.
+pub spec fn App.queued_copies(self, fiber: FiberId) -> Int {
+  if @is_live(fiber) { @scheduler.queued_copies(fiber.slot) } else { 0 }
 }
 
 pub spec fn App.id_at(self, slot: Slot) -> FiberId? {
@@ -584,4 +587,11 @@ pub proof fn App.ignores(
   require kernel.controls(world) and kernel.only_served(before, other)
   require world.processors.only_ran(was.processors, other)
   claim @is_settled(kernel, world.processors)
+}
+
+pub proof fn App.count_live_fibers(self) {
+  require @has_tables() and every slot: Slot { @id_at(slot) is none }
+  claim @live_fibers == 0
+
+  prove every slot, fiber in @fibers { @id_at(Slot(slot)) is none and fiber is none }
 }

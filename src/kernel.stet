@@ -1,6 +1,8 @@
 // The kernel: it grants cores, serves blocking calls, and tells each app what happened by upcalls.
 // It knows nothing of an app's ready queue or its lock.
 
+must only panic explicitly
+
 import ./allocator { Allocator, Move }
 import ./cores { Cores }
 import ./events { Notice, Upcall, blocks, gains, is_for, losses, preemptions, wakes }
@@ -274,6 +276,8 @@ pub spec fn Kernel.owner(self, core: Core) -> AppId? {
   if core < @cores.grants.size { @cores.grants[core]?.app } else { none }
 }
 
+pub spec fn Kernel.allocated_cores(self, app: AppId) -> Int { @allocator.held(app) }
+
 pub spec fn Kernel.demand(self, app: AppId) -> Int { @allocator.demand(app) }
 
 // How many of the blocking calls under way are a fiber's.
@@ -435,5 +439,13 @@ spec fn Kernel.is_in_line(self, app: AppId) -> Bool {
 spec fn Kernel.keeps_line(self, before: Kernel) -> Bool {
   @app_count() == before.app_count() and every app: AppId {
     if before.is_in_line(app) { @is_in_line(app) }
+  }
+}
+
+pub proof fn Kernel.find_core(self, app: AppId) {
+  claim @cores.granted_cores(app) == 0 or any core: Core { @owner(core) == app }
+
+  if @cores.grants.find_where(grant => grant?.app == app) is some(at) {
+    prove @owner(Core(at)) == app
   }
 }

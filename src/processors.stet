@@ -3,6 +3,8 @@
 // An app loads its fibers here by itself. The kernel only finds out which one a core was executing
 // when it halts that core, as a real kernel does from the registers that it saves.
 
+must only panic explicitly
+
 import ./ids { AppId, Core, CoreCount, Deadline, FiberId, Time, deadline }
 import ./ranking { Entry, Ranking }
 

@@ -1,0 +1,127 @@
+// The rules in NOTES.md, as they follow from the claims on Machine. Each is about every machine
+// that a caller can hold, whatever its fibers have done.
+
+part of upcalls
+
+// An app's running contexts match the cores that the allocator has given it. Once it has heard its
+// news, each of those cores has either one of its fibers or a context that's waiting for the lock.
+pub proof fn Machine.contexts_match_cores(self, app: AppId, core: Core) {
+  require @has_app(app)
+  claim @running_contexts(app) == @kernel.allocated_cores(app)
+  claim if @world.processors.fiber(core) is some(fiber) { @kernel.owner(core) == fiber.app }
+  claim if @kernel.untold(app) == [] {
+    Int(@world.processors.fiber(core)?.app == app) + @app(app).idle_copies(core)
+      == Int(@kernel.owner(core) == app)
+  }
+
+  claim @app(app).idle_copies(core) == 0 or @app(app).scheduler.holder is not none
+}
+
+// No fiber is ever lost or doubled. Until it exits it's on one core, in one blocking call, in one
+// notice or in one place in its app's queues, and afterward it's nowhere.
+pub proof fn Machine.fiber_is_in_one_place(self, fiber: FiberId) {
+  require @has_app(fiber.app)
+
+  spec app = @app(fiber.app)
+  spec untold = @kernel.untold(fiber.app)
+  claim @world.processors.copies(fiber)
+      + @kernel.asleep(fiber)
+      + events.wakes(untold, fiber)
+      + events.preemptions(untold, fiber)
+      + app.queued_copies(fiber)
+    == Int(app.is_live(fiber))
+}
+
+// Whenever an app has a core, the holder of its lock is on one and getting on with its section.
+pub proof fn Machine.holder_is_running(self, app: AppId, granted: Core) {
+  require @is_at_rest() and @kernel.owner(granted) == app
+  claim if @app(app).scheduler.holder is some(slot) {
+    @app(app).id_at(slot) is some(holder) and any core: Core {
+      @kernel.owner(core) == app and @world.processors.fiber(core) == holder and @is_working(core)
+    }
+  }
+
+  if @app(app).scheduler.holder is some(slot) and @app(app).id_at(slot) is some(holder) {
+    prove @app(app).place(holder) is :running(_) and @world.processors.copies(holder) == 1
+    @world.processors.find_copies(holder)
+  }
+}
+
+// However many of an app's fibers are blocked, all of its cores work unless its lock is held.
+pub proof fn Machine.cores_are_working(self, app: AppId, core: Core) {
+  require @is_at_rest() and @kernel.owner(core) == app and @app(app).scheduler.holder is none
+  claim @world.processors.fiber(core)?.app == app and @is_working(core)
+
+  prove @app(app).idle_copies(core) == 0
+}
+
+// An app only has fewer cores than it can use if none is free, and no app has two more than it.
+pub proof fn Machine.shares_are_fair(self, app: AppId) {
+  require @is_at_rest() and @has_app(app)
+  claim if @granted_cores(app) < min(@app(app).scheduler.runnable, @cores)
+      or @has_untold_wake(app) {
+    (every core in 0..@cores { @kernel.owner(core) is not none })
+      and every index in 0..@apps.size { @granted_cores(AppId(index)) <= @granted_cores(app) + 1 }
+  }
+
+  @kernel.find_core(app)
+}
+
+// The machine never stops with a fiber left over, as it would after a lost wake or a deadlock.
+proof fn Machine.stops_only_when_done(self, app: AppId) {
+  require @is_at_rest() and @next_deadline() is none and @has_app(app)
+  claim @app(app).live_fibers == 0
+
+  prove every core: Core { @kernel.owner(core) is none } by {
+    if @kernel.owner(core) is some(owner) {
+      @holder_is_running(owner, core)
+      if @app(owner).scheduler.holder is none { @cores_are_working(owner, core) }
+    }
+  }
+
+  prove @kernel.owner(0) is none
+
+  @kernel.find_core(app)
+  @shares_are_fair(app)
+  prove @app(app).scheduler.runnable == 0 and not @has_untold_wake(app)
+  prove every slot: ids.Slot { @app(app).id_at(slot) is none } by {
+    if @app(app).id_at(slot) is some(fiber) {
+      prove @app(app).place(fiber) is :blocked
+      prove events.wakes(@kernel.untold(app), fiber) == 0
+    }
+  }
+
+  @app(app).count_live_fibers()
+}
+
+// One app's work leaves the others as settled as they were.
+proof fn keeps_others<State: Owned>(
+  apps: [App<State>],
+  served: AppId,
+  kernel: Kernel,
+  world: World,
+  before: Kernel,
+  was: World,
+) {
+  require before.controls(was) and kernel.controls(world)
+  require kernel.only_served(before, served) and world.processors.only_ran(was.processors, served)
+  require every app in apps { app.id == served or app.is_settled(before, was.processors) }
+  claim every app in apps { app.id == served or app.is_settled(kernel, world.processors) } by {
+    app.ignores(served, kernel, world, before, was)
+  }
+}
+
+spec fn Machine.app(self, app: AppId) -> App<State> {
+  require @has_app(app)
+
+  @apps[Int(app)]
+}
+
+// Whether a core is making progress, and so isn't halted or spinning.
+spec fn Machine.is_working(self, core: Core) -> Bool { @world.processors.ends(core) is not none }
+
+spec fn Machine.has_untold_wake(self, app: AppId) -> Bool {
+  any fiber: FiberId {
+    fiber.app == app and events.wakes(@kernel.untold(app), fiber) > 0
+  }
+}
