@@ -10,9 +10,10 @@ part proofs/rules
 
 import ./src/app as apps { App }
 import ./src/events
-import ./src/ids { earlier }
+import ./src/ids { Handle, earlier }
 import ./src/kernel { Kernel }
 import ./src/processors
+import ./src/states { States }
 import ./src/world { World }
 
 pub type AppId = ids.AppId
@@ -57,7 +58,8 @@ pub type Machine<State: Owned> {
   switch_ticks: Ticks,
   kernel: Kernel,
   world: World,
-  apps: List<App<State>> = [],
+  apps: List<App> = [],
+  states: States<State> = States.new(),
 }
   // The kernel's tables agree with each other, and with what the cores are executing.
   claim @kernel.controls(@world)
@@ -81,7 +83,7 @@ pub fn Machine.new(cores: CoreCount, options: Options = Options {}) -> Machine<S
 // Adds an app with no fibers. Its id is only for use with this machine.
 pub fn Machine.add_app(edit self) -> AppId {
   id = @kernel.add_app()
-  @apps.push(App<State>.new(id, @cores, @switch_ticks))
+  @apps.push(App.new(id, @cores, @switch_ticks))
   id
 }
 
@@ -89,7 +91,7 @@ pub fn Machine.add_app(edit self) -> AppId {
 pub fn Machine.spawn(edit self, app: AppId, take state: State) -> ignorable FiberId {
   require @has_app(app)
 
-  fiber = @apps[Int(app)].spawn(edit @kernel, edit @world, state)
+  fiber = @apps[Int(app)].spawn(edit @kernel, edit @world, @states.add(state))
   proof keeps_others(@apps, app, @kernel, @world, old @kernel, old @world)
 
   fiber
@@ -159,11 +161,9 @@ fn Machine.run_through<State: Owned, E>(
   while @next_turn(end) is some(turn) {
     invariant old @now() <= @now() <= max(end, old @now())
 
-    // `next_turn` proves that this can't panic. With `never`, a user's release would be refused,
-    // since a guard here can't rest on a claim.
-    edit state = @state(turn.fiber) else panic("only a live fiber gets a turn")
-    step = next_step(edit state, turn)
-    @begin_step(turn, step)
+    handle = @apps[Int(turn.fiber.app)].state(turn.fiber)
+    step = next_step(edit @states.get(handle), turn)
+    @begin_step(turn, @states.follow(handle, step))
   }
 }
 
@@ -172,7 +172,7 @@ fn Machine.run_through<State: Owned, E>(
 fn Machine.next_turn(edit self, end: Time) -> Turn? {
   claim old @now() <= @now() <= max(end, old @now())
   claim if result is some(turn) {
-    @is_due(turn) and not @holds_lock(turn.fiber) and @state(turn.fiber) is not none
+    @is_due(turn) and not @holds_lock(turn.fiber)
   } else {
     @is_done_through(end)
   }
@@ -216,7 +216,7 @@ fn Machine.make_upcall(edit self) -> Bool {
   true
 }
 
-fn Machine.begin_step(edit self, turn: Turn, take step: Step<State>) {
+fn Machine.begin_step(edit self, turn: Turn, step: Step<Handle>) {
   proved require @is_due(turn) and not @holds_lock(turn.fiber)
 
   app = turn.fiber.app
@@ -230,10 +230,6 @@ fn Machine.end_section(edit self, turn: Turn) {
   app = turn.fiber.app
   @apps[Int(app)].end_section(edit @kernel, edit @world, turn.core, turn.fiber)
   proof keeps_others(@apps, app, @kernel, @world, old @kernel, old @world)
-}
-
-fn Machine.state(self, fiber: FiberId) -> edit State? {
-  (try @apps.get(Int(fiber.app))).state(fiber)
 }
 
 fn Machine.holds_lock(self, fiber: FiberId) -> Bool {

@@ -95,8 +95,8 @@ proof fn Machine.stops_only_when_done(self, app: AppId) {
 }
 
 // One app's work leaves the others as settled as they were.
-proof fn keeps_others<State: Owned>(
-  apps: [App<State>],
+proof fn keeps_others(
+  apps: [App],
   served: AppId,
   kernel: Kernel,
   world: World,
@@ -111,7 +111,7 @@ proof fn keeps_others<State: Owned>(
   }
 }
 
-spec fn Machine.app(self, app: AppId) -> App<State> {
+spec fn Machine.app(self, app: AppId) -> App {
   require @has_app(app)
 
   @apps[Int(app)]

@@ -1,7 +1,7 @@
 // An app's runtime: it handles upcalls, carries out its fibers' steps, and keeps its cores busy.
 
 import ./events { Notice, Upcall, blocks, counts_after, is_for, losses, preemptions, wakes }
-import ./ids { AppId, Core, CoreCount, FiberId, Slot, Ticks, Time, deadline, fiber_id }
+import ./ids { AppId, Core, CoreCount, FiberId, Handle, Slot, Ticks, Time, deadline, fiber_id }
 import ./kernel { Kernel }
 import ./processors { Processors }
 import ./scheduler { Ending, Place, Scheduler }
@@ -22,24 +22,24 @@ pub type Step<State: Owned> =
   | exit
 
 // Work that's done with the scheduler's lock held. If there's a child, it's spawned at the end.
-type Section<State: Owned> { ticks: Ticks, ending: Ending = :carry_on, child: State? = none }
+type Section { ticks: Ticks, ending: Ending = :carry_on, child: Handle? = none }
 
-type Fiber<State: Owned> {
+type Fiber {
   id: FiberId,
-  state: State,
+  state: Handle,
   // What remains of a step that was preempted, until the fiber runs again.
   ticks_left: Time = 0,
   // The section that it's in, or is waiting to begin.
-  section: Section<State>? = none,
+  section: Section? = none,
 }
 
-pub type App<State: Owned> {
+pub type App {
   pub readonly id: AppId,
   pub readonly machine_cores: CoreCount,
   switch_ticks: Ticks,
   pub readonly scheduler: Scheduler = Scheduler.new(),
   // By slot.
-  fibers: List<Fiber<State>?> = [],
+  fibers: List<Fiber?> = [],
   spawned: Size = 0,
   pub readonly live_fibers: Size = 0,
   // The cores whose contexts have no fiber, and are waiting for the lock in order to get one.
@@ -48,16 +48,16 @@ pub type App<State: Owned> {
   asked: Size = 0,
 }
   // Until a section ends, nothing else gets the lock or touches the ready queue.
-  claim every method except [end_section, unlock, state, fiber] {
+  claim every method except [end_section, unlock, fiber] {
     @scheduler.keeps_section(old @scheduler)
   }
 
-pub fn App.new(id: AppId, machine_cores: CoreCount, switch_ticks: Ticks) -> App<State> {
+pub fn App.new(id: AppId, machine_cores: CoreCount, switch_ticks: Ticks) -> App {
   App { id, machine_cores, switch_ticks }
 }
 
 // Adds a fiber from outside the app, which may have no core to run its scheduler on.
-pub fn App.spawn(edit self, edit kernel: Kernel, edit world: World, take state: State) -> FiberId {
+pub fn App.spawn(edit self, edit kernel: Kernel, edit world: World, state: Handle) -> FiberId {
   proved require kernel.controls(world) and @is_settled(kernel, world.processors)
   claim kernel.controls(world) and @is_settled(kernel, world.processors)
   claim kernel.only_served(old kernel, @id)
@@ -175,7 +175,11 @@ fn App.act_on(
   false
 }
 
-pub fn App.state(self, fiber: FiberId) -> edit State? { (try try @fibers.get(fiber.slot)).state }
+pub fn App.state(self, fiber: FiberId) -> Handle {
+  proved require @is_live(fiber)
+
+  @fiber(fiber.slot).state
+}
 
 pub fn App.holds_lock(self, fiber: FiberId) -> Bool { @scheduler.holder == fiber.slot }
 
@@ -185,7 +189,7 @@ pub fn App.begin_step(
   edit world: World,
   core: Core,
   fiber: FiberId,
-  take step: Step<State>,
+  step: Step<Handle>,
 ) {
   proved require @is_due(kernel, world, core, fiber) and not @holds_lock(fiber)
   claim kernel.controls(world) and @is_settled(kernel, world.processors)
@@ -195,7 +199,7 @@ pub fn App.begin_step(
   claim step is :block(_) or identical(kernel, old kernel)
 
   prove @place(fiber) == :running(core) and @id_at(fiber.slot) == fiber
-  section: Section<State> = match take step {
+  section = match step {
     :compute(ticks) => return world.processors.execute(core, fiber, world.now, ticks)
     :block(ticks) => {
       upcall = kernel.block(edit world, core, ticks)
@@ -406,7 +410,7 @@ fn App.ask_for_cores(edit self, edit kernel: Kernel, edit world: World) {
 fn App.add_fiber(
   edit self,
   edit world: World,
-  take state: State,
+  state: Handle,
   kernel: ProofOnly<Kernel>,
 ) -> FiberId {
   proved require @agrees(kernel, world.processors, kernel.untold(@id), none)
@@ -432,7 +436,7 @@ fn App.forget_idle(edit self, core: Core) {
   if @idle.find(core) is some(at) { _ = @idle.remove(at) }
 }
 
-fn App.fiber(self, slot: Slot) -> edit Fiber<State> {
+fn App.fiber(self, slot: Slot) -> edit Fiber {
   require slot < @fibers.size and @fibers[slot] is not none
 
   @fibers[slot] else never

@@ -10,6 +10,9 @@ pub type Context = Size
 // Where a fiber is kept in its app's tables. A slot is reused once its fiber has exited.
 pub type Slot = Size
 
+// Where a fiber's state is kept. A handle is reused too.
+pub type Handle = Size
+
 // `number` counts an app's fibers from 0 and is never reused, so no two fibers have the same id.
 pub type FiberId { pub readonly app: AppId, pub readonly number: Size, internal slot: Slot }
 
