@@ -4,8 +4,6 @@
 // from the free list or else from the app with the most. If those two apps are only one core apart,
 // a move just swaps their places, so the richer one keeps its cores for a quantum first.
 
-must only panic explicitly
-
 import ./ids { AppId, Core, CoreCount, Deadline, Ticks, Time, deadline }
 import ./ranking { Entry, Ranking }
 
@@ -54,7 +52,7 @@ pub fn Allocator.new(cores: CoreCount, quantum: Ticks) -> Allocator {
   }
 }
 
-pub fn Allocator.add_app(edit self) -> AppId {
+internal fn Allocator.add_app(edit self) -> AppId {
   proved require @is_valid()
   claim Int(result) == (old self).app_count() and @app_count() == (old self).app_count() + 1
   claim @owners == old @owners and @keeps_demands(old self)
@@ -63,7 +61,7 @@ pub fn Allocator.add_app(edit self) -> AppId {
   AppId(@shares.size - 1)
 }
 
-pub fn Allocator.cores_of(self, app: AppId) -> [Core] {
+internal fn Allocator.cores_of(self, app: AppId) -> [Core] {
   proved require @has_app(app)
   claim result.size == @held(app)
   claim if @is_valid() {
@@ -75,7 +73,7 @@ pub fn Allocator.cores_of(self, app: AppId) -> [Core] {
 }
 
 // Notes that an app can use at least this many cores. Only `release` lowers the number.
-pub fn Allocator.request(edit self, app: AppId, wanted: Size) {
+internal fn Allocator.request(edit self, app: AppId, wanted: Size) {
   proved require @is_valid() and @has_app(app)
   claim @owners == old @owners and @app_count() == (old self).app_count()
   claim @only_demands(old self, app, max((old self).demand(app), wanted))
@@ -90,7 +88,7 @@ pub fn Allocator.request(edit self, app: AppId, wanted: Size) {
 }
 
 // Takes back a core that its app has no use for, which also withdraws the app's request for more.
-pub fn Allocator.release(edit self, app: AppId, core: Core, now: Time) {
+internal fn Allocator.release(edit self, app: AppId, core: Core, now: Time) {
   proved require @is_valid() and core < @owners.size and @owners[core] == app
   claim @owners == (old @owners).with_item_at(core, none) and @app_count() == (old self).app_count()
   claim @has_app(app) and @only_demands(old self, app, @held(app))
@@ -101,7 +99,7 @@ pub fn Allocator.release(edit self, app: AppId, core: Core, now: Time) {
 }
 
 // Returns when a core should next move, if nothing else changes. That may be in the past.
-pub fn Allocator.next_deadline(self) -> Deadline? {
+internal fn Allocator.next_deadline(self) -> Deadline? {
   proved require @is_valid()
   claim result == 0 or @is_fair()
   claim if result is not none {
@@ -123,7 +121,7 @@ pub fn Allocator.next_deadline(self) -> Deadline? {
 }
 
 // Makes one move, if one is due.
-pub fn Allocator.next_move(edit self, now: Time) -> Move? {
+internal fn Allocator.next_move(edit self, now: Time) -> Move? {
   proved require @is_valid()
   claim @app_count() == (old self).app_count() and @keeps_demands(old self)
   claim if result is some(Move { core, from, to }) {

@@ -57,7 +57,7 @@ pub fn App.new(id: AppId, machine_cores: CoreCount, switch_ticks: Ticks) -> App 
 }
 
 // Adds a fiber from outside the app, which may have no core to run its scheduler on.
-pub fn App.spawn(edit self, edit kernel: Kernel, edit world: World, state: Handle) -> FiberId {
+internal fn App.spawn(edit self, edit kernel: Kernel, edit world: World, state: Handle) -> FiberId {
   proved require kernel.controls(world) and @is_settled(kernel, world.processors)
   claim kernel.controls(world) and @is_settled(kernel, world.processors)
   claim kernel.only_served(old kernel, @id)
@@ -68,7 +68,7 @@ pub fn App.spawn(edit self, edit kernel: Kernel, edit world: World, state: Handl
   id
 }
 
-pub fn App.handle_upcall(edit self, edit kernel: Kernel, edit world: World, upcall: Upcall) {
+internal fn App.handle_upcall(edit self, edit kernel: Kernel, edit world: World, upcall: Upcall) {
   proved require kernel.controls(world) and kernel.can_start(world, upcall) and upcall.app == @id
   proved require @agrees(kernel, world.processors, upcall.notices, upcall.core)
   claim kernel.controls(world) and @is_settled(kernel, world.processors)
@@ -175,7 +175,7 @@ fn App.act_on(
   false
 }
 
-pub fn App.state(self, fiber: FiberId) -> Handle {
+internal fn App.state(self, fiber: FiberId) -> Handle {
   proved require @is_live(fiber)
 
   @fiber(fiber.slot).state
@@ -183,7 +183,7 @@ pub fn App.state(self, fiber: FiberId) -> Handle {
 
 pub fn App.holds_lock(self, fiber: FiberId) -> Bool { @scheduler.holder == fiber.slot }
 
-pub fn App.begin_step(
+internal fn App.begin_step(
   edit self,
   edit kernel: Kernel,
   edit world: World,
@@ -217,7 +217,7 @@ pub fn App.begin_step(
   @switch_fibers(edit world, proof_only(kernel))
 }
 
-pub fn App.end_section(
+internal fn App.end_section(
   edit self,
   edit kernel: Kernel,
   edit world: World,

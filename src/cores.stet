@@ -3,8 +3,6 @@
 // A context that stops keeps nothing, so it goes straight back to the pool. That's why the pool's
 // size depends on the cores alone, however many fibers are blocked.
 
-must only panic explicitly
-
 import ./ids { AppId, Context, Core, CoreCount }
 
 pub data Grant { app: AppId, context: Context }

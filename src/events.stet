@@ -1,7 +1,5 @@
 // What the kernel tells an app, and the record of all that happens on a machine.
 
-must only panic explicitly
-
 import ./ids { AppId, Context, Core, FiberId, Time }
 import ./processors { Registers }
 

@@ -1,7 +1,5 @@
 // The names and units that the kernel and the apps share.
 
-must only panic explicitly
-
 // Apps, cores and contexts are each numbered from 0.
 pub type AppId = distinct Int where it >= 0
 pub type Core = Size

@@ -1,8 +1,6 @@
 // The kernel: it grants cores, serves blocking calls, and tells each app what happened by upcalls.
 // It knows nothing of an app's ready queue or its lock.
 
-must only panic explicitly
-
 import ./allocator { Allocator, Move }
 import ./cores { Cores }
 import ./events { Notice, Upcall, blocks, gains, is_for, losses, preemptions, wakes }
@@ -29,7 +27,7 @@ pub fn Kernel.new(cores: CoreCount, quantum: Ticks) -> Kernel {
   Kernel { cores: Cores.new(cores), allocator: Allocator.new(cores, quantum) }
 }
 
-pub fn Kernel.add_app(edit self) -> AppId {
+internal fn Kernel.add_app(edit self) -> AppId {
   proved require @is_valid()
   claim @is_valid() and Int(result) == (old self).app_count() and @app_count() == Int(result) + 1
   claim @untold(result) == [] and @demand(result) == 0
@@ -47,7 +45,7 @@ pub fn Kernel.add_app(edit self) -> AppId {
 }
 
 // A system call: the app can use this many cores in all.
-pub fn Kernel.request(edit self, edit world: World, app: AppId, wanted: Size) {
+internal fn Kernel.request(edit self, edit world: World, app: AppId, wanted: Size) {
   proved require @is_valid() and @has_app(app)
   claim @is_valid() and @only_served(old self, app)
   claim @demand(app) == max((old self).demand(app), wanted)
@@ -57,7 +55,7 @@ pub fn Kernel.request(edit self, edit world: World, app: AppId, wanted: Size) {
 }
 
 // A system call: the context on this core has nothing to run. Returns how many cores its app keeps.
-pub fn Kernel.release(edit self, edit world: World, core: Core) -> Size {
+internal fn Kernel.release(edit self, edit world: World, core: Core) -> Size {
   proved require @controls(world) and world.processors.fiber(core) is none
   proved require @owner(core) is some(app) and @untold(app) == []
   claim @controls(world) and @app_count() == (old self).app_count()
@@ -76,7 +74,7 @@ pub fn Kernel.release(edit self, edit world: World, core: Core) -> Size {
 }
 
 // A system call: the fiber on this core blocks. Its app keeps the core, and gets an upcall on it.
-pub fn Kernel.block(edit self, edit world: World, core: Core, ticks: Ticks) -> Upcall {
+internal fn Kernel.block(edit self, edit world: World, core: Core, ticks: Ticks) -> Upcall {
   proved require @controls(world)
   proved require world.processors.fiber(core) is some(fiber) and @untold(fiber.app) == []
   claim @controls(world)
@@ -106,7 +104,7 @@ pub fn Kernel.block(edit self, edit world: World, core: Core, ticks: Ticks) -> U
 }
 
 // Returns when the kernel next has work to do, once `next_upcall` has returned none.
-pub fn Kernel.next_deadline(self) -> Deadline? {
+internal fn Kernel.next_deadline(self) -> Deadline? {
   proved require @is_valid()
   claim if result is none {
     every fiber: FiberId { @asleep(fiber) == 0 }
@@ -117,7 +115,7 @@ pub fn Kernel.next_deadline(self) -> Deadline? {
 
 // Does the work that's due, as far as its next upcall. Call this until it returns none before any
 // fiber runs, since until then an app may be wrong about which of its fibers are running.
-pub fn Kernel.next_upcall(edit self, edit world: World) -> Upcall? {
+internal fn Kernel.next_upcall(edit self, edit world: World) -> Upcall? {
   proved require @controls(world)
   claim @controls(world) and @app_count() == (old self).app_count()
   claim @has_reported(world, old self, old world, result)

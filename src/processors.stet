@@ -3,8 +3,6 @@
 // An app loads its fibers here by itself. The kernel only finds out which one a core was executing
 // when it halts that core, as a real kernel does from the registers that it saves.
 
-must only panic explicitly
-
 import ./ids { AppId, Core, CoreCount, Deadline, FiberId, Time, deadline }
 import ./ranking { Entry, Ranking }
 
@@ -26,7 +24,7 @@ pub fn Processors.new(count: CoreCount) -> Processors {
 }
 
 // Has a core execute a fiber for some ticks, after which the core is due.
-pub fn Processors.execute(edit self, core: Core, fiber: FiberId, now: Time, ticks: Time) {
+internal fn Processors.execute(edit self, core: Core, fiber: FiberId, now: Time, ticks: Time) {
   proved require core < @fibers.size
   claim @fiber(core) == fiber and @ends(core) == deadline(now, ticks)
   claim @only_changed(old self, core)
@@ -36,7 +34,7 @@ pub fn Processors.execute(edit self, core: Core, fiber: FiberId, now: Time, tick
 }
 
 // Has a core hold a fiber that's waiting for a lock, and so makes no progress.
-pub fn Processors.spin(edit self, core: Core, fiber: FiberId) {
+internal fn Processors.spin(edit self, core: Core, fiber: FiberId) {
   proved require core < @fibers.size
   claim @fiber(core) == fiber and @ends(core) is none
   claim @only_changed(old self, core)
@@ -46,7 +44,7 @@ pub fn Processors.spin(edit self, core: Core, fiber: FiberId) {
 }
 
 // Takes a core's fiber off it, if it has one.
-pub fn Processors.halt(edit self, core: Core, now: Time) -> Registers? {
+internal fn Processors.halt(edit self, core: Core, now: Time) -> Registers? {
   proved require core < @fibers.size and @is_on_time(now)
   claim result?.fiber == (old self).fiber(core)
   claim if result is some(saved) {

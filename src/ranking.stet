@@ -1,8 +1,6 @@
 // A priority queue of small whole numbers, such as cores or apps, whose ranks can change. It's a
 // binary heap with a table of positions, so a change takes logarithmic time and hashes nothing.
 
-must only panic explicitly
-
 // The lowest major comes first, and minor breaks ties.
 pub data Entry { key: Size, major: u64, minor: Int }
 

@@ -3,8 +3,6 @@
 // An upcall can come while the lock is held. So a fiber that becomes runnable first goes in an
 // inbox, which needs no lock, and is admitted to the ready queue once the lock is free.
 
-must only panic explicitly
-
 import ./ids { Core, Slot }
 
 pub type Place =
@@ -74,7 +72,7 @@ pub fn Scheduler.spawn(edit self) -> Slot {
   slot
 }
 
-pub fn Scheduler.block(edit self, slot: Slot) {
+internal fn Scheduler.block(edit self, slot: Slot) {
   require @is_running(slot) and @holder != slot
   proved require not @is_waiting(slot)
   claim @only_moved(old self, slot, :blocked)
@@ -156,7 +154,7 @@ pub fn Scheduler.dispatch(edit self, core: Core) -> Slot? {
   slot
 }
 
-pub fn Scheduler.ask_for_lock(edit self, slot: Slot) {
+internal fn Scheduler.ask_for_lock(edit self, slot: Slot) {
   require @is_running(slot) and @holder != slot
   proved require not @is_waiting(slot)
   claim @waiters.items() == old @waiters.items() + [slot]

@@ -1,7 +1,5 @@
 // The part of a machine that both the kernel and the apps act on.
 
-must only panic explicitly
-
 import ./events { EventKind, Journal }
 import ./ids { AppId, CoreCount, Time }
 import ./processors { Processors }

@@ -1,11 +1,11 @@
-// The rules in NOTES.md, as they follow from the claims on Machine. Each is about every machine
+// The rules in NOTES.md, as they follow from the claims on Engine. Each is about every machine
 // that a caller can hold, whatever its fibers have done.
 
-part of upcalls
+part of engine
 
 // An app's running contexts match the cores that the allocator has given it. Once it has heard its
 // news, each of those cores has either one of its fibers or a context that's waiting for the lock.
-pub proof fn Machine.contexts_match_cores(self, app: AppId, core: Core) {
+pub proof fn Engine.contexts_match_cores(self, app: AppId, core: Core) {
   require @has_app(app)
   claim @running_contexts(app) == @kernel.allocated_cores(app)
   claim if @world.processors.fiber(core) is some(fiber) { @kernel.owner(core) == fiber.app }
@@ -19,7 +19,7 @@ pub proof fn Machine.contexts_match_cores(self, app: AppId, core: Core) {
 
 // No fiber is ever lost or doubled. Until it exits it's on one core, in one blocking call, in one
 // notice or in one place in its app's queues, and afterward it's nowhere.
-pub proof fn Machine.fiber_is_in_one_place(self, fiber: FiberId) {
+pub proof fn Engine.fiber_is_in_one_place(self, fiber: FiberId) {
   require @has_app(fiber.app)
 
   spec app = @app(fiber.app)
@@ -33,7 +33,7 @@ pub proof fn Machine.fiber_is_in_one_place(self, fiber: FiberId) {
 }
 
 // Whenever an app has a core, the holder of its lock is on one and getting on with its section.
-pub proof fn Machine.holder_is_running(self, app: AppId, granted: Core) {
+pub proof fn Engine.holder_is_running(self, app: AppId, granted: Core) {
   require @is_at_rest() and @kernel.owner(granted) == app
   claim if @app(app).scheduler.holder is some(slot) {
     @app(app).id_at(slot) is some(holder) and any core: Core {
@@ -48,7 +48,7 @@ pub proof fn Machine.holder_is_running(self, app: AppId, granted: Core) {
 }
 
 // However many of an app's fibers are blocked, all of its cores work unless its lock is held.
-pub proof fn Machine.cores_are_working(self, app: AppId, core: Core) {
+pub proof fn Engine.cores_are_working(self, app: AppId, core: Core) {
   require @is_at_rest() and @kernel.owner(core) == app and @app(app).scheduler.holder is none
   claim @world.processors.fiber(core)?.app == app and @is_working(core)
 
@@ -56,7 +56,7 @@ pub proof fn Machine.cores_are_working(self, app: AppId, core: Core) {
 }
 
 // An app only has fewer cores than it can use if none is free, and no app has two more than it.
-pub proof fn Machine.shares_are_fair(self, app: AppId) {
+pub proof fn Engine.shares_are_fair(self, app: AppId) {
   require @is_at_rest() and @has_app(app)
   claim if @granted_cores(app) < min(@app(app).scheduler.runnable, @cores)
       or @has_untold_wake(app) {
@@ -68,7 +68,7 @@ pub proof fn Machine.shares_are_fair(self, app: AppId) {
 }
 
 // The machine never stops with a fiber left over, as it would after a lost wake or a deadlock.
-proof fn Machine.stops_only_when_done(self, app: AppId) {
+proof fn Engine.stops_only_when_done(self, app: AppId) {
   require @is_at_rest() and @next_deadline() is none and @has_app(app)
   claim @app(app).live_fibers == 0
 
@@ -84,7 +84,7 @@ proof fn Machine.stops_only_when_done(self, app: AppId) {
   @kernel.find_core(app)
   @shares_are_fair(app)
   prove @app(app).scheduler.runnable == 0 and not @has_untold_wake(app)
-  prove every slot: ids.Slot { @app(app).id_at(slot) is none } by {
+  prove every slot: Slot { @app(app).id_at(slot) is none } by {
     if @app(app).id_at(slot) is some(fiber) {
       prove @app(app).place(fiber) is :blocked
       prove events.wakes(@kernel.untold(app), fiber) == 0
@@ -111,16 +111,16 @@ proof fn keeps_others(
   }
 }
 
-spec fn Machine.app(self, app: AppId) -> App {
+spec fn Engine.app(self, app: AppId) -> App {
   require @has_app(app)
 
   @apps[Int(app)]
 }
 
 // Whether a core is making progress, and so isn't halted or spinning.
-spec fn Machine.is_working(self, core: Core) -> Bool { @world.processors.ends(core) is not none }
+spec fn Engine.is_working(self, core: Core) -> Bool { @world.processors.ends(core) is not none }
 
-spec fn Machine.has_untold_wake(self, app: AppId) -> Bool {
+spec fn Engine.has_untold_wake(self, app: AppId) -> Bool {
   any fiber: FiberId {
     fiber.app == app and events.wakes(@kernel.untold(app), fiber) > 0
   }

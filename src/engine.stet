@@ -1,0 +1,205 @@
+// All of a machine but its fibers' code and states: the kernel, the hardware and the apps, and the
+// loop that runs them.
+//
+// Nothing here is generic, so its proofs hold whatever a user's fibers do, and their release
+// doesn't repeat them. For that, any function with a `proved require` has to be internal, not pub.
+
+part rules
+
+import ./app { App, Step }
+import ./events { Event, Stats }
+import ./ids { AppId, Core, CoreCount, Deadline, FiberId, Handle, Slot, Ticks, Time, earlier }
+import ./kernel { Kernel }
+import ./world { World }
+
+// Which fiber is being asked for its next step, and when and where.
+pub data Turn { fiber: FiberId, now: Time, core: Core }
+
+pub data Prompt { turn: Turn, state: Handle }
+
+pub type Engine {
+  cores: CoreCount,
+  switch_ticks: Ticks,
+  kernel: Kernel,
+  world: World,
+  apps: List<App> = [],
+  // The fiber that `advance` stopped at, until it's given its step.
+  pub readonly prompt: Prompt? = none,
+}
+  // The kernel's tables agree with each other, and with what the cores are executing.
+  claim @kernel.controls(@world)
+  claim @kernel.cores.grants.size == @cores and @kernel.app_count() == @apps.size
+  // Each app's scheduler agrees with them too, apart from just the notices that it's due.
+  claim every index, app in @apps {
+    Int(app.id) == index
+      and app.machine_cores == @cores
+      and app.is_settled(@kernel, @world.processors)
+  }
+  claim if @prompt is some(Prompt { turn, .. }) { @is_due(turn, false) }
+
+pub fn Engine.new(
+  cores: CoreCount,
+  quantum: Ticks,
+  switch_ticks: Ticks,
+  is_tracing: Bool,
+) -> Engine {
+  Engine {
+    cores,
+    switch_ticks,
+    kernel: Kernel.new(cores, quantum),
+    world: World.new(cores, is_tracing),
+  }
+}
+
+pub fn Engine.add_app(edit self) -> AppId {
+  claim @has_app(result)
+
+  @prompt = none
+  id = @kernel.add_app()
+  @apps.push(App.new(id, @cores, @switch_ticks))
+  id
+}
+
+pub fn Engine.spawn(edit self, app: AppId, state: Handle) -> FiberId {
+  require @has_app(app)
+  claim @live_fibers(app) == (old self).live_fibers(app) + 1
+
+  @prompt = none
+  fiber = @apps[Int(app)].spawn(edit @kernel, edit @world, state)
+  proof keeps_others(@apps, app, @kernel, @world, old @kernel, old @world)
+  fiber
+}
+
+// Runs until a fiber has to be asked for its next step, or else as far as the clock goes or to
+// `end`. The clock jumps from one deadline to the next. Within a tick, the kernel goes before the
+// fibers.
+pub fn Engine.advance(edit self, end: Time?) {
+  claim old @now() <= @now() <= max(end else Int.max_value(), old @now())
+  claim if @prompt is none {
+    @is_at_rest() and if end is some(time) { @now() == max(time, old @now()) }
+  }
+
+  @prompt = none
+  last = end else Int.max_value()
+  loop {
+    invariant @prompt is none and old @now() <= @now() <= max(last, old @now())
+
+    if @make_upcall() { continue }
+    if @world.processors.first_due(@world.now) is some((core, fiber)) {
+      turn = Turn { fiber, now: @world.now, core }
+      app = @apps[Int(fiber.app)]
+      if not app.holds_lock(fiber) {
+        @prompt = Prompt { turn, state: app.state(fiber) }
+        return
+      }
+
+      @end_section(turn)
+    } else if @next_deadline() is some(next) and next <= u64(last) {
+      @world.now = Time(next)
+    } else {
+      if end is some(time) and time > @world.now { @world.now = time }
+      return
+    }
+  }
+}
+
+// Starts the step of the fiber that `advance` stopped at.
+pub fn Engine.begin_step(edit self, step: Step<Handle>) {
+  require @prompt is not none
+
+  Prompt { turn, .. } = @prompt.take() else never
+  app = turn.fiber.app
+  @apps[Int(app)].begin_step(edit @kernel, edit @world, turn.core, turn.fiber, step)
+  proof keeps_others(@apps, app, @kernel, @world, old @kernel, old @world)
+}
+
+// Whether nothing is left to happen, once `advance` has stopped with no prompt.
+pub fn Engine.is_finished(self) -> Bool {
+  claim if result and @is_at_rest() { @has_no_fibers() }
+
+  if @next_deadline() is not none { return false }
+  prove if @is_at_rest() {
+    every index in 0..@apps.size { @apps[index].live_fibers == 0 }
+  } by {
+    prove every index in 0..@apps.size { @apps[index].live_fibers == 0 } by {
+      @stops_only_when_done(AppId(index))
+    }
+  }
+
+  true
+}
+
+pub fn Engine.now(self) -> Time { @world.now }
+
+pub fn Engine.has_app(self, app: AppId) -> Bool { Int(app) < @apps.size }
+
+pub fn Engine.live_fibers(self, app: AppId) -> Size {
+  require @has_app(app)
+
+  @apps[Int(app)].live_fibers
+}
+
+pub fn Engine.granted_cores(self, app: AppId) -> Int { @kernel.cores.granted_cores(app) }
+
+pub fn Engine.running_contexts(self, app: AppId) -> Int {
+  claim result == @granted_cores(app)
+
+  @kernel.cores.running_contexts(app)
+}
+
+pub fn Engine.stats(self) -> Stats { @world.journal.stats }
+
+pub fn Engine.take_events(edit self) -> List<Event> { @world.journal.take_events() }
+
+// Has the kernel do the work that's due, as far as one upcall. Returns false if it has finished.
+fn Engine.make_upcall(edit self) -> Bool {
+  proved require @prompt is none
+  claim result or @kernel.is_quiet(@world.now)
+
+  sent = @kernel.next_upcall(edit @world)
+  prove every app in @apps {
+    if sent is some(upcall) and upcall.app == app.id {
+      app.agrees(@kernel, @world.processors, upcall.notices, upcall.core)
+    } else {
+      app.is_settled(@kernel, @world.processors)
+    }
+  } by {
+    app.follows_kernel(@kernel, @world, old @kernel, old @world, sent)
+  }
+
+  upcall = sent else return false
+  spec (kernel, world) = (@kernel, @world)
+  @apps[Int(upcall.app)].handle_upcall(edit @kernel, edit @world, upcall)
+  proof keeps_others(@apps, upcall.app, @kernel, @world, kernel, world)
+
+  true
+}
+
+fn Engine.end_section(edit self, turn: Turn) {
+  proved require @prompt is none and @is_due(turn, true)
+
+  app = turn.fiber.app
+  @apps[Int(app)].end_section(edit @kernel, edit @world, turn.core, turn.fiber)
+  proof keeps_others(@apps, app, @kernel, @world, old @kernel, old @world)
+}
+
+fn Engine.next_deadline(self) -> Deadline? {
+  earlier(@kernel.next_deadline(), @world.processors.next_deadline())
+}
+
+// Whether the kernel has done all that it has to at this time, as it has after a run.
+pub spec fn Engine.is_at_rest(self) -> Bool { @kernel.has_told_all() and @kernel.is_fair() }
+
+pub spec fn Engine.has_no_fibers(self) -> Bool {
+  every app: AppId { not @has_app(app) or @live_fibers(app) == 0 }
+}
+
+// Whether a fiber's work on a core ends just now, and its app has heard all of its news.
+spec fn Engine.is_due(self, turn: Turn, holds_lock: Bool) -> Bool {
+  @has_app(turn.fiber.app)
+    and @apps[Int(turn.fiber.app)].holds_lock(turn.fiber) == holds_lock
+    and @kernel.has_told_all()
+    and turn.now == @world.now
+    and @world.processors.fiber(turn.core) == turn.fiber
+    and @world.processors.ends(turn.core) == u64(turn.now)
+}

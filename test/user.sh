@@ -1,0 +1,38 @@
+#!/bin/sh
+# Adds the package to a new program and releases that, as a user would. A user's build checks the
+# package's generic code again for its own types, and can refuse what passes here.
+set -eu
+
+package=$PWD
+work=$(mktemp -d)
+trap 'rm -rf "$work"' EXIT
+cd "$work"
+stet new . tool empty
+rm -rf src/*.tests test
+stet add "$package" local/upcalls
+
+cat > src/main.stet <<'END'
+import local/upcalls { Machine }
+
+data Job { name: Text, visits: Map<Int, Int> = Map() }
+data TooLate {}
+
+fn main() {
+  var machine = Machine<Job>.new(2)
+  app = machine.add_app()
+  machine.spawn(app, Job { name: "fetch" })
+  machine.run((edit job, turn) => {
+    if turn.now > 100 { fail TooLate {} }
+    Console.print("{job.name} at {turn.now}")
+    job.visits.increment(turn.core)
+    if turn.now == 0 { :block(5) } else { :exit }
+  })
+}
+END
+
+stet release > release.log 2>&1 || { cat release.log; exit 1; }
+test "$(out/main)" = "fetch at 0
+fetch at 5"
+
+# The release shouldn't have had to repeat any of the package's proofs.
+if grep '^Proved' release.log; then exit 1; fi
