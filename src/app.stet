@@ -25,7 +25,8 @@ pub type Step<State: Owned> =
 type Section { ticks: Ticks, ending: Ending = :carry_on, child: Handle? = none }
 
 type Fiber {
-  id: FiberId,
+  // The rest of its id is its app and its slot.
+  number: Size,
   state: Handle,
   // What remains of a step that was preempted, until the fiber runs again.
   ticks_left: Time = 0,
@@ -343,7 +344,7 @@ fn App.admit_fibers(edit self, edit world: World, kernel: ProofOnly<Kernel>) {
     invariant @scheduler.runnable == old @scheduler.runnable and @queued() == (old self).queued()
     decreases @scheduler.inbox_size()
 
-    world.record(@id, :readied(@fiber(slot).id))
+    world.record(@id, :readied(@id_of(slot)))
   }
 }
 
@@ -368,12 +369,13 @@ fn App.dispatch_fibers(edit self, edit world: World, kernel: ProofOnly<Kernel>) 
     prove @idle_copies(core) > 0
     prove kernel.owner(core) == @id and world.processors.fiber(core) is none
     _ = @idle.pop()
+    id = @id_of(slot)
+    world.record(@id, :dispatched(id, core))
     edit fiber = @fiber(slot)
-    world.record(fiber.id.app, :dispatched(fiber.id, core))
     if fiber.section is none {
-      world.processors.execute(core, fiber.id, world.now, replace(edit fiber.ticks_left, 0))
+      world.processors.execute(core, id, world.now, replace(edit fiber.ticks_left, 0))
     } else {
-      world.processors.spin(core, fiber.id)
+      world.processors.spin(core, id)
     }
   }
 }
@@ -385,13 +387,13 @@ fn App.pass_lock(edit self, edit world: World, kernel: ProofOnly<Kernel>) {
   claim @scheduler.holder is not none or not @scheduler.has_spinner()
 
   (slot, core) = @scheduler.pass_lock() else return
-  fiber = @fiber(slot)
-  prove (old self).place(fiber.id) == :running(core) and world.processors.copies(fiber.id) == 1
-  proof world.processors.find_copies(fiber.id)
-  prove world.processors.fiber(core) == fiber.id
-  ticks = fiber.section?.ticks else never
-  world.record(@id, :locked(fiber.id))
-  world.processors.execute(core, fiber.id, world.now, ticks)
+  id = @id_of(slot)
+  prove (old self).place(id) == :running(core) and world.processors.copies(id) == 1
+  proof world.processors.find_copies(id)
+  prove world.processors.fiber(core) == id
+  ticks = @fiber(slot).section?.ticks else never
+  world.record(@id, :locked(id))
+  world.processors.execute(core, id, world.now, ticks)
 }
 
 fn App.ask_for_cores(edit self, edit kernel: Kernel, edit world: World) {
@@ -421,7 +423,7 @@ fn App.add_fiber(
   slot = @scheduler.spawn()
   id = fiber_id(@id, @spawned, slot)
   if slot == @fibers.size { @fibers.push(none) }
-  @fibers[slot] = Fiber { id, state }
+  @fibers[slot] = Fiber { number: @spawned, state }
   @spawned += 1
   @live_fibers += 1
   world.record(@id, :spawned(id))
@@ -434,6 +436,12 @@ fn App.forget_idle(edit self, core: Core) {
   }
 
   if @idle.find(core) is some(at) { _ = @idle.remove(at) }
+}
+
+fn App.id_of(self, slot: Slot) -> FiberId {
+  require slot < @fibers.size and @fibers[slot] is not none
+
+  fiber_id(@id, @fiber(slot).number, slot)
 }
 
 fn App.fiber(self, slot: Slot) -> edit Fiber {
@@ -456,7 +464,11 @@ pub spec fn App.queued_copies(self, fiber: FiberId) -> Int {
 }
 
 pub spec fn App.id_at(self, slot: Slot) -> FiberId? {
-  if slot < @fibers.size { @fibers[slot]?.id } else { none }
+  if slot < @fibers.size and @fibers[slot] is some(fiber) {
+    fiber_id(@id, fiber.number, slot)
+  } else {
+    none
+  }
 }
 
 // How a fiber's section will end. It's none if the fiber isn't in one, or waiting to begin one.
@@ -509,11 +521,7 @@ spec fn App.has_tables(self) -> Bool {
   @fibers.size == @scheduler.places.size
     and @live_fibers == @fibers.count(fiber => fiber is not none)
     and every slot: Slot {
-      (if @id_at(slot) is some(id) {
-        id.slot == slot and id.app == @id and @scheduler.place(slot) is not :vacant
-      } else {
-        @scheduler.place(slot) is :vacant
-      })
+      (@id_at(slot) is none) == (@scheduler.place(slot) is :vacant)
         and (@ending(slot) is not none)
           == (@scheduler.holder == slot or @scheduler.is_waiting(slot))
     }
