@@ -101,9 +101,14 @@ pub fn Machine.live_fibers(self, app: AppId) -> Size {
   @engine.live_fibers(app)
 }
 
-pub fn Machine.granted_cores(self, app: AppId) -> Int { @engine.granted_cores(app) }
+pub fn Machine.granted_cores(self, app: AppId) -> Int {
+  require @engine.has_app(app)
+
+  @engine.granted_cores(app)
+}
 
 pub fn Machine.running_contexts(self, app: AppId) -> Int {
+  require @engine.has_app(app)
   claim result == @granted_cores(app)
 
   @engine.running_contexts(app)

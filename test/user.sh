@@ -12,7 +12,7 @@ rm -rf src/*.tests test
 stet add "$package" local/upcalls
 
 cat > src/main.stet <<'END'
-import local/upcalls { Machine }
+import local/upcalls { AppId, Machine }
 
 data Job { name: Text, visits: Map<Int, Int> = Map() }
 data TooLate {}
@@ -27,6 +27,14 @@ fn main() {
     job.visits.increment(turn.core)
     if turn.now == 0 { :block(5) } else { :exit }
   })
+
+  stranger = AppId(Env.args().size)
+  for call in Env.args() {
+    if call == "spawn" { machine.spawn(stranger, Job { name: "lost" }) }
+    if call == "live_fibers" { _ = machine.live_fibers(stranger) }
+    if call == "granted_cores" { _ = machine.granted_cores(stranger) }
+    if call == "running_contexts" { _ = machine.running_contexts(stranger) }
+  }
 }
 END
 
@@ -36,3 +44,9 @@ fetch at 5"
 
 # The release shouldn't have had to repeat any of the package's proofs.
 if grep '^Proved' release.log; then exit 1; fi
+
+# Naming an app that the machine doesn't have is a panic.
+for call in spawn live_fibers granted_cores running_contexts; do
+  if out/main $call > panic.log 2>&1; then echo "$call took an unknown app"; exit 1; fi
+  grep -q '^stopped: Requires' panic.log
+done
