@@ -1,4 +1,7 @@
 // An app's runtime: it handles upcalls, carries out its fibers' steps, and keeps its cores busy.
+//
+// Its proofs keep `App.agrees` true, which is defined below the code. A helper that mustn't call
+// the kernel gets it as a ProofOnly, which only claims can read.
 
 import ./events { Notice, Upcall, blocks, counts_after, is_for, losses, preemptions, wakes }
 import ./ids { AppId, Core, CoreCount, FiberId, Handle, Slot, Ticks, Time, deadline, fiber_id }
@@ -90,15 +93,8 @@ internal fn App.handle_upcall(edit self, edit kernel: Kernel, edit world: World,
       not is_recovering
     }
 
-    if @act_on(
-      edit world,
-      upcall,
-      notice,
-      proof_only(kernel),
-      proof_only(upcall.notices[at + 1..]),
-    ) {
-      is_recovering = true
-    }
+    rest: ProofOnly<List<Notice>> = proof_only(upcall.notices[at + 1..])
+    if @act_on(edit world, upcall, notice, proof_only(kernel), rest) { is_recovering = true }
   }
 
   // The upcall may have replaced an idle context.
@@ -310,8 +306,7 @@ fn App.release_idle_cores(edit self, edit kernel: Kernel, edit world: World) {
   }
 }
 
-// Does all that was waiting for the lock, if it's free. This has no way to reach the kernel, which
-// only its proof can read.
+// Does all that was waiting for the lock, if it's free. This has no way to reach the kernel.
 fn App.switch_fibers(edit self, edit world: World, kernel: ProofOnly<Kernel>) {
   proved require kernel.controls(world) and @agrees(kernel, world.processors, [], none)
   claim kernel.controls(world) and @agrees(kernel, world.processors, [], none)

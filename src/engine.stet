@@ -106,6 +106,7 @@ pub fn Engine.advance(edit self, end: Time?) {
 // Starts the step of the fiber that `advance` stopped at.
 pub fn Engine.begin_step(edit self, step: Step<Handle>) {
   require @prompt is not none
+  claim terminates
 
   Prompt { turn, .. } = @prompt.take() else never
   app = turn.fiber.app
@@ -154,6 +155,7 @@ pub fn Engine.take_events(edit self) -> List<Event> { @world.journal.take_events
 // Has the kernel do the work that's due, as far as one upcall. Returns false if it has finished.
 fn Engine.make_upcall(edit self) -> Bool {
   proved require @prompt is none
+  claim terminates
   claim result or @kernel.is_quiet(@world.now)
 
   sent = @kernel.next_upcall(edit @world)
@@ -177,6 +179,7 @@ fn Engine.make_upcall(edit self) -> Bool {
 
 fn Engine.end_section(edit self, turn: Turn) {
   proved require @prompt is none and @is_due(turn, true)
+  claim terminates
 
   app = turn.fiber.app
   @apps[Int(app)].end_section(edit @kernel, edit @world, turn.core, turn.fiber)
