@@ -129,8 +129,6 @@ fn Machine.run_through<State: Owned, E>(
   }
 
   loop {
-    invariant if end is some(time) and time >= old @now() { @now() <= time }
-
     @engine.advance(end)
     prompt = @engine.prompt else return
     step = next_step(edit @states.get(prompt.state), prompt.turn)

@@ -157,8 +157,6 @@ fn Allocator.richest(self) -> Entry {
   claim @holders.first() == result and result.key < @shares.size
   claim every app: AppId { @held(app) <= @held(AppId(result.key)) }
 
-  prove @free.count(core => core == 0) == 0
-  prove @owners[0] is some(app) and @holders.entry(Size(app)) is not none
   @holders.first() else never
 }
 

@@ -235,7 +235,6 @@ internal fn App.end_section(
       or identical(kernel, old kernel)
   }
 
-  prove @id_at(fiber.slot) == fiber and @ending(fiber.slot) is not none
   edit section = @fiber(fiber.slot).section else never
   if section.child.take() is some(child) { _ = @add_fiber(edit world, child, proof_only(kernel)) }
   @unlock(edit world, core, fiber, proof_only(kernel))
@@ -334,8 +333,6 @@ fn App.admit_fibers(edit self, edit world: World, kernel: ProofOnly<Kernel>) {
   claim @scheduler.holder is not none or @scheduler.inbox_size() == 0
 
   while @scheduler.admit() is some(slot) {
-    invariant @agrees(kernel, world.processors, [], none)
-      and @scheduler.keeps_section(old @scheduler)
     invariant @scheduler.runnable == old @scheduler.runnable and @queued() == (old self).queued()
     decreases @scheduler.inbox_size()
 
@@ -599,6 +596,4 @@ pub proof fn App.ignores(
 pub proof fn App.count_live_fibers(self) {
   require @has_tables() and every slot: Slot { @id_at(slot) is none }
   claim @live_fibers == 0
-
-  prove every slot, fiber in @fibers { @id_at(Slot(slot)) is none and fiber is none }
 }

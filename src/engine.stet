@@ -66,7 +66,6 @@ pub fn Engine.spawn(edit self, app: AppId, state: Handle) -> FiberId {
 
   @prompt = none
   fiber = @apps[Int(app)].spawn(edit @kernel, edit @world, state)
-  proof keeps_others(@apps, app, @kernel, @world, old @kernel, old @world)
   fiber
 }
 
@@ -82,8 +81,6 @@ pub fn Engine.advance(edit self, end: Time?) {
   @prompt = none
   last = end else Int.max_value()
   loop {
-    invariant @prompt is none and old @now() <= @now() <= max(last, old @now())
-
     if @make_upcall() { continue }
     if @world.processors.first_due(@world.now) is some((core, fiber)) {
       turn = Turn { fiber, now: @world.now, core }

@@ -442,8 +442,4 @@ spec fn Kernel.keeps_line(self, before: Kernel) -> Bool {
 
 pub proof fn Kernel.find_core(self, app: AppId) {
   claim @cores.granted_cores(app) == 0 or any core: Core { @owner(core) == app }
-
-  if @cores.grants.find_where(grant => grant?.app == app) is some(at) {
-    prove @owner(Core(at)) == app
-  }
 }

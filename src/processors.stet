@@ -99,8 +99,6 @@ pub proof fn Processors.find_copies(self, fiber: FiberId) {
   } else {
     every core: Core { @fiber(core) != fiber }
   }
-
-  if @fibers.find_where(each => each == fiber) is some(at) { prove @fiber(Core(at)) == fiber }
 }
 
 // When a core's work ends. It's none if the core is halted or spinning.

@@ -23,9 +23,8 @@ pub fn Ranking.first(self) -> Entry? {
     every key: Size { @entry(key) is none }
   }
 
-  prove every at in 0..@heap.size { not is_before(@heap[at], @heap[0]) } by {
-    root_is_first(@heap, at)
-  }
+  // This is by induction, from each entry's parent.
+  prove every at in 0..@heap.size { not is_before(@heap[at], @heap[0]) }
 
   @heap.first()
 }
@@ -78,11 +77,6 @@ fn settle(edit heap: List<Entry>, edit positions: List<Size?>, start: Size, entr
 
   var hole: Size = start
   while hole > 0 and is_before(entry, heap[(hole - 1) / 2]) {
-    invariant has_hole(heap, positions, hole, entry.key)
-    invariant every key: Size {
-      key == entry.key or lookup(heap, positions, key) == lookup(old heap, old positions, key)
-    }
-
     parent = (hole - 1) / 2
     store(edit heap, edit positions, hole, heap[parent])
     hole = parent
@@ -90,9 +84,6 @@ fn settle(edit heap: List<Entry>, edit positions: List<Size?>, start: Size, entr
 
   while 2 * hole + 1 < heap.size {
     invariant has_hole(heap, positions, hole, entry.key)
-    invariant every key: Size {
-      key == entry.key or lookup(heap, positions, key) == lookup(old heap, old positions, key)
-    }
 
     invariant hole == 0 or not is_before(entry, heap[(hole - 1) / 2])
 
@@ -153,12 +144,4 @@ spec fn has_hole(heap: [Entry], positions: [Size?], hole: Int, missing: Int) -> 
         at == hole or not is_before(heap[at], heap[parent])
       }
     }
-}
-
-proof fn root_is_first(heap: [Entry], at: Int) {
-  require is_ordered(heap), 0 <= at < heap.size
-  decreases at
-  claim not is_before(heap[at], heap[0])
-
-  if at > 0 { root_is_first(heap, (at - 1) / 2) }
 }

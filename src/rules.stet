@@ -72,6 +72,7 @@ proof fn Engine.stops_only_when_done(self, app: AppId) {
   require @is_at_rest() and @next_deadline() is none and @has_app(app)
   claim @app(app).live_fibers == 0
 
+  // An app with a core would have work under way, so every core is free.
   prove every core: Core { @kernel.owner(core) is none } by {
     if @kernel.owner(core) is some(owner) {
       @holder_is_running(owner, core)
@@ -83,7 +84,11 @@ proof fn Engine.stops_only_when_done(self, app: AppId) {
 
   @kernel.find_core(app)
   @shares_are_fair(app)
+
+  // An app with a fiber to run would have been given one of those.
   prove @app(app).scheduler.runnable == 0 and not @has_untold_wake(app)
+
+  // So a live fiber would be blocked, with no call under way and no wake to be told of.
   prove every slot: Slot { @app(app).id_at(slot) is none } by {
     if @app(app).id_at(slot) is some(fiber) {
       prove @app(app).place(fiber) is :blocked
