@@ -193,7 +193,7 @@ internal fn App.begin_step(
   claim kernel.only_served(old kernel, @id) and world.processors.only_ran(old world.processors, @id)
 
   // Only a blocking call enters the kernel.
-  claim step is :block(_) or identical(kernel, old kernel)
+  claim if step is not :block(_) { stays_out_of_kernel() }
 
   prove @place(fiber) == :running(core) and @id_at(fiber.slot) == fiber
   section = match step {
@@ -230,9 +230,10 @@ internal fn App.end_section(
 
   // It only enters the kernel if it has spawned a fiber, or has a core and no fiber for it.
   claim if (old @fibers).get(fiber.slot) is some(some(holder)) and holder.section is some(section) {
-    section.child is not none
-      or old @idle.size + Int(section.ending is :exit) > (old self).queued()
-      or identical(kernel, old kernel)
+    if section.child is none
+        and old @idle.size + Int(section.ending is :exit) <= (old self).queued() {
+      stays_out_of_kernel()
+    }
   }
 
   edit section = @fiber(fiber.slot).section else never
@@ -275,11 +276,11 @@ fn App.schedule(edit self, edit kernel: Kernel, edit world: World) {
   proved require @agrees(kernel, world.processors, [], none)
   claim kernel.controls(world) and @is_settled(kernel, world.processors)
   claim kernel.only_served(old kernel, @id) and world.processors.only_ran(old world.processors, @id)
-  claim if old @scheduler.holder is none {
-    @scheduler.inbox_size() == 0
-      and if old @idle.size <= (old self).queued() and (old self).has_asked() {
-        identical(kernel, old kernel)
-      }
+  claim old @scheduler.holder is not none or @scheduler.inbox_size() == 0
+  claim if old @scheduler.holder is none
+      and old @idle.size <= (old self).queued()
+      and (old self).has_asked() {
+    stays_out_of_kernel()
   }
 
   @switch_fibers(edit world, proof_only(kernel))
@@ -292,13 +293,13 @@ fn App.release_idle_cores(edit self, edit kernel: Kernel, edit world: World) {
   proved require @agrees(kernel, world.processors, [], none)
   claim kernel.controls(world) and @agrees(kernel, world.processors, [], none)
   claim kernel.only_served(old kernel, @id) and @idle.is_empty()
-  claim if old @idle.is_empty() { identical(kernel, old kernel) and @asked == old @asked }
+  claim if old @idle.is_empty() { stays_out_of_kernel() and @asked == old @asked }
 
   while @idle.pop() is some(core) {
     invariant kernel.controls(world) and @agrees(kernel, world.processors, [], none)
     invariant kernel.only_served(old kernel, @id)
     invariant if old @idle.is_empty() {
-      @idle.is_empty() and identical(kernel, old kernel) and @asked == old @asked
+      @idle.is_empty() and stays_out_of_kernel() and @asked == old @asked
     }
 
     @asked = kernel.release(edit world, core)
@@ -393,7 +394,7 @@ fn App.ask_for_cores(edit self, edit kernel: Kernel, edit world: World) {
   proved require @agrees(kernel, world.processors, kernel.untold(@id), none)
   claim kernel.controls(world) and kernel.only_served(old kernel, @id)
   claim @agrees(kernel, world.processors, kernel.untold(@id), none) and @has_asked()
-  claim if (old self).has_asked() { identical(kernel, old kernel) }
+  claim if (old self).has_asked() { stays_out_of_kernel() }
 
   usable = Size(min(@scheduler.runnable, @machine_cores))
   if usable <= @asked { return }
@@ -440,6 +441,10 @@ fn App.fiber(self, slot: Slot) -> edit Fiber {
   require slot < @fibers.size and @fibers[slot] is not none
 
   @fibers[slot] else never
+}
+
+spec fn stays_out_of_kernel() -> Bool {
+  Kernel.request never called and Kernel.release never called and Kernel.block never called
 }
 
 // Where the scheduler thinks that a fiber is. One that has exited is vacant, even if its slot
