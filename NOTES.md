@@ -22,4 +22,5 @@
 - A wake counts as a request for one more core. If the app can't have one, the kernel interrupts one of the app's cores to tell it, as it does to report a lost core.
 - An app gives a core back as soon as it has no fiber for it, and gets no notice of that.
 - Within a tick the kernel acts first, and then the fibers, lowest core first. Calls that end together wake in the order that they were made.
+- A fiber's value is dropped as soon as it returns `:exit`, though it counts as live until it has had the lock.
 - The clock stops at the largest Int. `run` does all that fits before then, and fails with `OutOfTime` if any work is left.

@@ -65,20 +65,30 @@ The demo prints each upcall as two apps compete for two cores:
 bench/main.stet is built in the same way. It measured 70 to 90 ns for a yield, 250 ns for a block with its wake, and 180 to 710 ns a step on mixed loads of up to 1,024 cores, 10,000 apps or a million fibers, in 130 MB at most.
 
 ## What's proved
-In the kernel's table of cores and contexts (src/cores.stet):
-- An app has exactly as many running contexts as granted cores, and each of its cores runs a different one.
-- A context that's started wasn't already running. The pool has two contexts for each core, and never runs out.
+These hold for any number of cores, apps and fibers, and whatever steps the fibers take. They're claims on the whole machine (src/engine.stet), which src/rules.stet spells out. "After a run" means after `run` or `run_until` has returned without failing.
 
-In an app's scheduler (src/scheduler.stet):
-- Until the lock's holder lets go, no other fiber gets the lock and the ready queue doesn't change. A holder that's reported as preempted is given the upcall's core, and is never queued.
-- A fiber is never in the ready queue twice. A blocked fiber stays out of it until it's reported as woken, and is then in line for it exactly once.
+- **Contexts.** An app has exactly as many running contexts as granted cores, and those are the cores that the allocator has given it. A core only executes its own app's fibers. After a run, each granted core has one of them, or else a context that's waiting for the app's lock.
+- **The pool.** An upcall starts on a context that wasn't running. The pool has two for each core, and never runs out.
+- **Notices.** Each block, wake, preemption, gained core and lost core makes exactly one notice, which is delivered once. An app that has a core hears all of its notices before any fiber takes another step.
+- **Fibers.** Until it exits, a fiber is in exactly one place: on a core, in a blocking call, in a notice, or in its app's queue. A woken fiber joins the ready queue as soon as its app is told, or else when the section under way ends.
+- **The lock.** Until a section ends, no other fiber gets the lock and the ready queue doesn't change. A preempted holder resumes on the upcall's core. After a run, if its app has a core, the holder is making progress on one.
+- **Order.** A preempted fiber joins the ready queue at the front, and any other at the back. The lock goes to the running fiber that has waited longest.
+- **Blocking.** After a run, each of an app's cores is making progress unless its lock is held, however many fibers are blocked.
+- **Switches.** Of the steps, only `:block` enters the kernel as it begins. The end of a section only does if it has spawned a fiber, or the app has a core with no fiber to run.
+- **Sharing.** After a run, an app only has fewer cores than it can use if none is free, and no app has two more than it.
+- **Finishing.** If `run` succeeds, every fiber has exited. It can't stop early on a lost wake or a deadlock.
+- **Panics.** Every index and precondition inside the package is met, apart from those under "What's checked as it runs".
 
 ## What's only tested
-- That the kernel reports each block, wake, preemption and change of cores once, and that the app acts on it: it really resumes the lock's holder, and moves each woken fiber to the ready queue.
-- That a blocking call doesn't stop other fibers, that switches don't enter the kernel, and that each step gets exactly its ticks.
-- That cores are shared evenly, no app starves, and no core is free while a fiber needs one.
+- That a run comes to an end. Each upcall and step is proved to return, but the loops that make them aren't.
+- That each step does what it says and gets exactly its ticks, even if it's preempted, that calls wake on time and in order, and that the lowest core goes first.
+- That apps take turns by the quantum, so that none starves.
+- That `next_step` is given the right fiber's value. That's the job of the generic code around the engine (upcalls.stet and src/states.stet), whose claims are proved for this project's own fibers.
+- That `stats()` and the events are right.
 
-An independent auditor (tests/auditor.tests) checks these at every tick of random runs, and runs on one core are compared with plain round robin.
+An independent auditor (tests/auditor.tests) checks the rules, the order of every queue, each `Turn` and the counts at every tick of random runs. Runs on one core are compared with plain round robin and time sharing, and runs with a core for every fiber with the sums of their steps. test/user.sh releases a program that adds the package.
 
 ## What's checked as it runs
-It's a panic to ask for less than one core or one tick, to run until a time that has passed, or to name an app that the machine doesn't have. The scheduler also panics if it's told to wake a fiber that isn't blocked, or to unlock for a fiber that isn't the holder.
+It's a panic to ask for less than one core or one tick, to run until a time that has passed, or to name an app that the machine doesn't have.
+
+`stet add` also reports 2 panics and 14 guards. The panics are lookups of a fiber's value, which only a bug in the package could reach. The guards are on counters, which would take at least 2^56 events to overflow.
