@@ -20,10 +20,10 @@ data TooLate {}
 fn main() {
   var machine = Machine<Job>.new(2)
   app = machine.add_app()
-  machine.spawn(app, Job { name: "fetch" })
+  fetcher = machine.spawn(app, Job { name: "fetch" })
   machine.run((edit job, turn) => {
     if turn.now > 100 { fail TooLate {} }
-    Console.print("{job.name} at {turn.now}")
+    if turn.fiber == fetcher { Console.print("{job.name} at {turn.now}") }
     job.visits.increment(turn.core)
     if turn.now == 0 { :block(5) } else { :exit }
   })
