@@ -14,6 +14,9 @@ pub type Handle = Size
 // `number` counts an app's fibers from 0 and is never reused, so no two fibers have the same id.
 pub type FiberId { pub readonly app: AppId, pub readonly number: Size, internal slot: Slot }
 
+// With a field hidden, users need this line to compare ids, or the turns and events that hold them.
+FiberId is Equal
+
 pub fn fiber_id(app: AppId, number: Size, slot: Slot) -> FiberId { FiberId { app, number, slot } }
 
 pub type CoreCount = Size where it >= 1

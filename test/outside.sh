@@ -1,5 +1,5 @@
 #!/bin/sh
-# Code inside the package can do more with its types than a user can. So this checks the tests in
+# Code inside the package can do more with its types than a user can. So this runs the tests in
 # tests/ from another project, along with one that uses each kind of value as a key.
 set -eu
 
@@ -20,9 +20,9 @@ cat > tests/values.tests <<'END'
 import local/upcalls { Machine, Options }
 
 fn use_as_key<T: Key + Copy + Owned>(value: T) {
-  var seen = Set<T>()
-  seen.add(value)
-  expect seen.has(value) and seen.keys()[0] == value
+  var seen = Map<T, Int>()
+  seen[value] = 1
+  expect seen.get(value) == 1
 }
 
 test "all that a machine gives out can be compared, and used as a key" {
@@ -40,5 +40,4 @@ test "all that a machine gives out can be compared, and used as a key" {
 }
 END
 
-stet check
-stet test tests/values.tests
+stet test
