@@ -1,4 +1,4 @@
-import upcalls { AppId, Event, Machine, Options }
+import upcalls { AppId, Event, Machine, Options, Stats, Step }
 import ./scripts { Script, add_app, exits, follow, machine_with }
 
 // What happened to the first app's lock.
@@ -61,4 +61,23 @@ test "fibers that spawn fibers spread over the cores" {
 
   expect leaves == 1024 and cores.size == 4
   expect machine.now() == 3 * (1023 + 1024)
+}
+
+test "an app whose lock is held keeps one core for a queued fiber, and gives back the rest" {
+  sleepers: List<List<Step<Script>>> = List.filled(3, [:compute(1), :block(5000)])
+  var machine = machine_with(8, [])
+  first = add_app(edit machine, [[:critical(1000)]] + sleepers + [[:compute(1)]])
+  second = add_app(edit machine, List.filled(8, [:compute(5000)]))
+  machine.run_until(each(1, 999), follow)
+  expect machine.granted_cores(first) == 2 and machine.granted_cores(second) == 6
+}
+
+test "a yield doesn't enter the kernel, even if other fibers blocked during it" {
+  sleepers: List<List<Step<Script>>> = List.filled(3, [:compute(1), :block(5000)])
+  var machine = machine_with(4, [], switch_ticks: 5)
+  _ = add_app(edit machine, [[:yield, :compute(9)]] + sleepers + [[:compute(9)]])
+  machine.run_until(4, follow)
+  before = machine.stats()
+  machine.run_until(5, follow)
+  expect machine.stats() == Stats { ..before, switches: before.switches + 2 }
 }
