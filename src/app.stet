@@ -228,10 +228,10 @@ internal fn App.end_section(
   // The fibers that arrived during the section go to the ready queue now.
   claim @scheduler.inbox_size() == 0
 
-  // It only enters the kernel if it has spawned a fiber, or has a core and no fiber for it.
+  // It only enters the kernel if it has spawned a fiber, or an exit leaves a core with no fiber.
   claim if (old @fibers).get(fiber.slot) is some(some(holder)) and holder.section is some(section) {
     if section.child is none
-        and old @idle.size + Int(section.ending is :exit) <= (old self).queued() {
+        and (section.ending is not :exit or old @idle.size < (old self).queued()) {
       stays_out_of_kernel()
     }
   }
@@ -489,11 +489,13 @@ pub spec fn App.is_due(self, kernel: Kernel, world: World, core: Core, fiber: Fi
     and world.processors.ends(core) is not none
 }
 
-// What holds between any two calls. Nothing waits for a lock that's free.
+// What holds between any two calls. Nothing waits for a lock that's free, and no core waits for it
+// unless there's a fiber for that core.
 pub spec fn App.is_settled(self, kernel: Kernel, processors: Processors) -> Bool {
   kernel.has_app(@id)
     and @agrees(kernel, processors, kernel.untold(@id), none)
     and @has_asked()
+    and @idle.size <= @queued()
     and if @scheduler.holder is none { @idle.is_empty() and not @scheduler.has_spinner() }
 }
 

@@ -185,6 +185,7 @@ pub fn Auditor.end_tick(edit self, machine: Machine<Script>) {
 
     running = @fibers.count((fiber, book) => fiber.app == app and book.status is :running(_))
     runnable = @fibers.count((fiber, book) => fiber.app == app and book.status is not :blocked)
+    expect granted <= runnable
     if runnable > granted { expect @owners.size == @cores and granted >= most - 1 }
     if granted > 0 {
       expect @app(app).untold == []
