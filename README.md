@@ -74,8 +74,8 @@ These hold for any number of cores, apps and fibers, and whatever steps the fibe
 - **The lock.** Until a section ends, no other fiber gets the lock and the ready queue doesn't change. A preempted holder resumes on the upcall's core. After a run, if its app has a core, the holder is making progress on one.
 - **Order.** A preempted fiber joins the ready queue at the front, and any other at the back. The lock goes to the running fiber that has waited longest.
 - **Blocking.** After a run, each of an app's cores is making progress unless its lock is held, however many fibers are blocked.
-- **Switches.** Of the steps, only `:block` enters the kernel as it begins. The end of a section only does if it has spawned a fiber, or the app has a core with no fiber to run.
-- **Sharing.** After a run, an app only has fewer cores than it can use if none is free, and no app has two more than it.
+- **Switches.** Of the steps, only `:block` enters the kernel as it begins. The end of a section only does if it has spawned a fiber, or if it's an exit that leaves a core with no fiber to run. So a yield never does.
+- **Sharing.** After a run, an app only has fewer cores than it can use if none is free, and no app has two more than it. It keeps at most one core waiting for each of its queued fibers.
 - **Finishing.** If `run` succeeds, every fiber has exited. It can't stop early on a lost wake or a deadlock.
 - **Panics.** Every index and precondition inside the package is met, apart from those under "What's checked as it runs".
 

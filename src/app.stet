@@ -284,22 +284,23 @@ fn App.schedule(edit self, edit kernel: Kernel, edit world: World) {
   }
 
   @switch_fibers(edit world, proof_only(kernel))
-  if not @scheduler.has_queued_fibers() { @release_idle_cores(edit kernel, edit world) }
+  @release_spare_cores(edit kernel, edit world)
   @ask_for_cores(edit kernel, edit world)
 }
 
-fn App.release_idle_cores(edit self, edit kernel: Kernel, edit world: World) {
+// Keeps one idle core for each queued fiber, and gives back the rest.
+fn App.release_spare_cores(edit self, edit kernel: Kernel, edit world: World) {
   proved require kernel.controls(world) and kernel.untold(@id) == []
   proved require @agrees(kernel, world.processors, [], none)
   claim kernel.controls(world) and @agrees(kernel, world.processors, [], none)
-  claim kernel.only_served(old kernel, @id) and @idle.is_empty()
-  claim if old @idle.is_empty() { stays_out_of_kernel() and @asked == old @asked }
+  claim kernel.only_served(old kernel, @id) and @idle.size == min(old @idle.size, @queued())
+  claim if old @idle.size <= @queued() { stays_out_of_kernel() and @asked == old @asked }
 
-  while @idle.pop() is some(core) {
+  while @idle.size > @scheduler.queued_fibers() and @idle.pop() is some(core) {
     invariant kernel.controls(world) and @agrees(kernel, world.processors, [], none)
     invariant kernel.only_served(old kernel, @id)
-    invariant if old @idle.is_empty() {
-      @idle.is_empty() and stays_out_of_kernel() and @asked == old @asked
+    invariant if old @idle.size <= @queued() {
+      @idle.size == old @idle.size and stays_out_of_kernel() and @asked == old @asked
     }
 
     @asked = kernel.release(edit world, core)

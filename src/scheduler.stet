@@ -221,7 +221,7 @@ pub fn Scheduler.unlock(edit self, slot: Slot, ending: Ending) {
   }
 }
 
-pub fn Scheduler.has_queued_fibers(self) -> Bool { not (@ready.is_empty() and @inbox.is_empty()) }
+pub fn Scheduler.queued_fibers(self) -> Int { @inbox.size + @ready.size }
 
 pub fn Scheduler.is_running(self, slot: Slot) -> Bool {
   slot < @places.size and @places[slot] is :running(_)
