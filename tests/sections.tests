@@ -81,3 +81,28 @@ test "a yield doesn't enter the kernel, even if other fibers blocked during it" 
   machine.run_until(5, follow)
   expect machine.stats() == Stats { ..before, switches: before.switches + 2 }
 }
+
+test "a wake during one fiber's section doesn't freeze another that's computing" {
+  holder: List<Step<Script>> = [:compute(1), :critical(1_000_000)]
+  var machine = machine_with(2, [[holder, [:block(each(2..=10))], [:compute(10)]]])
+  var turns = List<Int>()
+  machine.run((edit script, turn) => {
+    if turn.fiber.number == 2 { turns.push(turn.now) }
+    follow(edit script, turn)
+  })
+
+  expect turns == [0, 10]
+}
+
+test "losing one core during a section stops just one fiber" {
+  var machine = machine_with(3, [[[:critical(1000)], [:compute(10)], [:compute(10)]]])
+  machine.run_until(5, follow)
+  _ = add_app(edit machine, [[:compute(1000)]])
+  var finished = List<Int>()
+  machine.run_until(10, (edit script, turn) => {
+    if turn.now == 10 { finished.push(turn.fiber.number) }
+    follow(edit script, turn)
+  })
+
+  expect finished == [1]
+}
