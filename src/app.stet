@@ -81,6 +81,13 @@ internal fn App.handle_upcall(edit self, edit kernel: Kernel, edit world: World,
   // The fibers that it's told of go to the ready queue at once, unless the lock is held.
   claim old @scheduler.holder is not none or @scheduler.inbox_size() == 0
 
+  // Even then, a core that was interrupted for the news goes back to its fiber, or to the holder.
+  claim if old @scheduler.holder is some(holder)
+      and upcall.notices.last() is some(:preempted(saved)) {
+    world.processors.fiber(upcall.core) is some(fiber)
+      and (fiber == saved.fiber or fiber.slot == holder)
+  }
+
   var is_recovering = false
   for at, notice in upcall.notices {
     invariant kernel.controls(world) and world.processors.only_ran(old world.processors, @id)

@@ -41,6 +41,8 @@ data AppBook {
   holder: FiberId? = none,
   waiters: List<FiberId> = [],
   starved_for: Int = 0,
+  // How many fibers the kernel has stopped, with no core lost and no fiber run in their place.
+  frozen: Int = 0,
   spawned: Int = 0,
 }
 
@@ -91,6 +93,9 @@ pub fn Auditor.see_event(edit self, event: Event) {
   count(edit @stats, event.kind)
   if event.kind is :upcall(_) | :requested(_) | :released(_) { expect @switching is none }
   if event.kind is :readied(_) | :dispatched(_, _) | :locked(_) { expect @app(app).holder is none }
+  if event.kind is :revoked(_) | :dispatched(_, _) | :recovered(_, _) {
+    @app(app).frozen = max(0, @app(app).frozen - 1)
+  }
 
   match event.kind {
     :granted(core) => {
@@ -115,6 +120,7 @@ pub fn Auditor.see_event(edit self, event: Event) {
     :preempted(fiber) => {
       expect @move(fiber, :runnable) is :running(_)
       @app(app).untold.push(:preempted(fiber))
+      @app(app).frozen += 1
     }
     :blocked(fiber) => {
       expect @move(fiber, :blocked) is :running(_)
@@ -185,7 +191,7 @@ pub fn Auditor.end_tick(edit self, machine: Machine<Script>) {
 
     running = @fibers.count((fiber, book) => fiber.app == app and book.status is :running(_))
     runnable = @fibers.count((fiber, book) => fiber.app == app and book.status is not :blocked)
-    expect granted <= runnable
+    expect granted <= runnable and @app(app).frozen == 0
     if runnable > granted { expect @owners.size == @cores and granted >= most - 1 }
     if granted > 0 {
       expect @app(app).untold == []
