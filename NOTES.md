@@ -17,7 +17,7 @@
 ## Other rules
 - An app's fibers are cooperative: one keeps its turn until it blocks, yields or exits. A preempted fiber goes to the front of the ready queue, and a new, woken or yielding one to the back.
 - The scheduler's lock is a spin lock, so waiting for it uses a core. It goes to the running fiber that has waited longest.
-- An upcall that comes while the lock is held on another core waits for that section to end, and so does any fiber that it interrupted.
+- An upcall that comes while the lock is held on another core resumes the fiber that it interrupted, which doesn't count as a switch. If it interrupted none, it has to wait for the section to end before it can run a queued one.
 - A fiber whose section was recovered keeps the upcall's core after the section.
 - A wake counts as a request for one more core. If the app can't have one, the kernel interrupts one of the app's cores to tell it, as it does to report a lost core.
 - An app gives a core back as soon as it has no fiber for it, and gets no notice of that.

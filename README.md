@@ -73,7 +73,7 @@ These hold for any number of cores, apps and fibers, and whatever steps the fibe
 - **Fibers.** Until it exits, a fiber is in exactly one place: on a core, in a blocking call, in a notice, or in its app's queue. A woken fiber joins the ready queue as soon as its app is told, or else when the section under way ends.
 - **The lock.** Until a section ends, no other fiber gets the lock and the ready queue doesn't change. A preempted holder resumes on the upcall's core. After a run, if its app has a core, the holder is making progress on one.
 - **Order.** A preempted fiber joins the ready queue at the front, and any other at the back. The lock goes to the running fiber that has waited longest.
-- **Blocking.** After a run, each of an app's cores is making progress unless its lock is held, however many fibers are blocked.
+- **Blocking.** After a run, each of an app's cores is making progress unless its lock is held, however many fibers are blocked. If it's held, a fiber that's interrupted for an upcall gets its core straight back, unless the holder needs that core.
 - **Switches.** Of the steps, only `:block` enters the kernel as it begins. The end of a section only does if it has spawned a fiber, or if it's an exit that leaves a core with no fiber to run. So a yield never does.
 - **Sharing.** After a run, an app only has fewer cores than it can use if none is free, and no app has two more than it. It keeps at most one core waiting for each of its queued fibers.
 - **Finishing.** If `run` succeeds, every fiber has exited. It can't stop early on a lost wake or a deadlock.

@@ -6,7 +6,7 @@
 import ./events { Notice, Upcall, blocks, counts_after, is_for, losses, preemptions, wakes }
 import ./ids { AppId, Core, CoreCount, FiberId, Handle, Slot, Ticks, Time, deadline, fiber_id }
 import ./kernel { Kernel }
-import ./processors { Processors }
+import ./processors { Processors, Registers }
 import ./scheduler { Ending, Place, Scheduler }
 import ./world { World }
 
@@ -81,42 +81,45 @@ internal fn App.handle_upcall(edit self, edit kernel: Kernel, edit world: World,
   // The fibers that it's told of go to the ready queue at once, unless the lock is held.
   claim old @scheduler.holder is not none or @scheduler.inbox_size() == 0
 
-  // Even then, a core that was interrupted for the news goes back to its fiber, or to the holder.
-  claim if old @scheduler.holder is some(holder)
-      and upcall.notices.last() is some(:preempted(saved)) {
-    world.processors.fiber(upcall.core) is some(fiber)
-      and (fiber == saved.fiber or fiber.slot == holder)
-  }
+  // If it is, the upcall doesn't leave a fiber that it interrupted waiting on an idle core.
+  claim gave_core_back(upcall, old @scheduler.holder, world.processors)
 
-  var is_recovering = false
+  var is_core_taken = false
   for at, notice in upcall.notices {
     invariant kernel.controls(world) and world.processors.only_ran(old world.processors, @id)
     invariant @agrees(kernel, world.processors, upcall.notices[at..], upcall.core)
     invariant @scheduler.keeps_section(old @scheduler)
       and @scheduler.holder == old @scheduler.holder
     invariant if world.processors.fiber(upcall.core) is some(fiber) {
-      is_recovering and @scheduler.holder == fiber.slot
+      is_core_taken and (@scheduler.holder == fiber.slot or at == upcall.notices.size)
     } else {
-      not is_recovering
+      not is_core_taken
     }
 
+    invariant at < upcall.notices.size
+      or gave_core_back(upcall, @scheduler.holder, world.processors)
+
+    // If the upcall interrupted a fiber on its core, that's its last notice.
+    may_have_core = not is_core_taken and at == upcall.notices.size - 1
     rest: ProofOnly<List<Notice>> = proof_only(upcall.notices[at + 1..])
-    if @act_on(edit world, upcall, notice, proof_only(kernel), rest) { is_recovering = true }
+    if @act_on(edit world, upcall, notice, may_have_core, proof_only(kernel), rest) {
+      is_core_taken = true
+    }
   }
 
   // The upcall may have replaced an idle context.
   @forget_idle(upcall.core)
-  if not is_recovering { @idle.push(upcall.core) }
+  if not is_core_taken { @idle.push(upcall.core) }
   @schedule(edit kernel, edit world)
 }
 
-// Returns true if the notice put the lock's holder on the upcall's core. `rest` is the later
-// notices.
+// Returns true if the notice put a fiber on the upcall's core. `rest` is the later notices.
 fn App.act_on(
   edit self,
   edit world: World,
   upcall: Upcall,
   notice: Notice,
+  may_have_core: Bool,
   kernel: ProofOnly<Kernel>,
   rest: ProofOnly<List<Notice>>,
 ) -> Bool {
@@ -124,7 +127,7 @@ fn App.act_on(
   proved require is_for(notice, @id) and upcall.granted <= kernel.demand(@id)
   proved require @agrees(kernel, world.processors, [notice] + rest, upcall.core)
   proved require if world.processors.fiber(upcall.core) is some(fiber) {
-    @scheduler.holder == fiber.slot
+    @scheduler.holder == fiber.slot and not may_have_core
   }
 
   claim kernel.controls(world) and world.processors.only_ran(old world.processors, @id)
@@ -138,6 +141,8 @@ fn App.act_on(
     result
       and world.processors.fiber(upcall.core) == saved.fiber
       and world.processors.ends(upcall.core) == deadline(world.now, saved.ticks_left)
+  } else if notice is :preempted(saved) and may_have_core and @scheduler.holder is not none {
+    result and world.processors.fiber(upcall.core) == saved.fiber
   } else {
     not result and identical(world.processors, old world.processors)
   }
@@ -167,9 +172,8 @@ fn App.act_on(
     :lost_core(core) => @forget_idle(core)
     :blocked(fiber) => @scheduler.block(fiber.slot)
     :woke(fiber) => @scheduler.wake(fiber.slot)
-    :preempted(saved) => if @scheduler.preempt(saved.fiber.slot, upcall.core) {
-      world.record(@id, :recovered(saved.fiber, upcall.core))
-      world.processors.execute(upcall.core, saved.fiber, world.now, saved.ticks_left)
+    :preempted(saved) => if @scheduler.preempt(saved.fiber.slot, upcall.core, may_have_core) {
+      @resume(edit world, upcall.core, saved)
       return true
     } else {
       @fiber(saved.fiber.slot).ticks_left = saved.ticks_left
@@ -177,6 +181,20 @@ fn App.act_on(
   }
 
   false
+}
+
+// Puts a preempted fiber straight back on a core, doing what it was when it stopped.
+fn App.resume(self, edit world: World, core: Core, saved: Registers) {
+  proved require core < world.processors.fibers.size and @is_live(saved.fiber)
+
+  fiber = saved.fiber
+  is_holder = @holds_lock(fiber)
+  world.record(@id, if is_holder { :recovered(fiber, core) } else { :resumed(fiber, core) })
+  if is_holder or @fiber(fiber.slot).section is none {
+    world.processors.execute(core, fiber, world.now, saved.ticks_left)
+  } else {
+    world.processors.spin(core, fiber)
+  }
 }
 
 internal fn App.state(self, fiber: FiberId) -> Handle {
@@ -283,6 +301,7 @@ fn App.schedule(edit self, edit kernel: Kernel, edit world: World) {
   proved require @agrees(kernel, world.processors, [], none)
   claim kernel.controls(world) and @is_settled(kernel, world.processors)
   claim kernel.only_served(old kernel, @id) and world.processors.only_ran(old world.processors, @id)
+  claim old @scheduler.holder is none or identical(world.processors, old world.processors)
   claim old @scheduler.holder is not none or @scheduler.inbox_size() == 0
   claim if old @scheduler.holder is none
       and old @idle.size <= (old self).queued()
@@ -319,6 +338,7 @@ fn App.switch_fibers(edit self, edit world: World, kernel: ProofOnly<Kernel>) {
   proved require kernel.controls(world) and @agrees(kernel, world.processors, [], none)
   claim kernel.controls(world) and @agrees(kernel, world.processors, [], none)
   claim world.processors.only_ran(old world.processors, @id)
+  claim old @scheduler.holder is none or identical(world.processors, old world.processors)
   claim @scheduler.runnable == old @scheduler.runnable
   claim @scheduler.holder is not none or not @scheduler.has_spinner()
   claim if old @scheduler.holder is none {
@@ -353,6 +373,7 @@ fn App.dispatch_fibers(edit self, edit world: World, kernel: ProofOnly<Kernel>) 
   proved require kernel.controls(world) and @agrees(kernel, world.processors, [], none)
   claim kernel.controls(world) and @agrees(kernel, world.processors, [], none)
   claim world.processors.only_ran(old world.processors, @id)
+  claim old @scheduler.holder is none or identical(world.processors, old world.processors)
   claim @scheduler.runnable == old @scheduler.runnable
   claim @idle.size - @queued() == old @idle.size - (old self).queued()
     and @idle.size <= old @idle.size
@@ -362,6 +383,7 @@ fn App.dispatch_fibers(edit self, edit world: World, kernel: ProofOnly<Kernel>) 
   while @idle.last() is some(core) and @scheduler.dispatch(core) is some(slot) {
     invariant kernel.controls(world) and @agrees(kernel, world.processors, [], none)
     invariant world.processors.only_ran(old world.processors, @id)
+    invariant old @scheduler.holder is none or identical(world.processors, old world.processors)
     invariant @scheduler.runnable == old @scheduler.runnable
       and @scheduler.keeps_section(old @scheduler)
     invariant @idle.size - @queued() == old @idle.size - (old self).queued()
@@ -385,6 +407,7 @@ fn App.pass_lock(edit self, edit world: World, kernel: ProofOnly<Kernel>) {
   proved require kernel.controls(world) and @agrees(kernel, world.processors, [], none)
   claim kernel.controls(world) and @agrees(kernel, world.processors, [], none)
   claim world.processors.only_ran(old world.processors, @id)
+  claim old @scheduler.holder is none or identical(world.processors, old world.processors)
   claim @scheduler.holder is not none or not @scheduler.has_spinner()
 
   (slot, core) = @scheduler.pass_lock() else return
@@ -453,6 +476,13 @@ fn App.fiber(self, slot: Slot) -> edit Fiber {
 
 spec fn stays_out_of_kernel() -> Bool {
   Kernel.request never called and Kernel.release never called and Kernel.block never called
+}
+
+// Whether a core that was interrupted during a section has its fiber again, or else the holder.
+spec fn gave_core_back(upcall: Upcall, holder: Slot?, processors: Processors) -> Bool {
+  if holder is not none and upcall.notices.last() is some(:preempted(saved)) {
+    processors.fiber(upcall.core) is some(fiber) and (fiber == saved.fiber or holder == fiber.slot)
+  }
 }
 
 // Where the scheduler thinks that a fiber is. One that has exited is vacant, even if its slot

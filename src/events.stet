@@ -76,6 +76,8 @@ pub type EventKind =
   | locked(FiberId)
   // A fiber that was preempted with the lock carries on, on the upcall's core.
   | recovered(FiberId, Core)
+  // So does one that the upcall interrupted during another fiber's section.
+  | resumed(FiberId, Core)
   | unlocked(FiberId)
   | yielded(FiberId)
   | exited(FiberId)
@@ -111,7 +113,7 @@ pub inline fn Journal.record(edit self, time: Time, app: AppId, kind: EventKind)
     :woke(_) => @stats.wakes += 1
     :dispatched(_, _) => @stats.switches += 1
     :recovered(_, _) => @stats.recoveries += 1
-    :granted(_) | :revoked(_) | :recycled(_) => {}
+    :granted(_) | :revoked(_) | :recycled(_) | :resumed(_, _) => {}
     :spawned(_) | :readied(_) | :locked(_) | :unlocked(_) | :yielded(_) | :exited(_) => {}
   }
 

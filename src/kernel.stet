@@ -119,6 +119,7 @@ internal fn Kernel.next_upcall(edit self, edit world: World) -> Upcall? {
   proved require @controls(world)
   claim @controls(world) and @app_count() == (old self).app_count()
   claim @has_reported(world, old self, old world, result)
+  claim ends_with_interruption(result, old world)
   claim if result is some(upcall) {
     @is_fresh(old self, world, upcall)
   } else {
@@ -136,6 +137,7 @@ fn Kernel.interrupt(edit self, edit world: World) -> Upcall? {
   proved require @controls(world)
   claim @controls(world) and @app_count() == (old self).app_count()
   claim @has_reported(world, old self, old world, result)
+  claim ends_with_interruption(result, old world)
   claim if result is some(upcall) { @is_fresh(old self, world, upcall) } else { @has_told_all() }
 
   while @uninformed.pop_front() is some(app) {
@@ -178,6 +180,7 @@ fn Kernel.move_core(edit self, edit world: World) -> Upcall? {
   proved require @controls(world)
   claim @controls(world) and @app_count() == (old self).app_count()
   claim @has_reported(world, old self, old world, result)
+  claim ends_with_interruption(result, old world)
   claim if result is some(upcall) {
     @is_fresh(old self, world, upcall)
   } else {
@@ -215,6 +218,9 @@ fn Kernel.preempt(edit self, edit world: World, core: Core) {
   claim world.processors.only_changed(old world.processors, core)
   claim world.processors.fiber(core) is none and world.processors.ends(core) is none
   claim @reported_fibers(world, old self, old world, none) and @reported_cores(old self, none)
+  claim if (old world).processors.fiber(core) is some(fiber) {
+    @untold(fiber.app).last() is some(:preempted(saved)) and saved.fiber == fiber
+  }
 
   registers = world.processors.halt(core, world.now) else return
   world.record(registers.fiber.app, :preempted(registers.fiber))
@@ -337,6 +343,15 @@ spec fn Kernel.reported_cores(self, before: Kernel, upcall: Upcall?) -> Bool {
       gains(news, core) == gains(old_news, core) + Int(has and not had)
         and losses(news, core) == losses(old_news, core) + Int(had and not has)
     }
+  }
+}
+
+// Whether an upcall that took its core from one of its app's own fibers says so in its last notice.
+spec fn ends_with_interruption(upcall: Upcall?, was: World) -> Bool {
+  if upcall is some(sent)
+      and was.processors.fiber(sent.core) is some(fiber)
+      and fiber.app == sent.app {
+    sent.notices.last() is some(:preempted(saved)) and saved.fiber == fiber
   }
 }
 

@@ -91,14 +91,15 @@ pub fn Scheduler.wake(edit self, slot: Slot) {
   @runnable += 1
 }
 
-// Takes back a fiber that the kernel stopped. If it holds the lock, it carries on at once on the
-// core of the upcall that brought the news, and the result is true.
-pub fn Scheduler.preempt(edit self, slot: Slot, upcall_core: Core) -> Bool {
+// Takes back a fiber that the kernel stopped. Returns true if it carries on at once, on the core of
+// the upcall that brought the news. The lock's holder always does. Another fiber does if it may
+// have that core and the ready queue is locked, since it would wait there for the whole section.
+pub fn Scheduler.preempt(edit self, slot: Slot, upcall_core: Core, may_have_core: Bool) -> Bool {
   require @is_running(slot)
-  claim result == (@holder == slot)
+  claim result == (@holder == slot or (may_have_core and @holder is not none))
   claim @only_moved(old self, slot, if result { :running(upcall_core) } else { :preempted })
 
-  if @holder == slot {
+  if @holder == slot or (may_have_core and @holder is not none) {
     @places[slot] = :running(upcall_core)
     return true
   }

@@ -22,7 +22,7 @@ test "a woken fiber goes to the back of the queue, and a preempted one to the fr
   var scheduler = scheduler_with(3, 2)
   scheduler.block(0)
   scheduler.wake(0)
-  expect not scheduler.preempt(1, 1)
+  expect not scheduler.preempt(1, 1, may_have_core: each(false, true))
   expect scheduler.admit_all() == [1, 2, 0]
 }
 
@@ -41,15 +41,22 @@ test "a preempted holder moves to the upcall's core, and keeps the lock" {
   var scheduler = scheduler_with(2, 2)
   scheduler.lock(1)
   scheduler.lock(0)
-  expect scheduler.preempt(1, 0)
-  expect not scheduler.preempt(0, 0)
+  expect scheduler.preempt(1, 0, may_have_core: false)
+  expect not scheduler.preempt(0, 0, may_have_core: false)
   expect scheduler.holder == 1 and scheduler.places == [:preempted, :running(0)]
+}
+
+test "a fiber that's interrupted during another's section keeps its core" {
+  var scheduler = scheduler_with(3, 2)
+  scheduler.lock(0)
+  expect scheduler.preempt(1, 1, may_have_core: true)
+  expect scheduler.holder == 0 and scheduler.places == [:running(0), :running(1), :ready]
 }
 
 test "the lock skips a preempted waiter, which keeps its place in line" {
   var scheduler = scheduler_with(3, 3)
   for slot in 0..3 { scheduler.ask_for_lock(slot) }
-  _ = scheduler.preempt(0, 0)
+  _ = scheduler.preempt(0, 0, may_have_core: false)
   expect scheduler.pass_lock() == (1, 1)
   scheduler.unlock(1, :carry_on)
   _ = scheduler.admit_all()

@@ -61,6 +61,8 @@ pub data Auditor {
   sleepers: List<FiberId> = [],
   // The core whose fiber has yielded, until it has another.
   switching: Core? = none,
+  // The latest fiber to be preempted, and where it was.
+  last_stopped: (FiberId, Core)? = none,
 }
 
 // A fiber that's asked for a step must have been given exactly the time that its last one needed.
@@ -93,7 +95,7 @@ pub fn Auditor.see_event(edit self, event: Event) {
   count(edit @stats, event.kind)
   if event.kind is :upcall(_) | :requested(_) | :released(_) { expect @switching is none }
   if event.kind is :readied(_) | :dispatched(_, _) | :locked(_) { expect @app(app).holder is none }
-  if event.kind is :revoked(_) | :dispatched(_, _) | :recovered(_, _) {
+  if event.kind is :revoked(_) | :dispatched(_, _) | :recovered(_, _) | :resumed(_, _) {
     @app(app).frozen = max(0, @app(app).frozen - 1)
   }
 
@@ -118,7 +120,8 @@ pub fn Auditor.see_event(edit self, event: Event) {
     :upcall(upcall) => @see_upcall(upcall)
     :recycled(context) => expect @contexts.swap_remove(context) == app
     :preempted(fiber) => {
-      expect @move(fiber, :runnable) is :running(_)
+      :running(core) = @move(fiber, :runnable) else panic("a fiber was preempted with no core")
+      @last_stopped = (fiber, core)
       @app(app).untold.push(:preempted(fiber))
       @app(app).frozen += 1
     }
@@ -157,6 +160,12 @@ pub fn Auditor.see_event(edit self, event: Event) {
     :recovered(fiber, core) => {
       expect @owners.get(core) == app and not @is_busy(core) and @app(app).holder == fiber
       expect @move(fiber, :running(core)) is :runnable
+    }
+    :resumed(fiber, core) => {
+      expect @owners.get(core) == app and not @is_busy(core) and @last_stopped == (fiber, core)
+      expect @app(app).holder is some(holder) and @fiber(holder).status is :running(_)
+      expect @move(fiber, :running(core)) is :runnable
+      expect @app(app).arrivals.pop() == Arrival { fiber, was_preempted: true }
     }
     :locked(fiber) => {
       expect @app(app).arrivals == [] and @next_to_lock(app) == fiber
