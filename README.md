@@ -76,7 +76,7 @@ These hold for any number of cores, apps and fibers, and whatever steps the fibe
 - **Blocking.** After a run, each of an app's cores is making progress unless its lock is held, however many fibers are blocked. If it's held, a fiber that's interrupted for an upcall gets its core straight back, unless the holder needs that core.
 - **Switches.** Of the steps, only `:block` enters the kernel as it begins. The end of a section only does if it has spawned a fiber, or if it's an exit that leaves a core with no fiber to run. So a yield never does.
 - **Sharing.** After a run, an app only has fewer cores than it can use if none is free, and no app has two more than it. It keeps at most one core waiting for each of its queued fibers.
-- **Finishing.** If `run` succeeds, every fiber has exited. It can't stop early on a lost wake or a deadlock.
+- **Finishing.** If `run` succeeds, every fiber has exited. It can't stop early on a lost wake or a deadlock, and only fails with `OutOfTime` if a fiber is left. A section ends its fiber just if the step was `:exit`.
 - **Panics.** Every index and precondition inside the package is met, apart from those under "What's checked as it runs".
 
 ## What's only tested

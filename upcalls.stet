@@ -76,6 +76,7 @@ pub fn Machine.run<State: Owned, E>(
   next_step: fn(edit State, Turn) -> Step<State> fails E,
 ) fails E | OutOfTime {
   claim if succeeds { @engine.has_no_fibers() }
+  claim if fails OutOfTime(_) { not @engine.has_no_fibers() }
 
   @run_through(none, next_step)
   if not @engine.is_finished() { fail OutOfTime {} }

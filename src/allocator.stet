@@ -102,6 +102,7 @@ internal fn Allocator.release(edit self, app: AppId, core: Core, now: Time) {
 internal fn Allocator.next_deadline(self) -> Deadline? {
   proved require @is_valid()
   claim result == 0 or @is_fair()
+  claim result is none or any app: AppId { @held(app) < @demand(app) }
   claim if result is not none {
     @hungry.first() is some(poorest)
       and (not @free.is_empty()
@@ -110,6 +111,7 @@ internal fn Allocator.next_deadline(self) -> Deadline? {
   }
 
   poorest = try @hungry.first()
+  prove @held(AppId(poorest.key)) < @demand(AppId(poorest.key))
   if not @free.is_empty() { return 0 }
 
   richest = @shares[@richest().key]

@@ -217,6 +217,17 @@ internal fn App.begin_step(
   claim kernel.controls(world) and @is_settled(kernel, world.processors)
   claim kernel.only_served(old kernel, @id) and world.processors.only_ran(old world.processors, @id)
 
+  // The step that begins is the one that the fiber asked for.
+  claim match step {
+    :compute(ticks) => world.processors.fiber(core) == fiber
+      and world.processors.ends(core) is some(ends)
+      and ends == world.now + ticks
+    :block(_) => Kernel.block called
+    :critical(_) | :spawn(_) => @ending(fiber.slot) == :carry_on
+    :yield => @ending(fiber.slot) == :yield
+    :exit => @ending(fiber.slot) == :exit
+  }
+
   // Only a blocking call enters the kernel.
   claim if step is not :block(_) { stays_out_of_kernel() }
 
@@ -250,6 +261,9 @@ internal fn App.end_section(
   claim kernel.controls(world) and @is_settled(kernel, world.processors)
   claim kernel.only_served(old kernel, @id) and world.processors.only_ran(old world.processors, @id)
 
+  // A fiber ends if it asked to exit, and not otherwise.
+  claim @is_live(fiber) == ((old self).ending(fiber.slot) != :exit)
+
   // The fibers that arrived during the section go to the ready queue now.
   claim @scheduler.inbox_size() == 0
 
@@ -277,6 +291,7 @@ fn App.unlock(edit self, edit world: World, core: Core, fiber: FiberId, kernel: 
     and @idle.size == old @idle.size + Int(ending is not :carry_on)
     and @queued() == (old self).queued() + Int(ending is :yield)
     and @live_fibers == old @live_fibers - Int(ending is :exit)
+    and @is_live(fiber) == (ending is not :exit)
 
   section = @fiber(fiber.slot).section.take() else never
   @scheduler.unlock(fiber.slot, section.ending)
@@ -302,6 +317,7 @@ fn App.schedule(edit self, edit kernel: Kernel, edit world: World) {
   claim kernel.controls(world) and @is_settled(kernel, world.processors)
   claim kernel.only_served(old kernel, @id) and world.processors.only_ran(old world.processors, @id)
   claim old @scheduler.holder is none or identical(world.processors, old world.processors)
+  claim @keeps_fibers(old self)
   claim old @scheduler.holder is not none or @scheduler.inbox_size() == 0
   claim if old @scheduler.holder is none
       and old @idle.size <= (old self).queued()
@@ -339,6 +355,7 @@ fn App.switch_fibers(edit self, edit world: World, kernel: ProofOnly<Kernel>) {
   claim kernel.controls(world) and @agrees(kernel, world.processors, [], none)
   claim world.processors.only_ran(old world.processors, @id)
   claim old @scheduler.holder is none or identical(world.processors, old world.processors)
+  claim @keeps_fibers(old self)
   claim @scheduler.runnable == old @scheduler.runnable
   claim @scheduler.holder is not none or not @scheduler.has_spinner()
   claim if old @scheduler.holder is none {
@@ -374,6 +391,7 @@ fn App.dispatch_fibers(edit self, edit world: World, kernel: ProofOnly<Kernel>) 
   claim kernel.controls(world) and @agrees(kernel, world.processors, [], none)
   claim world.processors.only_ran(old world.processors, @id)
   claim old @scheduler.holder is none or identical(world.processors, old world.processors)
+  claim @keeps_fibers(old self)
   claim @scheduler.runnable == old @scheduler.runnable
   claim @idle.size - @queued() == old @idle.size - (old self).queued()
     and @idle.size <= old @idle.size
@@ -384,6 +402,7 @@ fn App.dispatch_fibers(edit self, edit world: World, kernel: ProofOnly<Kernel>) 
     invariant kernel.controls(world) and @agrees(kernel, world.processors, [], none)
     invariant world.processors.only_ran(old world.processors, @id)
     invariant old @scheduler.holder is none or identical(world.processors, old world.processors)
+    invariant @keeps_fibers(old self)
     invariant @scheduler.runnable == old @scheduler.runnable
       and @scheduler.keeps_section(old @scheduler)
     invariant @idle.size - @queued() == old @idle.size - (old self).queued()
@@ -509,6 +528,13 @@ pub spec fn App.id_at(self, slot: Slot) -> FiberId? {
 // How a fiber's section will end. It's none if the fiber isn't in one, or waiting to begin one.
 spec fn App.ending(self, slot: Slot) -> Ending? {
   if slot < @fibers.size and @fibers[slot] is some(fiber) { fiber.section?.ending } else { none }
+}
+
+// Whether the app has the same fibers, and their sections will end in the same ways.
+spec fn App.keeps_fibers(self, before: App) -> Bool {
+  every slot: Slot {
+    @id_at(slot) == before.id_at(slot) and @ending(slot) == before.ending(slot)
+  }
 }
 
 pub spec fn App.idle_copies(self, core: Core) -> Int { @idle.count(each => each == core) }
@@ -641,4 +667,9 @@ pub proof fn App.ignores(
 pub proof fn App.count_live_fibers(self) {
   require @has_tables() and every slot: Slot { @id_at(slot) is none }
   claim @live_fibers == 0
+}
+
+pub proof fn App.has_nothing_left(self) {
+  require @has_tables() and @live_fibers == 0
+  claim @scheduler.holder is none and every slot: Slot { @id_at(slot) is none }
 }

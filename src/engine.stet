@@ -113,8 +113,9 @@ pub fn Engine.begin_step(edit self, step: Step<Handle>) {
 
 // Whether nothing is left to happen, once `advance` has stopped with no prompt.
 pub fn Engine.is_finished(self) -> Bool {
-  claim if result and @is_at_rest() { @has_no_fibers() }
+  claim if @is_at_rest() { result == @has_no_fibers() }
 
+  prove if @is_at_rest() and @has_no_fibers() { @next_deadline() is none } by { @stops_when_done() }
   if @next_deadline() is not none { return false }
   prove if @is_at_rest() {
     every index in 0..@apps.size { @apps[index].live_fibers == 0 }

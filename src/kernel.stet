@@ -110,6 +110,11 @@ internal fn Kernel.next_deadline(self) -> Deadline? {
     every fiber: FiberId { @asleep(fiber) == 0 }
   }
 
+  claim if result is not none {
+    (any fiber: FiberId { @asleep(fiber) > 0 }) or @owner(0) is not none or not @is_fair()
+  }
+
+  prove if @calls.peek() is some(call) { @asleep(call.fiber) > 0 }
   earlier(@calls.peek()?.ends, @allocator.next_deadline())
 }
 
