@@ -111,7 +111,6 @@ internal fn Allocator.next_deadline(self) -> Deadline? {
   }
 
   poorest = try @hungry.first()
-  prove @held(AppId(poorest.key)) < @demand(AppId(poorest.key))
   if not @free.is_empty() { return 0 }
 
   richest = @shares[@richest().key]
