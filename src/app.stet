@@ -222,7 +222,7 @@ internal fn App.begin_step(
     :compute(ticks) => world.processors.fiber(core) == fiber
       and world.processors.ends(core) is some(ends)
       and ends == world.now + ticks
-    :block(_) => Kernel.block called
+    :block(_) => kernel.asleep(fiber) == 1
     :critical(_) | :spawn(_) => @ending(fiber.slot) == :carry_on
     :yield => @ending(fiber.slot) == :yield
     :exit => @ending(fiber.slot) == :exit
@@ -261,7 +261,8 @@ internal fn App.end_section(
   claim kernel.controls(world) and @is_settled(kernel, world.processors)
   claim kernel.only_served(old kernel, @id) and world.processors.only_ran(old world.processors, @id)
 
-  // A fiber ends if it asked to exit, and not otherwise.
+  // The section is over, and the fiber has ended just if it asked to exit.
+  claim @ending(fiber.slot) is none
   claim @is_live(fiber) == ((old self).ending(fiber.slot) != :exit)
 
   // The fibers that arrived during the section go to the ready queue now.
