@@ -44,11 +44,12 @@ test "shares are as even as dealing the cores out would make them" {
 }
 
 test "the odd core changes hands after each quantum, and no sooner" {
-  var allocator = allocator_for(3, [3, 3])
-  expect allocator.settle(9) == [2, 1]
-  expect allocator.settle(10) == [1, 2]
-  expect allocator.settle(19) == [1, 2]
-  expect allocator.settle(20) == [2, 1]
+  share = each(0..=5)
+  var allocator = allocator_for(2 * share + 1, List.filled(2, 2 * share + 1))
+  expect allocator.settle(9) == [share + 1, share]
+  expect allocator.settle(10) == [share, share + 1]
+  expect allocator.settle(19) == [share, share + 1]
+  expect allocator.settle(20) == [share + 1, share]
 }
 
 test "equal shares stay put" { expect allocator_for(4, [4, 4]).next_deadline() is none }
@@ -66,7 +67,7 @@ test "busy apps get equal time in the long run" {
 
 test "asking for more doesn't cost an app its place in line" {
   var allocator = allocator_for(1, [1, 1, 1])
-  allocator.request(AppId(1), 2)
+  allocator.request(AppId(1), each(2..=5))
   expect allocator.settle(quantum) == [0, 1, 0]
 }
 
