@@ -4,6 +4,8 @@
 - **Does a blocked fiber keep its context?** In the original design of scheduler activations it does, but then thousands of blocked fibers need thousands of contexts, and the spec wants a small pool. Here the kernel saves the fiber's registers and recycles the context at once.
 - **How does an app hear that it lost its last core?** An upcall would be a running context with no core. So the notice waits for the app's next core, and so does a lock section that was cut short.
 - **Who gets the cores?** The spec gives no policy. Here apps get equal shares of what they can use, and take turns with the cores that don't divide evenly.
+- **Should an app be repaid for a turn that was cut short?** Here it isn't: an app that has two cores fewer takes one at once, and the loser goes to the back of the line. So shares are even to within a core at each moment, but not on average. On three cores, a third app that wakes twice in quick succession can leave one of two busy apps with half the other's time. The alternative is to keep each app's total, and favor the lowest.
+- **May a long section hold up the ready queue?** Here it does, since the lock guards that queue. If a fiber blocks during another's section, its core waits for the section to end before it runs a queued fiber. The alternative is a queue for each core.
 
 ## Rules that always hold
 1. My app has exactly as many running contexts as it has been granted cores.
@@ -20,6 +22,7 @@
 - An upcall that comes while the lock is held on another core resumes the fiber that it interrupted, which doesn't count as a switch. If it interrupted none, it has to wait for the section to end before it can run a queued one.
 - A fiber whose section was recovered keeps the upcall's core after the section.
 - A wake counts as a request for one more core. If the app can't have one, the kernel interrupts one of the app's cores to tell it, as it does to report a lost core.
+- A request for cores stands until the app gives one back. So the kernel may preempt another app for a core that's no longer needed, which is then given back in the same tick.
 - An app gives a core back as soon as it has no fiber for it, and gets no notice of that.
 - Within a tick the kernel acts first, and then the fibers, lowest core first. Calls that end together wake in the order that they were made.
 - A fiber's value is dropped as soon as it returns `:exit`, though it counts as live until it has had the lock.

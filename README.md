@@ -31,7 +31,7 @@ fn main() {
 }
 ```
 
-A fiber is a value of your own type, in place of a stack. Its code is the function that you give to `run`, which gets that value and a `Turn` (the fiber's id, the time and the core), and returns the fiber's next step. Time is counted in ticks, and a step takes at least one.
+A fiber is a value of your own type, in place of a stack. Its code is the function that you give to `run`, which gets that value and a `Turn` (the fiber's id, the time and the core), and returns the fiber's next step. The id is the one that `spawn` returned, and can be compared or used as a Map's key. Time is counted in ticks, and a step takes at least one.
 
 | Step | What the fiber does |
 |-|-|
@@ -64,8 +64,10 @@ The demo prints each upcall as two apps compete for two cores:
 
 bench/main.stet is built in the same way. It measured 70 to 90 ns for a yield, 250 ns for a block with its wake, and 180 to 710 ns a step on mixed loads of up to 1,024 cores, 10,000 apps or a million fibers, in 130 MB at most.
 
+Two things cost more than that. Passing the lock searches past each preempted waiter, so if an app loses thousands of cores while its fibers wait for the lock, the time grows with the square of the cores: 3 ms for a run on 1,000, and 15 s on 80,000. And while apps take turns with a core, every quantum is simulated, however long their steps are.
+
 ## What's proved
-These hold for any number of cores, apps and fibers, and whatever steps the fibers take. They're claims on the whole machine (src/engine.stet), which src/rules.stet spells out. "After a run" means after `run` or `run_until` has returned without failing.
+These hold for any number of cores, apps and fibers, and whatever steps the fibers take. Those about how things stand are claims on the whole machine (src/engine.stet), which src/rules.stet spells out. Those about what one upcall, step or move of a fiber does, such as Order and Switches, are claims on the function that does it. "After a run" means after `run` or `run_until` has returned without failing.
 
 - **Contexts.** An app has exactly as many running contexts as granted cores, and those are the cores that the allocator has given it. A core only executes its own app's fibers. After a run, each granted core has one of them, or else a context that's waiting for the app's lock.
 - **The pool.** An upcall starts on a context that wasn't running. The pool has two for each core, and never runs out.
@@ -82,13 +84,14 @@ These hold for any number of cores, apps and fibers, and whatever steps the fibe
 ## What's only tested
 - That a run comes to an end. Each upcall and step is proved to return, but the loops that make them aren't.
 - That each step does what it says and gets exactly its ticks, even if it's preempted, that calls wake on time and in order, and that the lowest core goes first.
+- That the engine adds no kernel call of its own to a switch.
 - That apps take turns by the quantum, so that none starves.
 - That `next_step` is given the right fiber's value. That's the job of the generic code around the engine (upcalls.stet and src/states.stet), whose claims are proved for this project's own fibers.
 - That `stats()` and the events are right.
 
-An independent auditor (tests/auditor.tests) checks the rules, the order of every queue, each `Turn` and the counts at every tick of random runs. Runs on one core are compared with plain round robin and time sharing, and runs with a core for every fiber with the sums of their steps. test/user.sh releases a program that adds the package.
+An independent auditor (tests/auditor.tests) checks the rules, the order of every queue, each `Turn` and the counts at every tick of random runs. Runs on one core are compared with plain round robin and time sharing, and runs with a core for every fiber with the sums of their steps. test/user.sh releases a program that adds the package, and test/outside.sh runs the tests in tests/ from such a program.
 
 ## What's checked as it runs
-It's a panic to ask for less than one core or one tick, to run until a time that has passed, or to name an app that the machine doesn't have.
+It's a panic to ask for less than one core or one tick, to run until a time that has passed, or to name an app that the machine doesn't have. A machine makes its tables for every core at the start, so it can't have more cores than fit in memory.
 
 `stet add` also reports 2 panics and 14 guards. The panics are lookups of a fiber's value, which only a bug in the package could reach. The guards are on counters, which would take at least 2^56 events to overflow.
