@@ -1,11 +1,7 @@
 # Notes
 
 ## Open questions about the spec
-- **Does a blocked fiber keep its context?** In the original design of scheduler activations it does, but then thousands of blocked fibers need thousands of contexts, and the spec wants a small pool. Here the kernel saves the fiber's registers and recycles the context at once.
-- **How does an app hear that it lost its last core?** An upcall would be a running context with no core. So the notice waits for the app's next core, and so does a lock section that was cut short.
-- **Who gets the cores?** The spec gives no policy. Here apps get equal shares of what they can use, and take turns with the cores that don't divide evenly.
 - **Should an app be repaid for a turn that was cut short?** Here it isn't: an app that has two cores fewer takes one at once, and the loser goes to the back of the line. So shares are even to within a core at each moment, but not on average. On three cores, a third app that wakes twice in quick succession can leave one of two busy apps with half the other's time. The alternative is to keep each app's total, and favor the lowest.
-- **May a long section hold up the ready queue?** Here it does, since the lock guards that queue. If a fiber blocks during another's section, its core waits for the section to end before it runs a queued fiber. The alternative is a queue for each core.
 
 ## Rules that always hold
 1. My app has exactly as many running contexts as it has been granted cores.
@@ -17,8 +13,12 @@
 7. Another app can't starve mine, and no core is left free while I have a fiber to run.
 
 ## Other rules
+- Apps have equal shares of the cores that they can use, with no weights.
+- A blocked fiber keeps no context. The kernel saves its registers, and recycles the context at once.
+- An app hears that it lost its last core when it gets its next one. A section that was cut short waits until then too.
 - An app's fibers are cooperative: one keeps its turn until it blocks, yields or exits. A preempted fiber goes to the front of the ready queue, and a new, woken or yielding one to the back.
 - The scheduler's lock is a spin lock, so waiting for it uses a core. It goes to the running fiber that has waited longest.
+- A section holds up its app's ready queue for as long as it lasts, even if the app has idle cores.
 - An upcall that comes while the lock is held on another core resumes the fiber that it interrupted, which doesn't count as a switch. If it interrupted none, it has to wait for the section to end before it can run a queued one.
 - A fiber whose section was recovered keeps the upcall's core after the section.
 - A wake counts as a request for one more core. If the app can't have one, the kernel interrupts one of the app's cores to tell it, as it does to report a lost core.

@@ -42,6 +42,8 @@ A fiber is a value of your own type, in place of a stack. Its code is the functi
 | `:yield` | Goes to the back of the ready queue. |
 | `:exit` | Ends. |
 
+Keep `:critical` steps short. The lock guards the ready queue, so a long one delays all of the app's queued and woken fibers until it ends, even if the app has idle cores.
+
 | Call | What it does |
 |-|-|
 | `Machine<State>.new(cores, options)` | Makes a machine. The options can be left out. |
