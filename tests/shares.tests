@@ -1,0 +1,82 @@
+// How much time apps get when they compete for cores, with the default options.
+
+import upcalls { AppId, CoreCount, Machine, Step, Time }
+import ./scripts { Script, add_app, exits, follow, machine_with }
+
+fn long_fibers(count: Size) -> List<List<Step<Script>>> {
+  List.filled(count, [:compute(100_000_000)])
+}
+
+// Some busy apps, and then a small one whose only fiber repeats a round of steps.
+fn busy_and_small(
+  cores: CoreCount,
+  busy: Size,
+  round: List<Step<Script>>,
+  rounds: Size = 3000,
+) -> Machine<Script> {
+  var machine = machine_with(cores, List.filled(busy, long_fibers(8)))
+  _ = add_app(edit machine, [List.filled(rounds, round).flat_map(steps => steps)])
+  machine
+}
+
+// Runs until `end`, and returns the core-ticks that each of the first few apps has on the way.
+fn core_ticks(edit machine: Machine<Script>, apps: Size, end: Time) -> List<Int> {
+  _ = machine.take_events()
+  var totals =
+    List.filled_by(apps, app => machine.granted_cores(AppId(app)) * (end - machine.now()))
+  machine.run_until(end, follow)
+  for event in machine.take_events() {
+    app = Int(event.app)
+    if app < apps and event.kind is :granted(_) { totals[app] += end - event.time }
+    if app < apps and event.kind is :revoked(_) | :released(_) { totals[app] -= end - event.time }
+  }
+
+  totals
+}
+
+fn widest_gap(totals: [Int]) -> Int { (totals.max() else 0) - (totals.min() else 0) }
+
+const reads_and_writes: List<Step<Script>> = [:block(100), :compute(5), :block(700), :compute(5)]
+
+test "two busy apps get equal time beside a small one that reads and writes" {
+  var machine = busy_and_small(3, 2, reads_and_writes)
+  expect widest_gap(core_ticks(edit machine, 2, 900_000)) <= 6000
+}
+
+test "the small app never waits for a core" {
+  var machine = busy_and_small(3, 2, reads_and_writes, rounds: 100)
+  machine.run_until(900_000, follow)
+  expect exits(machine.take_events(), AppId(2)) == [(0, 81_001)]
+}
+
+test "an app that takes a core for no time at all doesn't tilt the shares" {
+  var machine = busy_and_small(3, 2, [:block(1), :block(899)])
+  totals = core_ticks(edit machine, 2, 900_000)
+  expect totals.sum() == 2_700_000
+  expect widest_gap(totals) <= 6000
+}
+
+test "two busy apps take turns to lose a core, when the cores divide evenly" {
+  var machine = busy_and_small(4, 2, [:block(5), :compute(300), :block(5), :compute(5)])
+  expect widest_gap(core_ticks(edit machine, 2, 900_000)) <= 6000
+}
+
+test "three busy apps get equal time beside a small one" {
+  var machine = busy_and_small(4, 3, [:block(5), :block(1500)])
+  expect widest_gap(core_ticks(edit machine, 3, 900_000)) <= 8000
+}
+
+test "an app gets no credit for cores that it didn't want, and no debt for spare ones" {
+  var machine = machine_with(4, [long_fibers(1), long_fibers(8), []])
+  expect core_ticks(edit machine, 3, 50_000) == [50_000, 150_000, 0]
+  for steps in long_fibers(7) { machine.spawn(AppId(0), Script { steps }) }
+  for steps in long_fibers(8) { machine.spawn(AppId(2), Script { steps }) }
+  totals = core_ticks(edit machine, 3, 140_000)
+  expect totals.sum() == 360_000
+  expect widest_gap(totals) <= 6000
+}
+
+test "apps that can each use just one core take turns" {
+  var machine = machine_with(2, List.filled(3, long_fibers(1)))
+  for total in core_ticks(edit machine, 3, 90_000) { expect 57_000 <= total <= 63_000 }
+}
