@@ -41,6 +41,8 @@ data AppBook {
   holder: FiberId? = none,
   waiters: List<FiberId> = [],
   starved_for: Int = 0,
+  // When it last gained a core.
+  gained_at: Int = 0,
   // How many fibers the kernel has stopped, with no core lost and no fiber run in their place.
   frozen: Int = 0,
   spawned: Int = 0,
@@ -63,6 +65,11 @@ pub data Auditor {
   switching: Core? = none,
   // The latest fiber to be preempted, and where it was.
   last_stopped: (FiberId, Core)? = none,
+  // The app that has lost a core, until another has been given it.
+  loser: AppId? = none,
+  // For two apps that are short of cores: the most core-ticks that the first has gained on the
+  // second, over any stretch that ends now and in which both were short throughout.
+  leads: Map<(AppId, AppId), Int> = Map(),
 }
 
 // A fiber that's asked for a step must have been given exactly the time that its last one needed.
@@ -102,12 +109,15 @@ pub fn Auditor.see_event(edit self, event: Event) {
   match event.kind {
     :granted(core) => {
       expect core < @cores and not @owners.has(core)
+      if @loser.take() is some(loser) { @expect_may_take(app, loser) }
       @owners[core] = app
+      @app(app).gained_at = @now
       @app(app).untold.push(:gained(core))
     }
     :revoked(core) => {
       expect @owners.swap_remove(core) == app
       @app(app).untold.push(:lost(core))
+      @loser = app
     }
     :released(core) => {
       expect @owners.swap_remove(core) == app and not @is_busy(core)
@@ -115,6 +125,7 @@ pub fn Auditor.see_event(edit self, event: Event) {
 
       // The app has run all that it could, so new work in the same tick begins a new wait.
       @app(app).starved_for = 0
+      @leads.retain((pair, _) => pair.0 != app and pair.1 != app)
     }
     :requested(_) => {}
     :upcall(upcall) => @see_upcall(upcall)
@@ -190,7 +201,8 @@ pub fn Auditor.see_event(edit self, event: Event) {
 
 // Checks the state that a tick ends in, and charges that tick to the fibers.
 pub fn Auditor.end_tick(edit self, machine: Machine<Script>) {
-  expect machine.now() == @now and machine.stats() == @stats
+  expect machine.now() == @now and machine.stats() == @stats and @loser is none
+  var short = List<AppId>()
   most = @apps.map((app, _) => @granted(app)).max() else 0
   for app in @apps.keys() {
     granted = @granted(app)
@@ -201,7 +213,11 @@ pub fn Auditor.end_tick(edit self, machine: Machine<Script>) {
     running = @fibers.count((fiber, book) => fiber.app == app and book.status is :running(_))
     runnable = @fibers.count((fiber, book) => fiber.app == app and book.status is not :blocked)
     expect granted <= runnable and @app(app).frozen == 0
-    if runnable > granted { expect @owners.size == @cores and granted >= most - 1 }
+    if runnable > granted {
+      expect @owners.size == @cores and granted >= most - 1
+      short.push(app)
+    }
+
     if granted > 0 {
       expect @app(app).untold == []
       if @app(app).holder is some(holder) {
@@ -223,6 +239,7 @@ pub fn Auditor.end_tick(edit self, machine: Machine<Script>) {
     expect @app(app).starved_for <= (@apps.size - 1) * @quantum
   }
 
+  @expect_equal_time(short)
   for fiber in @fibers.keys() {
     is_holder = @app(fiber.app).holder == fiber
     edit book = @fiber(fiber)
@@ -234,6 +251,27 @@ pub fn Auditor.end_tick(edit self, machine: Machine<Script>) {
   }
 
   @now += 1
+}
+
+// Charges a tick to the apps that are short of cores, none of which may pull ahead of another.
+fn Auditor.expect_equal_time(edit self, short: [AppId]) {
+  var leads = Map<(AppId, AppId), Int>()
+  for app in short {
+    for other in short {
+      lead = (@leads.get((app, other)) else 0) + @granted(app) - @granted(other)
+      expect lead <= 2 * @quantum * @apps.size
+      leads[(app, other)] = max(lead, 0)
+    }
+  }
+
+  @leads = leads
+}
+
+// A core has just been taken from `loser`. It must have had two more than the taker, or else one
+// more and no new core for a quantum.
+fn Auditor.expect_may_take(self, taker: AppId, loser: AppId) {
+  gap = @granted(loser) + 1 - @granted(taker)
+  expect gap >= 2 or (gap == 1 and @now - @app(loser).gained_at >= @quantum)
 }
 
 fn count(edit stats: Stats, kind: EventKind) {
