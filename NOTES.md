@@ -1,7 +1,7 @@
 # Notes
 
 ## Open questions about the spec
-- **Should an app be repaid for a turn that was cut short?** Here it isn't: an app that has two cores fewer takes one at once, and the loser goes to the back of the line. So shares are even to within a core at each moment, but not on average. On three cores, a third app that wakes twice in quick succession can leave one of two busy apps with half the other's time. The alternative is to keep each app's total, and favor the lowest.
+None.
 
 ## Rules that always hold
 1. My app has exactly as many running contexts as it has been granted cores.
@@ -11,6 +11,8 @@
 5. I'm told of every block, wake, preemption and change of cores, on a fresh context from a small pool that never runs out.
 6. Switching from one of my fibers to another never enters the kernel.
 7. Another app can't starve mine, and no core is left free while I have a fiber to run.
+8. While my app and another are both short of cores, neither pulls ahead by more than two quanta of core-ticks for each app on the machine, whatever else is running.
+9. Repaying one app never starves another, leaves a core free that someone could use, or leaves a short app two cores behind another.
 
 ## Other rules
 - Apps have equal shares of the cores that they can use, with no weights.
@@ -23,6 +25,8 @@
 - A fiber whose section was recovered keeps the upcall's core after the section.
 - A wake counts as a request for one more core. If the app can't have one, the kernel interrupts one of the app's cores to tell it, as it does to report a lost core.
 - A request for cores stands until the app gives one back. So the kernel may preempt another app for a core that's no longer needed, which is then given back in the same tick.
+- The kernel only knows that an app is short by its request. So an app whose request stands keeps its place in line, even if its fibers have since blocked.
+- A stretch in which an app is short ends as soon as it has a core for every runnable fiber, even if it's short again within the tick.
 - An app gives a core back as soon as it has no fiber for it, and gets no notice of that.
 - Within a tick the kernel acts first, and then the fibers, lowest core first. Calls that end together wake in the order that they were made.
 - A fiber's value is dropped as soon as it returns `:exit`, though it counts as live until it has had the lock.

@@ -56,7 +56,7 @@ Keep `:critical` steps short. The lock guards the ready queue, so a long one del
 
 | Field of `Options` | Default | Meaning |
 |-|-|-|
-| `quantum` | 1000 | Apps get equal shares of the cores that they can use, and take turns of this many ticks with the rest. |
+| `quantum` | 1000 | Apps get equal shares of the cores that they can use, and take turns of at least this many ticks with the rest. |
 | `switch_ticks` | 1 | How long a spawn, a yield or an exit holds the scheduler's lock. |
 | `is_tracing` | false | Whether to keep events. src/events.stet lists their kinds. |
 
@@ -67,6 +67,19 @@ The demo prints each upcall as two apps compete for two cores:
 bench/main.stet is built in the same way. It measured 70 to 90 ns for a yield, 250 ns for a block with its wake, and 180 to 710 ns a step on mixed loads of up to 1,024 cores, 10,000 apps or a million fibers, in 130 MB at most.
 
 Two things cost more than that. Passing the lock searches past each preempted waiter, so if an app loses thousands of cores while its fibers wait for the lock, the time grows with the square of the cores: 3 ms for a run on 1,000, and 15 s on 80,000. And while apps take turns with a core, every quantum is simulated, however long their steps are.
+
+## How cores are shared
+An app's *core-ticks* are the cores that it's granted, added up over every tick. An app is *short* while it has more runnable fibers than cores.
+
+**Over any stretch in which two apps are both short throughout, their core-ticks differ by at most two quanta for each app on the machine,** however long it lasts and whatever the others do. The policy below keeps them within two quanta in all. The bound doesn't cover an app while it's asleep, not yet started, or has a core for every runnable fiber.
+
+The kernel keeps each app's *usage*: how long it has had more cores than another app that wanted one. So cores that nobody else wanted cost nothing.
+
+- **Who gains.** The short app with the fewest cores does, and of those the one with the least usage. So an app whose turn was cut short is repaid.
+- **Who loses.** The app with the most cores does, and of those the one with the most usage. For this choice, an app that has all the cores it can use counts as having had every turn since, so it saves up no credit. Ties go in order of arrival.
+- **When.** A core moves at once if it's free, or if its app has two more than the short one. If it has just one more, the core moves once that app has gained none for a quantum, and has caught up with the short one's usage.
+- **Joining the line.** An app that becomes short starts at the back, level with the most usage that any has had. But one that has as many cores as any other, or is short because it lost one, keeps the place that it has earned.
+- **Waiting.** An app with a runnable fiber and no core waits at most one quantum for each other app. On a machine with one core no turn is cut short, so apps just go in order of arrival.
 
 ## What's proved
 These hold for any number of cores, apps and fibers, and whatever steps the fibers take. Those about how things stand are claims on the whole machine (src/engine.stet), which src/rules.stet spells out. Those about what one upcall, step or move of a fiber does, such as Order and Switches, are claims on the function that does it. "After a run" means after `run` or `run_until` has returned without failing.

@@ -1,17 +1,29 @@
 // The kernel's policy for sharing cores.
 //
-// An app is hungry if it wants more cores than it has. Cores go to the hungry app with the fewest,
-// from the free list or else from the app with the most. If those two apps are only one core apart,
-// a move just swaps their places, so the richer one keeps its cores for a quantum first.
+// An app is hungry if it wants more cores than it has, and otherwise it's content. Cores go to the
+// hungry app with the fewest, from the free list or else from the app with the most. If those two
+// apps are only one core apart, the richer one has an odd core, and a move just swaps their places.
+//
+// An app's usage is how long it has had an odd core. Among apps with as many cores as each other,
+// the least usage gains first and the most loses first. An odd core moves once its app has gained
+// no core for a quantum, and has caught up with the poorer app's usage. So no hungry app's usage
+// gets more than a quantum ahead of another's.
 
 import ./ids { AppId, Core, CoreCount, Deadline, Ticks, Time, deadline }
-import ./ranking { Entry, Ranking }
+import ./ranking { Entry, Ranking, is_before }
 
 // `from` is none if the core was free.
 pub data Move { core: Core, from: AppId?, to: AppId }
 
-// `since` is when the app last gained or lost a core.
-type Share { wanted: Size = 0, cores: List<Core> = [], since: Time = 0 }
+type Share {
+  wanted: Size = 0,
+  cores: List<Core> = [],
+  gained_at: Time = 0,
+  // Its `usage` and its `standing` are kept as offsets from clocks, so that one addition charges
+  // many apps and leaves them in order.
+  usage_offset: Int = 0,
+  standing_offset: Int = 0,
+}
 
 pub type Allocator {
   quantum: Ticks,
@@ -20,12 +32,25 @@ pub type Allocator {
   free: List<Core>,
   // By core: where it is in its app's list.
   positions: List<Size>,
-  // The fewest cores first, and then in order of arrival.
+  // The fewest cores first, and then the least usage.
   hungry: Ranking = Ranking.new(),
-  // The most cores first, and then in order of arrival.
-  holders: Ranking = Ranking.new(),
-  // Numbers the arrivals in both. Their times could tie, and the same app would lose every tie.
+  // The most cores first, and then the highest standing. There are two, since a content app's
+  // standing can rise while a hungry one's doesn't.
+  hungry_holders: Ranking = Ranking.new(),
+  content_holders: Ranking = Ranking.new(),
+  // Numbers the arrivals in all three. Their times could tie, and the same app would lose every
+  // tie.
   arrivals: Int = 0,
+  // By number of cores: how long the apps with that many have had odd ones.
+  clocks: List<Time>,
+  // How long any app has had one.
+  total_clock: Time = 0,
+  // When the clocks were last brought up to date.
+  charged_at: Time = 0,
+  // The most usage that any hungry app has had.
+  back_of_line: Time = 0,
+  // What `find_deadline` last returned, since the engine asks for it at every step.
+  due: Deadline? = none,
   // By core: whose list it's in.
   pub readonly owners: ProofOnly<List<AppId?>>,
 }
@@ -48,6 +73,7 @@ pub fn Allocator.new(cores: CoreCount, quantum: Ticks) -> Allocator {
     quantum,
     free,
     positions: List.filled(cores, 0),
+    clocks: List.filled(cores + 1, 0),
     owners: proof_only(List.filled(cores, none)),
   }
 }
@@ -73,18 +99,27 @@ internal fn Allocator.cores_of(self, app: AppId) -> [Core] {
 }
 
 // Notes that an app can use at least this many cores. Only `release` lowers the number.
-internal fn Allocator.request(edit self, app: AppId, wanted: Size) {
+internal fn Allocator.request(edit self, app: AppId, wanted: Size, now: Time) {
   proved require @is_valid() and @has_app(app)
   claim @owners == old @owners and @app_count() == (old self).app_count()
   claim @only_demands(old self, app, max((old self).demand(app), wanted))
 
-  edit share = @shares[Int(app)]
-  if wanted <= share.wanted { return }
+  if wanted <= @shares[Int(app)].wanted { return }
 
   // An app that's already in line mustn't lose its place by asking for more.
-  was_hungry = share.wanted > share.cores.size
-  share.wanted = wanted
-  if not was_hungry { @line_up(app) }
+  if @is_hungry(app) {
+    @shares[Int(app)].wanted = wanted
+    return
+  }
+
+  // Nor must one of the richest, which may have been short all along and only just told. Any other
+  // starts at the back, so that it has neither credit nor debt.
+  @charge(now)
+  is_richest = @richest() is some(richest) and @cores_of(richest).size == @cores_of(app).size
+  usage = if is_richest { @kept_usage(app) } else { @back_of_line }
+  @shares[Int(app)].wanted = wanted
+  @rerank(app, usage)
+  @due = @find_deadline()
 }
 
 // Takes back a core that its app has no use for, which also withdraws the app's request for more.
@@ -93,9 +128,12 @@ internal fn Allocator.release(edit self, app: AppId, core: Core, now: Time) {
   claim @owners == (old @owners).with_item_at(core, none) and @app_count() == (old self).app_count()
   claim @has_app(app) and @only_demands(old self, app, @held(app))
 
+  @charge(now)
+  usage = @kept_usage(app)
   @shares[Int(app)].wanted = @cores_of(app).size - 1
-  @remove_core(app, core, now)
+  @remove_core(app, core, usage)
   @free.push(core)
+  @due = @find_deadline()
 }
 
 // Returns when a core should next move, if nothing else changes. That may be in the past.
@@ -103,22 +141,8 @@ internal fn Allocator.next_deadline(self) -> Deadline? {
   proved require @is_valid()
   claim result == 0 or @is_fair()
   claim result is none or any app: AppId { @held(app) < @demand(app) }
-  claim if result is not none {
-    @hungry.first() is some(poorest)
-      and (not @free.is_empty()
-        or (@holders.first() is some(richest)
-          and @held(AppId(richest.key)) > @held(AppId(poorest.key))))
-  }
 
-  poorest = try @hungry.first()
-  if not @free.is_empty() { return 0 }
-
-  richest = @shares[@richest().key]
-  match richest.cores.size - @shares[poorest.key].cores.size {
-    0 => none
-    1 => deadline(richest.since, @quantum)
-    else => 0
-  }
+  @due
 }
 
 // Makes one move, if one is due.
@@ -139,89 +163,123 @@ internal fn Allocator.next_move(edit self, now: Time) -> Move? {
 
   if try @next_deadline() > u64(now) { return none }
 
-  poorest = @hungry.first() else never
-  to = AppId(poorest.key)
-  if @free.pop() is some(core) {
-    @add_core(to, core, now)
-    return Move { core, from: none, to }
+  @charge(now)
+  to = @poorest() else never
+  var from: AppId? = none
+  core = @free.pop() else {
+    loser = @richest() else never
+    last = @cores_of(loser).last() else never
+    @remove_core(loser, last, @kept_usage(loser))
+    from = loser
+    last
   }
 
-  from = AppId(@richest().key)
-  core = @cores_of(from).last() else never
-  @remove_core(from, core, now)
   @add_core(to, core, now)
+  @due = @find_deadline()
   Move { core, from, to }
 }
 
-fn Allocator.richest(self) -> Entry {
-  proved require @is_valid() and @free.is_empty()
-  claim @holders.first() == result and result.key < @shares.size
-  claim every app: AppId { @held(app) <= @held(AppId(result.key)) }
+fn Allocator.find_deadline(self) -> Deadline? {
+  poorest = try @poorest()
+  if not @free.is_empty() { return 0 }
 
-  @holders.first() else never
+  richest = @richest() else never
+  match @cores_of(richest).size - @cores_of(poorest).size {
+    0 => none
+    1 => {
+      behind = max(@usage(poorest) - @standing(richest), 0)
+      turn_ends = deadline(@shares[Int(richest)].gained_at, @quantum)
+      if behind == 0 { turn_ends } else { max(turn_ends, deadline(@charged_at, behind)) }
+    }
+    else => 0
+  }
+}
+
+// The next app to gain a core.
+fn Allocator.poorest(self) -> AppId? { AppId((try @hungry.first()).key) }
+
+// The next app to lose one.
+fn Allocator.richest(self) -> AppId? {
+  hungry = @hungry_holders.first() else return AppId((try @content_holders.first()).key)
+  content = @content_holders.first() else return AppId(hungry.key)
+  first = if is_before(@by_standing(hungry), @by_standing(content)) { hungry } else { content }
+  AppId(first.key)
+}
+
+fn Allocator.by_standing(self, holder: Entry) -> Entry {
+  Entry { ..holder, minor: -@standing(AppId(holder.key)) }
+}
+
+fn Allocator.is_hungry(self, app: AppId) -> Bool { @shares[Int(app)].wanted > @cores_of(app).size }
+
+fn Allocator.usage(self, app: AppId) -> Int {
+  @shares[Int(app)].usage_offset + @clocks[@cores_of(app).size]
+}
+
+// How soon an app should lose a core. For a hungry app that's its usage. A content app's rises
+// whenever any app has an odd core, or it would fall behind the rest and so save up credit.
+fn Allocator.standing(self, app: AppId) -> Int {
+  if @is_hungry(app) { @usage(app) } else { @shares[Int(app)].standing_offset + @total_clock }
+}
+
+// The usage that an app goes on with. A standing that it didn't earn only takes it as far as the
+// back of the line.
+fn Allocator.kept_usage(self, app: AppId) -> Int {
+  max(@usage(app), min(@standing(app), @back_of_line))
+}
+
+// Charges the apps that have odd cores for the time until now. This comes before any change.
+fn Allocator.charge(edit self, now: Time) {
+  elapsed = now - replace(edit @charged_at, now)
+
+  // On one core no turn is cut short, so there's nothing to repay, and apps go in order of arrival.
+  if elapsed == 0 or @positions.size == 1 { return }
+  poorest = @poorest() else return
+  richest = @richest() else return
+  most = @cores_of(richest).size
+  if most == @cores_of(poorest).size { return }
+
+  @clocks[most] += elapsed
+  @total_clock += elapsed
+  if @hungry_holders.first() is some(first) {
+    @back_of_line = max(@back_of_line, @usage(AppId(first.key)))
+  }
 }
 
 fn Allocator.add_core(edit self, app: AppId, core: Core, now: Time) {
-  proved require @has_lists() and @is_ranked() and @has_app(app)
-  proved require core < @owners.size and @owners[core] is none and @held(app) < @demand(app)
-  claim @has_lists() and @is_ranked() and @keeps_demands(old self)
-  claim @owners == (old @owners).with_item_at(core, app) and @shares.size == old @shares.size
-
-  edit cores = @shares[Int(app)].cores
-  @positions[core] = cores.size
-  cores.push(core)
+  usage = @usage(app)
+  edit share = @shares[Int(app)]
+  share.gained_at = now
+  @positions[core] = share.cores.size
+  share.cores.push(core)
   @owners = proof_only(@owners.with_item_at(core, app))
-  @rerank(app, now)
+  @rerank(app, usage)
 }
 
-fn Allocator.remove_core(edit self, app: AppId, core: Core, now: Time) {
-  proved require @has_lists()
-    and @is_ranked_except(app)
-    and core < @owners.size
-    and @owners[core] == app
-  proved require @held(app) - 1 <= @demand(app)
-  claim @has_lists() and @is_ranked() and @keeps_demands(old self)
-  claim @owners == (old @owners).with_item_at(core, none) and @shares.size == old @shares.size
-
+fn Allocator.remove_core(edit self, app: AppId, core: Core, usage: Time) {
   edit cores = @shares[Int(app)].cores
   at = @positions[core]
   _ = cores.swap_remove(at)
   if at < cores.size { @positions[cores[at]] = at }
   @owners = proof_only(@owners.with_item_at(core, none))
-  @rerank(app, now)
+  @rerank(app, usage)
 }
 
-// Brings both rankings up to date after an app has gained or lost a core.
-fn Allocator.rerank(edit self, app: AppId, now: Time) {
-  proved require @has_lists()
-    and @has_app(app)
-    and @is_ranked_except(app)
-    and @held(app) <= @demand(app)
-  claim @has_lists()
-    and @is_ranked()
-    and @keeps_demands(old self)
-    and @shares.size == old @shares.size
+// Sets an app's usage and its place in each ranking, after its cores or its wants have changed.
+fn Allocator.rerank(edit self, app: AppId, usage: Time) {
+  (key, held, arrival) = (Size(app), @cores_of(app).size, @next_arrival())
+  (usage_offset, standing_offset) = (usage - @clocks[held], usage - @total_clock)
+  @shares[key].usage_offset = usage_offset
+  @shares[key].standing_offset = standing_offset
+  @back_of_line = max(@back_of_line, usage)
 
-  key = Size(app)
-  held = @cores_of(app).size
-  @shares[key].since = now
-  if @shares[key].wanted > held { @line_up(app) } else { @hungry.remove(key) }
-  if held > 0 {
-    @holders.put(Entry { key, major: u64(@positions.size - held), minor: @next_arrival() })
-  } else {
-    @holders.remove(key)
-  }
-}
-
-// Puts an app behind the hungry apps that have as many cores as it does.
-fn Allocator.line_up(edit self, app: AppId) {
-  proved require @has_app(app)
-  claim @hungry.entry(Size(app))?.major == u64(@held(app))
-  claim every key: Size {
-    key == Int(app) or @hungry.entry(key) == (old @hungry).entry(key)
-  }
-
-  @hungry.put(Entry { key: Size(app), major: u64(@cores_of(app).size), minor: @next_arrival() })
+  (is_hungry, major) = (@is_hungry(app), u64(@positions.size - held))
+  @hungry.set(Entry { key, major: u64(held), minor: usage_offset, arrival }, is_hungry)
+  @hungry_holders.set(Entry { key, major, minor: -usage_offset, arrival }, held > 0 and is_hungry)
+  @content_holders.set(
+    Entry { key, major, minor: -standing_offset, arrival },
+    held > 0 and not is_hungry,
+  )
 }
 
 fn Allocator.next_arrival(edit self) -> Int {
@@ -289,7 +347,7 @@ spec fn Allocator.is_ranked(self) -> Bool { @is_ranked_except(none) }
 // Whether the rankings are up to date, except perhaps for one app.
 spec fn Allocator.is_ranked_except(self, stale: AppId?) -> Bool {
   (every key: Size {
-    key < @shares.size or (@hungry.entry(key) is none and @holders.entry(key) is none)
+    key < @shares.size or (@hungry.entry(key) is none and @hungry_holders.entry(key) is none)
   })
     and every key, share in @shares {
       held = share.cores.size
@@ -300,7 +358,7 @@ spec fn Allocator.is_ranked_except(self, stale: AppId?) -> Bool {
           } else {
             held == share.wanted
           })
-          and (if @holders.entry(key) is some(entry) {
+          and (if @hungry_holders.entry(key) is some(entry) {
             held > 0 and entry.major == @positions.size - held
           } else {
             held == 0

@@ -4,7 +4,7 @@ fn allocator_for(cores: CoreCount, wants: [Size]) -> Allocator {
   var allocator = Allocator.new(cores, quantum)
   for wanted in wants {
     app = allocator.add_app()
-    allocator.request(app, wanted)
+    allocator.request(app, wanted, 0)
     _ = allocator.settle(0)
   }
 
@@ -67,7 +67,7 @@ test "busy apps get equal time in the long run" {
 
 test "asking for more doesn't cost an app its place in line" {
   var allocator = allocator_for(1, [1, 1, 1])
-  allocator.request(AppId(1), each(2..=5))
+  allocator.request(AppId(1), each(2..=5), 0)
   expect allocator.settle(quantum) == [0, 1, 0]
 }
 
@@ -77,3 +77,35 @@ test "a released core goes to a hungry app at once, and isn't offered back" {
   expect allocator.settle(1) == [1, 2]
   expect allocator.next_deadline() is none
 }
+
+test "a turn that's cut short is made up, and then lasts a whole quantum" {
+  var allocator = allocator_for(3, [3, 3, 0])
+  allocator.request(AppId(2), 1, 10)
+  expect allocator.settle(10) == [1, 1, 1]
+  allocator.give_back(AppId(2), 10)
+  expect allocator.settle(10) == [1, 2, 0]
+  allocator.request(AppId(2), 1, 13)
+  expect allocator.settle(13) == [1, 1, 1]
+  allocator.give_back(AppId(2), 50)
+  expect allocator.settle(50) == [1, 2, 0]
+  expect allocator.settle(59) == [1, 2, 0]
+  expect allocator.settle(60) == [2, 1, 0]
+
+  // The second app has now had 13 ticks to the first's 10.
+  expect allocator.next_deadline() == 70
+}
+
+test "an app that had all that it could use has no credit when it has to take turns" {
+  var allocator = allocator_for(4, [1, 4, 4, 0, 0])
+  for round in 0..=100 { expect allocator.settle(round * quantum)[0] == 1 }
+  for app in 3..5 { allocator.request(AppId(app), 1, 100 * quantum) }
+
+  var totals = List.filled(5, 0)
+  for round in 100..110 {
+    for app, held in allocator.settle(round * quantum) { totals[app] += held }
+  }
+
+  for total in totals { expect 7 <= total <= 9 }
+}
+
+fn Allocator.give_back(edit self, app: AppId, now: Time) { @release(app, @cores_of(app)[0], now) }

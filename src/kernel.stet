@@ -51,7 +51,7 @@ internal fn Kernel.request(edit self, edit world: World, app: AppId, wanted: Siz
   claim @demand(app) == max((old self).demand(app), wanted)
 
   world.record(app, :requested(wanted))
-  @allocator.request(app, wanted)
+  @allocator.request(app, wanted, world.now)
 }
 
 // A system call: the context on this core has nothing to run. Returns how many cores its app keeps.
@@ -176,7 +176,7 @@ fn Kernel.wake_fibers(edit self, edit world: World) {
     @post(app, :woke(call.fiber))
 
     // The app can't ask for a core to run this fiber, since it may have no core to ask from.
-    @allocator.request(app, @allocator.cores_of(app).size + 1)
+    @allocator.request(app, @allocator.cores_of(app).size + 1, world.now)
   }
 }
 

@@ -1,8 +1,8 @@
 // A priority queue of small whole numbers, such as cores or apps, whose ranks can change. It's a
 // binary heap with a table of positions, so a change takes logarithmic time and hashes nothing.
 
-// The lowest major comes first, and minor breaks ties.
-pub data Entry { key: Size, major: u64, minor: Int }
+// The lowest major comes first. Minor breaks ties, and then arrival does.
+pub data Entry { key: Size, major: u64, minor: Int, arrival: Int = 0 }
 
 pub type Ranking { heap: List<Entry>, positions: List<Size?> }
   claim is_indexed(@heap, @positions)
@@ -59,6 +59,11 @@ pub fn Ranking.remove(edit self, key: Size) {
   if at < @heap.size { settle(edit @heap, edit @positions, at, last) }
 }
 
+// Puts an entry in if it belongs, and otherwise removes its key.
+pub inline fn Ranking.set(edit self, entry: Entry, belongs: Bool) {
+  if belongs { @put(entry) } else { @remove(entry.key) }
+}
+
 pub spec fn Ranking.entry(self, key: Size) -> Entry? {
   opaque
   lookup(@heap, @positions, key)
@@ -105,7 +110,8 @@ fn store(edit heap: List<Entry>, edit positions: List<Size?>, at: Size, entry: E
 }
 
 pub fn is_before(a: Entry, b: Entry) -> Bool {
-  a.major < b.major or (a.major == b.major and a.minor < b.minor)
+  if a.major != b.major { return a.major < b.major }
+  if a.minor != b.minor { a.minor < b.minor } else { a.arrival < b.arrival }
 }
 
 spec fn lookup(heap: [Entry], positions: [Size?], key: Int) -> Entry? {

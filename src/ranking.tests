@@ -8,12 +8,13 @@ test "it agrees with a Map that's searched from the start" (seed: u32) {
       ranking.remove(key)
       _ = model.swap_remove(key)
     } else {
-      entry = Entry { key, major: u64(rng.below(10)), minor: -key }
+      entry = Entry { key, major: u64(rng.below(10)), minor: rng.below(3), arrival: -key }
       ranking.put(entry)
       model[key] = entry
     }
 
     expect ranking.get(key) == model.get(key)
-    expect ranking.first() == model.values().min_by(entry => (entry.major, entry.minor))
+    expect ranking.first()
+      == model.values().min_by(entry => (entry.major, entry.minor, entry.arrival))
   }
 }

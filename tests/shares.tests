@@ -80,3 +80,9 @@ test "apps that can each use just one core take turns" {
   var machine = machine_with(2, List.filled(3, long_fibers(1)))
   for total in core_ticks(edit machine, 3, 90_000) { expect 57_000 <= total <= 63_000 }
 }
+
+test "an app is repaid even if the odd core is all that it lacks" {
+  var machine = machine_with(3, [long_fibers(2), long_fibers(each(2, 8))])
+  _ = add_app(edit machine, [List.filled(1000, reads_and_writes).flat_map(steps => steps)])
+  expect widest_gap(core_ticks(edit machine, 2, 800_000)) <= 6000
+}
