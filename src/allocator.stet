@@ -9,6 +9,8 @@
 // no core for a quantum, and has caught up with the poorer app's usage. So no hungry app's usage
 // gets more than a quantum ahead of another's.
 
+part accounts
+
 import ./ids { AppId, Core, CoreCount, Deadline, Ticks, Time, deadline }
 import ./ranking { Entry, Ranking, is_before }
 
@@ -57,7 +59,7 @@ pub type Allocator {
   claim every pub method { @is_valid() }
 
 pub fn Allocator.new(cores: CoreCount, quantum: Ticks) -> Allocator {
-  claim result.is_valid() and result.app_count() == 0
+  claim result.is_valid() and result.app_count() == 0 and result.is_on_time(0)
   claim result.owners.size == cores and every owner in result.owners { owner is none }
 
   var free = List<Core>()
@@ -100,8 +102,8 @@ internal fn Allocator.cores_of(self, app: AppId) -> [Core] {
 
 // Notes that an app can use at least this many cores. Only `release` lowers the number.
 internal fn Allocator.request(edit self, app: AppId, wanted: Size, now: Time) {
-  proved require @is_valid() and @has_app(app)
-  claim @owners == old @owners and @app_count() == (old self).app_count()
+  proved require @is_valid() and @has_app(app) and @is_on_time(now)
+  claim @owners == old @owners and @app_count() == (old self).app_count() and @is_on_time(now)
   claim @only_demands(old self, app, max((old self).demand(app), wanted))
 
   if wanted <= @shares[Int(app)].wanted { return }
@@ -124,7 +126,8 @@ internal fn Allocator.request(edit self, app: AppId, wanted: Size, now: Time) {
 
 // Takes back a core that its app has no use for, which also withdraws the app's request for more.
 internal fn Allocator.release(edit self, app: AppId, core: Core, now: Time) {
-  proved require @is_valid() and core < @owners.size and @owners[core] == app
+  proved require @is_valid() and @is_on_time(now) and core < @owners.size and @owners[core] == app
+  claim @is_on_time(now)
   claim @owners == (old @owners).with_item_at(core, none) and @app_count() == (old self).app_count()
   claim @has_app(app) and @only_demands(old self, app, @held(app))
 
@@ -147,8 +150,8 @@ internal fn Allocator.next_deadline(self) -> Deadline? {
 
 // Makes one move, if one is due.
 internal fn Allocator.next_move(edit self, now: Time) -> Move? {
-  proved require @is_valid()
-  claim @app_count() == (old self).app_count() and @keeps_demands(old self)
+  proved require @is_valid() and @is_on_time(now)
+  claim @app_count() == (old self).app_count() and @keeps_demands(old self) and @is_on_time(now)
   claim if result is some(Move { core, from, to }) {
     core < @owners.size
       and (old @owners).get(core) == some(from)
@@ -180,6 +183,9 @@ internal fn Allocator.next_move(edit self, now: Time) -> Move? {
 }
 
 fn Allocator.find_deadline(self) -> Deadline? {
+  proved require @has_lists() and @is_ranked() and @has_free_list()
+  claim @is_deadline(result)
+
   poorest = try @poorest()
   if not @free.is_empty() { return 0 }
 
@@ -196,10 +202,26 @@ fn Allocator.find_deadline(self) -> Deadline? {
 }
 
 // The next app to gain a core.
-fn Allocator.poorest(self) -> AppId? { AppId((try @hungry.first()).key) }
+fn Allocator.poorest(self) -> AppId? {
+  proved require @has_lists() and @is_ranked()
+  claim if result is some(app) {
+    @is_poorest(app)
+  } else {
+    every app: AppId { not @wants_more(app) }
+  }
+
+  AppId((try @hungry.first()).key)
+}
 
 // The next app to lose one.
 fn Allocator.richest(self) -> AppId? {
+  proved require @has_lists() and @is_ranked()
+  claim if result is some(app) {
+    @is_richest(app)
+  } else {
+    every app: AppId { @held(app) == 0 }
+  }
+
   hungry = @hungry_holders.first() else return AppId((try @content_holders.first()).key)
   content = @content_holders.first() else return AppId(hungry.key)
   first = if is_before(@by_standing(hungry), @by_standing(content)) { hungry } else { content }
@@ -207,29 +229,46 @@ fn Allocator.richest(self) -> AppId? {
 }
 
 fn Allocator.by_standing(self, holder: Entry) -> Entry {
+  proved require @has_account(AppId(holder.key))
+
   Entry { ..holder, minor: -@standing(AppId(holder.key)) }
 }
 
-fn Allocator.is_hungry(self, app: AppId) -> Bool { @shares[Int(app)].wanted > @cores_of(app).size }
+fn Allocator.is_hungry(self, app: AppId) -> Bool {
+  proved require @has_app(app)
 
-fn Allocator.usage(self, app: AppId) -> Int {
+  @shares[Int(app)].wanted > @cores_of(app).size
+}
+
+fn Allocator.usage(self, app: AppId) -> Time {
+  proved require @has_account(app)
+  claim result == @usage_of(app)
+
   @shares[Int(app)].usage_offset + @clocks[@cores_of(app).size]
 }
 
 // How soon an app should lose a core. For a hungry app that's its usage. A content app's rises
 // whenever any app has an odd core, or it would fall behind the rest and so save up credit.
-fn Allocator.standing(self, app: AppId) -> Int {
+fn Allocator.standing(self, app: AppId) -> Time {
+  proved require @has_account(app)
+  claim result == @standing_of(app)
+
   if @is_hungry(app) { @usage(app) } else { @shares[Int(app)].standing_offset + @total_clock }
 }
 
 // The usage that an app goes on with. A standing that it didn't earn only takes it as far as the
 // back of the line.
-fn Allocator.kept_usage(self, app: AppId) -> Int {
+fn Allocator.kept_usage(self, app: AppId) -> Time {
+  proved require @has_account(app)
+
   max(@usage(app), min(@standing(app), @back_of_line))
 }
 
 // Charges the apps that have odd cores for the time until now. This comes before any change.
 fn Allocator.charge(edit self, now: Time) {
+  proved require @is_valid() and @is_on_time(now)
+  claim @is_ranked() and @charged_at == now
+
   elapsed = now - replace(edit @charged_at, now)
 
   // On one core no turn is cut short, so there's nothing to repay, and apps go in order of arrival.
@@ -247,6 +286,11 @@ fn Allocator.charge(edit self, now: Time) {
 }
 
 fn Allocator.add_core(edit self, app: AppId, core: Core, now: Time) {
+  proved require @has_lists() and @is_ranked() and @has_app(app)
+  proved require core < @owners.size and @owners[core] is none and @held(app) < @demand(app)
+  claim @has_lists() and @is_ranked() and @keeps_demands(old self)
+  claim @owners == (old @owners).with_item_at(core, app) and @shares.size == old @shares.size
+
   usage = @usage(app)
   edit share = @shares[Int(app)]
   share.gained_at = now
@@ -257,6 +301,14 @@ fn Allocator.add_core(edit self, app: AppId, core: Core, now: Time) {
 }
 
 fn Allocator.remove_core(edit self, app: AppId, core: Core, usage: Time) {
+  proved require @has_lists()
+    and @is_ranked_except(app)
+    and core < @owners.size
+    and @owners[core] == app
+  proved require @held(app) - 1 <= @demand(app) and usage <= @total_clock
+  claim @has_lists() and @is_ranked() and @keeps_demands(old self)
+  claim @owners == (old @owners).with_item_at(core, none) and @shares.size == old @shares.size
+
   edit cores = @shares[Int(app)].cores
   at = @positions[core]
   _ = cores.swap_remove(at)
@@ -267,6 +319,13 @@ fn Allocator.remove_core(edit self, app: AppId, core: Core, usage: Time) {
 
 // Sets an app's usage and its place in each ranking, after its cores or its wants have changed.
 fn Allocator.rerank(edit self, app: AppId, usage: Time) {
+  proved require @has_lists() and @has_app(app) and @is_ranked_except(app)
+  proved require @held(app) <= @demand(app) and usage <= @total_clock
+  claim @has_lists()
+    and @is_ranked()
+    and @keeps_demands(old self)
+    and @shares.size == old @shares.size
+
   (key, held, arrival) = (Size(app), @cores_of(app).size, @next_arrival())
   (usage_offset, standing_offset) = (usage - @clocks[held], usage - @total_clock)
   @shares[key].usage_offset = usage_offset
@@ -320,8 +379,15 @@ pub spec fn Allocator.only_demands(self, before: Allocator, app: AppId, wanted: 
     and every other: AppId { other == app or @demand(other) == before.demand(other) }
 }
 
+// Whether the clock hasn't gone back.
+pub spec fn Allocator.is_on_time(self, now: Int) -> Bool { @charged_at <= now }
+
 pub spec fn Allocator.is_valid(self) -> Bool {
-  @has_lists() and @is_ranked() and every core: Core {
+  @has_lists() and @is_ranked() and @has_free_list() and @is_deadline(@due)
+}
+
+spec fn Allocator.has_free_list(self) -> Bool {
+  every core: Core {
     @free.count(each => each == core) == Int(core < @owners.size and @owners[core] is none)
   }
 }
@@ -339,29 +405,5 @@ spec fn Allocator.has_lists(self) -> Bool {
       if owner is some(app) {
         @has_app(app) and @shares[Int(app)].cores.get(@positions[core]) == core
       }
-    }
-}
-
-spec fn Allocator.is_ranked(self) -> Bool { @is_ranked_except(none) }
-
-// Whether the rankings are up to date, except perhaps for one app.
-spec fn Allocator.is_ranked_except(self, stale: AppId?) -> Bool {
-  (every key: Size {
-    key < @shares.size or (@hungry.entry(key) is none and @hungry_holders.entry(key) is none)
-  })
-    and every key, share in @shares {
-      held = share.cores.size
-      stale == AppId(key)
-        or (held <= share.wanted
-          and (if @hungry.entry(key) is some(entry) {
-            held < share.wanted and entry.major == held
-          } else {
-            held == share.wanted
-          })
-          and (if @hungry_holders.entry(key) is some(entry) {
-            held > 0 and entry.major == @positions.size - held
-          } else {
-            held == 0
-          }))
     }
 }

@@ -46,8 +46,8 @@ internal fn Kernel.add_app(edit self) -> AppId {
 
 // A system call: the app can use this many cores in all.
 internal fn Kernel.request(edit self, edit world: World, app: AppId, wanted: Size) {
-  proved require @is_valid() and @has_app(app)
-  claim @is_valid() and @only_served(old self, app)
+  proved require @controls(world) and @has_app(app)
+  claim @controls(world) and @only_served(old self, app)
   claim @demand(app) == max((old self).demand(app), wanted)
 
   world.record(app, :requested(wanted))
@@ -160,13 +160,13 @@ fn Kernel.interrupt(edit self, edit world: World) -> Upcall? {
 }
 
 fn Kernel.wake_fibers(edit self, edit world: World) {
-  proved require @is_valid()
-  claim @is_valid() and @app_count() == (old self).app_count()
+  proved require @controls(world)
+  claim @controls(world) and @app_count() == (old self).app_count()
   claim @has_reported(world, old self, old world, none)
   claim if @calls.peek() is some(call) { call.ends > world.now }
 
   while @calls.peek()?.ends is some(ends) and ends <= u64(world.now) {
-    invariant @is_valid() and @app_count() == (old self).app_count()
+    invariant @controls(world) and @app_count() == (old self).app_count()
     invariant @has_reported(world, old self, old world, none)
     decreases @calls.size
 
@@ -415,6 +415,7 @@ pub spec fn Kernel.controls(self, world: World) -> Bool {
   @is_valid()
     and world.processors.fibers.size == @cores.grants.size
     and world.processors.is_on_time(world.now)
+    and @allocator.is_on_time(world.now)
     and every core: Core {
       if world.processors.fiber(core) is some(fiber) { @owner(core) == fiber.app }
     }
