@@ -49,7 +49,7 @@ pub type Allocator {
   total_clock: Time = 0,
   // When the clocks were last brought up to date.
   charged_at: Time = 0,
-  // The most usage that any hungry app has had.
+  // The usage that a newcomer starts with. No hungry app has more, and it's fixed within a tick.
   back_of_line: Time = 0,
   // What `find_deadline` last returned, since the engine asks for it at every step.
   due: Deadline? = none,
@@ -256,12 +256,12 @@ fn Allocator.standing(self, app: AppId) -> Time {
   if @is_hungry(app) { @usage(app) } else { @shares[Int(app)].standing_offset + @total_clock }
 }
 
-// The usage that an app goes on with. A standing that it didn't earn only takes it as far as the
-// back of the line.
+// The usage that an app goes on with. A standing that it didn't earn is no debt, so this stops at
+// the back of the line.
 fn Allocator.kept_usage(self, app: AppId) -> Time {
   proved require @has_account(app)
 
-  max(@usage(app), min(@standing(app), @back_of_line))
+  min(@standing(app), @back_of_line)
 }
 
 // Charges the apps that have odd cores for the time until now. This comes before any change.
@@ -280,9 +280,15 @@ fn Allocator.charge(edit self, now: Time) {
 
   @clocks[most] += elapsed
   @total_clock += elapsed
-  if @hungry_holders.first() is some(first) {
-    @back_of_line = max(@back_of_line, @usage(AppId(first.key)))
-  }
+  @extend_line(@hungry_holders.first())
+  @extend_line(@content_holders.first())
+}
+
+// Moves the back of the line as far as a holder's usage.
+fn Allocator.extend_line(edit self, holder: Entry?) {
+  proved require if holder is some(entry) { @has_account(AppId(entry.key)) }
+
+  if holder is some(entry) { @back_of_line = max(@back_of_line, @usage(AppId(entry.key))) }
 }
 
 fn Allocator.add_core(edit self, app: AppId, core: Core, now: Time) {
@@ -330,7 +336,6 @@ fn Allocator.rerank(edit self, app: AppId, usage: Time) {
   (usage_offset, standing_offset) = (usage - @clocks[held], usage - @total_clock)
   @shares[key].usage_offset = usage_offset
   @shares[key].standing_offset = standing_offset
-  @back_of_line = max(@back_of_line, usage)
 
   (is_hungry, major) = (@is_hungry(app), u64(@positions.size - held))
   @hungry.set(Entry { key, major: u64(held), minor: usage_offset, arrival }, is_hungry)

@@ -109,3 +109,15 @@ test "an app that had all that it could use has no credit when it has to take tu
 }
 
 fn Allocator.give_back(edit self, app: AppId, now: Time) { @release(app, @cores_of(app)[0], now) }
+
+test "apps that join the line in the same tick start level" {
+  var allocator = allocator_for(6, [4, 3, 1, 0])
+  expect allocator.settle(0) == [2, 3, 1, 0]
+
+  // The second app has had an odd core for 9 ticks when it gives a core back, between the other two
+  // requests.
+  allocator.request(AppId(3), 6, 9)
+  allocator.give_back(AppId(1), 9)
+  allocator.request(AppId(2), 6, 9)
+  expect allocator.usage(AppId(2)) == allocator.usage(AppId(3))
+}
