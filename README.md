@@ -93,6 +93,7 @@ These hold for any number of cores, apps and fibers, and whatever steps the fibe
 - **Blocking.** After a run, each of an app's cores is making progress unless its lock is held, however many fibers are blocked. If it's held, a fiber that's interrupted for an upcall gets its core straight back, unless the holder needs that core.
 - **Switches.** Of the steps, only `:block` enters the kernel as it begins. The end of a section only does if it has spawned a fiber, or if it's an exit that leaves a core with no fiber to run. So a yield never does.
 - **Sharing.** After a run, an app only has fewer cores than it can use if none is free, and no app has two more than it. It keeps at most one core waiting for each of its queued fibers.
+- **Equal time.** After a run on two or more cores, the usages of two short apps are at most a quantum apart. While both want more cores, the gap changes just as the difference in their core-ticks does: no request, release or move changes it.
 - **Finishing.** If `run` succeeds, every fiber has exited. It can't stop early on a lost wake or a deadlock, and only fails with `OutOfTime` if a fiber is left. A section ends its fiber just if the step was `:exit`.
 - **Panics.** Every index and precondition inside the package is met, apart from those under "What's checked as it runs".
 
@@ -100,7 +101,8 @@ These hold for any number of cores, apps and fibers, and whatever steps the fibe
 - That a run comes to an end. Each upcall and step is proved to return, but the loops that make them aren't.
 - That each step does what it says and gets exactly its ticks, even if it's preempted, that calls wake on time and in order, and that the lowest core goes first.
 - That the engine adds no kernel call of its own to a switch.
-- That apps take turns by the quantum, so that none starves.
+- That "Equal time" adds up to the bound on core-ticks over a whole stretch, and that the bound holds on one core.
+- That a new core is kept for a quantum, that no app waits for its first core for longer than it should, and that ties go in order of arrival.
 - That `next_step` is given the right fiber's value. That's the job of the generic code around the engine (upcalls.stet and src/states.stet), whose claims are proved for this project's own fibers.
 - That `stats()` and the events are right.
 

@@ -28,7 +28,7 @@ type Share {
 }
 
 pub type Allocator {
-  quantum: Ticks,
+  pub readonly quantum: Ticks,
   // By app.
   shares: List<Share> = [],
   free: List<Core>,
@@ -105,38 +105,54 @@ internal fn Allocator.request(edit self, app: AppId, wanted: Size, now: Time) {
   proved require @is_valid() and @has_app(app) and @is_on_time(now)
   claim @owners == old @owners and @app_count() == (old self).app_count() and @is_on_time(now)
   claim @only_demands(old self, app, max((old self).demand(app), wanted))
+  claim @keeps_leads(old self, now)
 
   if wanted <= @shares[Int(app)].wanted { return }
 
   // An app that's already in line mustn't lose its place by asking for more.
   if @is_hungry(app) {
     @shares[Int(app)].wanted = wanted
+    proof @deadline_stands(old self)
     return
   }
 
   // Nor must one of the richest, which may have been short all along and only just told. Any other
   // starts at the back, so that it has neither credit nor debt.
   @charge(now)
+  spec charged = self
   is_richest = @richest() is some(richest) and @cores_of(richest).size == @cores_of(app).size
   usage = if is_richest { @kept_usage(app) } else { @back_of_line }
   @shares[Int(app)].wanted = wanted
   @rerank(app, usage)
+  proof {
+    @level_after_joining(charged, app, usage)
+    charged.standing_is_earned(now)
+  }
+
   @due = @find_deadline()
+  proof @leads_after_change(charged, old self, now)
 }
 
 // Takes back a core that its app has no use for, which also withdraws the app's request for more.
 internal fn Allocator.release(edit self, app: AppId, core: Core, now: Time) {
   proved require @is_valid() and @is_on_time(now) and core < @owners.size and @owners[core] == app
-  claim @is_on_time(now)
+  claim @is_on_time(now) and @keeps_leads(old self, now)
   claim @owners == (old @owners).with_item_at(core, none) and @app_count() == (old self).app_count()
   claim @has_app(app) and @only_demands(old self, app, @held(app))
 
   @charge(now)
+  spec charged = self
   usage = @kept_usage(app)
   @shares[Int(app)].wanted = @cores_of(app).size - 1
   @remove_core(app, core, usage)
   @free.push(core)
+  proof {
+    @level_after_loss(charged, app)
+    charged.standing_is_earned(now)
+  }
+
   @due = @find_deadline()
+  proof @leads_after_change(charged, old self, now)
 }
 
 // Returns when a core should next move, if nothing else changes. That may be in the past.
@@ -152,6 +168,7 @@ internal fn Allocator.next_deadline(self) -> Deadline? {
 internal fn Allocator.next_move(edit self, now: Time) -> Move? {
   proved require @is_valid() and @is_on_time(now)
   claim @app_count() == (old self).app_count() and @keeps_demands(old self) and @is_on_time(now)
+  claim @keeps_leads(old self, now)
   claim if result is some(Move { core, from, to }) {
     core < @owners.size
       and (old @owners).get(core) == some(from)
@@ -167,23 +184,32 @@ internal fn Allocator.next_move(edit self, now: Time) -> Move? {
   if try @next_deadline() > u64(now) { return none }
 
   @charge(now)
+  spec charged = self
+  proof charged.standing_is_earned(now)
   to = @poorest() else never
   var from: AppId? = none
   core = @free.pop() else {
     loser = @richest() else never
     last = @cores_of(loser).last() else never
+    prove @held(loser) > @held(to)
+    prove @held(loser) > @held(to) + 1 or @standing_of(loser) >= @usage_of(to)
     @remove_core(loser, last, @kept_usage(loser))
+    proof @level_after_loss(charged, loser)
     from = loser
     last
   }
 
+  spec freed = self
+  prove @is_level() and @is_poorest(to)
   @add_core(to, core, now)
+  proof @level_after_gain(freed, to)
   @due = @find_deadline()
+  proof @leads_after_change(charged, old self, now)
   Move { core, from, to }
 }
 
 fn Allocator.find_deadline(self) -> Deadline? {
-  proved require @has_lists() and @is_ranked() and @has_free_list()
+  proved require @has_lists() and @is_ranked() and @has_free_list() and @is_level()
   claim @is_deadline(result)
 
   poorest = try @poorest()
@@ -267,7 +293,8 @@ fn Allocator.kept_usage(self, app: AppId) -> Time {
 // Charges the apps that have odd cores for the time until now. This comes before any change.
 fn Allocator.charge(edit self, now: Time) {
   proved require @is_valid() and @is_on_time(now)
-  claim @is_ranked() and @charged_at == now
+  claim @is_ranked() and @is_level() and @charged_at == now and @keeps_leads(old self, now)
+  claim if old @due is some(due) and due <= now { @has_caught_up(0) }
 
   elapsed = now - replace(edit @charged_at, now)
 
@@ -296,6 +323,8 @@ fn Allocator.add_core(edit self, app: AppId, core: Core, now: Time) {
   proved require core < @owners.size and @owners[core] is none and @held(app) < @demand(app)
   claim @has_lists() and @is_ranked() and @keeps_demands(old self)
   claim @owners == (old @owners).with_item_at(core, app) and @shares.size == old @shares.size
+  claim @only_reranked(old self, app, (old self).usage_of(app))
+  claim @held(app) == (old self).held(app) + 1 and @gained_at(app) == now
 
   usage = @usage(app)
   edit share = @shares[Int(app)]
@@ -314,6 +343,8 @@ fn Allocator.remove_core(edit self, app: AppId, core: Core, usage: Time) {
   proved require @held(app) - 1 <= @demand(app) and usage <= @total_clock
   claim @has_lists() and @is_ranked() and @keeps_demands(old self)
   claim @owners == (old @owners).with_item_at(core, none) and @shares.size == old @shares.size
+  claim @only_reranked(old self, app, usage)
+  claim @held(app) == (old self).held(app) - 1 and @gained_at(app) == (old self).gained_at(app)
 
   edit cores = @shares[Int(app)].cores
   at = @positions[core]
@@ -331,6 +362,8 @@ fn Allocator.rerank(edit self, app: AppId, usage: Time) {
     and @is_ranked()
     and @keeps_demands(old self)
     and @shares.size == old @shares.size
+  claim @only_reranked(old self, app, usage)
+  claim @held(app) == (old self).held(app) and @gained_at(app) == (old self).gained_at(app)
 
   (key, held, arrival) = (Size(app), @cores_of(app).size, @next_arrival())
   (usage_offset, standing_offset) = (usage - @clocks[held], usage - @total_clock)
@@ -384,11 +417,38 @@ pub spec fn Allocator.only_demands(self, before: Allocator, app: AppId, wanted: 
     and every other: AppId { other == app or @demand(other) == before.demand(other) }
 }
 
-// Whether the clock hasn't gone back.
-pub spec fn Allocator.is_on_time(self, now: Int) -> Bool { @charged_at <= now }
+// How far one app's usage is ahead of another's. Between calls, it changes just as the difference
+// in their core-ticks does.
+pub spec fn Allocator.lead(self, app: AppId, other: AppId, now: Int) -> Int {
+  opaque
+  @usage_of(app) - @usage_of(other) + (@held(app) - @held(other)) * (now - @charged_at)
+}
+
+// Whether no app that's competing for cores has had its lead over another changed.
+pub spec fn Allocator.keeps_leads(self, before: Allocator, now: Int) -> Bool {
+  opaque
+  every app: AppId {
+    every other: AppId {
+      if @owners.size > 1 and before.is_competing(app, now) and before.is_competing(other, now) {
+        @lead(app, other, now) == before.lead(app, other, now)
+      }
+    }
+  }
+}
+
+pub proof fn Allocator.lead_is_small(self, app: AppId, other: AppId, now: Int) {
+  require @is_valid() and @is_on_time(now) and @owners.size > 1
+  require @held(app) < @demand(app) and @held(other) < @demand(other)
+  claim -@quantum <= @lead(app, other, now) <= @quantum
+}
+
+// Whether the clock hasn't gone back, or moved on past a deadline.
+pub spec fn Allocator.is_on_time(self, now: Int) -> Bool {
+  @charged_at == now or (@charged_at < now and if @due is some(due) { now <= due })
+}
 
 pub spec fn Allocator.is_valid(self) -> Bool {
-  @has_lists() and @is_ranked() and @has_free_list() and @is_deadline(@due)
+  @has_lists() and @is_ranked() and @has_free_list() and @is_level() and @is_deadline(@due)
 }
 
 spec fn Allocator.has_free_list(self) -> Bool {

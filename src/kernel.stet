@@ -289,6 +289,11 @@ pub spec fn Kernel.allocated_cores(self, app: AppId) -> Int { @allocator.held(ap
 
 pub spec fn Kernel.demand(self, app: AppId) -> Int { @allocator.demand(app) }
 
+// Whether the allocator has charged one app no more than a quantum more than another.
+pub spec fn Kernel.is_level(self, app: AppId, other: AppId, now: Int) -> Bool {
+  @allocator.lead(app, other, now) <= @allocator.quantum
+}
+
 // How many of the blocking calls under way are a fiber's.
 pub spec fn Kernel.asleep(self, fiber: FiberId) -> Int {
   @calls.items().count(call => call.fiber == fiber)
@@ -463,4 +468,12 @@ spec fn Kernel.keeps_line(self, before: Kernel) -> Bool {
 
 pub proof fn Kernel.find_core(self, app: AppId) {
   claim @cores.granted_cores(app) == 0 or any core: Core { @owner(core) == app }
+}
+
+pub proof fn Kernel.lead_is_small(self, world: World, app: AppId, other: AppId) {
+  require @controls(world) and @cores.grants.size > 1
+  require @allocated_cores(app) < @demand(app) and @allocated_cores(other) < @demand(other)
+  claim @is_level(app, other, world.now)
+
+  @allocator.lead_is_small(app, other, world.now)
 }
