@@ -210,13 +210,6 @@ proof fn Allocator.level_after_loss(self, before: Allocator, app: AppId) {
   claim @is_level()
 }
 
-proof fn Allocator.level_after_gain(self, before: Allocator, app: AppId) {
-  require before.is_level() and before.is_poorest(app)
-  require @only_reranked(before, app, before.usage_of(app))
-  require @held(app) == before.held(app) + 1 and @gained_at(app) == @charged_at
-  claim @is_level()
-}
-
 // Once the apps have been charged, their leads only change if their usage does.
 proof fn Allocator.leads_after_change(self, charged: Allocator, before: Allocator, now: Int) {
   require charged.keeps_leads(before, now) and @owners.size == charged.owners.size

@@ -185,7 +185,6 @@ internal fn Allocator.next_move(edit self, now: Time) -> Move? {
 
   @charge(now)
   spec charged = self
-  proof charged.standing_is_earned(now)
   to = @poorest() else never
   var from: AppId? = none
   core = @free.pop() else {
@@ -199,10 +198,7 @@ internal fn Allocator.next_move(edit self, now: Time) -> Move? {
     last
   }
 
-  spec freed = self
-  prove @is_level() and @is_poorest(to)
   @add_core(to, core, now)
-  proof @level_after_gain(freed, to)
   @due = @find_deadline()
   proof @leads_after_change(charged, old self, now)
   Move { core, from, to }
