@@ -1,3 +1,5 @@
+import random
+
 const quantum = 10
 
 fn allocator_for(cores: CoreCount, wants: [Size]) -> Allocator {
@@ -106,6 +108,32 @@ test "an app that had all that it could use has no credit when it has to take tu
   }
 
   for total in totals { expect 7 <= total <= 9 }
+}
+
+test "however the others come and go, no app waits too long for a core" (seed: u64) {
+  var rng = random.new(seed)
+  (cores, apps) = (2 + rng.below(3), 3 + rng.below(6))
+  var allocator = allocator_for(cores, List.filled(apps, 0)), waits = List.filled(apps, 0)
+  churns = List.filled_by(apps, _ => rng.float().powi(3))
+  for now in 0..2000 {
+    for key, churn in churns {
+      app = AppId(key)
+      if not rng.chance(churn) { continue }
+      if allocator.cores_of(app).size > 0 and rng.chance(0.5) {
+        allocator.give_back(app, now)
+        waits[key] = 0
+      } else {
+        allocator.request(app, 1 + rng.below(cores), now)
+      }
+
+      if rng.chance(0.5) { _ = allocator.settle(now) }
+    }
+
+    for key, held in allocator.settle(now) {
+      waits[key] = if held == 0 and allocator.is_hungry(AppId(key)) { waits[key] + 1 } else { 0 }
+      expect waits[key] <= (apps - 1) * quantum
+    }
+  }
 }
 
 fn Allocator.give_back(edit self, app: AppId, now: Time) { @release(app, @cores_of(app)[0], now) }

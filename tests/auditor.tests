@@ -125,7 +125,6 @@ pub fn Auditor.see_event(edit self, event: Event) {
 
       // The app has run all that it could, so new work in the same tick begins a new wait.
       @app(app).starved_for = 0
-      @leads.retain((pair, _) => pair.0 != app and pair.1 != app)
     }
     :requested(_) => {}
     :upcall(upcall) => @see_upcall(upcall)
@@ -197,6 +196,11 @@ pub fn Auditor.see_event(edit self, event: Event) {
       _ = @fibers.swap_remove(fiber)
     }
   }
+
+  // A stretch can end in the middle of a tick.
+  if event.kind is :granted(_) | :released(_) and @granted(app) >= @runnable(app) {
+    @leads.retain((pair, _) => pair.0 != app and pair.1 != app)
+  }
 }
 
 // Checks the state that a tick ends in, and charges that tick to the fibers.
@@ -211,7 +215,7 @@ pub fn Auditor.end_tick(edit self, machine: Machine<Script>) {
     expect machine.live_fibers(app) == @fibers.count((fiber, _) => fiber.app == app)
 
     running = @fibers.count((fiber, book) => fiber.app == app and book.status is :running(_))
-    runnable = @fibers.count((fiber, book) => fiber.app == app and book.status is not :blocked)
+    runnable = @runnable(app)
     expect granted <= runnable and @app(app).frozen == 0
     if runnable > granted {
       expect @owners.size == @cores and granted >= most - 1
@@ -259,7 +263,7 @@ fn Auditor.expect_equal_time(edit self, short: [AppId]) {
   for app in short {
     for other in short {
       lead = (@leads.get((app, other)) else 0) + @granted(app) - @granted(other)
-      expect lead <= 2 * @quantum * @apps.size
+      expect lead <= 2 * @quantum
       leads[(app, other)] = max(lead, 0)
     }
   }
@@ -336,6 +340,10 @@ fn Auditor.move(edit self, fiber: FiberId, to: Status) -> Status {
 }
 
 fn Auditor.granted(self, app: AppId) -> Int { @owners.count((_, owner) => owner == app) }
+
+fn Auditor.runnable(self, app: AppId) -> Int {
+  @fibers.count((fiber, book) => fiber.app == app and book.status is not :blocked)
+}
 
 fn Auditor.is_busy(self, core: Core) -> Bool {
   @fibers.any((_, book) => book.status == :running(core))

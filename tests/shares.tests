@@ -86,3 +86,11 @@ test "an app is repaid even if the odd core is all that it lacks" {
   _ = add_app(edit machine, [List.filled(1000, reads_and_writes).flat_map(steps => steps)])
   expect widest_gap(core_ticks(edit machine, 2, 800_000)) <= 6000
 }
+
+// Each wake and each block changes which apps have odd cores, so that mustn't visit them all.
+test "ten thousand busy apps share the cost of one that keeps waking" {
+  var machine = machine_with(20_000, List.filled(10_000, long_fibers(3)))
+  round: List<Step<Script>> = [:block(1), :compute(1)]
+  _ = add_app(edit machine, [List.filled(10_000, round).flat_map(steps => steps)])
+  expect widest_gap(core_ticks(edit machine, 100, 20_000)) <= 2000
+}
