@@ -25,7 +25,7 @@ None.
 - A fiber whose section was recovered keeps the upcall's core after the section.
 - A wake counts as a request for one more core. If the app can't have one, the kernel interrupts one of the app's cores to tell it, as it does to report a lost core.
 - A request for cores stands until the app gives one back. So the kernel may preempt another app for a core that's no longer needed, which is then given back in the same tick.
-- The kernel only knows that an app is short by its request. So an app whose request stands keeps its place in line, even if its fibers have since blocked.
+- The kernel only knows that an app is short by its request. So an app whose request stands keeps its place in line, and can be owed up to a quantum, even if its fibers have since blocked.
 - A stretch in which an app is short ends as soon as it has a core for every runnable fiber, even if it's short again within the tick.
 - An app gives a core back as soon as it has no fiber for it, and gets no notice of that.
 - Within a tick the kernel acts first, and then the fibers, lowest core first. Calls that end together wake in the order that they were made.

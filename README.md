@@ -76,9 +76,9 @@ An app's *core-ticks* are the cores that it's granted, added up over every tick.
 The kernel keeps each app's *usage*: how long it has had more cores than another app that wanted one. So cores that nobody else wanted cost nothing.
 
 - **Who gains.** The short app with the fewest cores does, and of those the one with the least usage. So an app whose turn was cut short is repaid.
-- **Who loses.** The app with the most cores does, and of those the one with the most usage. For this choice, an app that has all the cores it can use counts as having had every turn since, so it saves up no credit. Ties go in order of arrival.
+- **Who loses.** The app with the most cores does, and of those the one with the most usage. For this choice, an app that has all the cores it can use is charged whenever any app is, so it saves up no credit. Ties go in order of arrival.
 - **When.** A core moves at once if it's free, or if its app has two more than the short one. If it has just one more, the core moves once that app has gained none for a quantum, and has caught up with the short one's usage.
-- **Joining the line.** An app that becomes short starts at the back, level with the most usage that any has had. But one that has as many cores as any other, or is short because it lost one, keeps the place that it has earned.
+- **Joining the line.** An app that becomes short starts at the back, with as much usage as any other short app. But one that has as many cores as any other, or is short because it lost one, keeps any credit that it earned while it was short.
 - **Waiting.** An app with a runnable fiber and no core waits at most one quantum for each other app. On a machine with one core no turn is cut short, so apps just go in order of arrival.
 
 ## What's proved
@@ -102,11 +102,11 @@ These hold for any number of cores, apps and fibers, and whatever steps the fibe
 - That each step does what it says and gets exactly its ticks, even if it's preempted, that calls wake on time and in order, and that the lowest core goes first.
 - That the engine adds no kernel call of its own to a switch.
 - That "Equal time" adds up to the bound on core-ticks over a whole stretch, and that the bound holds on one core.
-- That a new core is kept for a quantum, that no app waits for its first core for longer than it should, and that ties go in order of arrival.
+- That a new core is kept for a quantum, that an app with no core waits at most a quantum for each other app, and that ties go in order of arrival.
 - That `next_step` is given the right fiber's value. That's the job of the generic code around the engine (upcalls.stet and src/states.stet), whose claims are proved for this project's own fibers.
 - That `stats()` and the events are right.
 
-An independent auditor (tests/auditor.tests) checks the rules, the order of every queue, each `Turn` and the counts at every tick of random runs. Runs on one core are compared with plain round robin and time sharing, and runs with a core for every fiber with the sums of their steps. test/user.sh releases a program that adds the package, and test/outside.sh runs the tests in tests/ from such a program.
+An independent auditor (tests/auditor.tests) checks the rules, the order of every queue, every two short apps' core-ticks, each `Turn` and the counts at every tick of random runs. Runs on one core are compared with plain round robin and time sharing, and runs with a core for every fiber with the sums of their steps. test/user.sh releases a program that adds the package, and test/outside.sh runs the tests in tests/ from such a program.
 
 ## What's checked as it runs
 It's a panic to ask for less than one core or one tick, to run until a time that has passed, or to name an app that the machine doesn't have. A machine makes its tables for every core at the start, so it can't have more cores than fit in memory.

@@ -34,7 +34,7 @@ pub type EventKind = events.EventKind
 pub type Stats = events.Stats
 
 pub data Options {
-  // How long an app keeps a core when the cores don't divide evenly between the apps.
+  // How long an app's turn with a core is, at least, when the cores don't divide evenly.
   quantum: Ticks = 1000,
   // How long the scheduler's lock is held to spawn, yield or exit.
   switch_ticks: Ticks = 1,
