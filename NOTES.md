@@ -13,12 +13,15 @@ None.
 7. Another app can't starve mine, and no core is left free while I have a fiber to run.
 8. While my app and another are both short of cores, neither pulls ahead by more than two quanta of core-ticks for each app on the machine, whatever else is running.
 9. Repaying one app never starves another, leaves a core free that someone could use, or leaves a short app two cores behind another.
+10. No permit is lost or made up: those given equal those taken plus those left, and nobody is in line while one is left.
+11. A wait ends at most once, by a permit or by its limit, and permits go in order of line.
+12. A run only says that it's stuck if no fiber could ever move again.
 
 ## Other rules
 - Apps have equal shares of the cores that they can use, with no weights.
 - A blocked fiber keeps no context. The kernel saves its registers, and recycles the context at once.
 - An app hears that it lost its last core when it gets its next one. A section that was cut short waits until then too.
-- An app's fibers are cooperative: one keeps its turn until it blocks, yields or exits. A preempted fiber goes to the front of the ready queue, and a new, woken or yielding one to the back.
+- An app's fibers are cooperative: one keeps its turn until it blocks, yields, joins a semaphore's line or exits. A preempted fiber goes to the front of the ready queue, and any other to the back.
 - The scheduler's lock is a spin lock, so waiting for it uses a core. It goes to the running fiber that has waited longest.
 - A section holds up its app's ready queue for as long as it lasts, even if the app has idle cores.
 - An upcall that comes while the lock is held on another core resumes the fiber that it interrupted, which doesn't count as a switch. If it interrupted none, it has to wait for the section to end before it can run a queued one.
@@ -28,6 +31,10 @@ None.
 - The kernel only knows that an app is short by its request. So an app whose request stands keeps its place in line, and can be owed up to a quantum, even if its fibers have since blocked.
 - A stretch in which an app is short ends as soon as it has a core for every runnable fiber, even if it's short again within the tick.
 - An app gives a core back as soon as it has no fiber for it, and gets no notice of that.
-- Within a tick the kernel acts first, and then the fibers, lowest core first. Calls that end together wake in the order that they were made.
+- Within a tick the kernel acts first, and then the fibers, lowest core first. Calls and time limits that end together wake in the order that they were made or set.
 - A fiber's value is dropped as soon as it returns `:exit`, though it counts as live until it has had the lock.
-- The clock stops at the largest Int. `run` does all that fits before then, and fails with `OutOfTime` if any work is left.
+- The clock stops at the largest Int. `run` does all that fits before then, and fails with `OutOfTime` if any work is left. A time limit that would run out later counts as work. Fibers that are stuck at that very last tick are out of time too, since no permit could let them finish.
+- A fiber leaves its line in the tick that its limit runs out, even if its app has no core. It only joins the ready queue once the app is told, so a fiber that I spawn or give a permit to in between goes ahead of it.
+- Permits that I give between runs take effect at once, even during a section. Each limit that they call off is a kernel call, and the trace shows the gift as one event with its count.
+- A semaphore can hold more permits than fit in an Int, so they're counted in an i128.
+- A wait with a limit of zero never joins the line. Its timeout is in the trace, but isn't a wake.
