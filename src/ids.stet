@@ -19,6 +19,14 @@ FiberId is Equal
 
 pub fn fiber_id(app: AppId, number: Size, slot: Slot) -> FiberId { FiberId { app, number, slot } }
 
+// Any whole number names a semaphore, and each app has its own.
+pub type SemaphoreId = Int
+
+// How many permits are given at once, and how many a semaphore has. The second is wider, since one
+// gift can fill an Int.
+pub type Gift = Int where it >= 1
+pub type Permits = i128 where it >= 0
+
 pub type CoreCount = Size where it >= 1
 
 // Time is simulated, and counted in ticks from 0. A tick can stand for any unit.
