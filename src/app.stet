@@ -24,8 +24,10 @@ pub type Step<State: Owned> =
   | yield
   | exit
 
-// Work that's done with the scheduler's lock held. If there's a child, it's spawned at the end.
-type Section { ticks: Ticks, ending: Ending = :carry_on, child: Handle? = none }
+// Work that's done with the scheduler's lock held. Its effect comes as it ends.
+type Section { ticks: Ticks, effect: Effect }
+
+type Effect = nothing | spawn(Handle) | yield | exit
 
 type Fiber {
   // The rest of its id is its app and its slot.
@@ -223,9 +225,10 @@ internal fn App.begin_step(
       and world.processors.ends(core) is some(ends)
       and ends == world.now + ticks
     :block(_) => kernel.asleep(fiber) == 1
-    :critical(_) | :spawn(_) => @ending(fiber.slot) == :carry_on
-    :yield => @ending(fiber.slot) == :yield
-    :exit => @ending(fiber.slot) == :exit
+    :critical(_) => @effect(fiber.slot) == :nothing
+    :spawn(child) => @effect(fiber.slot) == :spawn(child)
+    :yield => @effect(fiber.slot) == :yield
+    :exit => @effect(fiber.slot) == :exit
   }
 
   // Only a blocking call enters the kernel.
@@ -238,10 +241,10 @@ internal fn App.begin_step(
       upcall = kernel.block(edit world, core, ticks)
       return @handle_upcall(edit kernel, edit world, upcall)
     }
-    :critical(ticks) => Section { ticks }
-    :spawn(child) => Section { ticks: @switch_ticks, child }
-    :yield => Section { ticks: @switch_ticks, ending: :yield }
-    :exit => Section { ticks: @switch_ticks, ending: :exit }
+    :critical(ticks) => Section { ticks, effect: :nothing }
+    :spawn(child) => Section { ticks: @switch_ticks, effect: :spawn(child) }
+    :yield => Section { ticks: @switch_ticks, effect: :yield }
+    :exit => Section { ticks: @switch_ticks, effect: :exit }
   }
 
   @fiber(fiber.slot).section = section
@@ -262,42 +265,52 @@ internal fn App.end_section(
   claim kernel.only_served(old kernel, @id) and world.processors.only_ran(old world.processors, @id)
 
   // The section is over, and the fiber has ended just if it asked to exit.
-  claim @ending(fiber.slot) is none
-  claim @is_live(fiber) == ((old self).ending(fiber.slot) != :exit)
+  claim @effect(fiber.slot) is none
+  claim @is_live(fiber) == ((old self).effect(fiber.slot) != :exit)
 
   // The fibers that arrived during the section go to the ready queue now.
   claim @scheduler.inbox_size() == 0
 
   // It only enters the kernel if it has spawned a fiber, or an exit leaves a core with no fiber.
-  claim if (old @fibers).get(fiber.slot) is some(some(holder)) and holder.section is some(section) {
-    if section.child is none
-        and (section.ending is not :exit or old @idle.size < (old self).queued()) {
-      stays_out_of_kernel()
+  claim if (old self).needs_no_kernel(fiber.slot) { stays_out_of_kernel() }
+
+  effect = @fiber(fiber.slot).section?.effect else never
+  ending: Ending = match effect {
+    :nothing => :carry_on
+    :spawn(child) => {
+      _ = @add_fiber(edit world, child, proof_only(kernel))
+      :carry_on
     }
+    :yield => :yield
+    :exit => :exit
   }
 
-  edit section = @fiber(fiber.slot).section else never
-  if section.child.take() is some(child) { _ = @add_fiber(edit world, child, proof_only(kernel)) }
-  @unlock(edit world, core, fiber, proof_only(kernel))
+  @unlock(edit world, core, fiber, ending, proof_only(kernel))
   @schedule(edit kernel, edit world)
 }
 
-fn App.unlock(edit self, edit world: World, core: Core, fiber: FiberId, kernel: ProofOnly<Kernel>) {
+fn App.unlock(
+  edit self,
+  edit world: World,
+  core: Core,
+  fiber: FiberId,
+  ending: Ending,
+  kernel: ProofOnly<Kernel>,
+) {
   proved require kernel.controls(world) and @agrees(kernel, world.processors, [], none)
   proved require world.processors.fiber(core) == fiber and fiber.app == @id and @holds_lock(fiber)
   claim kernel.controls(world) and @agrees(kernel, world.processors, [], none)
   claim world.processors.only_ran(old world.processors, @id)
   claim @scheduler.holder is none and @scheduler.runnable <= old @scheduler.runnable
-  claim (old self).ending(fiber.slot) is some(ending)
-    and @idle.size == old @idle.size + Int(ending is not :carry_on)
+  claim @idle.size == old @idle.size + Int(ending is not :carry_on)
     and @queued() == (old self).queued() + Int(ending is :yield)
     and @live_fibers == old @live_fibers - Int(ending is :exit)
     and @is_live(fiber) == (ending is not :exit)
 
-  section = @fiber(fiber.slot).section.take() else never
-  @scheduler.unlock(fiber.slot, section.ending)
+  @fiber(fiber.slot).section = none
+  @scheduler.unlock(fiber.slot, ending)
   world.record(@id, :unlocked(fiber))
-  match section.ending {
+  match ending {
     :carry_on => return world.processors.execute(core, fiber, world.now, 0)
     :yield => world.record(@id, :yielded(fiber))
     :exit => {
@@ -526,15 +539,24 @@ pub spec fn App.id_at(self, slot: Slot) -> FiberId? {
   }
 }
 
-// How a fiber's section will end. It's none if the fiber isn't in one, or waiting to begin one.
-spec fn App.ending(self, slot: Slot) -> Ending? {
-  if slot < @fibers.size and @fibers[slot] is some(fiber) { fiber.section?.ending } else { none }
+// What a fiber's section will do. It's none if the fiber isn't in one, or waiting to begin one.
+spec fn App.effect(self, slot: Slot) -> Effect? {
+  if slot < @fibers.size and @fibers[slot] is some(fiber) { fiber.section?.effect } else { none }
 }
 
-// Whether the app has the same fibers, and their sections will end in the same ways.
+// Whether a fiber's section can end without a call to the kernel.
+spec fn App.needs_no_kernel(self, slot: Slot) -> Bool {
+  @effect(slot) is some(effect) and match effect {
+    :nothing | :yield => true
+    :spawn(_) => false
+    :exit => @idle.size < @queued()
+  }
+}
+
+// Whether the app has the same fibers, and their sections will have the same effects.
 spec fn App.keeps_fibers(self, before: App) -> Bool {
   every slot: Slot {
-    @id_at(slot) == before.id_at(slot) and @ending(slot) == before.ending(slot)
+    @id_at(slot) == before.id_at(slot) and @effect(slot) == before.effect(slot)
   }
 }
 
@@ -586,7 +608,7 @@ spec fn App.has_tables(self) -> Bool {
     and @live_fibers == @fibers.count(fiber => fiber is not none)
     and every slot: Slot {
       (@id_at(slot) is none) == (@scheduler.place(slot) is :vacant)
-        and (@ending(slot) is not none)
+        and (@effect(slot) is not none)
           == (@scheduler.holder == slot or @scheduler.is_waiting(slot))
     }
 }
@@ -600,7 +622,7 @@ spec fn App.knows_fibers(self, kernel: Kernel, processors: Processors, news: [No
           == Int(@place(fiber) is :running(_))
         and kernel.asleep(fiber) + wakes(news, fiber)
           == Int(@place(fiber) is :blocked) + blocks(news, fiber)
-        and (blocks(news, fiber) == 0 or (kernel.asleep(fiber) > 0 and @ending(fiber.slot) is none))
+        and (blocks(news, fiber) == 0 or (kernel.asleep(fiber) > 0 and @effect(fiber.slot) is none))
     }
   }
 }
