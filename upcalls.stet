@@ -24,8 +24,13 @@ pub type CoreCount = ids.CoreCount
 pub type Context = ids.Context
 pub type Time = ids.Time
 pub type Ticks = ids.Ticks
+pub type SemaphoreId = ids.SemaphoreId
+pub type Gift = ids.Gift
+pub type Permits = ids.Permits
 pub type Step<State: Owned> = apps.Step<State>
 pub type Turn = engine.Turn
+pub type Outcome = apps.Outcome
+pub type Waiting = apps.Waiting
 pub type Upcall = events.Upcall
 pub type Notice = events.Notice
 pub type Registers = processors.Registers
@@ -36,7 +41,7 @@ pub type Stats = events.Stats
 pub data Options {
   // How long an app's turn with a core is, at least, when the cores don't divide evenly.
   quantum: Ticks = 1000,
-  // How long the scheduler's lock is held to spawn, yield or exit.
+  // How long the scheduler's lock is held to spawn, wait, yield or exit.
   switch_ticks: Ticks = 1,
   // Whether to keep every event until `take_events` is called.
   is_tracing: Bool = false,
@@ -48,6 +53,20 @@ pub data OutOfTime {}
 OutOfTime is Shown {
   fn text(self) -> Text {
     "a fiber's step would end after the last tick that the clock can count"
+  }
+}
+
+// Every fiber that's left is waiting with no limit. They're listed by app, and then in order of
+// spawning.
+pub data Stuck { waiting: List<Waiting> }
+
+Stuck is Shown {
+  fn text(self) -> Text {
+    waits = @waiting.map((Waiting { fiber, semaphore }) => {
+      "fiber {fiber.number} of app {Int(fiber.app)} waits on semaphore {semaphore}"
+    })
+
+    "no fiber can move: {waits.join(", ")}"
   }
 }
 
@@ -68,18 +87,28 @@ pub fn Machine.spawn(edit self, app: AppId, take state: State) -> ignorable Fibe
   @engine.spawn(app, @states.add(state))
 }
 
+// Gives permits to one of an app's semaphores, before a run or between two, as so many signals that
+// take no time.
+pub fn Machine.give_permits(edit self, app: AppId, semaphore: SemaphoreId, count: Gift = 1) {
+  require @engine.has_app(app)
+
+  @engine.give_permits(app, semaphore, count)
+}
+
 // Runs until every fiber has exited. `next_step` is the fibers' code: it's called when a fiber
 // starts, and again after each of its steps. If it fails, the run stops there, and the next run
 // asks that fiber again.
 pub fn Machine.run<State: Owned, E>(
   edit self,
   next_step: fn(edit State, Turn) -> Step<State> fails E,
-) fails E | OutOfTime {
+) fails E | OutOfTime | Stuck {
   claim if succeeds { @engine.has_no_fibers() }
   claim if fails OutOfTime(_) { not @engine.has_no_fibers() }
 
   @run_through(none, next_step)
-  if not @engine.is_finished() { fail OutOfTime {} }
+  if @engine.is_finished() { return }
+  if @engine.is_out_of_time() { fail OutOfTime {} }
+  fail Stuck { waiting: @engine.waiting_fibers() }
 }
 
 // Like `run`, but does only what happens up to and at `end`, and leaves the clock there.
@@ -113,6 +142,18 @@ pub fn Machine.running_contexts(self, app: AppId) -> Int {
   claim result == @granted_cores(app)
 
   @engine.running_contexts(app)
+}
+
+pub fn Machine.permits(self, app: AppId, semaphore: SemaphoreId) -> Permits {
+  require @engine.has_app(app)
+
+  @engine.permits(app, semaphore)
+}
+
+pub fn Machine.waiters(self, app: AppId, semaphore: SemaphoreId) -> Size {
+  require @engine.has_app(app)
+
+  @engine.waiters(app, semaphore)
 }
 
 pub fn Machine.stats(self) -> Stats { @engine.stats() }

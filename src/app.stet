@@ -4,10 +4,13 @@
 // the kernel gets it as a ProofOnly, which only claims can read.
 
 import ./events { Notice, Upcall, blocks, counts_after, is_for, losses, preemptions, wakes }
-import ./ids { AppId, Core, CoreCount, FiberId, Handle, Slot, Ticks, Time, deadline, fiber_id }
+import ./ids {
+  AppId, Core, CoreCount, FiberId, Gift, Handle, SemaphoreId, Slot, Ticks, Time, deadline, fiber_id,
+}
 import ./kernel { Kernel }
 import ./processors { Processors, Registers }
 import ./scheduler { Ending, Place, Scheduler }
+import ./semaphores { Semaphores }
 import ./world { World }
 
 // What a fiber does next. Every step takes time, so a fiber that polls can't stop the clock.
@@ -20,14 +23,21 @@ pub type Step<State: Owned> =
   | critical(Ticks)
   // Adds a fiber to the same app, and carries on.
   | spawn(State)
+  // Takes one of a semaphore's permits. If it has none, waits in line for one, with no core.
+  | wait(SemaphoreId)
   // Goes to the back of the ready queue.
   | yield
   | exit
 
+// How a wait ended.
+pub type Outcome = got_permit | timed_out
+
+pub data Waiting { fiber: FiberId, semaphore: SemaphoreId }
+
 // Work that's done with the scheduler's lock held. Its effect comes as it ends.
 type Section { ticks: Ticks, effect: Effect }
 
-type Effect = nothing | spawn(Handle) | yield | exit
+type Effect = nothing | spawn(Handle) | wait(SemaphoreId) | yield | exit
 
 type Fiber {
   // The rest of its id is its app and its slot.
@@ -37,6 +47,8 @@ type Fiber {
   ticks_left: Time = 0,
   // The section that it's in, or is waiting to begin.
   section: Section? = none,
+  // How its wait ended, until it begins another step.
+  outcome: Outcome? = none,
 }
 
 pub type App {
@@ -44,6 +56,7 @@ pub type App {
   pub readonly machine_cores: CoreCount,
   switch_ticks: Ticks,
   pub readonly scheduler: Scheduler = Scheduler.new(),
+  pub readonly semaphores: Semaphores = Semaphores.new(),
   // By slot.
   fibers: List<Fiber?> = [],
   spawned: Size = 0,
@@ -72,6 +85,23 @@ internal fn App.spawn(edit self, edit kernel: Kernel, edit world: World, state: 
   id = @add_fiber(edit world, state, proof_only(kernel))
   @ask_for_cores(edit kernel, edit world)
   id
+}
+
+// Gives permits from outside the app, as `spawn` adds a fiber.
+internal fn App.give_permits(
+  edit self,
+  edit kernel: Kernel,
+  edit world: World,
+  semaphore: SemaphoreId,
+  count: Gift,
+) {
+  proved require kernel.controls(world) and @is_settled(kernel, world.processors)
+  claim kernel.controls(world) and @is_settled(kernel, world.processors)
+  claim kernel.only_served(old kernel, @id)
+
+  world.record(@id, :given(semaphore, count))
+  @signal(edit world, semaphore, count)
+  @ask_for_cores(edit kernel, edit world)
 }
 
 internal fn App.handle_upcall(edit self, edit kernel: Kernel, edit world: World, upcall: Upcall) {
@@ -205,6 +235,24 @@ internal fn App.state(self, fiber: FiberId) -> Handle {
   @fiber(fiber.slot).state
 }
 
+internal fn App.outcome(self, fiber: FiberId) -> Outcome? {
+  proved require @is_live(fiber)
+
+  @fiber(fiber.slot).outcome
+}
+
+// The fibers that are in lines, in order of spawning.
+internal fn App.waiting_fibers(self) -> List<Waiting> {
+  var waiting = List<Waiting>()
+  for slot in 0..@fibers.size {
+    semaphore = @semaphores.awaited(slot) else continue
+    waiting.push(Waiting { fiber: @id_of(slot), semaphore })
+  }
+
+  waiting.sort_by_int(each => each.fiber.number)
+  waiting
+}
+
 pub fn App.holds_lock(self, fiber: FiberId) -> Bool { @scheduler.holder == fiber.slot }
 
 internal fn App.begin_step(
@@ -227,6 +275,7 @@ internal fn App.begin_step(
     :block(_) => kernel.asleep(fiber) == 1
     :critical(_) => @effect(fiber.slot) == :nothing
     :spawn(child) => @effect(fiber.slot) == :spawn(child)
+    :wait(semaphore) => @effect(fiber.slot) == :wait(semaphore)
     :yield => @effect(fiber.slot) == :yield
     :exit => @effect(fiber.slot) == :exit
   }
@@ -235,6 +284,7 @@ internal fn App.begin_step(
   claim if step is not :block(_) { stays_out_of_kernel() }
 
   prove @place(fiber) == :running(core) and @id_at(fiber.slot) == fiber
+  @fiber(fiber.slot).outcome = none
   section = match step {
     :compute(ticks) => return world.processors.execute(core, fiber, world.now, ticks)
     :block(ticks) => {
@@ -243,6 +293,7 @@ internal fn App.begin_step(
     }
     :critical(ticks) => Section { ticks, effect: :nothing }
     :spawn(child) => Section { ticks: @switch_ticks, effect: :spawn(child) }
+    :wait(semaphore) => Section { ticks: @switch_ticks, effect: :wait(semaphore) }
     :yield => Section { ticks: @switch_ticks, effect: :yield }
     :exit => Section { ticks: @switch_ticks, effect: :exit }
   }
@@ -271,7 +322,7 @@ internal fn App.end_section(
   // The fibers that arrived during the section go to the ready queue now.
   claim @scheduler.inbox_size() == 0
 
-  // It only enters the kernel if it has spawned a fiber, or an exit leaves a core with no fiber.
+  // It only enters the kernel if it has made a fiber runnable, or left a core with no fiber.
   claim if (old self).needs_no_kernel(fiber.slot) { stays_out_of_kernel() }
 
   effect = @fiber(fiber.slot).section?.effect else never
@@ -281,12 +332,45 @@ internal fn App.end_section(
       _ = @add_fiber(edit world, child, proof_only(kernel))
       :carry_on
     }
+    :wait(semaphore) => @begin_wait(edit world, fiber, semaphore)
     :yield => :yield
     :exit => :exit
   }
 
   @unlock(edit world, core, fiber, ending, proof_only(kernel))
   @schedule(edit kernel, edit world)
+}
+
+// Ends a wait at once if it can. Otherwise the fiber has to join the line.
+fn App.begin_wait(edit self, edit world: World, fiber: FiberId, semaphore: SemaphoreId) -> Ending {
+  if not @semaphores.take_permit(semaphore) { return :wait(semaphore) }
+  @end_wait(edit world, fiber.slot, semaphore, :got_permit)
+  :carry_on
+}
+
+// Hands permits straight to the first fibers in line, so that nobody can take them first, and keeps
+// the rest.
+fn App.signal(edit self, edit world: World, semaphore: SemaphoreId, count: Gift) {
+  var left: Int = count
+  while left > 0 and @semaphores.first_in_line(semaphore) is some(slot) {
+    left -= 1
+    @semaphores.leave(slot)
+    @end_wait(edit world, slot, semaphore, :got_permit)
+    @scheduler.wake(slot)
+  }
+
+  if left > 0 { @semaphores.add_permits(semaphore, left) }
+}
+
+fn App.end_wait(
+  edit self,
+  edit world: World,
+  slot: Slot,
+  semaphore: SemaphoreId,
+  outcome: Outcome,
+) {
+  @fiber(slot).outcome = outcome
+  world.record(@id, :took_permit(@id_of(slot), semaphore))
 }
 
 fn App.unlock(
@@ -313,6 +397,10 @@ fn App.unlock(
   match ending {
     :carry_on => return world.processors.execute(core, fiber, world.now, 0)
     :yield => world.record(@id, :yielded(fiber))
+    :wait(semaphore) => {
+      world.record(@id, :joined_line(fiber, semaphore))
+      @semaphores.join(fiber.slot, semaphore)
+    }
     :exit => {
       world.record(@id, :exited(fiber))
       @fibers[fiber.slot] = none
@@ -549,6 +637,7 @@ spec fn App.needs_no_kernel(self, slot: Slot) -> Bool {
   @effect(slot) is some(effect) and match effect {
     :nothing | :yield => true
     :spawn(_) => false
+    :wait(semaphore) => @semaphores.permit_count(semaphore) > 0 or @idle.size < @queued()
     :exit => @idle.size < @queued()
   }
 }

@@ -6,14 +6,18 @@
 
 part rules
 
-import ./app { App, Step }
+import ./app { App, Outcome, Step, Waiting }
 import ./events { Event, Stats }
-import ./ids { AppId, Core, CoreCount, Deadline, FiberId, Handle, Slot, Ticks, Time, earlier }
+import ./ids {
+  AppId, Core, CoreCount, Deadline, FiberId, Gift, Handle, Permits, SemaphoreId, Slot, Ticks, Time,
+  earlier,
+}
 import ./kernel { Kernel }
 import ./world { World }
 
-// Which fiber is being asked for its next step, and when and where.
-pub data Turn { fiber: FiberId, now: Time, core: Core }
+// Which fiber is being asked for its next step, and when and where. It has an outcome just if
+// its last step was a wait.
+pub data Turn { fiber: FiberId, now: Time, core: Core, outcome: Outcome? = none }
 
 pub data Prompt { turn: Turn, state: Handle }
 
@@ -23,6 +27,8 @@ pub type Engine {
   kernel: Kernel,
   world: World,
   apps: List<App> = [],
+  // How many have live fibers, so that a run needn't look at them all to see if it has finished.
+  busy_apps: Size = 0,
   // The fiber that `advance` stopped at, until it's given its step.
   pub readonly prompt: Prompt? = none,
 }
@@ -35,6 +41,7 @@ pub type Engine {
       and app.machine_cores == @cores
       and app.is_settled(@kernel, @world.processors)
   }
+  claim @busy_apps == @apps.count(app => app.live_fibers > 0)
   claim if @prompt is some(Prompt { turn, .. }) { @is_due(turn, false) }
 
 pub fn Engine.new(
@@ -65,8 +72,16 @@ pub fn Engine.spawn(edit self, app: AppId, state: Handle) -> FiberId {
   claim @live_fibers(app) == (old self).live_fibers(app) + 1
 
   @prompt = none
+  if @apps[Int(app)].live_fibers == 0 { @busy_apps += 1 }
   fiber = @apps[Int(app)].spawn(edit @kernel, edit @world, state)
   fiber
+}
+
+pub fn Engine.give_permits(edit self, app: AppId, semaphore: SemaphoreId, count: Gift) {
+  require @has_app(app)
+
+  @prompt = none
+  @apps[Int(app)].give_permits(edit @kernel, edit @world, semaphore, count)
 }
 
 // Runs until a fiber has to be asked for its next step, or else as far as the clock goes or to
@@ -86,7 +101,11 @@ pub fn Engine.advance(edit self, end: Time?) {
       turn = Turn { fiber, now: @world.now, core }
       app = @apps[Int(fiber.app)]
       if not app.holds_lock(fiber) {
-        @prompt = Prompt { turn, state: app.state(fiber) }
+        @prompt = Prompt {
+          turn: Turn { ..turn, outcome: app.outcome(fiber) },
+          state: app.state(fiber),
+        }
+
         return
       }
 
@@ -111,22 +130,20 @@ pub fn Engine.begin_step(edit self, step: Step<Handle>) {
   proof keeps_others(@apps, app, @kernel, @world, old @kernel, old @world)
 }
 
-// Whether nothing is left to happen, once `advance` has stopped with no prompt.
 pub fn Engine.is_finished(self) -> Bool {
-  claim if @is_at_rest() { result == @has_no_fibers() }
+  claim result == @has_no_fibers()
 
-  prove if @is_at_rest() and @has_no_fibers() { @next_deadline() is none } by { @stops_when_done() }
-  if @next_deadline() is not none { return false }
-  prove if @is_at_rest() {
-    every index in 0..@apps.size { @apps[index].live_fibers == 0 }
-  } by {
-    prove every index in 0..@apps.size { @apps[index].live_fibers == 0 } by {
-      @stops_only_when_done(AppId(index))
-    }
-  }
-
-  true
+  @busy_apps == 0
 }
+
+// Whether the clock is why the fibers that are left can't finish, once `advance` has stopped with
+// no prompt. At the last tick, not even a permit could help them.
+pub fn Engine.is_out_of_time(self) -> Bool {
+  @next_deadline() is not none or @world.now == Int.max_value()
+}
+
+// The fibers that are in lines, by app and then in order of spawning.
+pub fn Engine.waiting_fibers(self) -> List<Waiting> { @apps.flat_map(app => app.waiting_fibers()) }
 
 pub fn Engine.now(self) -> Time { @world.now }
 
@@ -136,6 +153,18 @@ pub fn Engine.live_fibers(self, app: AppId) -> Size {
   require @has_app(app)
 
   @apps[Int(app)].live_fibers
+}
+
+pub fn Engine.permits(self, app: AppId, semaphore: SemaphoreId) -> Permits {
+  require @has_app(app)
+
+  @apps[Int(app)].semaphores.permit_count(semaphore)
+}
+
+pub fn Engine.waiters(self, app: AppId, semaphore: SemaphoreId) -> Size {
+  require @has_app(app)
+
+  @apps[Int(app)].semaphores.waiter_count(semaphore)
 }
 
 pub fn Engine.granted_cores(self, app: AppId) -> Int { @kernel.cores.granted_cores(app) }
@@ -181,6 +210,7 @@ fn Engine.end_section(edit self, turn: Turn) {
 
   app = turn.fiber.app
   @apps[Int(app)].end_section(edit @kernel, edit @world, turn.core, turn.fiber)
+  if @apps[Int(app)].live_fibers == 0 { @busy_apps -= 1 }
   proof keeps_others(@apps, app, @kernel, @world, old @kernel, old @world)
 }
 

@@ -1,6 +1,6 @@
 // What the kernel tells an app, and the record of all that happens on a machine.
 
-import ./ids { AppId, Context, Core, FiberId, Time }
+import ./ids { AppId, Context, Core, FiberId, Gift, SemaphoreId, Time }
 import ./processors { Registers }
 
 pub type Notice =
@@ -81,6 +81,10 @@ pub type EventKind =
   | unlocked(FiberId)
   | yielded(FiberId)
   | exited(FiberId)
+  // These are about its semaphores. Permits are `given` from outside, before a run or between two.
+  | given(SemaphoreId, Gift)
+  | took_permit(FiberId, SemaphoreId)
+  | joined_line(FiberId, SemaphoreId)
 
 pub data Event { time: Time, app: AppId, kind: EventKind }
 
@@ -115,6 +119,7 @@ pub inline fn Journal.record(edit self, time: Time, app: AppId, kind: EventKind)
     :recovered(_, _) => @stats.recoveries += 1
     :granted(_) | :revoked(_) | :recycled(_) | :resumed(_, _) => {}
     :spawned(_) | :readied(_) | :locked(_) | :unlocked(_) | :yielded(_) | :exited(_) => {}
+    :given(_, _) | :took_permit(_, _) | :joined_line(_, _) => {}
   }
 
   if @is_tracing { @events.push(Event { time, app, kind }) }

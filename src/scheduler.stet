@@ -3,7 +3,7 @@
 // An upcall can come while the lock is held. So a fiber that becomes runnable first goes in an
 // inbox, which needs no lock, and is admitted to the ready queue once the lock is free.
 
-import ./ids { Core, Slot }
+import ./ids { Core, SemaphoreId, Slot }
 
 pub type Place =
   | vacant
@@ -13,10 +13,11 @@ pub type Place =
   | preempted
   | ready
   | running(Core)
+  // In a blocking call, or in a semaphore's line.
   | blocked
 
 // What a fiber does as it lets go of the lock.
-pub type Ending = carry_on | yield | exit
+pub type Ending = carry_on | yield | wait(SemaphoreId) | exit
 
 pub type Scheduler {
   // By slot.
@@ -204,6 +205,7 @@ pub fn Scheduler.unlock(edit self, slot: Slot, ending: Ending) {
   claim @only_moved(old self, slot, match ending {
     :carry_on => (old self).place(slot)
     :yield => :arriving
+    :wait(_) => :blocked
     :exit => :vacant
   })
 
@@ -213,6 +215,10 @@ pub fn Scheduler.unlock(edit self, slot: Slot, ending: Ending) {
     :yield => {
       @places[slot] = :arriving
       @inbox.push_back(slot)
+    }
+    :wait(_) => {
+      @places[slot] = :blocked
+      @runnable -= 1
     }
     :exit => {
       @places[slot] = :vacant

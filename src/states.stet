@@ -28,6 +28,7 @@ pub inline fn States.follow(edit self, fiber: Handle, take step: Step<State>) ->
     :block(ticks) => :block(ticks)
     :critical(ticks) => :critical(ticks)
     :spawn(child) => :spawn(@add(child))
+    :wait(semaphore) => :wait(semaphore)
     :yield => :yield
     :exit => {
       @set(fiber, none)

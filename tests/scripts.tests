@@ -1,7 +1,7 @@
 // Fibers that follow a fixed list of steps, and then exit.
 
 import random { Rng }
-import upcalls { AppId, Event, Machine, Options, Step, Ticks, CoreCount, Turn }
+import upcalls { AppId, Event, Machine, Options, Outcome, Step, Ticks, CoreCount, Turn }
 
 pub data Script { steps: List<Step<Script>>, done: Size = 0 }
 
@@ -49,4 +49,16 @@ pub fn random_steps(edit rng: Rng, generations: Size = 2) -> List<Step<Script>> 
     7 if generations > 0 => :spawn(Script { steps: random_steps(edit rng, generations - 1) })
     else => :yield
   })
+}
+
+// Runs to the end. For each turn that says how a wait ended, returns the fiber's number, the time
+// and what it says.
+pub fn run_for_outcomes(edit machine: Machine<Script>) -> List<(Int, Int, Outcome)> {
+  var outcomes = List<(Int, Int, Outcome)>()
+  machine.run((edit script, turn) => {
+    if turn.outcome is some(outcome) { outcomes.push((turn.fiber.number, turn.now, outcome)) }
+    follow(edit script, turn)
+  })
+
+  outcomes
 }
