@@ -41,7 +41,7 @@ pub type Stats = events.Stats
 pub data Options {
   // How long an app's turn with a core is, at least, when the cores don't divide evenly.
   quantum: Ticks = 1000,
-  // How long the scheduler's lock is held to spawn, wait, yield or exit.
+  // How long the scheduler's lock is held to spawn, wait, signal, yield or exit.
   switch_ticks: Ticks = 1,
   // Whether to keep every event until `take_events` is called.
   is_tracing: Bool = false,

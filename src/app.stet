@@ -25,6 +25,8 @@ pub type Step<State: Owned> =
   | spawn(State)
   // Takes one of a semaphore's permits. If it has none, waits in line for one, with no core.
   | wait(SemaphoreId)
+  // Gives a permit to the first fiber in line, or else to the semaphore, and carries on.
+  | signal(SemaphoreId)
   // Goes to the back of the ready queue.
   | yield
   | exit
@@ -37,7 +39,7 @@ pub data Waiting { fiber: FiberId, semaphore: SemaphoreId }
 // Work that's done with the scheduler's lock held. Its effect comes as it ends.
 type Section { ticks: Ticks, effect: Effect }
 
-type Effect = nothing | spawn(Handle) | wait(SemaphoreId) | yield | exit
+type Effect = nothing | spawn(Handle) | wait(SemaphoreId) | signal(SemaphoreId) | yield | exit
 
 type Fiber {
   // The rest of its id is its app and its slot.
@@ -276,6 +278,7 @@ internal fn App.begin_step(
     :critical(_) => @effect(fiber.slot) == :nothing
     :spawn(child) => @effect(fiber.slot) == :spawn(child)
     :wait(semaphore) => @effect(fiber.slot) == :wait(semaphore)
+    :signal(semaphore) => @effect(fiber.slot) == :signal(semaphore)
     :yield => @effect(fiber.slot) == :yield
     :exit => @effect(fiber.slot) == :exit
   }
@@ -294,6 +297,7 @@ internal fn App.begin_step(
     :critical(ticks) => Section { ticks, effect: :nothing }
     :spawn(child) => Section { ticks: @switch_ticks, effect: :spawn(child) }
     :wait(semaphore) => Section { ticks: @switch_ticks, effect: :wait(semaphore) }
+    :signal(semaphore) => Section { ticks: @switch_ticks, effect: :signal(semaphore) }
     :yield => Section { ticks: @switch_ticks, effect: :yield }
     :exit => Section { ticks: @switch_ticks, effect: :exit }
   }
@@ -333,6 +337,11 @@ internal fn App.end_section(
       :carry_on
     }
     :wait(semaphore) => @begin_wait(edit world, fiber, semaphore)
+    :signal(semaphore) => {
+      world.record(@id, :signaled(fiber, semaphore))
+      @signal(edit world, semaphore, 1)
+      :carry_on
+    }
     :yield => :yield
     :exit => :exit
   }
@@ -638,6 +647,7 @@ spec fn App.needs_no_kernel(self, slot: Slot) -> Bool {
     :nothing | :yield => true
     :spawn(_) => false
     :wait(semaphore) => @semaphores.permit_count(semaphore) > 0 or @idle.size < @queued()
+    :signal(semaphore) => @semaphores.waiter_count(semaphore) == 0
     :exit => @idle.size < @queued()
   }
 }

@@ -83,6 +83,7 @@ pub type EventKind =
   | exited(FiberId)
   // These are about its semaphores. Permits are `given` from outside, before a run or between two.
   | given(SemaphoreId, Gift)
+  | signaled(FiberId, SemaphoreId)
   | took_permit(FiberId, SemaphoreId)
   | joined_line(FiberId, SemaphoreId)
 
@@ -119,7 +120,7 @@ pub inline fn Journal.record(edit self, time: Time, app: AppId, kind: EventKind)
     :recovered(_, _) => @stats.recoveries += 1
     :granted(_) | :revoked(_) | :recycled(_) | :resumed(_, _) => {}
     :spawned(_) | :readied(_) | :locked(_) | :unlocked(_) | :yielded(_) | :exited(_) => {}
-    :given(_, _) | :took_permit(_, _) | :joined_line(_, _) => {}
+    :given(_, _) | :signaled(_, _) | :took_permit(_, _) | :joined_line(_, _) => {}
   }
 
   if @is_tracing { @events.push(Event { time, app, kind }) }
