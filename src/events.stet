@@ -1,6 +1,6 @@
 // What the kernel tells an app, and the record of all that happens on a machine.
 
-import ./ids { AppId, Context, Core, FiberId, Gift, SemaphoreId, Time }
+import ./ids { AppId, Context, Core, FiberId, Gift, SemaphoreId, Ticks, Time }
 import ./processors { Registers }
 
 pub type Notice =
@@ -69,6 +69,8 @@ pub type EventKind =
   | requested(Size)
   | released(Core)
   | blocked(FiberId)
+  | set_limit(FiberId, Ticks)
+  | called_off(FiberId)
   // An app's scheduler does these by itself.
   | spawned(FiberId)
   | readied(FiberId)
@@ -91,7 +93,8 @@ pub data Event { time: Time, app: AppId, kind: EventKind }
 
 pub data Stats {
   upcalls: Int = 0,
-  // Blocking calls, requests for cores, and cores that were given back.
+  // Blocking calls, requests for cores, cores that were given back, and time limits that were set
+  // or called off.
   kernel_calls: Int = 0,
   preemptions: Int = 0,
   wakes: Int = 0,
@@ -114,6 +117,7 @@ pub inline fn Journal.record(edit self, time: Time, app: AppId, kind: EventKind)
   match kind {
     :upcall(_) => @stats.upcalls += 1
     :requested(_) | :released(_) | :blocked(_) => @stats.kernel_calls += 1
+    :set_limit(_, _) | :called_off(_) => @stats.kernel_calls += 1
     :preempted(_) => @stats.preemptions += 1
     :woke(_) => @stats.wakes += 1
     :dispatched(_, _) => @stats.switches += 1

@@ -11,6 +11,9 @@ pub type Slot = Size
 // Where a fiber's state is kept. A handle is reused too.
 pub type Handle = Size
 
+// The kernel's name for a time limit, which is reused once that has run out or been called off.
+pub type LimitId = Size
+
 // `number` counts an app's fibers from 0 and is never reused, so no two fibers have the same id.
 pub type FiberId { pub readonly app: AppId, pub readonly number: Size, internal slot: Slot }
 

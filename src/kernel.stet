@@ -1,10 +1,13 @@
-// The kernel: it grants cores, serves blocking calls, and tells each app what happened by upcalls.
-// It knows nothing of an app's ready queue or its lock.
+// The kernel: it grants cores, serves blocking calls and time limits, and tells each app what
+// happened by upcalls. It knows nothing of an app's ready queue, its lock or its semaphores.
 
 import ./allocator { Allocator, Move }
 import ./cores { Cores }
 import ./events { Notice, Upcall, blocks, gains, is_for, losses, preemptions, wakes }
-import ./ids { AppId, Context, Core, CoreCount, Deadline, FiberId, Ticks, deadline, earlier }
+import ./ids {
+  AppId, Context, Core, CoreCount, Deadline, FiberId, LimitId, Ticks, Time, deadline, earlier,
+}
+import ./limits { Limit, Limits }
 import ./world { World }
 
 type BlockedCall { ends: Deadline, number: Int, fiber: FiberId }
@@ -17,6 +20,8 @@ pub type Kernel {
   // The apps that may have pending notices.
   uninformed: Deque<AppId> = Deque(),
   calls: Heap<BlockedCall> = Heap(),
+  limits: Limits = Limits.new(),
+  // Numbers the calls and the limits together.
   calls_made: Int = 0,
 }
 
@@ -103,6 +108,37 @@ internal fn Kernel.block(edit self, edit world: World, core: Core, ticks: Ticks)
   @upcall_in_place(edit world, core)
 }
 
+// A system call: wakes a fiber after this long, unless it's called off.
+internal fn Kernel.set_limit(
+  edit self,
+  edit world: World,
+  fiber: FiberId,
+  ticks: Ticks,
+) -> LimitId {
+  @calls_made += 1
+  world.record(fiber.app, :set_limit(fiber, ticks))
+  @limits.add(Limit { ends: deadline(world.now, ticks), number: @calls_made, fiber })
+}
+
+// A system call: forgets a limit that hasn't run out.
+internal fn Kernel.call_off(edit self, edit world: World, id: LimitId) {
+  proved require @limits.get(id) is not none
+
+  fiber = @limits.remove(id).fiber
+  world.record(fiber.app, :called_off(fiber))
+}
+
+// Returns the fiber of one limit that has run out. That limit becomes a blocking call that's due,
+// so it wakes the fiber in its turn among the others. Call this until it returns none whenever the
+// clock has moved.
+internal fn Kernel.expire_limit(edit self, now: Time) -> FiberId? {
+  (id, first_ends) = try @limits.first()
+  if first_ends > u64(now) { return none }
+  Limit { ends, number, fiber } = @limits.remove(id)
+  @calls.push(BlockedCall { ends, number, fiber }, ends_first)
+  fiber
+}
+
 // Returns when the kernel next has work to do, once `next_upcall` has returned none.
 internal fn Kernel.next_deadline(self) -> Deadline? {
   proved require @is_valid()
@@ -115,7 +151,7 @@ internal fn Kernel.next_deadline(self) -> Deadline? {
   }
 
   prove if @calls.peek() is some(call) { @asleep(call.fiber) > 0 }
-  earlier(@calls.peek()?.ends, @allocator.next_deadline())
+  earlier(earlier(@calls.peek()?.ends, @limits.first()?.1), @allocator.next_deadline())
 }
 
 // Does the work that's due, as far as its next upcall. Call this until it returns none before any

@@ -1,4 +1,4 @@
-import ./ids { Time, fiber_id }
+import ./ids { fiber_id }
 import ./processors { Registers }
 
 const first = AppId(0)
@@ -18,6 +18,7 @@ fn Rig.new(cores: CoreCount) -> Rig {
 
 fn Rig.upcalls_at(edit self, now: Time) -> List<(AppId, List<Notice>)> {
   @world.now = now
+  while @kernel.expire_limit(now) is not none {}
   var upcalls = List<(AppId, List<Notice>)>()
   while @kernel.next_upcall(edit @world) is some(upcall) {
     upcalls.push((upcall.app, upcall.notices))
@@ -63,4 +64,25 @@ test "an app that loses its last core hears of it on its next one" {
   expect rig.upcalls_at(10) == [(second, [:gained_core(0)])]
   expect rig.kernel.cores.running_contexts(first) == 0
   expect rig.upcalls_at(20) == [(first, [preempted(0, 90), :lost_core(0), :gained_core(0)])]
+}
+
+test "limits and calls that end together wake in the order that they were set" {
+  var rig = Rig.new(1)
+  _ = rig.kernel.set_limit(edit rig.world, fiber(2), 5)
+  _ = rig.kernel.block(edit rig.world, 0, 5)
+  _ = rig.kernel.set_limit(edit rig.world, fiber(1), 5)
+  expect rig.upcalls_at(4) == []
+  expect rig.upcalls_at(5) == [(first, [:woke(fiber(2)), :woke(fiber(0)), :woke(fiber(1))])]
+}
+
+test "a limit that's called off wakes nobody, and its id is reused" {
+  var rig = Rig.new(1)
+  sooner = rig.kernel.set_limit(edit rig.world, fiber(1), 5)
+  later = rig.kernel.set_limit(edit rig.world, fiber(2), 9)
+  expect rig.kernel.next_deadline() == 5
+  rig.kernel.call_off(edit rig.world, sooner)
+  expect rig.kernel.next_deadline() == 9 and rig.upcalls_at(5) == []
+  rig.kernel.call_off(edit rig.world, later)
+  expect rig.kernel.next_deadline() is none
+  expect rig.kernel.set_limit(edit rig.world, fiber(3), 1) == later
 }
