@@ -25,6 +25,8 @@ pub type Step<State: Owned> =
   | spawn(State)
   // Takes one of a semaphore's permits. If it has none, waits in line for one, with no core.
   | wait(SemaphoreId)
+  // The same, but gives up after this many ticks in line. With zero, it never joins the line.
+  | timed_wait(SemaphoreId, Time)
   // Gives a permit to the first fiber in line, or else to the semaphore, and carries on.
   | signal(SemaphoreId)
   // Goes to the back of the ready queue.
@@ -39,7 +41,13 @@ pub data Waiting { fiber: FiberId, semaphore: SemaphoreId }
 // Work that's done with the scheduler's lock held. Its effect comes as it ends.
 type Section { ticks: Ticks, effect: Effect }
 
-type Effect = nothing | spawn(Handle) | wait(SemaphoreId) | signal(SemaphoreId) | yield | exit
+type Effect =
+  | nothing
+  | spawn(Handle)
+  | wait(SemaphoreId, Time?)
+  | signal(SemaphoreId)
+  | yield
+  | exit
 
 type Fiber {
   // The rest of its id is its app and its slot.
@@ -102,7 +110,7 @@ internal fn App.give_permits(
   claim kernel.only_served(old kernel, @id)
 
   world.record(@id, :given(semaphore, count))
-  @signal(edit world, semaphore, count)
+  @signal(edit kernel, edit world, semaphore, count)
   @ask_for_cores(edit kernel, edit world)
 }
 
@@ -277,7 +285,8 @@ internal fn App.begin_step(
     :block(_) => kernel.asleep(fiber) == 1
     :critical(_) => @effect(fiber.slot) == :nothing
     :spawn(child) => @effect(fiber.slot) == :spawn(child)
-    :wait(semaphore) => @effect(fiber.slot) == :wait(semaphore)
+    :wait(semaphore) => @effect(fiber.slot) == :wait(semaphore, none)
+    :timed_wait(semaphore, limit) => @effect(fiber.slot) == :wait(semaphore, limit)
     :signal(semaphore) => @effect(fiber.slot) == :signal(semaphore)
     :yield => @effect(fiber.slot) == :yield
     :exit => @effect(fiber.slot) == :exit
@@ -296,7 +305,11 @@ internal fn App.begin_step(
     }
     :critical(ticks) => Section { ticks, effect: :nothing }
     :spawn(child) => Section { ticks: @switch_ticks, effect: :spawn(child) }
-    :wait(semaphore) => Section { ticks: @switch_ticks, effect: :wait(semaphore) }
+    :wait(semaphore) => Section { ticks: @switch_ticks, effect: :wait(semaphore, none) }
+    :timed_wait(semaphore, limit) => Section {
+      ticks: @switch_ticks,
+      effect: :wait(semaphore, limit),
+    }
     :signal(semaphore) => Section { ticks: @switch_ticks, effect: :signal(semaphore) }
     :yield => Section { ticks: @switch_ticks, effect: :yield }
     :exit => Section { ticks: @switch_ticks, effect: :exit }
@@ -326,7 +339,8 @@ internal fn App.end_section(
   // The fibers that arrived during the section go to the ready queue now.
   claim @scheduler.inbox_size() == 0
 
-  // It only enters the kernel if it has made a fiber runnable, or left a core with no fiber.
+  // It only enters the kernel if it has made a fiber runnable, left a core with no fiber, or put
+  // its fiber in line with a limit.
   claim if (old self).needs_no_kernel(fiber.slot) { stays_out_of_kernel() }
 
   effect = @fiber(fiber.slot).section?.effect else never
@@ -336,10 +350,10 @@ internal fn App.end_section(
       _ = @add_fiber(edit world, child, proof_only(kernel))
       :carry_on
     }
-    :wait(semaphore) => @begin_wait(edit world, fiber, semaphore)
+    :wait(semaphore, limit) => @begin_wait(edit world, fiber, semaphore, limit)
     :signal(semaphore) => {
       world.record(@id, :signaled(fiber, semaphore))
-      @signal(edit world, semaphore, 1)
+      @signal(edit kernel, edit world, semaphore, 1)
       :carry_on
     }
     :yield => :yield
@@ -347,28 +361,54 @@ internal fn App.end_section(
   }
 
   @unlock(edit world, core, fiber, ending, proof_only(kernel))
+  if ending is :wait(_) and effect is :wait(_, some(limit)) {
+    @semaphores.set_limit(fiber.slot, kernel.set_limit(edit world, fiber, limit))
+  }
+
   @schedule(edit kernel, edit world)
 }
 
 // Ends a wait at once if it can. Otherwise the fiber has to join the line.
-fn App.begin_wait(edit self, edit world: World, fiber: FiberId, semaphore: SemaphoreId) -> Ending {
-  if not @semaphores.take_permit(semaphore) { return :wait(semaphore) }
-  @end_wait(edit world, fiber.slot, semaphore, :got_permit)
+fn App.begin_wait(
+  edit self,
+  edit world: World,
+  fiber: FiberId,
+  semaphore: SemaphoreId,
+  limit: Time?,
+) -> Ending {
+  has_permit = @semaphores.take_permit(semaphore)
+  if not has_permit and limit != 0 { return :wait(semaphore) }
+  @end_wait(edit world, fiber.slot, semaphore, if has_permit { :got_permit } else { :timed_out })
   :carry_on
 }
 
 // Hands permits straight to the first fibers in line, so that nobody can take them first, and keeps
 // the rest.
-fn App.signal(edit self, edit world: World, semaphore: SemaphoreId, count: Gift) {
+fn App.signal(
+  edit self,
+  edit kernel: Kernel,
+  edit world: World,
+  semaphore: SemaphoreId,
+  count: Gift,
+) {
   var left: Int = count
   while left > 0 and @semaphores.first_in_line(semaphore) is some(slot) {
     left -= 1
+    if @semaphores.limit(slot) is some(limit) { kernel.call_off(edit world, limit) }
     @semaphores.leave(slot)
     @end_wait(edit world, slot, semaphore, :got_permit)
     @scheduler.wake(slot)
   }
 
   if left > 0 { @semaphores.add_permits(semaphore, left) }
+}
+
+// Takes a fiber out of its line as its limit runs out, whether or not the app has a core, so that
+// no later permit can reach it. It stays blocked until the app is told of its wake.
+internal fn App.time_out(edit self, edit world: World, fiber: FiberId) {
+  semaphore = @semaphores.awaited(fiber.slot) else never
+  @semaphores.leave(fiber.slot)
+  @end_wait(edit world, fiber.slot, semaphore, :timed_out)
 }
 
 fn App.end_wait(
@@ -379,7 +419,10 @@ fn App.end_wait(
   outcome: Outcome,
 ) {
   @fiber(slot).outcome = outcome
-  world.record(@id, :took_permit(@id_of(slot), semaphore))
+  world.record(@id, match outcome {
+    :got_permit => :took_permit(@id_of(slot), semaphore)
+    :timed_out => :timed_out(@id_of(slot), semaphore)
+  })
 }
 
 fn App.unlock(
@@ -605,7 +648,11 @@ fn App.fiber(self, slot: Slot) -> edit Fiber {
 }
 
 spec fn stays_out_of_kernel() -> Bool {
-  Kernel.request never called and Kernel.release never called and Kernel.block never called
+  Kernel.request never called
+    and Kernel.release never called
+    and Kernel.block never called
+    and Kernel.set_limit never called
+    and Kernel.call_off never called
 }
 
 // Whether a core that was interrupted during a section has its fiber again, or else the holder.
@@ -646,7 +693,9 @@ spec fn App.needs_no_kernel(self, slot: Slot) -> Bool {
   @effect(slot) is some(effect) and match effect {
     :nothing | :yield => true
     :spawn(_) => false
-    :wait(semaphore) => @semaphores.permit_count(semaphore) > 0 or @idle.size < @queued()
+    :wait(semaphore, limit) => @semaphores.permit_count(semaphore) > 0
+      or limit == 0
+      or (limit is none and @idle.size < @queued())
     :signal(semaphore) => @semaphores.waiter_count(semaphore) == 0
     :exit => @idle.size < @queued()
   }

@@ -111,7 +111,7 @@ pub fn Engine.advance(edit self, end: Time?) {
 
       @end_section(turn)
     } else if @next_deadline() is some(next) and next <= u64(last) {
-      @world.now = Time(next)
+      @move_clock(Time(next))
     } else {
       if end is some(time) and time > @world.now { @world.now = time }
       return
@@ -202,6 +202,14 @@ fn Engine.make_upcall(edit self) -> Bool {
   proof keeps_others(@apps, upcall.app, @kernel, @world, kernel, world)
 
   true
+}
+
+// Limits run out before anything else happens in a tick, so they beat its signals.
+fn Engine.move_clock(edit self, time: Time) {
+  @world.now = time
+  while @kernel.expire_limit(time) is some(fiber) {
+    @apps[Int(fiber.app)].time_out(edit @world, fiber)
+  }
 }
 
 fn Engine.end_section(edit self, turn: Turn) {

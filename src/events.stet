@@ -88,6 +88,7 @@ pub type EventKind =
   | signaled(FiberId, SemaphoreId)
   | took_permit(FiberId, SemaphoreId)
   | joined_line(FiberId, SemaphoreId)
+  | timed_out(FiberId, SemaphoreId)
 
 pub data Event { time: Time, app: AppId, kind: EventKind }
 
@@ -125,6 +126,7 @@ pub inline fn Journal.record(edit self, time: Time, app: AppId, kind: EventKind)
     :granted(_) | :revoked(_) | :recycled(_) | :resumed(_, _) => {}
     :spawned(_) | :readied(_) | :locked(_) | :unlocked(_) | :yielded(_) | :exited(_) => {}
     :given(_, _) | :signaled(_, _) | :took_permit(_, _) | :joined_line(_, _) => {}
+    :timed_out(_, _) => {}
   }
 
   if @is_tracing { @events.push(Event { time, app, kind }) }

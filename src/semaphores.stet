@@ -2,7 +2,7 @@
 //
 // A line is linked through its fibers' slots, so a fiber can leave from anywhere in constant time.
 
-import ./ids { Gift, Permits, SemaphoreId, Slot }
+import ./ids { Gift, LimitId, Permits, SemaphoreId, Slot }
 
 type Line { first: Slot, last: Slot, size: Size }
 
@@ -12,6 +12,7 @@ type Waiter {
   arrival: Size,
   previous: Slot?,
   next: Slot? = none,
+  limit: LimitId? = none,
 }
 
 pub type Semaphores {
@@ -61,6 +62,9 @@ pub fn Semaphores.awaited(self, slot: Slot) -> SemaphoreId? {
   (try try @waiters.get(slot)).semaphore
 }
 
+// The time limit of a fiber that's in line, if it has one.
+pub fn Semaphores.limit(self, slot: Slot) -> LimitId? { (try try @waiters.get(slot)).limit }
+
 pub fn Semaphores.first_in_line(self, semaphore: SemaphoreId) -> Slot? {
   claim (result is none) == (@waiter_count(semaphore) == 0)
   claim if result is some(first) { @awaited(first) == semaphore }
@@ -93,7 +97,7 @@ pub fn Semaphores.take_permit(edit self, semaphore: SemaphoreId) -> Bool {
 // Puts a fiber at the back of a line.
 internal fn Semaphores.join(edit self, slot: Slot, semaphore: SemaphoreId) {
   proved require @awaited(slot) is none and @permit_count(semaphore) == 0
-  claim @awaited(slot) == semaphore and @keeps_others(old self, slot)
+  claim @awaited(slot) == semaphore and @limit(slot) is none and @keeps_others(old self, slot)
   claim @added_waiters(old self, semaphore, 1)
   claim every other: Slot {
     if (old self).awaited(other) is not none { @arrival(other) < @arrival(slot) }
@@ -112,6 +116,14 @@ internal fn Semaphores.join(edit self, slot: Slot, semaphore: SemaphoreId) {
   if slot >= @waiters.size { @waiters.grow_to(slot + 1, none) }
   @waiters[slot] = Waiter { semaphore, arrival: @arrivals, previous }
   @arrivals += 1
+}
+
+internal fn Semaphores.set_limit(edit self, slot: Slot, limit: LimitId) {
+  proved require @awaited(slot) is not none
+  claim @limit(slot) == limit and @keeps_others(old self, slot)
+  claim @awaited(slot) == (old self).awaited(slot) and @arrival(slot) == (old self).arrival(slot)
+
+  waiter(edit @waiters, slot).limit = limit
 }
 
 internal fn Semaphores.leave(edit self, slot: Slot) {
@@ -175,11 +187,13 @@ pub spec fn Semaphores.added_waiters(
   }
 }
 
-// Whether every fiber but one has the place in line that it had.
+// Whether every fiber but one has the place in line and the limit that it had.
 pub spec fn Semaphores.keeps_others(self, before: Semaphores, slot: Slot) -> Bool {
   every other: Slot {
     other == slot
-      or (@awaited(other) == before.awaited(other) and @arrival(other) == before.arrival(other))
+      or (@awaited(other) == before.awaited(other)
+        and @arrival(other) == before.arrival(other)
+        and @limit(other) == before.limit(other))
   }
 }
 

@@ -29,6 +29,7 @@ pub inline fn States.follow(edit self, fiber: Handle, take step: Step<State>) ->
     :critical(ticks) => :critical(ticks)
     :spawn(child) => :spawn(@add(child))
     :wait(semaphore) => :wait(semaphore)
+    :timed_wait(semaphore, limit) => :timed_wait(semaphore, limit)
     :signal(semaphore) => :signal(semaphore)
     :yield => :yield
     :exit => {

@@ -24,7 +24,8 @@ fn FiberBook.is_done(self, switch_ticks: Int) -> Bool {
     :compute(ticks) => @running == ticks
     :block(ticks) => @blocked == ticks
     :critical(ticks) => @holding == ticks
-    :spawn(_) | :wait(_) | :signal(_) | :yield | :exit => @holding == switch_ticks
+    :spawn(_) | :wait(_) | :timed_wait(_, _) | :signal(_) | :yield | :exit =>
+      @holding == switch_ticks
   }
 }
 
@@ -88,7 +89,7 @@ pub fn Auditor.see_step(edit self, turn: Turn, step: Step<Script>) {
       :compute(ticks) => expect (book.running, book.holding, book.blocked) == (ticks, 0, 0)
       :block(ticks) => expect (book.running, book.holding, book.blocked) == (0, 0, ticks)
       :critical(ticks) => expect (book.holding, book.blocked) == (ticks, 0)
-      :spawn(_) | :wait(_) | :signal(_) | :yield =>
+      :spawn(_) | :wait(_) | :timed_wait(_, _) | :signal(_) | :yield =>
         expect (book.holding, book.blocked) == (switch_ticks, 0)
       :exit => panic("a fiber ran after it exited")
     }

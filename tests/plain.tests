@@ -23,7 +23,7 @@ fn round_robin(scripts: [Script]) -> List<(Int, Int)> {
     now += match step {
       :compute(ticks) | :critical(ticks) => ticks
       :block(_) => 0
-      :spawn(_) | :wait(_) | :signal(_) | :yield | :exit => 1
+      :spawn(_) | :wait(_) | :timed_wait(_, _) | :signal(_) | :yield | :exit => 1
     }
 
     wake(edit asleep, edit queue, now)
@@ -35,7 +35,7 @@ fn round_robin(scripts: [Script]) -> List<(Int, Int)> {
         queue.push(Thread { number: spawned, script })
         spawned += 1
       }
-      :wait(_) | :signal(_) => panic("semaphores aren't modeled yet")
+      :wait(_) | :timed_wait(_, _) | :signal(_) => panic("semaphores aren't modeled yet")
       :yield => queue.push(thread)
       :exit => finished.push((thread.number, now))
     }
@@ -130,7 +130,7 @@ fn TimeSharing.advance(edit self, take task: Task, now: Int) {
   task.ticks_left = match step {
     :block(ticks) => return @asleep.push((now + ticks, task))
     :compute(ticks) | :critical(ticks) => ticks
-    :spawn(_) | :wait(_) | :signal(_) | :yield | :exit => @switch_ticks
+    :spawn(_) | :wait(_) | :timed_wait(_, _) | :signal(_) | :yield | :exit => @switch_ticks
   }
 
   @queues[task.app].insert(0, Task { ..task, step })
