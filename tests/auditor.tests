@@ -2,10 +2,12 @@
 // own books, and shares no code with the package.
 
 import upcalls {
-  AppId, Context, Core, Event, EventKind, FiberId, Machine, Stats, Step, Turn, Upcall,
+  AppId, Context, Core, Event, EventKind, FiberId, Machine, Outcome, Stats, Step, Turn, Upcall,
+  Waiting,
 }
-import ./scripts { Script }
+import ./scripts { Script, semaphore_ids }
 
+// A fiber in a semaphore's line counts as blocked.
 type Status = runnable | queued | running(Core) | blocked
 
 // How the ticks have been spent since the fiber began its latest step.
@@ -15,6 +17,22 @@ data FiberBook {
   running: Int = 0,
   holding: Int = 0,
   blocked: Int = 0,
+  outcome: Outcome? = none,
+  signals: Int = 0,
+}
+
+// The semaphore and the limit of its latest step, which has to be a wait.
+fn FiberBook.wait(self) -> (Int, Int?) {
+  match @step {
+    some(:wait(semaphore)) => (semaphore, none)
+    some(:timed_wait(semaphore, limit)) => (semaphore, limit)
+    else => panic("the fiber isn't in a wait")
+  }
+}
+
+// Whether its blocking call has ended, or its limit has run out.
+fn FiberBook.is_due_to_wake(self) -> Bool {
+  if @step is some(:block(ticks)) { @blocked == ticks } else { @wait().1 == @blocked }
 }
 
 // Whether it has had all that its latest step needs.
@@ -32,7 +50,9 @@ fn FiberBook.is_done(self, switch_ticks: Int) -> Bool {
 type News = gained(Core) | lost(Core) | blocked(FiberId) | woke(FiberId) | preempted(FiberId)
 
 // A fiber that its app knows to be runnable, but hasn't yet put in the ready queue.
-data Arrival { fiber: FiberId, was_preempted: Bool = false }
+data Arrival { fiber: FiberId, was_preempted: Bool = false, had_gift: Bool = false }
+
+data SemaphoreBook { permits: Int = 0, line: List<FiberId> = [] }
 
 // Each list has its oldest first.
 data AppBook {
@@ -60,7 +80,12 @@ pub data Auditor {
   last_contexts: Map<Core, Context> = Map(),
   apps: Map<AppId, AppBook> = Map(),
   fibers: Map<FiberId, FiberBook> = Map(),
-  // In the order that they blocked.
+  semaphores: Map<(AppId, Int), SemaphoreBook> = Map(),
+  // The gifts that the test has made, until they're seen: the app, the semaphore and the count.
+  gifts: List<(AppId, Int, Int)> = [],
+  // Whether the latest permit was a gift, and not a fiber's signal.
+  is_gift: Bool = false,
+  // In the order that they blocked, or set their limits.
   sleepers: List<FiberId> = [],
   // The core whose fiber has yielded, until it has another.
   switching: Core? = none,
@@ -84,13 +109,16 @@ pub fn Auditor.see_step(edit self, turn: Turn, step: Step<Script>) {
 
   switch_ticks = @switch_ticks
   edit book = @fiber(turn.fiber)
+  expect turn.outcome == book.outcome
   if book.step is some(last) {
     match last {
       :compute(ticks) => expect (book.running, book.holding, book.blocked) == (ticks, 0, 0)
       :block(ticks) => expect (book.running, book.holding, book.blocked) == (0, 0, ticks)
       :critical(ticks) => expect (book.holding, book.blocked) == (ticks, 0)
-      :spawn(_) | :wait(_) | :timed_wait(_, _) | :signal(_) | :yield =>
-        expect (book.holding, book.blocked) == (switch_ticks, 0)
+      :spawn(_) | :yield => expect (book.holding, book.blocked) == (switch_ticks, 0)
+      :signal(_) => expect (book.holding, book.blocked, book.signals) == (switch_ticks, 0, 1)
+      :wait(_) | :timed_wait(_, _) =>
+        expect book.holding == switch_ticks and book.outcome is not none
       :exit => panic("a fiber ran after it exited")
     }
   }
@@ -144,7 +172,7 @@ pub fn Auditor.see_event(edit self, event: Event) {
     }
     :woke(fiber) => {
       expect @move(fiber, :runnable) is :blocked
-      expect @next_to_wake() == fiber
+      expect @next_to_wake() == fiber and not @is_in_line(fiber)
       @app(app).untold.push(:woke(fiber))
       @sleepers.retain(other => other != fiber)
     }
@@ -187,6 +215,7 @@ pub fn Auditor.see_event(edit self, event: Event) {
     :unlocked(fiber) => {
       @expect_next_to_act(fiber)
       expect @app(app).holder.take() == fiber
+      @expect_sound_lines()
     }
     :yielded(fiber) => {
       :running(core) = @move(fiber, :runnable) else panic("a fiber yielded with no core")
@@ -197,7 +226,33 @@ pub fn Auditor.see_event(edit self, event: Event) {
       expect @fiber(fiber).step is some(:exit) and @fiber(fiber).holding == @switch_ticks
       _ = @fibers.swap_remove(fiber)
     }
-    else => panic("semaphores aren't audited yet")
+    :given(semaphore, permits) => {
+      expect @gifts.remove(0) == (app, semaphore, permits)
+      @semaphore(app, semaphore).permits += permits
+      @is_gift = true
+    }
+    :signaled(fiber, semaphore) => {
+      expect @is_ending_section(fiber) and @fiber(fiber).step == :signal(semaphore)
+      @fiber(fiber).signals += 1
+      @semaphore(app, semaphore).permits += 1
+      @is_gift = false
+    }
+    :took_permit(fiber, semaphore) => @see_permit_taken(fiber, semaphore)
+    :timed_out(fiber, semaphore) => @see_timeout(fiber, semaphore)
+    :joined_line(fiber, semaphore) => {
+      (awaited, limit) = @fiber(fiber).wait()
+      expect awaited == semaphore and limit != 0 and @fiber(fiber).outcome is none
+      expect @move(fiber, :blocked) is :running(_) and @semaphore(app, semaphore).permits == 0
+      @semaphore(app, semaphore).line.push(fiber)
+    }
+    :set_limit(fiber, ticks) => {
+      expect @is_in_line(fiber) and @fiber(fiber).wait().1 == ticks and not @sleepers.has(fiber)
+      @sleepers.push(fiber)
+    }
+    :called_off(fiber) => {
+      expect @is_in_line(fiber) and @sleepers.has(fiber)
+      @sleepers.retain(other => other != fiber)
+    }
   }
 
   // A stretch can end in the middle of a tick.
@@ -206,9 +261,57 @@ pub fn Auditor.see_event(edit self, event: Event) {
   }
 }
 
+fn Auditor.see_permit_taken(edit self, fiber: FiberId, semaphore: Int) {
+  @see_outcome(fiber, semaphore, :got_permit)
+  edit book = @semaphore(fiber.app, semaphore)
+  expect book.permits > 0
+  book.permits -= 1
+  if book.line.is_empty() {
+    expect @is_ending_section(fiber)
+    return
+  }
+
+  // It's first in line, and its limit hasn't run out but has been called off.
+  expect book.line.remove(0) == fiber and @move(fiber, :runnable) is :blocked
+  expect not @fiber(fiber).is_due_to_wake() and not @sleepers.has(fiber)
+  @app(fiber.app).arrivals.push(Arrival { fiber, had_gift: @is_gift })
+}
+
+fn Auditor.see_timeout(edit self, fiber: FiberId, semaphore: Int) {
+  @see_outcome(fiber, semaphore, :timed_out)
+  expect @fiber(fiber).is_due_to_wake() and @semaphore(fiber.app, semaphore).permits == 0
+  expect if @fiber(fiber).wait().1 == 0 { @is_ending_section(fiber) } else { @is_in_line(fiber) }
+  @semaphore(fiber.app, semaphore).line.retain(other => other != fiber)
+}
+
+// A wait ends at most once.
+fn Auditor.see_outcome(edit self, fiber: FiberId, semaphore: Int, outcome: Outcome) {
+  expect @fiber(fiber).wait().0 == semaphore and @fiber(fiber).outcome is none
+  @fiber(fiber).outcome = outcome
+}
+
+// Nobody is in line while a permit is left, and the kernel has the limit of each that has one.
+fn Auditor.expect_sound_lines(self) {
+  for _, book in @semaphores {
+    expect book.permits == 0 or book.line == []
+    for fiber in book.line {
+      expect @sleepers.has(fiber) == (@fiber(fiber).wait().1 is not none)
+    }
+  }
+}
+
+// If every fiber is waiting with no limit, returns them as a stuck run should list them.
+pub fn Auditor.stuck_fibers(self) -> List<Waiting>? {
+  if @fibers.any((fiber, _) => not @is_in_line(fiber) or @sleepers.has(fiber)) { return none }
+  waiting = @fibers.map((fiber, book) => Waiting { fiber, semaphore: book.wait().0 })
+  waiting.sorted_by(each => (Int(each.fiber.app), each.fiber.number))
+}
+
 // Checks the state that a tick ends in, and charges that tick to the fibers.
 pub fn Auditor.end_tick(edit self, machine: Machine<Script>) {
   expect machine.now() == @now and machine.stats() == @stats and @loser is none
+  expect @gifts == [] and @next_to_wake() is none
+  @expect_sound_lines()
   var short = List<AppId>()
   most = @apps.map((app, _) => @granted(app)).max() else 0
   for app in @apps.keys() {
@@ -216,6 +319,11 @@ pub fn Auditor.end_tick(edit self, machine: Machine<Script>) {
     expect @contexts.count((_, owner) => owner == app) == granted
     expect machine.granted_cores(app) == granted and machine.running_contexts(app) == granted
     expect machine.live_fibers(app) == @fibers.count((fiber, _) => fiber.app == app)
+    for semaphore in semaphore_ids {
+      book = @semaphores.get((app, semaphore)) else SemaphoreBook {}
+      expect machine.permits(app, semaphore) == book.permits
+      expect machine.waiters(app, semaphore) == book.line.size
+    }
 
     running = @fibers.count((fiber, book) => fiber.app == app and book.status is :running(_))
     runnable = @runnable(app)
@@ -232,8 +340,11 @@ pub fn Auditor.end_tick(edit self, machine: Machine<Script>) {
       } else {
         expect running == granted and @next_to_lock(app) is none
 
-        // Only a fiber that was spawned from outside may still be on its way to the queue.
-        for arrival in @app(app).arrivals { expect @fiber(arrival.fiber).step is none }
+        // Only a fiber that was spawned or given a permit from outside may still be on its way to
+        // the queue.
+        for arrival in @app(app).arrivals {
+          expect @fiber(arrival.fiber).step is none or arrival.had_gift
+        }
       }
     }
 
@@ -284,6 +395,7 @@ fn Auditor.expect_may_take(self, taker: AppId, loser: AppId) {
 fn count(edit stats: Stats, kind: EventKind) {
   stats.upcalls += Int(kind is :upcall(_))
   stats.kernel_calls += Int(kind is :requested(_) | :released(_) | :blocked(_))
+  stats.kernel_calls += Int(kind is :set_limit(_, _) | :called_off(_))
   stats.preemptions += Int(kind is :preempted(_))
   stats.wakes += Int(kind is :woke(_))
   stats.switches += Int(kind is :dispatched(_, _))
@@ -330,7 +442,7 @@ fn Auditor.expect_next_to_act(self, fiber: FiberId) {
 }
 
 fn Auditor.next_to_wake(self) -> FiberId? {
-  @sleepers.first_where(fiber => @fiber(fiber).is_done(@switch_ticks))
+  @sleepers.first_where(fiber => @fiber(fiber).is_due_to_wake())
 }
 
 fn Auditor.next_to_lock(self, app: AppId) -> FiberId? {
@@ -350,6 +462,18 @@ fn Auditor.runnable(self, app: AppId) -> Int {
 
 fn Auditor.is_busy(self, core: Core) -> Bool {
   @fibers.any((_, book) => book.status == :running(core))
+}
+
+fn Auditor.is_ending_section(self, fiber: FiberId) -> Bool {
+  @app(fiber.app).holder == fiber and @fiber(fiber).holding == @switch_ticks
+}
+
+fn Auditor.is_in_line(self, fiber: FiberId) -> Bool {
+  @semaphores.any((_, book) => book.line.has(fiber))
+}
+
+fn Auditor.semaphore(edit self, app: AppId, semaphore: Int) -> edit SemaphoreBook {
+  @semaphores.get_or_insert((app, semaphore), SemaphoreBook {})
 }
 
 fn Auditor.app(self, app: AppId) -> edit AppBook { @apps.get(app) else panic("no such app") }

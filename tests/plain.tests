@@ -3,7 +3,7 @@
 
 import random
 import upcalls { AppId, Step }
-import ./scripts { Script, exits, follow, machine_with, random_steps }
+import ./scripts { Script, exits, follow, machine_with, random_fiber }
 
 data Thread { number: Int, script: Script, wakes_at: Int = 0 }
 
@@ -51,7 +51,7 @@ fn wake(edit asleep: List<Thread>, edit queue: List<Thread>, now: Int) {
 
 test "one app on one core runs as plain round robin would" (seed: u64) {
   var rng = random.new(seed)
-  fibers = List.filled_by(1 + rng.below(8), _ => random_steps(edit rng))
+  fibers = List.filled_by(1 + rng.below(8), _ => random_fiber(edit rng, false))
   var machine = machine_with(1, [fibers], quantum: 3)
   machine.run(follow)
   expect exits(machine.take_events()) == round_robin(fibers.map(steps => Script { steps }))
@@ -149,8 +149,10 @@ fn TimeSharing.enqueue(edit self, task: Task) {
 test "apps that share one core run as plain time sharing would" (seed: u64) {
   var rng = random.new(seed)
   (quantum, switch_ticks) = (1 + rng.below(12), 1 + rng.below(3))
-  apps =
-    List.filled_by(1 + rng.below(4), _ => List.filled_by(rng.below(4), _ => random_steps(edit rng)))
+  apps = List.filled_by(
+    1 + rng.below(4),
+    _ => List.filled_by(rng.below(4), _ => random_fiber(edit rng, false)),
+  )
   var machine = machine_with(1, apps, quantum, switch_ticks)
   machine.run(follow)
   events = machine.take_events()

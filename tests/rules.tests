@@ -1,7 +1,7 @@
 import random { Rng }
 import upcalls { AppId, Machine, Step, Time, Turn }
 import ./auditor { Auditor }
-import ./scripts { Script, follow, machine_with, random_steps }
+import ./scripts { Script, follow, machine_with, random_fiber, random_semaphore, run_or_stick }
 
 data Paused {}
 
@@ -27,7 +27,26 @@ fn run_audited(edit machine: Machine<Script>, edit auditor: Auditor, end: Time) 
   }
 }
 
+fn give(
+  edit machine: Machine<Script>,
+  edit auditor: Auditor,
+  app: AppId,
+  semaphore: Int,
+  count: Int,
+) {
+  machine.give_permits(app, semaphore, count)
+  auditor.gifts.push((app, semaphore, count))
+}
+
 test "every rule holds at every tick, as apps compete for the cores" (seed: u64) {
+  audit_random_run(seed, has_semaphores: false)
+}
+
+test "every rule holds at every tick, as fibers wait for each other" (seed: u64) {
+  audit_random_run(seed, has_semaphores: true)
+}
+
+fn audit_random_run(seed: u64, has_semaphores: Bool) {
   var rng = random.new(seed)
   (cores, apps, quantum) = (1 + rng.below(6), 1 + rng.below(4), 1 + rng.below(8))
   switch_ticks = 1 + rng.below(3)
@@ -37,10 +56,23 @@ test "every rule holds at every tick, as apps compete for the cores" (seed: u64)
   for tick in 0..10_000 {
     run_audited(edit machine, edit auditor, tick)
     while tick < 40 and rng.chance(0.25) {
-      machine.spawn(AppId(rng.below(apps)), Script { steps: random_steps(edit rng) })
+      machine.spawn(AppId(rng.below(apps)), Script {
+        steps: random_fiber(edit rng, has_semaphores),
+      })
+    }
+
+    if has_semaphores and rng.chance(0.04) {
+      (app, semaphore) = (AppId(rng.below(apps)), random_semaphore(edit rng))
+      give(edit machine, edit auditor, app, semaphore, 1 + rng.below(3))
     }
 
     run_audited(edit machine, edit auditor, tick)
+    if auditor.stuck_fibers() is some(stuck) and stuck.first() is some(first) {
+      expect run_or_stick(edit machine) == stuck and machine.now() == tick
+      give(edit machine, edit auditor, first.fiber.app, first.semaphore, 1)
+      run_audited(edit machine, edit auditor, tick)
+    }
+
     auditor.end_tick(machine)
     if tick >= 40 and auditor.fibers.is_empty() { break }
   }
@@ -50,9 +82,13 @@ test "every rule holds at every tick, as apps compete for the cores" (seed: u64)
 
 // A fiber that repeats a few steps for at least this many ticks. An unfair choice can even out by
 // luck, unless it's made again and again.
-fn repeating(edit rng: Rng, quantum: Int, ticks: Size) -> Script {
+fn repeating(edit rng: Rng, quantum: Int, ticks: Size, has_semaphores: Bool) -> Script {
   round = List.filled_by(1 + rng.below(4), _ => {
     length = 1 + rng.below(if rng.chance(0.5) { 2 } else { 2 * quantum })
+    if has_semaphores and rng.chance(0.6) {
+      return if rng.chance(0.6) { Step<Script>.timed_wait(0, length) } else { :signal(0) }
+    }
+
     if rng.chance(0.6) { Step<Script>.block(length) } else { :compute(length) }
   })
 
@@ -60,6 +96,14 @@ fn repeating(edit rng: Rng, quantum: Int, ticks: Size) -> Script {
 }
 
 test "every rule holds in a long run, as busy apps compete with ones that come and go" (seed: u64) {
+  audit_long_run(seed, has_semaphores: false)
+}
+
+test "every rule holds in a long run, as busy apps compete with ones that wait" (seed: u64) {
+  audit_long_run(seed, has_semaphores: true)
+}
+
+fn audit_long_run(seed: u64, has_semaphores: Bool) {
   var rng = random.new(seed)
   (cores, apps, quantum, ticks) = (1 + rng.below(7), 3 + rng.below(4), 2 + rng.below(5), 500)
   var machine = machine_with(cores, List.filled(apps, []), quantum)
@@ -78,7 +122,7 @@ test "every rule holds in a long run, as busy apps compete with ones that come a
         script = if is_steady {
           Script { steps: [:compute(ticks)] }
         } else {
-          repeating(edit rng, quantum, ticks)
+          repeating(edit rng, quantum, ticks, has_semaphores)
         }
 
         machine.spawn(AppId(app), script)
@@ -92,10 +136,15 @@ test "every rule holds in a long run, as busy apps compete with ones that come a
 
 test "jumping from one deadline to the next gives the same run as visiting every tick" (seed: u64) {
   var rng = random.new(seed)
-  apps = List.filled_by(3, _ => List.filled_by(3, _ => random_steps(edit rng)))
+  has_semaphores = each(false, true)
+  apps = List.filled_by(3, _ => List.filled_by(3, _ => random_fiber(edit rng, has_semaphores)))
   var jumping = machine_with(1 + rng.below(5), apps, 1 + rng.below(8))
   var ticking = copy jumping
-  jumping.run(follow)
-  for tick in 0..=jumping.now() { ticking.run_until(tick, follow) }
-  expect jumping.take_events() == ticking.take_events()
+  stuck = run_or_stick(edit jumping)
+  expect has_semaphores or stuck == []
+
+  // Nothing more happens after a run has stopped, even if it's stuck.
+  for tick in 0..=jumping.now() + 50 { ticking.run_until(tick, follow) }
+  events = jumping.take_events()
+  expect events == ticking.take_events() and events.last()?.time == jumping.now()
 }

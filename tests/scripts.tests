@@ -1,7 +1,9 @@
 // Fibers that follow a fixed list of steps, and then exit.
 
 import random { Rng }
-import upcalls { AppId, Event, Machine, Options, Outcome, Step, Ticks, CoreCount, Turn }
+import upcalls {
+  AppId, Event, Machine, Options, Outcome, Step, Stuck, Ticks, CoreCount, Turn, Waiting,
+}
 
 pub data Script { steps: List<Step<Script>>, done: Size = 0 }
 
@@ -41,7 +43,7 @@ pub fn exits(events: [Event], app: AppId = AppId(0)) -> List<(Int, Int)> {
 }
 
 // The steps are short, so that many things happen in the same tick.
-pub fn random_steps(edit rng: Rng, generations: Size = 2) -> List<Step<Script>> {
+fn random_steps(edit rng: Rng, generations: Size = 2) -> List<Step<Script>> {
   List.filled_by(rng.below(8), _ => match rng.below(9) {
     0 | 1 => Step<Script>.compute(1 + rng.below(9))
     2 | 3 | 4 => :block(1 + rng.below(12))
@@ -50,6 +52,36 @@ pub fn random_steps(edit rng: Rng, generations: Size = 2) -> List<Step<Script>> 
     else => :yield
   })
 }
+
+pub fn random_fiber(edit rng: Rng, has_semaphores: Bool) -> List<Step<Script>> {
+  steps = random_steps(edit rng)
+  if has_semaphores { with_semaphores(edit rng, steps) } else { steps }
+}
+
+// Puts waits and signals in among some steps, and among their children's.
+fn with_semaphores(edit rng: Rng, steps: [Step<Script>]) -> List<Step<Script>> {
+  var mixed = steps.map(step => match step {
+    :spawn(child) => Step<Script>.spawn(Script { steps: with_semaphores(edit rng, child.steps) })
+    else => step
+  })
+
+  for _ in 0..rng.below(6) {
+    semaphore = random_semaphore(edit rng)
+    step: Step<Script> = match rng.below(5) {
+      0 => :wait(semaphore)
+      1 | 2 => :timed_wait(semaphore, rng.below(if rng.chance(0.5) { 4 } else { 30 }))
+      else => :signal(semaphore)
+    }
+
+    mixed.insert(rng.below(mixed.size + 1), step)
+  }
+
+  mixed
+}
+
+pub const semaphore_ids: List<Int> = [-1, 0]
+
+pub fn random_semaphore(edit rng: Rng) -> Int { semaphore_ids[rng.below(semaphore_ids.size)] }
 
 // Runs to the end. For each turn that says how a wait ended, returns the fiber's number, the time
 // and what it says.
@@ -61,4 +93,11 @@ pub fn run_for_outcomes(edit machine: Machine<Script>) -> List<(Int, Int, Outcom
   })
 
   outcomes
+}
+
+// Runs until every fiber has exited, or else until those that are left are stuck, and returns
+// those.
+pub fn run_or_stick(edit machine: Machine<Script>) -> List<Waiting> {
+  machine.run(follow) catch Stuck(stuck) { return stuck.waiting }
+  []
 }

@@ -1,13 +1,10 @@
 import upcalls { AppId, Machine, OutOfTime, Step, Stuck }
-import ./scripts { Script, follow, machine_with }
+import ./scripts { Script, follow, machine_with, run_or_stick }
 
 // Runs a machine that should get stuck. Returns each fiber's app, number and semaphore.
 fn stuck_fibers(edit machine: Machine<Script>) -> List<(Int, Int, Int)> {
-  machine.run(follow) catch Stuck(stuck) {
-    return stuck.waiting.map(each => (Int(each.fiber.app), Int(each.fiber.number), each.semaphore))
-  }
-
-  panic("the run finished")
+  run_or_stick(edit machine)
+    .map(each => (Int(each.fiber.app), Int(each.fiber.number), each.semaphore))
 }
 
 test "a deadlock is reported once the other work has ended, and permits get it going again" {
