@@ -3,15 +3,19 @@
 
 import random
 import upcalls { AppId, Step }
-import ./scripts { Script, exits, follow, machine_with, random_fiber }
+import ./scripts { Script, exits, follow, machine_with, random_fiber, run_or_stick }
 
-data Thread { number: Int, script: Script, wakes_at: Int = 0 }
+// A semaphore's line is just the sleepers that await it, in the order that they fell asleep.
+data Sleeper<T> { who: T, wakes_at: Int?, awaits: Int? = none }
+
+data Thread { number: Int, script: Script }
 
 // Returns each fiber's number and the time that it exits.
 fn round_robin(scripts: [Script]) -> List<(Int, Int)> {
   var queue = List.filled_by(scripts.size, number => Thread { number, script: scripts[number] })
-  var asleep = List<Thread>(), finished = List<(Int, Int)>(), now = 0, spawned = Int(scripts.size)
-  while finished.size < spawned {
+  var asleep = List<Sleeper<Thread>>(), permits = Map<Int, Int>()
+  var finished = List<(Int, Int)>(), now = 0, spawned = Int(scripts.size)
+  while not queue.is_empty() or asleep.any(sleeper => sleeper.wakes_at is not none) {
     if queue.is_empty() {
       now += 1
       wake(edit asleep, edit queue, now)
@@ -29,13 +33,27 @@ fn round_robin(scripts: [Script]) -> List<(Int, Int)> {
     wake(edit asleep, edit queue, now)
     match step {
       :compute(_) | :critical(_) => queue.insert(0, thread)
-      :block(ticks) => asleep.push(Thread { ..thread, wakes_at: now + ticks })
+      :block(ticks) => asleep.push(Sleeper { who: thread, wakes_at: now + ticks })
       :spawn(script) => {
         queue.insert(0, thread)
         queue.push(Thread { number: spawned, script })
         spawned += 1
       }
-      :wait(_) | :timed_wait(_, _) | :signal(_) => panic("semaphores aren't modeled yet")
+      :wait(semaphore) | :timed_wait(semaphore, _) => {
+        if take_permit(edit permits, semaphore) or step is :timed_wait(_, 0) {
+          queue.insert(0, thread)
+        } else {
+          asleep.push(Sleeper { who: thread, wakes_at: runs_out_at(step, now), awaits: semaphore })
+        }
+      }
+      :signal(semaphore) => {
+        queue.insert(0, thread)
+        if asleep.find_where(sleeper => sleeper.awaits == semaphore) is some(at) {
+          queue.push(asleep.remove(at).who)
+        } else {
+          permits.increment(semaphore)
+        }
+      }
       :yield => queue.push(thread)
       :exit => finished.push((thread.number, now))
     }
@@ -44,16 +62,29 @@ fn round_robin(scripts: [Script]) -> List<(Int, Int)> {
   finished
 }
 
-fn wake(edit asleep: List<Thread>, edit queue: List<Thread>, now: Int) {
-  queue.append(asleep.filter(thread => thread.wakes_at <= now).sorted_by(thread => thread.wakes_at))
-  asleep.retain(thread => thread.wakes_at > now)
+fn wake(edit asleep: List<Sleeper<Thread>>, edit queue: List<Thread>, now: Int) {
+  due = asleep.filter(sleeper => sleeper.wakes_at is some(time) and time <= now)
+  queue.append(due.sorted_by(sleeper => sleeper.wakes_at else now).map(sleeper => sleeper.who))
+  asleep.retain(sleeper => not (sleeper.wakes_at is some(time) and time <= now))
+}
+
+fn take_permit(edit permits: Map<Int, Int>, semaphore: Int) -> Bool {
+  edit count = permits.get_or_insert(semaphore, 0)
+  if count == 0 { return false }
+  count -= 1
+  true
+}
+
+fn runs_out_at(step: Step<Script>, now: Int) -> Int? {
+  if step is :timed_wait(_, limit) { now + limit } else { none }
 }
 
 test "one app on one core runs as plain round robin would" (seed: u64) {
   var rng = random.new(seed)
-  fibers = List.filled_by(1 + rng.below(8), _ => random_fiber(edit rng, false))
+  has_semaphores = each(false, true)
+  fibers = List.filled_by(1 + rng.below(8), _ => random_fiber(edit rng, has_semaphores))
   var machine = machine_with(1, [fibers], quantum: 3)
-  machine.run(follow)
+  expect run_or_stick(edit machine) == [] or has_semaphores
   expect exits(machine.take_events()) == round_robin(fibers.map(steps => Script { steps }))
 }
 
@@ -66,11 +97,12 @@ data TimeSharing {
   // By app.
   queues: List<List<Task>>,
   spawned: List<Int>,
+  permits: List<Map<Int, Int>>,
   finished: List<List<(Int, Int)>>,
   // The apps that have work. The first has had the core since `since`.
   line: List<Int> = [],
   since: Int = 0,
-  asleep: List<(Int, Task)> = [],
+  asleep: List<Sleeper<Task>> = [],
 }
 
 // Apps take turns with one core, and each app's tasks take turns within that.
@@ -80,6 +112,7 @@ fn time_sharing(apps: [List<List<Step<Script>>>], quantum: Int, switch_ticks: In
     switch_ticks,
     queues: List.filled(apps.size, []),
     spawned: List.filled(apps.size, 0),
+    permits: List.filled(apps.size, Map()),
     finished: List.filled(apps.size, []),
   }
 
@@ -88,7 +121,7 @@ fn time_sharing(apps: [List<List<Step<Script>>>], quantum: Int, switch_ticks: In
   }
 
   var now = 0
-  while not (model.line.is_empty() and model.asleep.is_empty()) {
+  while not model.line.is_empty() or model.asleep.any(sleeper => sleeper.wakes_at is not none) {
     model.tick(now)
     now += 1
   }
@@ -98,8 +131,8 @@ fn time_sharing(apps: [List<List<Step<Script>>>], quantum: Int, switch_ticks: In
 
 fn TimeSharing.tick(edit self, now: Int) {
   if @line.is_empty() { @since = now }
-  for (_, task) in @asleep.filter(((wakes_at, _)) => wakes_at == now) { @enqueue(task) }
-  @asleep.retain(((wakes_at, _)) => wakes_at > now)
+  for sleeper in @asleep.filter(sleeper => sleeper.wakes_at == now) { @enqueue(sleeper.who) }
+  @asleep.retain(sleeper => sleeper.wakes_at != now)
   if @line.size > 1 and now - @since >= @quantum {
     @line.push(@line.remove(0))
     @since = now
@@ -124,11 +157,21 @@ fn TimeSharing.advance(edit self, take task: Task, now: Int) {
     if ended is :yield { return @enqueue(task) }
     if ended is :exit { return @finished[task.app].push((task.number, now)) }
     if ended is :spawn(script) { @spawn(task.app, script) }
+    if ended is :signal(semaphore) { @signal(task.app, semaphore) }
+    if ended is :wait(semaphore) | :timed_wait(semaphore, _)
+        and not take_permit(edit @permits[task.app], semaphore)
+        and ended is not :timed_wait(_, 0) {
+      return @asleep.push(Sleeper {
+        who: task,
+        wakes_at: runs_out_at(ended, now),
+        awaits: semaphore,
+      })
+    }
   }
 
   step = if task.script.steps.is_empty() { :exit } else { task.script.steps.remove(0) }
   task.ticks_left = match step {
-    :block(ticks) => return @asleep.push((now + ticks, task))
+    :block(ticks) => return @asleep.push(Sleeper { who: task, wakes_at: now + ticks })
     :compute(ticks) | :critical(ticks) => ticks
     :spawn(_) | :wait(_) | :timed_wait(_, _) | :signal(_) | :yield | :exit => @switch_ticks
   }
@@ -141,6 +184,12 @@ fn TimeSharing.spawn(edit self, app: Int, script: Script) {
   @spawned[app] += 1
 }
 
+fn TimeSharing.signal(edit self, app: Int, semaphore: Int) {
+  at = @asleep.find_where(sleeper => sleeper.who.app == app and sleeper.awaits == semaphore)
+    else return @permits[app].increment(semaphore)
+  @enqueue(@asleep.remove(at).who)
+}
+
 fn TimeSharing.enqueue(edit self, task: Task) {
   @queues[task.app].push(task)
   @line.push_unique(task.app)
@@ -148,13 +197,14 @@ fn TimeSharing.enqueue(edit self, task: Task) {
 
 test "apps that share one core run as plain time sharing would" (seed: u64) {
   var rng = random.new(seed)
+  has_semaphores = each(false, true)
   (quantum, switch_ticks) = (1 + rng.below(12), 1 + rng.below(3))
   apps = List.filled_by(
     1 + rng.below(4),
-    _ => List.filled_by(rng.below(4), _ => random_fiber(edit rng, false)),
+    _ => List.filled_by(rng.below(4), _ => random_fiber(edit rng, has_semaphores)),
   )
   var machine = machine_with(1, apps, quantum, switch_ticks)
-  machine.run(follow)
+  expect run_or_stick(edit machine) == [] or has_semaphores
   events = machine.take_events()
   expect List.filled_by(apps.size, app => exits(events, AppId(app)))
     == time_sharing(apps, quantum, switch_ticks).finished
