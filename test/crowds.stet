@@ -1,0 +1,90 @@
+// Waiting, signaling and calling off a limit have to stay fast with a million waiters. Each run
+// here takes about a second, and would take hours if one of those searched the line or the limits.
+
+import upcalls { AppId, Machine, Step, Stuck }
+
+type Role = waiter(Int, Int?) | signaler(Int) | done
+
+data Failed { check: Text }
+
+const app = AppId(0)
+const far = 1_000_000_000
+const million = 1_000_000
+
+fn check(name: Str, holds: Bool) {
+  if not holds { fail Failed { check: name } }
+}
+
+fn machine_with(waiters: Size, waiter: fn(Int) -> Role) -> Machine<Role> {
+  var machine = Machine<Role>.new(1)
+  _ = machine.add_app()
+  for number in 0..waiters { machine.spawn(app, waiter(number)) }
+  machine
+}
+
+// A signaler counts down through the semaphores below its number.
+fn next_step(edit role: Role) -> Step<Role> {
+  match replace(edit role, :done) {
+    :waiter(semaphore, some(limit)) => :timed_wait(semaphore, limit)
+    :waiter(semaphore, none) => :wait(semaphore)
+    :signaler(0) | :done => :exit
+    :signaler(left) => {
+      role = :signaler(left - 1)
+      :signal(left - 1)
+    }
+  }
+}
+
+// Returns how many waits got a permit.
+fn run(edit machine: Machine<Role>) -> Int {
+  var permits = 0
+  machine.run((edit role, turn) => {
+    permits += Int(turn.outcome == :got_permit)
+    next_step(edit role)
+  })
+
+  permits
+}
+
+fn signal_each_in_reverse(waiters: Size) {
+  var machine = machine_with(waiters, number => :waiter(number, far))
+  machine.spawn(app, :signaler(waiters))
+  check("each gets its permit", run(edit machine) == waiters)
+  check(
+    "no limit wakes or prolongs",
+    machine.stats().wakes == 0 and machine.now() == 3 * waiters + 1,
+  )
+}
+
+// Every other fiber leaves from the middle of one line, the last one first.
+fn time_out_of_one_line() {
+  var machine = machine_with(million, number => {
+    :waiter(7, if number % 2 == 0 { far } else { 4 * million - 3 * number })
+  })
+
+  machine.run_until(5 * million, (edit role, _) => next_step(edit role))
+  check("half time out", machine.stats().wakes == million / 2)
+  for left in reverse 0..million / 2 {
+    machine.give_permits(app, 7)
+    check("a permit shortens the line", machine.waiters(app, 7) == left)
+  }
+
+  check("the rest get permits", run(edit machine) == million / 2)
+}
+
+fn get_stuck() {
+  var machine = machine_with(million, number => :waiter(number % 3, none)), listed = 0
+  _ = run(edit machine) catch Stuck(stuck) { listed = stuck.waiting.size }
+  check("all are listed", listed == million)
+  for semaphore in 0..3 { machine.give_permits(app, semaphore, million) }
+  check("all get permits", run(edit machine) == million)
+}
+
+fn main() {
+  start = Clock.monotonic()
+  signal_each_in_reverse(500_000)
+  signal_each_in_reverse(million)
+  time_out_of_one_line()
+  get_stuck()
+  check("it takes under a minute", Clock.monotonic() - start < 1m)
+}
