@@ -3,7 +3,7 @@
 import random
 import upcalls { CoreCount, Machine }
 
-type Work = yielding | blocking | mixed
+type Work = yielding | blocking | mixed | waiting
 
 data Load { work: Work, cores: CoreCount, apps: Size, fibers_per_app: Size, steps_per_fiber: Size }
 
@@ -27,6 +27,11 @@ fn simulate_load(load: Load) -> Int {
         1 => :block(rng.between(1, 100_000))
         2 => :critical(rng.between(1, 20))
         else => :yield
+      }
+      :waiting => if rng.chance(0.6) {
+        :timed_wait(rng.below(100), rng.between(1, 100_000_000))
+      } else {
+        :signal(rng.below(100))
       }
     }
   })
@@ -57,4 +62,6 @@ fn main() {
   report(:mixed, 1024, 1, 10_000)
   report(:mixed, 1024, 10_000, 100_000)
   report(:mixed, 64, 10, 1_000_000)
+  report(:waiting, 8, 1, 10_000)
+  report(:waiting, 8, 1, 1_000_000)
 }

@@ -425,7 +425,8 @@ fn App.end_wait(
   })
 }
 
-fn App.unlock(
+// This is inline because every switch goes through it.
+inline fn App.unlock(
   edit self,
   edit world: World,
   core: Core,
