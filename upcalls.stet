@@ -104,6 +104,8 @@ pub fn Machine.run<State: Owned, E>(
 ) fails E | OutOfTime | Stuck {
   claim if succeeds { @engine.has_no_fibers() }
   claim if fails OutOfTime(_) { not @engine.has_no_fibers() }
+  claim if fails OutOfTime(_) { not @engine.is_stuck() or @now() == Int.max_value() }
+  claim if fails Stuck(_) { not @engine.has_no_fibers() and @engine.is_stuck() }
 
   @run_through(none, next_step)
   if @engine.is_finished() { return }

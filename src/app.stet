@@ -5,7 +5,8 @@
 
 import ./events { Notice, Upcall, blocks, counts_after, is_for, losses, preemptions, wakes }
 import ./ids {
-  AppId, Core, CoreCount, FiberId, Gift, Handle, SemaphoreId, Slot, Ticks, Time, deadline, fiber_id,
+  AppId, Core, CoreCount, Deadline, FiberId, Gift, Handle, LimitId, SemaphoreId, Slot, Ticks, Time,
+  deadline, fiber_id,
 }
 import ./kernel { Kernel }
 import ./processors { Processors, Registers }
@@ -80,6 +81,18 @@ pub type App {
   claim every method except [end_section, unlock, fiber] {
     @scheduler.keeps_section(old @scheduler)
   }
+  // Nothing but a wait, a signal, a gift or a timeout changes a semaphore.
+  claim every method except [
+    give_permits,
+    end_section,
+    begin_wait,
+    set_limit,
+    signal,
+    hand_permit,
+    time_out,
+    unlock,
+    fiber,
+  ] { identical(@semaphores, old @semaphores) }
 
 pub fn App.new(id: AppId, machine_cores: CoreCount, switch_ticks: Ticks) -> App {
   App { id, machine_cores, switch_ticks }
@@ -108,6 +121,7 @@ internal fn App.give_permits(
   proved require kernel.controls(world) and @is_settled(kernel, world.processors)
   claim kernel.controls(world) and @is_settled(kernel, world.processors)
   claim kernel.only_served(old kernel, @id)
+  claim @has_signaled(old self, semaphore, count)
 
   world.record(@id, :given(semaphore, count))
   @signal(edit kernel, edit world, semaphore, count)
@@ -253,6 +267,8 @@ internal fn App.outcome(self, fiber: FiberId) -> Outcome? {
 
 // The fibers that are in lines, in order of spawning.
 internal fn App.waiting_fibers(self) -> List<Waiting> {
+  proved require @has_tables()
+
   var waiting = List<Waiting>()
   for slot in 0..@fibers.size {
     semaphore = @semaphores.awaited(slot) else continue
@@ -339,9 +355,17 @@ internal fn App.end_section(
   // The fibers that arrived during the section go to the ready queue now.
   claim @scheduler.inbox_size() == 0
 
+  // A signal gives exactly one permit, and a wait takes at most one.
+  claim match (old self).effect(fiber.slot) {
+    some(:signal(semaphore)) => @has_signaled(old self, semaphore, 1)
+    some(:wait(semaphore, limit)) => @has_waited(old self, fiber.slot, semaphore, limit)
+    else => identical(@semaphores, old @semaphores)
+  }
+
   // It only enters the kernel if it has made a fiber runnable, left a core with no fiber, or put
   // its fiber in line with a limit.
   claim if (old self).needs_no_kernel(fiber.slot) { stays_out_of_kernel() }
+  claim Kernel.block never called
 
   effect = @fiber(fiber.slot).section?.effect else never
   ending: Ending = match effect {
@@ -350,7 +374,7 @@ internal fn App.end_section(
       _ = @add_fiber(edit world, child, proof_only(kernel))
       :carry_on
     }
-    :wait(semaphore, limit) => @begin_wait(edit world, fiber, semaphore, limit)
+    :wait(semaphore, limit) => @begin_wait(edit world, fiber, semaphore, limit, proof_only(kernel))
     :signal(semaphore) => {
       world.record(@id, :signaled(fiber, semaphore))
       @signal(edit kernel, edit world, semaphore, 1)
@@ -362,9 +386,10 @@ internal fn App.end_section(
 
   @unlock(edit world, core, fiber, ending, proof_only(kernel))
   if ending is :wait(_) and effect is :wait(_, some(limit)) {
-    @semaphores.set_limit(fiber.slot, kernel.set_limit(edit world, fiber, limit))
+    @set_limit(edit kernel, edit world, fiber, limit)
   }
 
+  prove if effect is :wait(semaphore, limit) { @has_waited(old self, fiber.slot, semaphore, limit) }
   @schedule(edit kernel, edit world)
 }
 
@@ -375,11 +400,34 @@ fn App.begin_wait(
   fiber: FiberId,
   semaphore: SemaphoreId,
   limit: Time?,
+  kernel: ProofOnly<Kernel>,
 ) -> Ending {
+  proved require @agrees(kernel, world.processors, [], none) and @is_live(fiber)
+  proved require @holds_lock(fiber)
+  claim @agrees(kernel, world.processors, [], none) and @keeps_fibers(old self)
+  claim if (old @semaphores).permit_count(semaphore) > 0 or limit == 0 {
+    result is :carry_on and @has_waited(old self, fiber.slot, semaphore, limit)
+  } else {
+    result == :wait(semaphore)
+      and @keeps_outcomes(old self)
+      and identical(@semaphores, old @semaphores)
+  }
+
   has_permit = @semaphores.take_permit(semaphore)
   if not has_permit and limit != 0 { return :wait(semaphore) }
   @end_wait(edit world, fiber.slot, semaphore, if has_permit { :got_permit } else { :timed_out })
   :carry_on
+}
+
+fn App.set_limit(edit self, edit kernel: Kernel, edit world: World, fiber: FiberId, ticks: Ticks) {
+  proved require kernel.controls(world) and kernel.has_app(@id)
+  proved require @agrees(kernel, world.processors, [], none) and @waits_forever(fiber)
+  claim kernel.controls(world) and kernel.only_served(old kernel, @id)
+  claim @agrees(kernel, world.processors, [], none)
+  claim @semaphores.only_limited(old @semaphores, fiber.slot)
+  claim @limit_ends(kernel, fiber) is some(ends) and ends == world.now + ticks
+
+  @semaphores.set_limit(fiber.slot, kernel.set_limit(edit world, fiber, ticks))
 }
 
 // Hands permits straight to the first fibers in line, so that nobody can take them first, and keeps
@@ -391,21 +439,73 @@ fn App.signal(
   semaphore: SemaphoreId,
   count: Gift,
 ) {
-  var left: Int = count
-  while left > 0 and @semaphores.first_in_line(semaphore) is some(slot) {
-    left -= 1
-    if @semaphores.limit(slot) is some(limit) { kernel.call_off(edit world, limit) }
-    @semaphores.leave(slot)
-    @end_wait(edit world, slot, semaphore, :got_permit)
-    @scheduler.wake(slot)
+  proved require kernel.controls(world)
+    and @agrees(kernel, world.processors, kernel.untold(@id), none)
+  claim kernel.controls(world) and kernel.only_served(old kernel, @id)
+  claim @agrees(kernel, world.processors, kernel.untold(@id), none)
+  claim @has_signaled(old self, semaphore, count) and @keeps_fibers(old self)
+  claim @scheduler.holder == old @scheduler.holder and @queued() >= (old self).queued()
+  claim @scheduler.has_spinner() == (old @scheduler).has_spinner()
+  claim if (old @semaphores).waiter_count(semaphore) == 0 {
+    stays_out_of_kernel() and identical(@scheduler, old @scheduler)
   }
 
-  if left > 0 { @semaphores.add_permits(semaphore, left) }
+  served = min(count, @semaphores.waiter_count(semaphore))
+  for done in 0..served {
+    invariant kernel.controls(world) and kernel.only_served(old kernel, @id)
+    invariant @agrees(kernel, world.processors, kernel.untold(@id), none)
+    invariant @has_served(old self, semaphore, done) and @keeps_fibers(old self)
+    invariant @semaphores.added_permits(old @semaphores, semaphore, 0)
+    invariant @scheduler.holder == old @scheduler.holder and @queued() >= (old self).queued()
+    invariant @scheduler.keeps_section(old @scheduler)
+    invariant @scheduler.has_spinner() == (old @scheduler).has_spinner()
+    invariant done > 0 or (stays_out_of_kernel() and identical(@scheduler, old @scheduler))
+
+    slot = @semaphores.first_in_line(semaphore) else never
+    @hand_permit(edit kernel, edit world, slot, semaphore)
+  }
+
+  if count > served { @semaphores.add_permits(semaphore, count - served) }
+}
+
+fn App.hand_permit(
+  edit self,
+  edit kernel: Kernel,
+  edit world: World,
+  slot: Slot,
+  semaphore: SemaphoreId,
+) {
+  proved require kernel.controls(world)
+    and @agrees(kernel, world.processors, kernel.untold(@id), none)
+  proved require @semaphores.awaited(slot) == semaphore
+  claim kernel.controls(world) and kernel.only_served(old kernel, @id)
+  claim @agrees(kernel, world.processors, kernel.untold(@id), none) and @keeps_fibers(old self)
+  claim @has_ended_wait(old self, slot, :got_permit)
+  claim (old @scheduler).place(slot) is :blocked
+    and @scheduler.only_moved(old @scheduler, slot, :arriving)
+  claim @scheduler.holder == old @scheduler.holder and @queued() == (old self).queued() + 1
+  claim @scheduler.has_spinner() == (old @scheduler).has_spinner()
+
+  if @semaphores.limit(slot) is some(limit) { kernel.call_off(edit world, limit) }
+  @semaphores.leave(slot)
+  @end_wait(edit world, slot, semaphore, :got_permit)
+  @scheduler.wake(slot)
 }
 
 // Takes a fiber out of its line as its limit runs out, whether or not the app has a core, so that
 // no later permit can reach it. It stays blocked until the app is told of its wake.
-internal fn App.time_out(edit self, edit world: World, fiber: FiberId) {
+internal fn App.time_out(
+  edit self,
+  edit world: World,
+  fiber: FiberId,
+  kernel: ProofOnly<Kernel>,
+  before: ProofOnly<Kernel>,
+) {
+  proved require @is_settled(before, world.processors) and fiber.app == @id
+  proved require kernel.has_expired(before, fiber, world.now)
+  claim @is_settled(kernel, world.processors)
+  claim @has_ended_wait(old self, fiber.slot, :timed_out)
+
   semaphore = @semaphores.awaited(fiber.slot) else never
   @semaphores.leave(fiber.slot)
   @end_wait(edit world, fiber.slot, semaphore, :timed_out)
@@ -418,6 +518,11 @@ fn App.end_wait(
   semaphore: SemaphoreId,
   outcome: Outcome,
 ) {
+  proved require @id_at(slot) is not none
+  claim @keeps_fibers(old self) and @only_ended(old self, slot, outcome)
+  claim @fibers.size == old @fibers.size
+  claim @fibers.count(fiber => fiber is not none) == (old @fibers).count(fiber => fiber is not none)
+
   @fiber(slot).outcome = outcome
   world.record(@id, match outcome {
     :got_permit => :took_permit(@id_of(slot), semaphore)
@@ -436,6 +541,7 @@ inline fn App.unlock(
 ) {
   proved require kernel.controls(world) and @agrees(kernel, world.processors, [], none)
   proved require world.processors.fiber(core) == fiber and fiber.app == @id and @holds_lock(fiber)
+  proved require if ending is :wait(semaphore) { @semaphores.permit_count(semaphore) == 0 }
   claim kernel.controls(world) and @agrees(kernel, world.processors, [], none)
   claim world.processors.only_ran(old world.processors, @id)
   claim @scheduler.holder is none and @scheduler.runnable <= old @scheduler.runnable
@@ -443,6 +549,12 @@ inline fn App.unlock(
     and @queued() == (old self).queued() + Int(ending is :yield)
     and @live_fibers == old @live_fibers - Int(ending is :exit)
     and @is_live(fiber) == (ending is not :exit)
+  claim ending is :exit or @keeps_outcomes(old self)
+  claim if ending is :wait(semaphore) {
+    @semaphores.has_joined(old @semaphores, fiber.slot, semaphore) and @waits_forever(fiber)
+  } else {
+    identical(@semaphores, old @semaphores)
+  }
 
   @fiber(fiber.slot).section = none
   @scheduler.unlock(fiber.slot, ending)
@@ -472,7 +584,7 @@ fn App.schedule(edit self, edit kernel: Kernel, edit world: World) {
   claim kernel.controls(world) and @is_settled(kernel, world.processors)
   claim kernel.only_served(old kernel, @id) and world.processors.only_ran(old world.processors, @id)
   claim old @scheduler.holder is none or identical(world.processors, old world.processors)
-  claim @keeps_fibers(old self)
+  claim @keeps_fibers(old self) and @keeps_outcomes(old self)
   claim old @scheduler.holder is not none or @scheduler.inbox_size() == 0
   claim if old @scheduler.holder is none
       and old @idle.size <= (old self).queued()
@@ -510,7 +622,7 @@ fn App.switch_fibers(edit self, edit world: World, kernel: ProofOnly<Kernel>) {
   claim kernel.controls(world) and @agrees(kernel, world.processors, [], none)
   claim world.processors.only_ran(old world.processors, @id)
   claim old @scheduler.holder is none or identical(world.processors, old world.processors)
-  claim @keeps_fibers(old self)
+  claim @keeps_fibers(old self) and @keeps_outcomes(old self)
   claim @scheduler.runnable == old @scheduler.runnable
   claim @scheduler.holder is not none or not @scheduler.has_spinner()
   claim if old @scheduler.holder is none {
@@ -546,7 +658,7 @@ fn App.dispatch_fibers(edit self, edit world: World, kernel: ProofOnly<Kernel>) 
   claim kernel.controls(world) and @agrees(kernel, world.processors, [], none)
   claim world.processors.only_ran(old world.processors, @id)
   claim old @scheduler.holder is none or identical(world.processors, old world.processors)
-  claim @keeps_fibers(old self)
+  claim @keeps_fibers(old self) and @keeps_outcomes(old self)
   claim @scheduler.runnable == old @scheduler.runnable
   claim @idle.size - @queued() == old @idle.size - (old self).queued()
     and @idle.size <= old @idle.size
@@ -557,7 +669,7 @@ fn App.dispatch_fibers(edit self, edit world: World, kernel: ProofOnly<Kernel>) 
     invariant kernel.controls(world) and @agrees(kernel, world.processors, [], none)
     invariant world.processors.only_ran(old world.processors, @id)
     invariant old @scheduler.holder is none or identical(world.processors, old world.processors)
-    invariant @keeps_fibers(old self)
+    invariant @keeps_fibers(old self) and @keeps_outcomes(old self)
     invariant @scheduler.runnable == old @scheduler.runnable
       and @scheduler.keeps_section(old @scheduler)
     invariant @idle.size - @queued() == old @idle.size - (old self).queued()
@@ -709,6 +821,87 @@ spec fn App.keeps_fibers(self, before: App) -> Bool {
   }
 }
 
+spec fn App.outcome_at(self, slot: Slot) -> Outcome? {
+  if slot < @fibers.size and @fibers[slot] is some(fiber) { fiber.outcome } else { none }
+}
+
+spec fn App.keeps_outcomes(self, before: App) -> Bool {
+  every slot: Slot { @outcome_at(slot) == before.outcome_at(slot) }
+}
+
+// Whether one fiber has an outcome, and the rest have those that they had.
+spec fn App.only_ended(self, before: App, slot: Slot, outcome: Outcome) -> Bool {
+  every other: Slot {
+    @outcome_at(other) == if other == slot { outcome } else { before.outcome_at(other) }
+  }
+}
+
+pub spec fn App.is_in_line(self, fiber: FiberId) -> Bool {
+  @is_live(fiber) and @semaphores.awaited(fiber.slot) is not none
+}
+
+// Whether a fiber is in line with no limit.
+pub spec fn App.waits_forever(self, fiber: FiberId) -> Bool {
+  @is_in_line(fiber) and @semaphores.limit(fiber.slot) is none
+}
+
+// When the limit of a fiber that's in line will run out.
+pub spec fn App.limit_ends(self, kernel: Kernel, fiber: FiberId) -> Deadline? {
+  kernel.limit(try @semaphores.limit(fiber.slot))?.ends
+}
+
+// Whether one fiber has left its line with an outcome, and no other fiber or permit has moved.
+pub spec fn App.has_ended_wait(self, before: App, slot: Slot, outcome: Outcome) -> Bool {
+  @only_ended(before, slot, outcome) and @semaphores.has_left(before.semaphores, slot)
+}
+
+// Whether some permits have gone to as many of a semaphore's waiters as they can, and it has kept
+// just the rest.
+pub spec fn App.has_signaled(self, before: App, semaphore: SemaphoreId, count: Int) -> Bool {
+  served = min(count, before.semaphores.waiter_count(semaphore))
+  @has_served(before, semaphore, served)
+    and @semaphores.added_permits(before.semaphores, semaphore, count - served)
+}
+
+// Whether just the first few fibers in a line have left it, each with a permit.
+spec fn App.has_served(self, before: App, semaphore: SemaphoreId, count: Int) -> Bool {
+  (now, was) = (@semaphores, before.semaphores)
+  now.added_waiters(was, semaphore, -count) and every slot: Slot {
+    if now.awaited(slot) == was.awaited(slot) {
+      now.arrival(slot) == was.arrival(slot) and @outcome_at(slot) == before.outcome_at(slot)
+    } else {
+      was.awaited(slot) == semaphore
+        and now.awaited(slot) is none
+        and @outcome_at(slot) == :got_permit
+        and every other: Slot {
+          now.awaited(other) != semaphore or was.arrival(slot) < was.arrival(other)
+        }
+    }
+  }
+}
+
+// Whether a fiber has taken a permit if there was one, and otherwise has joined the back of the
+// line, or has timed out if its limit is zero.
+spec fn App.has_waited(
+  self,
+  before: App,
+  slot: Slot,
+  semaphore: SemaphoreId,
+  limit: Time?,
+) -> Bool {
+  has_permit = before.semaphores.permit_count(semaphore) > 0
+  @semaphores.added_permits(before.semaphores, semaphore, -Int(has_permit))
+    and if has_permit or limit == 0 {
+      @only_ended(before, slot, if has_permit { :got_permit } else { :timed_out })
+        and @semaphores.awaited(slot) is none
+        and @semaphores.keeps_others(before.semaphores, slot)
+    } else {
+      @keeps_outcomes(before)
+        and @semaphores.has_joined(before.semaphores, slot, semaphore)
+        and (@semaphores.limit(slot) is none) == (limit is none)
+    }
+}
+
 pub spec fn App.idle_copies(self, core: Core) -> Int { @idle.count(each => each == core) }
 
 spec fn App.queued(self) -> Int { @scheduler.inbox_size() + @scheduler.ready_size() }
@@ -746,12 +939,14 @@ pub spec fn App.agrees(
 ) -> Bool {
   @has_tables()
     and @knows_fibers(kernel, processors, news)
+    and @knows_limits(kernel)
     and @knows_loads(processors)
     and @knows_cores(kernel, processors, news, fresh)
     and @asked <= kernel.demand(@id)
 }
 
 // Whether the app and its scheduler have the same fibers, and agree on which are in sections.
+// Only a blocked fiber is in a line.
 spec fn App.has_tables(self) -> Bool {
   @fibers.size == @scheduler.places.size
     and @live_fibers == @fibers.count(fiber => fiber is not none)
@@ -759,21 +954,37 @@ spec fn App.has_tables(self) -> Bool {
       (@id_at(slot) is none) == (@scheduler.place(slot) is :vacant)
         and (@effect(slot) is not none)
           == (@scheduler.holder == slot or @scheduler.is_waiting(slot))
+        and (@semaphores.awaited(slot) is none or @scheduler.place(slot) is :blocked)
     }
 }
 
 // A fiber that's thought to be running is on one core, or else there's one notice of why it isn't.
-// One that's thought to be blocked has one call under way, or else one notice that it woke.
+// One that's thought to be blocked has one call under way, one place in line, or else one notice
+// that it woke.
 spec fn App.knows_fibers(self, kernel: Kernel, processors: Processors, news: [Notice]) -> Bool {
   every fiber: FiberId {
     if fiber.app == @id {
       processors.copies(fiber) + preemptions(news, fiber) + blocks(news, fiber)
           == Int(@place(fiber) is :running(_))
-        and kernel.asleep(fiber) + wakes(news, fiber)
+        and kernel.asleep(fiber) + Int(@is_in_line(fiber)) + wakes(news, fiber)
           == Int(@place(fiber) is :blocked) + blocks(news, fiber)
         and (blocks(news, fiber) == 0 or (kernel.asleep(fiber) > 0 and @effect(fiber.slot) is none))
     }
   }
+}
+
+// The kernel has the limit of each fiber that's in line with one, and no other of the app's.
+spec fn App.knows_limits(self, kernel: Kernel) -> Bool {
+  (every slot: Slot {
+    if @semaphores.limit(slot) is some(id) {
+      kernel.limit(id) is some(limit) and @id_at(slot) == limit.fiber
+    }
+  })
+    and every id: LimitId {
+      if kernel.limit(id) is some(limit) and limit.fiber.app == @id {
+        @semaphores.limit(limit.fiber.slot) == id
+      }
+    }
 }
 
 // A fiber is on the core that it's thought to be on, and spins just if it's waiting for the lock.
@@ -836,12 +1047,14 @@ pub proof fn App.ignores(
   claim @is_settled(kernel, world.processors)
 }
 
-pub proof fn App.count_live_fibers(self) {
-  require @has_tables() and every slot: Slot { @id_at(slot) is none }
-  claim @live_fibers == 0
+// Nor does another app's limit, as it runs out.
+pub proof fn App.ignores_limit(self, fiber: FiberId, kernel: Kernel, before: Kernel, world: World) {
+  require fiber.app != @id and @is_settled(before, world.processors)
+  require kernel.has_expired(before, fiber, world.now)
+  claim @is_settled(kernel, world.processors)
 }
 
-pub proof fn App.has_nothing_left(self) {
-  require @has_tables() and @live_fibers == 0
-  claim @scheduler.holder is none and every slot: Slot { @id_at(slot) is none }
+pub proof fn App.counts_fiber(self, fiber: FiberId) {
+  require @has_tables() and @is_live(fiber)
+  claim @live_fibers > 0
 }

@@ -9,8 +9,8 @@ part rules
 import ./app { App, Outcome, Step, Waiting }
 import ./events { Event, Stats }
 import ./ids {
-  AppId, Core, CoreCount, Deadline, FiberId, Gift, Handle, Permits, SemaphoreId, Slot, Ticks, Time,
-  earlier,
+  AppId, Core, CoreCount, Deadline, FiberId, Gift, Handle, LimitId, Permits, SemaphoreId, Slot,
+  Ticks, Time, earlier,
 }
 import ./kernel { Kernel }
 import ./world { World }
@@ -63,6 +63,11 @@ pub fn Engine.add_app(edit self) -> AppId {
 
   @prompt = none
   id = @kernel.add_app()
+  prove every app in @apps { app.is_settled(@kernel, @world.processors) }
+  prove every fiber: FiberId { fiber.app != id or @world.processors.copies(fiber) == 0 } by {
+    @world.processors.find_copies(fiber)
+  }
+
   @apps.push(App.new(id, @cores, @switch_ticks))
   id
 }
@@ -79,9 +84,11 @@ pub fn Engine.spawn(edit self, app: AppId, state: Handle) -> FiberId {
 
 pub fn Engine.give_permits(edit self, app: AppId, semaphore: SemaphoreId, count: Gift) {
   require @has_app(app)
+  claim @app(app).has_signaled((old self).app(app), semaphore, count)
 
   @prompt = none
   @apps[Int(app)].give_permits(edit @kernel, edit @world, semaphore, count)
+  proof keeps_others(@apps, app, @kernel, @world, old @kernel, old @world)
 }
 
 // Runs until a fiber has to be asked for its next step, or else as far as the clock goes or to
@@ -139,6 +146,17 @@ pub fn Engine.is_finished(self) -> Bool {
 // Whether the clock is why the fibers that are left can't finish, once `advance` has stopped with
 // no prompt. At the last tick, not even a permit could help them.
 pub fn Engine.is_out_of_time(self) -> Bool {
+  claim if @is_at_rest() { result == (not @is_stuck() or @now() == Int.max_value()) }
+
+  prove if @is_at_rest() and @is_stuck() { @next_deadline() is none } by { @stops_when_stuck() }
+  prove if @is_at_rest() and @next_deadline() is none { @is_stuck() } by {
+    prove every fiber: FiberId {
+      if @is_live(fiber) { @app(fiber.app).waits_forever(fiber) }
+    } by {
+      @stops_only_when_stuck(fiber)
+    }
+  }
+
   @next_deadline() is not none or @world.now == Int.max_value()
 }
 
@@ -206,9 +224,30 @@ fn Engine.make_upcall(edit self) -> Bool {
 
 // Limits run out before anything else happens in a tick, so they beat its signals.
 fn Engine.move_clock(edit self, time: Time) {
+  proved require @prompt is none and @kernel.is_quiet(@world.now) and @world.now <= time
+  proved require @next_deadline() == u64(time)
+  claim @now() == time
+
   @world.now = time
-  while @kernel.expire_limit(time) is some(fiber) {
-    @apps[Int(fiber.app)].time_out(edit @world, fiber)
+  loop {
+    invariant @kernel.is_valid() and identical(@kernel.cores, old @kernel.cores)
+    invariant @kernel.only_expired(old @kernel)
+    invariant @apps.size == old @apps.size
+    invariant @apps.count(app => app.live_fibers > 0) == @busy_apps
+    invariant every index, app in @apps {
+      Int(app.id) == index
+        and app.machine_cores == @cores
+        and app.is_settled(@kernel, @world.processors)
+    }
+
+    before: ProofOnly<Kernel> = proof_only(@kernel)
+    fiber = @kernel.expire_limit(time) else return
+    @apps[Int(fiber.app)].time_out(edit @world, fiber, proof_only(@kernel), before)
+    prove every app in @apps {
+      app.id == fiber.app or app.is_settled(@kernel, @world.processors)
+    } by {
+      app.ignores_limit(fiber, @kernel, before, @world)
+    }
   }
 }
 
@@ -217,6 +256,8 @@ fn Engine.end_section(edit self, turn: Turn) {
   claim terminates
 
   app = turn.fiber.app
+  proof @app(app).counts_fiber(turn.fiber)
+  prove @busy_apps > 0
   @apps[Int(app)].end_section(edit @kernel, edit @world, turn.core, turn.fiber)
   if @apps[Int(app)].live_fibers == 0 { @busy_apps -= 1 }
   proof keeps_others(@apps, app, @kernel, @world, old @kernel, old @world)
@@ -231,6 +272,18 @@ pub spec fn Engine.is_at_rest(self) -> Bool { @kernel.has_told_all() and @kernel
 
 pub spec fn Engine.has_no_fibers(self) -> Bool {
   every app: AppId { not @has_app(app) or @live_fibers(app) == 0 }
+}
+
+// Whether every fiber that's left is in a line, with no limit. Only a fiber can signal, so none of
+// them can ever move until it's given a permit from outside.
+pub spec fn Engine.is_stuck(self) -> Bool {
+  every fiber: FiberId {
+    if @is_live(fiber) { @app(fiber.app).waits_forever(fiber) }
+  }
+}
+
+spec fn Engine.is_live(self, fiber: FiberId) -> Bool {
+  @has_app(fiber.app) and @app(fiber.app).is_live(fiber)
 }
 
 // Whether a fiber's work on a core ends just now, and its app has heard all of its news.

@@ -28,6 +28,7 @@ pub type Kernel {
 pub fn Kernel.new(cores: CoreCount, quantum: Ticks) -> Kernel {
   claim result.is_valid() and result.app_count() == 0 and result.cores.grants.size == cores
   claim every core: Core { result.owner(core) is none }
+  claim every id: LimitId { result.limit(id) is none }
 
   Kernel { cores: Cores.new(cores), allocator: Allocator.new(cores, quantum) }
 }
@@ -41,6 +42,7 @@ internal fn Kernel.add_app(edit self) -> AppId {
   }
 
   claim every fiber: FiberId { fiber.app != result or @asleep(fiber) == 0 }
+  claim every id: LimitId { @limit(id)?.fiber.app != result }
   claim every app: AppId {
     @untold(app) == (old self).untold(app) and @demand(app) == (old self).demand(app)
   }
@@ -115,6 +117,11 @@ internal fn Kernel.set_limit(
   fiber: FiberId,
   ticks: Ticks,
 ) -> LimitId {
+  proved require @controls(world) and @has_app(fiber.app)
+  claim @controls(world) and @only_served(old self, fiber.app)
+  claim (old self).limit(result) is none and @keeps_limits(old self, result)
+  claim @limit(result) is some(limit) and limit.fiber == fiber and limit.ends == world.now + ticks
+
   @calls_made += 1
   world.record(fiber.app, :set_limit(fiber, ticks))
   @limits.add(Limit { ends: deadline(world.now, ticks), number: @calls_made, fiber })
@@ -122,7 +129,9 @@ internal fn Kernel.set_limit(
 
 // A system call: forgets a limit that hasn't run out.
 internal fn Kernel.call_off(edit self, edit world: World, id: LimitId) {
-  proved require @limits.get(id) is not none
+  proved require @controls(world) and @limit(id) is not none
+  claim @controls(world) and @limit(id) is none and @keeps_limits(old self, id)
+  claim (old self).limit(id) is some(limit) and @only_served(old self, limit.fiber.app)
 
   fiber = @limits.remove(id).fiber
   world.record(fiber.app, :called_off(fiber))
@@ -132,6 +141,14 @@ internal fn Kernel.call_off(edit self, edit world: World, id: LimitId) {
 // so it wakes the fiber in its turn among the others. Call this until it returns none whenever the
 // clock has moved.
 internal fn Kernel.expire_limit(edit self, now: Time) -> FiberId? {
+  proved require @is_valid()
+  claim @is_valid()
+  claim if result is some(fiber) {
+    @has_app(fiber.app) and @has_expired(old self, fiber, now)
+  } else {
+    identical(self, old self) and @limits_outlast(now)
+  }
+
   (id, first_ends) = try @limits.first()
   if first_ends > u64(now) { return none }
   Limit { ends, number, fiber } = @limits.remove(id)
@@ -143,11 +160,18 @@ internal fn Kernel.expire_limit(edit self, now: Time) -> FiberId? {
 internal fn Kernel.next_deadline(self) -> Deadline? {
   proved require @is_valid()
   claim if result is none {
-    every fiber: FiberId { @asleep(fiber) == 0 }
+    (every fiber: FiberId { @asleep(fiber) == 0 }) and every id: LimitId { @limit(id) is none }
+  }
+
+  claim every id: LimitId {
+    if @limit(id) is some(limit) { result is some(next) and next <= limit.ends }
   }
 
   claim if result is not none {
-    (any fiber: FiberId { @asleep(fiber) > 0 }) or @owner(0) is not none or not @is_fair()
+    (any fiber: FiberId { @asleep(fiber) > 0 })
+      or (any id: LimitId { @limit(id) is not none })
+      or @owner(0) is not none
+      or not @is_fair()
   }
 
   prove if @calls.peek() is some(call) { @asleep(call.fiber) > 0 }
@@ -335,6 +359,38 @@ pub spec fn Kernel.asleep(self, fiber: FiberId) -> Int {
   @calls.items().count(call => call.fiber == fiber)
 }
 
+pub spec fn Kernel.limit(self, id: LimitId) -> Limit? { @limits.get(id) }
+
+// Whether every limit has yet to run out.
+pub spec fn Kernel.limits_outlast(self, now: Int) -> Bool {
+  every id: LimitId {
+    if @limit(id) is some(limit) { limit.ends > now }
+  }
+}
+
+// Whether all the limits but one are as they were.
+pub spec fn Kernel.keeps_limits(self, before: Kernel, id: LimitId) -> Bool {
+  every other: LimitId { other == id or @limit(other) == before.limit(other) }
+}
+
+// Whether nothing has changed but the calls and the limits.
+pub spec fn Kernel.only_expired(self, before: Kernel) -> Bool {
+  identical(self, Kernel { ..before, calls: @calls, limits: @limits })
+}
+
+// Whether a limit of a fiber's that had run out has become a blocking call.
+pub spec fn Kernel.has_expired(self, before: Kernel, fiber: FiberId, now: Int) -> Bool {
+  @only_expired(before)
+    and (every other: FiberId { @asleep(other) == before.asleep(other) + Int(other == fiber) })
+    and any id: LimitId {
+      before.limit(id) is some(limit)
+        and limit.fiber == fiber
+        and limit.ends <= now
+        and @limit(id) is none
+        and @keeps_limits(before, id)
+    }
+}
+
 pub spec fn Kernel.untold(self, app: AppId) -> [Notice] {
   if Int(app) < @pending.size { @pending[Int(app)] } else { [] }
 }
@@ -355,6 +411,7 @@ pub spec fn Kernel.has_reported(
 ) -> Bool {
   @reported_fibers(world, before, was, upcall)
     and @reported_cores(before, upcall)
+    and identical(@limits, before.limits)
     and (every app: AppId { @demand(app) >= before.demand(app) })
     and every core: Core {
       upcall?.core == core
@@ -446,6 +503,11 @@ pub spec fn Kernel.only_served(self, before: Kernel, app: AppId) -> Bool {
         and (other == app or @demand(other) == before.demand(other))
     })
     and (every fiber: FiberId { fiber.app == app or @asleep(fiber) == before.asleep(fiber) })
+    and (every id: LimitId {
+      @limit(id) == before.limit(id)
+        or ((@limit(id)?.fiber.app else app) == app
+          and (before.limit(id)?.fiber.app else app) == app)
+    })
     and every core: Core {
       @owner(core) == before.owner(core) or (before.owner(core) == app and @owner(core) is none)
     }
@@ -457,6 +519,7 @@ pub spec fn Kernel.controls(self, world: World) -> Bool {
     and world.processors.fibers.size == @cores.grants.size
     and world.processors.is_on_time(world.now)
     and @allocator.is_on_time(world.now)
+    and @limits_outlast(world.now)
     and every core: Core {
       if world.processors.fiber(core) is some(fiber) { @owner(core) == fiber.app }
     }
@@ -481,6 +544,9 @@ spec fn Kernel.has_tables(self) -> Bool {
     and (every core, grant in @cores.grants { grant?.app == @allocator.owners[core] })
     and (every app: AppId {
       @allocator.held(app) == @cores.grants.count(grant => grant?.app == app)
+    })
+    and (every id: LimitId {
+      if @limit(id) is some(limit) { @has_app(limit.fiber.app) }
     })
     and every call in @calls.items() { @has_app(call.fiber.app) }
 }

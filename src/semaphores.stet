@@ -87,6 +87,7 @@ internal fn Semaphores.add_permits(edit self, semaphore: SemaphoreId, count: Gif
 // Returns false if there's none to take.
 pub fn Semaphores.take_permit(edit self, semaphore: SemaphoreId) -> Bool {
   claim result == ((old self).permit_count(semaphore) > 0)
+  claim result or identical(self, old self)
   claim @added_permits(old self, semaphore, -Int(result))
 
   edit count = @permits.get(semaphore) else return false
@@ -97,11 +98,7 @@ pub fn Semaphores.take_permit(edit self, semaphore: SemaphoreId) -> Bool {
 // Puts a fiber at the back of a line.
 internal fn Semaphores.join(edit self, slot: Slot, semaphore: SemaphoreId) {
   proved require @awaited(slot) is none and @permit_count(semaphore) == 0
-  claim @awaited(slot) == semaphore and @limit(slot) is none and @keeps_others(old self, slot)
-  claim @added_waiters(old self, semaphore, 1)
-  claim every other: Slot {
-    if (old self).awaited(other) is not none { @arrival(other) < @arrival(slot) }
-  }
+  claim @has_joined(old self, slot, semaphore) and @limit(slot) is none
 
   var previous: Slot? = none
   if edit @lines.get(semaphore) is some(line) {
@@ -120,16 +117,14 @@ internal fn Semaphores.join(edit self, slot: Slot, semaphore: SemaphoreId) {
 
 internal fn Semaphores.set_limit(edit self, slot: Slot, limit: LimitId) {
   proved require @awaited(slot) is not none
-  claim @limit(slot) == limit and @keeps_others(old self, slot)
-  claim @awaited(slot) == (old self).awaited(slot) and @arrival(slot) == (old self).arrival(slot)
+  claim @limit(slot) == limit and @only_limited(old self, slot)
 
   waiter(edit @waiters, slot).limit = limit
 }
 
 internal fn Semaphores.leave(edit self, slot: Slot) {
   proved require @awaited(slot) is not none
-  claim @awaited(slot) is none and @keeps_others(old self, slot)
-  claim (old self).awaited(slot) is some(left) and @added_waiters(old self, left, -1)
+  claim @has_left(old self, slot)
 
   Waiter { semaphore, previous, next, .. } = @waiters[slot].take() else never
   if previous is none and next is none {
@@ -185,6 +180,40 @@ pub spec fn Semaphores.added_waiters(
     @waiter_count(semaphore) - before.waiter_count(semaphore)
       == if semaphore == to { count } else { 0 }
   }
+}
+
+// Whether one fiber has joined the back of a line, and nothing else has changed.
+pub spec fn Semaphores.has_joined(
+  self,
+  before: Semaphores,
+  slot: Slot,
+  semaphore: SemaphoreId,
+) -> Bool {
+  @awaited(slot) == semaphore
+    and @keeps_others(before, slot)
+    and @added_waiters(before, semaphore, 1)
+    and @added_permits(before, semaphore, 0)
+    and every other: Slot {
+      before.awaited(other) is none or @arrival(other) < @arrival(slot)
+    }
+}
+
+// Whether one fiber has left its line, and nothing else has changed.
+pub spec fn Semaphores.has_left(self, before: Semaphores, slot: Slot) -> Bool {
+  before.awaited(slot) is some(semaphore)
+    and @awaited(slot) is none
+    and @keeps_others(before, slot)
+    and @added_waiters(before, semaphore, -1)
+    and @added_permits(before, semaphore, 0)
+}
+
+// Whether nothing has changed but one fiber's limit.
+pub spec fn Semaphores.only_limited(self, before: Semaphores, slot: Slot) -> Bool {
+  identical(@permits, before.permits)
+    and identical(@lines, before.lines)
+    and @awaited(slot) == before.awaited(slot)
+    and @arrival(slot) == before.arrival(slot)
+    and @keeps_others(before, slot)
 }
 
 // Whether every fiber but one has the place in line and the limit that it had.
