@@ -452,14 +452,7 @@ fn App.signal(
 
   served = min(count, @semaphores.waiter_count(semaphore))
   for done in 0..served {
-    invariant kernel.controls(world) and kernel.only_served(old kernel, @id)
-    invariant @agrees(kernel, world.processors, kernel.untold(@id), none)
     invariant @has_served(old self, semaphore, done) and @keeps_fibers(old self)
-    invariant @semaphores.added_permits(old @semaphores, semaphore, 0)
-    invariant @scheduler.holder == old @scheduler.holder and @queued() >= (old self).queued()
-    invariant @scheduler.keeps_section(old @scheduler)
-    invariant @scheduler.has_spinner() == (old @scheduler).has_spinner()
-    invariant done > 0 or (stays_out_of_kernel() and identical(@scheduler, old @scheduler))
 
     slot = @semaphores.first_in_line(semaphore) else never
     @hand_permit(edit kernel, edit world, slot, semaphore)

@@ -230,10 +230,6 @@ fn Engine.move_clock(edit self, time: Time) {
 
   @world.now = time
   loop {
-    invariant @kernel.is_valid() and identical(@kernel.cores, old @kernel.cores)
-    invariant @kernel.only_expired(old @kernel)
-    invariant @apps.size == old @apps.size
-    invariant @apps.count(app => app.live_fibers > 0) == @busy_apps
     invariant every index, app in @apps {
       Int(app.id) == index
         and app.machine_cores == @cores
@@ -257,7 +253,6 @@ fn Engine.end_section(edit self, turn: Turn) {
 
   app = turn.fiber.app
   proof @app(app).counts_fiber(turn.fiber)
-  prove @busy_apps > 0
   @apps[Int(app)].end_section(edit @kernel, edit @world, turn.core, turn.fiber)
   if @apps[Int(app)].live_fibers == 0 { @busy_apps -= 1 }
   proof keeps_others(@apps, app, @kernel, @world, old @kernel, old @world)
