@@ -31,7 +31,7 @@ fn main() {
 }
 ```
 
-A fiber is a value of your own type, in place of a stack. Its code is the function that you give to `run`, which gets that value and a `Turn` (the fiber's id, the time and the core), and returns the fiber's next step. The id is the one that `spawn` returned, and can be compared or used as a Map's key. Time is counted in ticks, and a step takes at least one.
+A fiber is a value of your own type, in place of a stack. Its code is the function that you give to `run`, which gets that value and a `Turn` (the fiber's id, the time, the core and, after a wait, its outcome), and returns the fiber's next step. The id is the one that `spawn` returned, and can be compared or used as a Map's key. Time is counted in ticks, and a step takes at least one.
 
 | Step | What the fiber does |
 |-|-|
@@ -39,6 +39,9 @@ A fiber is a value of your own type, in place of a stack. Its code is the functi
 | `:block(ticks)` | Makes a blocking call, while its core runs other fibers. |
 | `:critical(ticks)` | Waits for its scheduler's lock, and computes while holding it. |
 | `:spawn(state)` | Adds a fiber to its app, and carries on. |
+| `:wait(semaphore)` | Takes a permit, or else gives up its core and waits in line for one. |
+| `:timed_wait(semaphore, ticks)` | The same, but gives up after that long in line. With 0, it never joins the line. |
+| `:signal(semaphore)` | Gives a permit to the first fiber in line, or else to the semaphore, and carries on. |
 | `:yield` | Goes to the back of the ready queue. |
 | `:exit` | Ends. |
 
@@ -48,25 +51,118 @@ Keep `:critical` steps short. The lock guards the ready queue, so a long one del
 |-|-|
 | `Machine<State>.new(cores, options)` | Makes a machine. The options can be left out. |
 | `add_app()`, `spawn(app, state)` | Add an app or a fiber, before a run or between two. |
-| `run(next_step)` | Runs until every fiber has exited. It passes on a failure of `next_step`, and can then be called again. |
+| `give_permits(app, semaphore, count)` | Gives permits before a run or between two, as so many signals that take no time. The count can be left out, and is then 1. |
+| `run(next_step)` | Runs until every fiber has exited, or else fails with `Stuck` or `OutOfTime`. It passes on a failure of `next_step`, and can then be called again. |
 | `run_until(time, next_step)` | Runs up to and including a time. |
 | `now()`, `live_fibers(app)`, `granted_cores(app)`, `running_contexts(app)` | Say how things stand. |
+| `permits(app, semaphore)`, `waiters(app, semaphore)` | Count a semaphore's permits, and the fibers in its line. |
 | `stats()` | Counts upcalls, kernel calls, preemptions, wakes, switches and recovered sections. |
 | `take_events()` | Returns all that has happened since the last call, if the machine is tracing. |
 
 | Field of `Options` | Default | Meaning |
 |-|-|-|
 | `quantum` | 1000 | Apps get equal shares of the cores that they can use, and take turns of at least this many ticks with the rest. |
-| `switch_ticks` | 1 | How long a spawn, a yield or an exit holds the scheduler's lock. |
+| `switch_ticks` | 1 | How long a spawn, a wait, a signal, a yield or an exit holds the scheduler's lock. |
 | `is_tracing` | false | Whether to keep events. src/events.stet lists their kinds. |
 
 The demo prints each upcall as two apps compete for two cores:
 
     stet build demo/main.stet -o tmp/demo && tmp/demo
 
-bench/main.stet is built in the same way. It measured 70 to 90 ns for a yield, 250 ns for a block with its wake, and 180 to 710 ns a step on mixed loads of up to 1,024 cores, 10,000 apps or a million fibers, in 130 MB at most.
+bench/main.stet is built in the same way. It measured 70 to 90 ns for a yield, 250 ns for a block with its wake, and 180 to 710 ns a step on mixed loads of up to 1,024 cores, 10,000 apps or a million fibers, in 155 MB at most. Waits with limits and their signals took 230 ns a step with 10,000 fibers, and 900 ns with a million, in 270 MB.
 
 Two things cost more than that. Passing the lock searches past each preempted waiter, so if an app loses thousands of cores while its fibers wait for the lock, the time grows with the square of the cores: 3 ms for a run on 1,000, and 15 s on 80,000. And while apps take turns with a core, every quantum is simulated, however long their steps are.
+
+## Waiting for other fibers
+Any Int names a semaphore, and each app has its own. One starts with no permits, and takes no memory while it has no permits or waiters. A wait or a signal holds the scheduler's lock for `switch_ticks`, and takes effect as that section ends. A waiting fiber is live, but isn't runnable and uses no core. Permits go in order of line, and a fiber that's handed one goes to the back of the ready queue.
+
+A connection pool is a semaphore with a permit for each connection:
+
+```stet
+import local/upcalls { Machine }
+
+type Request = connect | query | disconnect | done
+
+const pool = 1
+
+fn main() {
+  var machine = Machine<Request>.new(4), refused = 0
+  app = machine.add_app()
+  machine.give_permits(app, pool, 10)
+  for _ in 0..1000 { machine.spawn(app, :connect) }
+
+  machine.run((edit request, turn) => match request {
+    :connect => {
+      request = :query
+      :timed_wait(pool, 402_000)
+    }
+    // A request that timed out has no permit, so it mustn't signal.
+    :query if turn.outcome == :timed_out => {
+      refused += 1
+      :exit
+    }
+    :query => {
+      request = :disconnect
+      :block(5000)
+    }
+    :disconnect => {
+      request = :done
+      :signal(pool)
+    }
+    :done => :exit
+  })
+
+  // This prints "190 refused, 10 connections free".
+  Console.print("{refused} refused, {machine.permits(app, pool)} connections free")
+}
+```
+
+A parent waits once for each of its children, on a semaphore that they signal as they finish:
+
+```stet
+import local/upcalls { Machine }
+
+type Job = parent(Int, Int) | child(Int) | report(Int) | done
+
+fn main() {
+  var machine = Machine<Job>.new(4)
+  app = machine.add_app()
+  machine.spawn(app, :parent(3, 0))  // It has three children to spawn, and none to wait for yet.
+
+  machine.run((edit job, turn) => {
+    // No two fibers of an app have the same number, so each can use that as its own semaphore.
+    mine = turn.fiber.number
+    match job {
+      :parent(0, 0) => {
+        // The children overlap, so this prints "all done at 108".
+        Console.print("all done at {turn.now}")
+        :exit
+      }
+      :parent(0, running) => {
+        job = :parent(0, running - 1)
+        :wait(mine)
+      }
+      :parent(unborn, running) => {
+        job = :parent(unborn - 1, running + 1)
+        :spawn(:child(mine))
+      }
+      :child(parent) => {
+        job = :report(parent)
+        :compute(100)
+      }
+      :report(parent) => {
+        job = :done
+        :signal(parent)
+      }
+      :done => :exit
+    }
+  })
+}
+```
+
+- **Outcomes.** In the turn after a wait, `turn.outcome` is `:got_permit` or `:timed_out`. In any other, it's none.
+- **Limits.** A limit is counted from when the fiber joins the line, and running out is a wake, as when a blocking call ends. It beats any signal in that tick or later, even if the app has no core. Setting a limit is one kernel call, and so is calling it off. Otherwise a wait or a signal only enters the kernel to ask for a core or give one back.
+- **Getting stuck.** If every fiber that's left is waiting with no limit, `run` fails with `Stuck`, whose `waiting` lists each with its semaphore, by app and then in order of spawning. The clock stays where the last work ended, and you can give permits and run again. If time has run out too, it fails with `OutOfTime` instead. `run_until` never fails for being stuck.
 
 ## How cores are shared
 An app's *core-ticks* are the cores that it's granted, added up over every tick. An app is *short* while it has more runnable fibers than cores.
@@ -87,28 +183,31 @@ These hold for any number of cores, apps and fibers, and whatever steps the fibe
 - **Contexts.** An app has exactly as many running contexts as granted cores, and those are the cores that the allocator has given it. A core only executes its own app's fibers. After a run, each granted core has one of them, or else a context that's waiting for the app's lock.
 - **The pool.** An upcall starts on a context that wasn't running. The pool has two for each core, and never runs out.
 - **Notices.** Each block, wake, preemption, gained core and lost core makes exactly one notice, which is delivered once. An app that has a core hears all of its notices before any fiber takes another step.
-- **Fibers.** Until it exits, a fiber is in exactly one place: on a core, in a blocking call, in a notice, or in its app's queue. A woken fiber joins the ready queue as soon as its app is told, or else when the section under way ends.
+- **Fibers.** Until it exits, a fiber is in exactly one place: on a core, in a blocking call, in a semaphore's line, in a notice, or in its app's queue. A woken fiber joins the ready queue as soon as its app is told, or else when the section under way ends.
 - **The lock.** Until a section ends, no other fiber gets the lock and the ready queue doesn't change. A preempted holder resumes on the upcall's core. After a run, if its app has a core, the holder is making progress on one.
 - **Order.** A preempted fiber joins the ready queue at the front, and any other at the back. The lock goes to the running fiber that has waited longest.
 - **Blocking.** After a run, each of an app's cores is making progress unless its lock is held, however many fibers are blocked. If it's held, a fiber that's interrupted for an upcall gets its core straight back, unless the holder needs that core.
-- **Switches.** Of the steps, only `:block` enters the kernel as it begins. The end of a section only does if it has spawned a fiber, or if it's an exit that leaves a core with no fiber to run. So a yield never does.
+- **Switches.** Of the steps, only `:block` enters the kernel as it begins. The end of a section only does if it has spawned a fiber, handed a permit to one in line or put its own in line with a limit, or if it leaves a core with no fiber to run. So a yield never does.
 - **Sharing.** After a run, an app only has fewer cores than it can use if none is free, and no app has two more than it. It keeps at most one core waiting for each of its queued fibers.
 - **Equal time.** After a run on two or more cores, the usages of two short apps are at most a quantum apart. While both want more cores, the gap changes just as the difference in their core-ticks does: no request, release or move changes it.
-- **Finishing.** If `run` succeeds, every fiber has exited. It can't stop early on a lost wake or a deadlock, and only fails with `OutOfTime` if a fiber is left. A section ends its fiber just if the step was `:exit`.
+- **Permits.** Nobody is in line while a permit is left. A signal or a gift hands its permits to the fibers that have been in line longest, one each, and the semaphore keeps exactly the rest. A wait takes one permit if there is one, and otherwise joins the back of the line, or times out if its limit is zero. Nothing else that an app does changes a count of permits.
+- **Waits.** A wait can't end twice. A fiber that's in line has no wake on its way and no limit that has run out, and the kernel keeps no limit for a fiber that has left its line.
+- **Finishing.** If `run` succeeds, every fiber has exited. It can't stop early on a lost wake. It only fails with `Stuck` if fibers are left and every one is in line with no limit. It only fails with `OutOfTime` if a fiber is left that isn't waiting like that, or if any is left at the clock's last tick. A section ends its fiber just if the step was `:exit`.
 - **Panics.** Every index and precondition inside the package is met, apart from those under "What's checked as it runs".
 
 ## What's only tested
 - That a run comes to an end. Each upcall and step is proved to return, but the loops that make them aren't.
-- That each step does what it says and gets exactly its ticks, even if it's preempted, that calls wake on time and in order, and that the lowest core goes first.
+- That each step does what it says and gets exactly its ticks, even if it's preempted, that calls and limits wake on time and in order, and that the lowest core goes first.
 - That the engine adds no kernel call of its own to a switch.
 - That "Equal time" adds up to the bound on core-ticks over a whole stretch, and that the bound holds on one core.
 - That a new core is kept for a quantum, that an app with no core waits at most a quantum for each other app, and that ties go in order of arrival.
 - That `next_step` is given the right fiber's value. That's the job of the generic code around the engine (upcalls.stet and src/states.stet), whose claims are proved for this project's own fibers.
+- That a wait's outcome reaches the fiber's next `Turn` and no other, and that `Stuck` lists the right fibers in order.
 - That `stats()` and the events are right.
 
-An independent auditor (tests/auditor.tests) checks the rules, the order of every queue, every two short apps' core-ticks, each `Turn` and the counts at every tick of random runs. Runs on one core are compared with plain round robin and time sharing, and runs with a core for every fiber with the sums of their steps. test/user.sh releases a program that adds the package, and test/outside.sh runs the tests in tests/ from such a program.
+An independent auditor (tests/auditor.tests) checks the rules, the order of every queue, every two short apps' core-ticks, each `Turn` and the counts at every tick of random runs. Runs on one core are compared with plain round robin and time sharing, and runs with a core for every fiber with the sums of their steps. The auditor and the one-core models are each run with semaphores and without. test/crowds.stet runs a million waiters. test/user.sh releases a program that adds the package and runs the examples above, and test/outside.sh runs the tests in tests/ from such a program.
 
 ## What's checked as it runs
-It's a panic to ask for less than one core or one tick, to run until a time that has passed, or to name an app that the machine doesn't have. A machine makes its tables for every core at the start, so it can't have more cores than fit in memory.
+It's a panic to ask for less than one core or one tick, to give less than one permit or set a negative limit, to run until a time that has passed, or to name an app that the machine doesn't have. A machine makes its tables for every core at the start, so it can't have more cores than fit in memory.
 
-`stet add` also reports 2 panics and 14 guards. The panics are lookups of a fiber's value, which only a bug in the package could reach. The guards are on counters, which would take at least 2^56 events to overflow.
+`stet add` also reports 2 panics and 21 guards. The panics are lookups of a fiber's value, which only a bug in the package could reach. The guards are on counters, which would take at least 2^56 events to overflow.

@@ -17,7 +17,7 @@ for file in "$package"/tests/*.tests; do
 done
 
 cat > tests/values.tests <<'END'
-import local/upcalls { Machine, Options }
+import local/upcalls { Machine, Options, Stuck }
 
 fn use_as_key<T: Key + Copy + Owned>(value: T) {
   var seen = Map<T, Int>()
@@ -35,6 +35,8 @@ test "all that a machine gives out can be compared, and used as a key" {
     :exit
   })
 
+  machine.spawn(app, 0)
+  machine.run((edit _, _) => :wait(1)) catch Stuck(stuck) { use_as_key(stuck) }
   use_as_key(machine.stats())
   for event in machine.take_events() { use_as_key(event) }
 }

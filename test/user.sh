@@ -34,6 +34,9 @@ fn main() {
     if call == "live_fibers" { _ = machine.live_fibers(stranger) }
     if call == "granted_cores" { _ = machine.granted_cores(stranger) }
     if call == "running_contexts" { _ = machine.running_contexts(stranger) }
+    if call == "give_permits" { machine.give_permits(stranger, 1) }
+    if call == "permits" { _ = machine.permits(stranger, 1) }
+    if call == "waiters" { _ = machine.waiters(stranger, 1) }
   }
 }
 END
@@ -46,7 +49,17 @@ fetch at 5"
 if grep '^Proved' release.log; then exit 1; fi
 
 # Naming an app that the machine doesn't have is a panic.
-for call in spawn live_fibers granted_cores running_contexts; do
+for call in spawn live_fibers granted_cores running_contexts give_permits permits waiters; do
   if out/main $call > panic.log 2>&1; then echo "$call took an unknown app"; exit 1; fi
   grep -q '^stopped: Requires' panic.log
+done
+
+# Each example in the README prints what its comment says.
+mkdir examples
+awk '/^```/ { file = /stet/ ? "examples/example" ++count ".stet" : ""; next } file { print > file }' \
+  "$package/README.md"
+for example in examples/*.stet; do
+  expected=$(sed -n 's/.*his prints "\(.*\)"\.$/\1/p' "$example")
+  printed=$(stet run "$example")
+  if [ "$printed" != "$expected" ]; then echo "$example printed $printed"; exit 1; fi
 done
