@@ -1,7 +1,8 @@
 # Notes
 
 ## Open questions about the spec
-None.
+- **Should cancelling cut a section short?** The ticket drops the rest of a step "even if it was preempted partway", but rule 2, from SPEC.md, has a preempted holder of the lock finish its section. Rule 2 wins on just those inputs: a section that has been preempted is finished, and any other is cut short. It may be that every section should be finished.
+- **Should cancelling drop a signal?** It does, like any other step, so a fiber that was returning a connection still has it. Its next turn has `was_dropped`, and its code has to signal again.
 
 ## Rules that always hold
 1. My app has exactly as many running contexts as it has been granted cores.
@@ -14,8 +15,10 @@ None.
 8. While my app and another are both short of cores, neither pulls ahead by more than two quanta of core-ticks for each app on the machine, whatever else is running.
 9. Repaying one app never starves another, leaves a core free that someone could use, or leaves a short app two cores behind another.
 10. No permit is lost or made up: those given equal those taken plus those left, and nobody is in line while one is left.
-11. A wait ends at most once, by a permit or by its limit, and permits go in order of line.
+11. A wait ends at most once, by a permit, by its limit or by being cancelled, and permits go in order of line.
 12. A run only says that it's stuck if no fiber could ever move again.
+13. Every turn that a fiber has after I cancel it says so, and no other turn does.
+14. Cancelling one fiber never cuts short another's step.
 
 ## Other rules
 - Apps have equal shares of the cores that they can use, with no weights.
@@ -38,3 +41,7 @@ None.
 - Permits that I give between runs take effect at once, even during a section. Each limit that they call off is a kernel call, and the trace shows the gift as one event with its count.
 - A semaphore can hold more permits than fit in an Int, so they're counted in an i128.
 - A wait with a limit of zero never joins the line. Its timeout is in the trace, but isn't a wake.
+- A fiber that I cancel while it waits for the lock loses its place in that line. One whose section is cut short lets go of the lock in the same tick, once I run again. Neither step has its effect, and the value of a child that wasn't spawned is dropped at once.
+- A section counts as preempted even if it was only interrupted for an upcall, or is running again. If I cancel its fiber, it still has all its ticks and its effect, except that a wait that finds no permit ends as cancelled, and keeps its core.
+- A wait that had ended before I cancelled its fiber keeps its outcome, and any permit.
+- The kernel still acts first when I run again, so a cancelled fiber can lose its core to another app before it has its turn.
