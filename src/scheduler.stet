@@ -19,6 +19,9 @@ pub type Place =
 // What a fiber does as it lets go of the lock.
 pub type Ending = carry_on | yield | wait(SemaphoreId) | exit
 
+// A place in line for the lock. It stands for as long as its round is its slot's.
+type Request { slot: Slot, round: Size }
+
 pub type Scheduler {
   // By slot.
   pub readonly places: List<Place> = [],
@@ -27,7 +30,9 @@ pub type Scheduler {
   ready: Deque<Slot> = Deque(),
   pub readonly holder: Slot? = none,
   // The fibers that have asked for the lock, oldest first. One that's preempted keeps its place.
-  waiters: Deque<Slot> = Deque(),
+  waiters: Deque<Request> = Deque(),
+  // By slot: how many requests have been withdrawn. It only reaches the slots that have had one.
+  rounds: List<Size> = [],
   pub readonly runnable: Int = 0,
 }
   // A fiber is queued exactly once, where its place says, or else not at all.
@@ -43,9 +48,11 @@ pub type Scheduler {
   claim if @holder is some(slot) { @place(slot) is :running(_) }
   // A fiber is in line for the lock at most once, and only while it's runnable and doesn't have it.
   claim every slot: Slot {
-    copies(@waiters.items(), slot)
+    @requests(slot)
       <= Int(@place(slot) is not :vacant and @place(slot) is not :blocked and @holder != slot)
   }
+  // A request that was withdrawn never stands again.
+  claim every request in @waiters.items() { request.round <= @round(request.slot) }
   // Until a section ends, nothing else gets the lock or touches the ready queue.
   claim every pub method except [unlock] { @keeps_section(old self) }
   // Only a wake gets a blocked fiber going again.
@@ -159,12 +166,24 @@ pub fn Scheduler.dispatch(edit self, core: Core) -> Slot? {
 internal fn Scheduler.ask_for_lock(edit self, slot: Slot) {
   require @is_running(slot) and @holder != slot
   proved require not @is_waiting(slot)
-  claim @waiters.items() == old @waiters.items() + [slot]
+  claim @waiters.items() == old @waiters.items() + [Request { slot, round: @round(slot) }]
   claim every other: Slot {
     @is_waiting(other) == (other == slot or (old self).is_waiting(other))
   }
 
-  @waiters.push_back(slot)
+  @waiters.push_back(Request { slot, round: @round(slot) })
+}
+
+// Takes a fiber out of the line for the lock. There may be a waiter for every core, so this doesn't
+// search for its request, which is dropped once it reaches the front.
+pub fn Scheduler.withdraw(edit self, slot: Slot) {
+  require slot < @places.size
+  claim every other: Slot {
+    @is_waiting(other) == (other != slot and (old self).is_waiting(other))
+  }
+
+  if slot >= @rounds.size { @rounds.grow_to(slot + 1, 0) }
+  @rounds[slot] += 1
 }
 
 // If the lock is free, gives it to the running fiber that has waited longest, and returns that.
@@ -182,14 +201,16 @@ pub fn Scheduler.pass_lock(edit self) -> (Slot, Core)? {
   }
 
   claim if result is some((slot, _)) {
-    (old @waiters.items()).find_where(each => @place(each) is :running(_)) is some(at)
-      and (old @waiters.items())[at] == slot
+    (old @waiters.items()).find_where(each => @stands(each) and @place(each.slot) is :running(_))
+        is some(at)
+      and (old @waiters.items())[at].slot == slot
       and @waiters.items() == (old @waiters.items()).without(at)
   }
 
   if @holder is not none { return none }
   for at in 0..@waiters.size {
-    slot = @waiters[at]
+    if not @stands(@waiters[at]) { continue }
+    slot = @waiters[at].slot
     :running(core) = @places[slot] else continue
     @waiters.remove(at)
     @holder = slot
@@ -209,6 +230,9 @@ pub fn Scheduler.unlock(edit self, slot: Slot, ending: Ending) {
     :exit => :vacant
   })
 
+  claim every other: Slot { @is_waiting(other) == (old self).is_waiting(other) }
+
+  @drop_withdrawn()
   @holder = none
   match ending {
     :carry_on => {}
@@ -228,6 +252,21 @@ pub fn Scheduler.unlock(edit self, slot: Slot, ending: Ending) {
   }
 }
 
+fn Scheduler.drop_withdrawn(edit self) {
+  claim every slot: Slot { @requests(slot) == (old self).requests(slot) }
+
+  while @waiters.first() is some(first) and not @stands(first) {
+    invariant every slot: Slot { @requests(slot) == (old self).requests(slot) }
+    decreases @waiters.size
+
+    @waiters.pop_front()
+  }
+}
+
+fn Scheduler.round(self, slot: Slot) -> Size { @rounds.get(slot) else 0 }
+
+fn Scheduler.stands(self, request: Request) -> Bool { request.round == @round(request.slot) }
+
 pub fn Scheduler.queued_fibers(self) -> Int { @inbox.size + @ready.size }
 
 pub fn Scheduler.is_running(self, slot: Slot) -> Bool {
@@ -236,7 +275,12 @@ pub fn Scheduler.is_running(self, slot: Slot) -> Bool {
 
 pub spec fn Scheduler.place(self, slot: Slot) -> Place { @places.get(slot) else :vacant }
 
-pub spec fn Scheduler.is_waiting(self, slot: Slot) -> Bool { copies(@waiters.items(), slot) > 0 }
+pub spec fn Scheduler.is_waiting(self, slot: Slot) -> Bool { @requests(slot) > 0 }
+
+// How many of a fiber's requests for the lock stand.
+spec fn Scheduler.requests(self, slot: Slot) -> Int {
+  @waiters.items().count(each => each == Request { slot, round: @round(slot) })
+}
 
 // Whether a fiber is using a core to wait for the lock.
 pub spec fn Scheduler.has_spinner(self) -> Bool {

@@ -64,6 +64,19 @@ test "the lock skips a preempted waiter, which keeps its place in line" {
   expect scheduler.pass_lock() == (0, 0)
 }
 
+test "a waiter that withdraws loses its place in line, even if it asks again" {
+  var scheduler = scheduler_with(4, 4), order = List<Slot>()
+  for slot in 0..4 { scheduler.ask_for_lock(slot) }
+  for slot in [2, 0] { scheduler.withdraw(slot) }
+  scheduler.ask_for_lock(0)
+  while scheduler.pass_lock() is some((slot, _)) {
+    order.push(slot)
+    scheduler.unlock(slot, :carry_on)
+  }
+
+  expect order == [1, 3, 0] and scheduler.waiters.is_empty()
+}
+
 test "an exited fiber's slot is reused" {
   var scheduler = scheduler_with(2, 1)
   scheduler.lock(0)
