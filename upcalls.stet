@@ -28,7 +28,7 @@ pub type SemaphoreId = ids.SemaphoreId
 pub type Gift = ids.Gift
 pub type Permits = ids.Permits
 pub type Step<State: Owned> = apps.Step<State>
-pub type Turn = engine.Turn
+pub type Turn = apps.Turn
 pub type Outcome = apps.Outcome
 pub type Waiting = apps.Waiting
 pub type Upcall = events.Upcall
@@ -93,6 +93,15 @@ pub fn Machine.give_permits(edit self, app: AppId, semaphore: SemaphoreId, count
   require @engine.has_app(app)
 
   @engine.give_permits(app, semaphore, count)
+}
+
+// Cancels a fiber, before a run or between two. The rest of its step is dropped, unless that's a
+// blocking call, and each of its later turns says that it's cancelled. Returns false, and does
+// nothing, if it's already cancelled, has asked to exit or is gone.
+pub fn Machine.cancel(edit self, fiber: FiberId) -> ignorable Bool {
+  require @engine.has_app(fiber.app)
+
+  @engine.cancel(fiber)
 }
 
 // Runs until every fiber has exited. `next_step` is the fibers' code: it's called when a fiber

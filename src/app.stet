@@ -3,7 +3,7 @@
 // Its proofs keep `App.agrees` true, which is defined below the code. A helper that mustn't call
 // the kernel gets it as a ProofOnly, which only claims can read.
 
-part waits
+part cancel, waits
 
 import ./events { Notice, Upcall, blocks, counts_after, is_for, losses, preemptions, wakes }
 import ./ids {
@@ -39,6 +39,16 @@ pub type Step<State: Owned> =
 // How a wait ended.
 pub type Outcome = got_permit | timed_out
 
+// Which fiber is being asked for its next step, and when and where. It has an outcome just if
+// its last step was a wait.
+pub data Turn {
+  fiber: FiberId,
+  now: Time,
+  core: Core,
+  outcome: Outcome? = none,
+  is_cancelled: Bool = false,
+}
+
 pub data Waiting { fiber: FiberId, semaphore: SemaphoreId }
 
 // Work that's done with the scheduler's lock held. Its effect comes as it ends.
@@ -62,6 +72,12 @@ type Fiber {
   section: Section? = none,
   // How its wait ended, until it begins another step.
   outcome: Outcome? = none,
+  standing: Standing = :active,
+}
+
+fn Fiber.forget_step(edit self) {
+  @outcome = none
+  if @standing is :stopping { @standing = :cleaning_up }
 }
 
 pub type App {
@@ -216,7 +232,7 @@ fn App.act_on(
       @resume(edit world, upcall.core, saved)
       return true
     } else {
-      @fiber(saved.fiber.slot).ticks_left = saved.ticks_left
+      @fiber(saved.fiber.slot).ticks_left = @ticks_to_resume(saved)
     }
   }
 
@@ -231,16 +247,31 @@ fn App.resume(self, edit world: World, core: Core, saved: Registers) {
   is_holder = @holds_lock(fiber)
   world.record(@id, if is_holder { :recovered(fiber, core) } else { :resumed(fiber, core) })
   if is_holder or @fiber(fiber.slot).section is none {
-    world.processors.execute(core, fiber, world.now, saved.ticks_left)
+    world.processors.execute(core, fiber, world.now, @ticks_to_resume(saved))
   } else {
     world.processors.spin(core, fiber)
   }
+}
+
+// A fiber may have been cancelled since the kernel saved its registers.
+fn App.ticks_to_resume(self, saved: Registers) -> Time {
+  proved require @is_live(saved.fiber)
+
+  is_dropped = @fiber(saved.fiber.slot).standing is :stopping and not @holds_lock(saved.fiber)
+  if is_dropped { 0 } else { saved.ticks_left }
 }
 
 internal fn App.state(self, fiber: FiberId) -> Handle {
   proved require @is_live(fiber)
 
   @fiber(fiber.slot).state
+}
+
+internal fn App.turn(self, id: FiberId, now: Time, core: Core) -> Turn {
+  proved require @is_live(id)
+
+  fiber = @fiber(id.slot)
+  Turn { fiber: id, now, core, outcome: fiber.outcome, is_cancelled: fiber.standing is not :active }
 }
 
 pub fn App.holds_lock(self, fiber: FiberId) -> Bool { @scheduler.holder == fiber.slot }
@@ -276,7 +307,7 @@ internal fn App.begin_step(
   claim if step is not :block(_) { stays_out_of_kernel() }
 
   prove @place(fiber) == :running(core) and @id_at(fiber.slot) == fiber
-  @fiber(fiber.slot).outcome = none
+  @fiber(fiber.slot).forget_step()
   section = match step {
     :compute(ticks) => return world.processors.execute(core, fiber, world.now, ticks)
     :block(ticks) => {

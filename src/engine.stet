@@ -6,7 +6,7 @@
 
 part rules
 
-import ./app { App, Outcome, Step, Waiting }
+import ./app { App, Step, Turn, Waiting }
 import ./events { Event, Stats }
 import ./ids {
   AppId, Core, CoreCount, Deadline, FiberId, Gift, Handle, LimitId, Permits, SemaphoreId, Slot,
@@ -14,10 +14,6 @@ import ./ids {
 }
 import ./kernel { Kernel }
 import ./world { World }
-
-// Which fiber is being asked for its next step, and when and where. It has an outcome just if
-// its last step was a wait.
-pub data Turn { fiber: FiberId, now: Time, core: Core, outcome: Outcome? = none }
 
 pub data Prompt { turn: Turn, state: Handle }
 
@@ -91,6 +87,16 @@ pub fn Engine.give_permits(edit self, app: AppId, semaphore: SemaphoreId, count:
   proof keeps_others(@apps, app, @kernel, @world, old @kernel, old @world)
 }
 
+// Returns false if it did nothing.
+pub fn Engine.cancel(edit self, fiber: FiberId) -> Bool {
+  require @has_app(fiber.app)
+
+  if not @apps[Int(fiber.app)].can_cancel(fiber) { return false }
+  @prompt = none
+  @apps[Int(fiber.app)].cancel(edit @world, fiber)
+  true
+}
+
 // Runs until a fiber has to be asked for its next step, or else as far as the clock goes or to
 // `end`. The clock jumps from one deadline to the next. Within a tick, the kernel goes before the
 // fibers.
@@ -105,18 +111,14 @@ pub fn Engine.advance(edit self, end: Time?) {
   loop {
     if @make_upcall() { continue }
     if @world.processors.first_due(@world.now) is some((core, fiber)) {
-      turn = Turn { fiber, now: @world.now, core }
       app = @apps[Int(fiber.app)]
       if not app.holds_lock(fiber) {
-        @prompt = Prompt {
-          turn: Turn { ..turn, outcome: app.outcome(fiber) },
-          state: app.state(fiber),
-        }
+        @prompt = Prompt { turn: app.turn(fiber, @world.now, core), state: app.state(fiber) }
 
         return
       }
 
-      @end_section(turn)
+      @end_section(Turn { fiber, now: @world.now, core })
     } else if @next_deadline() is some(next) and next <= u64(last) {
       @move_clock(Time(next))
     } else {

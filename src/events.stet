@@ -83,6 +83,7 @@ pub type EventKind =
   | unlocked(FiberId)
   | yielded(FiberId)
   | exited(FiberId)
+  | cancelled(FiberId)
   // These are about its semaphores. Permits are `given` from outside, before a run or between two.
   | given(SemaphoreId, Gift)
   | signaled(FiberId, SemaphoreId)
@@ -126,7 +127,7 @@ pub inline fn Journal.record(edit self, time: Time, app: AppId, kind: EventKind)
     :granted(_) | :revoked(_) | :recycled(_) | :resumed(_, _) => {}
     :spawned(_) | :readied(_) | :locked(_) | :unlocked(_) | :yielded(_) | :exited(_) => {}
     :given(_, _) | :signaled(_, _) | :took_permit(_, _) | :joined_line(_, _) => {}
-    :timed_out(_, _) => {}
+    :timed_out(_, _) | :cancelled(_) => {}
   }
 
   if @is_tracing { @events.push(Event { time, app, kind }) }

@@ -23,12 +23,6 @@ internal fn App.give_permits(
   @ask_for_cores(edit kernel, edit world)
 }
 
-internal fn App.outcome(self, fiber: FiberId) -> Outcome? {
-  proved require @is_live(fiber)
-
-  @fiber(fiber.slot).outcome
-}
-
 // The fibers that are in lines, in order of spawning.
 internal fn App.waiting_fibers(self) -> List<Waiting> {
   proved require @has_tables()

@@ -226,6 +226,7 @@ pub fn Auditor.see_event(edit self, event: Event) {
       expect @fiber(fiber).step is some(:exit) and @fiber(fiber).holding == @switch_ticks
       _ = @fibers.swap_remove(fiber)
     }
+    :cancelled(_) => panic("an audited run cancels nothing")
     :given(semaphore, permits) => {
       expect @gifts.remove(0) == (app, semaphore, permits)
       @semaphore(app, semaphore).permits += permits

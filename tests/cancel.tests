@@ -1,0 +1,144 @@
+import upcalls { AppId, CoreCount, FiberId, Machine, Step, Ticks, Time, Turn }
+import ./scripts { Script, follow, machine_with }
+
+// A machine, its fibers in order of spawning, and every turn that they've had.
+data Rig {
+  machine: Machine<Script>,
+  fibers: List<FiberId>,
+  turns: List<Turn> = [],
+  // Whether a cancelled fiber takes the rest of its steps. Otherwise it exits.
+  cleans_up: Bool = false,
+}
+
+const a = 0
+const b = 1
+const c = 2
+
+fn Rig.new(
+  cores: CoreCount,
+  apps: [List<List<Step<Script>>>],
+  quantum: Ticks = 1000,
+  switch_ticks: Ticks = 1,
+) -> Rig {
+  var machine = machine_with(cores, apps, quantum, switch_ticks)
+  fibers = machine.take_events()
+    .filter_map(event => if event.kind is :spawned(fiber) { fiber } else { none })
+  Rig { machine, fibers }
+}
+
+fn Rig.cancel(edit self, fiber: Size) -> Bool { @machine.cancel(@fibers[fiber]) }
+
+fn Rig.run_until(edit self, end: Time) {
+  @machine.run_until(
+    end,
+    (edit script, turn) => take_turn(edit @turns, edit script, turn, @cleans_up),
+  )
+}
+
+// Returns when the run ended.
+fn Rig.run(edit self) -> Time {
+  @machine.run((edit script, turn) => take_turn(edit @turns, edit script, turn, @cleans_up))
+  @machine.now()
+}
+
+fn take_turn(
+  edit turns: List<Turn>,
+  edit script: Script,
+  turn: Turn,
+  cleans_up: Bool,
+) -> Step<Script> {
+  turns.push(turn)
+  if turn.is_cancelled and not cleans_up { :exit } else { follow(edit script, turn) }
+}
+
+// The time of each of a fiber's turns, and all that it says.
+fn Rig.turns_of(self, fiber: Size) -> List<Text> {
+  @turns.filter(turn => turn.fiber == @fibers[fiber]).map(turn => {
+    var text = "{turn.now}"
+    if turn.is_cancelled { text += " cancelled" }
+    if turn.outcome is some(outcome) { text += ", wait {outcome.name}" }
+    text
+  })
+}
+
+test "a fiber on a core keeps it, and has its next turn in the same tick" {
+  var rig = Rig.new(1, [[[:compute(1_000_000)], [:compute(10)]]])
+  rig.run_until(100)
+  expect rig.cancel(a) and rig.run() == 112
+  expect rig.turns_of(a) == ["0", "100 cancelled"] and rig.turns_of(b) == ["101", "111"]
+  expect rig.machine.stats().upcalls == 1 and rig.machine.stats().kernel_calls == 2
+}
+
+test "a queued fiber keeps its place" {
+  var rig = Rig.new(1, [[[:compute(100)], [:compute(50)], [:compute(10)]]])
+  expect rig.cancel(b) and rig.run() == 113
+  expect rig.turns_of(b) == ["101 cancelled"] and rig.turns_of(c) == ["102", "112"]
+}
+
+test "a preempted step is dropped though its app hasn't been told, and the core's new fiber runs on" {
+  var rig = Rig.new(1, [[[:compute(1000)]], [[:compute(1000)]]], quantum: 100)
+  rig.run_until(150)
+  expect rig.cancel(a) and rig.run() == 1102
+  expect rig.turns_of(a) == ["0", "200 cancelled"] and rig.turns_of(b) == ["100", "1101"]
+}
+
+test "a preempted step is dropped from the ready queue too" {
+  var rig = Rig.new(2, [[[:compute(50)], [:compute(1000)]], []])
+  rig.run_until(10)
+  rig.machine.spawn(AppId(1), Script { steps: [:compute(100)] })
+  rig.run_until(20)
+  expect rig.cancel(b) and rig.run() == 111
+  expect rig.turns_of(a) == ["0", "50"] and rig.turns_of(b) == ["0", "51 cancelled"]
+}
+
+test "a blocking call isn't cut short, and every later turn says that it's cancelled" {
+  var rig = Rig.new(1, [List.filled(2, [:wait(1), :block(100), :signal(1)])])
+  rig.cleans_up = true
+  rig.machine.give_permits(AppId(0), 1)
+  rig.run_until(50)
+  expect rig.cancel(a) and rig.run() == 205 and rig.machine.permits(AppId(0), 1) == 1
+  expect rig.turns_of(a) == ["0", "1, wait got_permit", "101 cancelled", "102 cancelled"]
+  expect rig.turns_of(b) == ["1", "103, wait got_permit", "203", "204"]
+}
+
+test "cancelling again does nothing, and doesn't cut the cleanup short" {
+  var rig = Rig.new(1, [[[:compute(1000), :compute(20)]]])
+  rig.cleans_up = true
+  rig.run_until(100)
+  expect rig.cancel(a)
+  rig.run_until(110)
+  expect not rig.cancel(a) and rig.run() == 121
+  expect rig.turns_of(a) == ["0", "100 cancelled", "120 cancelled"]
+  expect rig.machine.take_events().filter(event => event.kind is :cancelled(_))
+    == [upcalls.Event { time: 100, app: AppId(0), kind: :cancelled(rig.fibers[a]) }]
+}
+
+test "a cleanup that's preempted still gets all its ticks" {
+  var rig = Rig.new(1, [[[:compute(1000), :compute(20)]], [[:compute(50)]]], quantum: 100)
+  rig.cleans_up = true
+  rig.run_until(90)
+  expect rig.cancel(a) and rig.run() == 162
+  expect rig.turns_of(a) == ["0", "90 cancelled", "161 cancelled"]
+}
+
+test "cancelling a fiber that's gone does nothing to the one that has its slot" {
+  var rig = Rig.new(1, [[[]]])
+  expect rig.run() == 1 and not rig.cancel(a)
+  rig.fibers.push(rig.machine.spawn(AppId(0), Script { steps: [:compute(100)] }))
+  rig.run_until(50)
+  expect not rig.cancel(a) and rig.run() == 102 and rig.turns_of(b) == ["1", "101"]
+}
+
+test "cancelling does nothing to a fiber that has asked to exit, with the lock or without" {
+  var rig = Rig.new(2, [[[], []]], switch_ticks: 10)
+  rig.run_until(5)
+  expect not rig.cancel(each(a, b)) and rig.run() == 20 and rig.turns.size == 2
+}
+
+data Stop {}
+
+test "a turn that stopped a run says that it's cancelled when it's asked again" {
+  var rig = Rig.new(1, [[[:compute(10)]]])
+  expect rig.machine.run((edit _, _) => fail Stop {}) fails Stop {}
+  expect rig.cancel(a) and rig.run() == 1 and rig.turns_of(a) == ["0 cancelled"]
+}
