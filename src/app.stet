@@ -37,7 +37,7 @@ pub type Step<State: Owned> =
   | exit
 
 // How a wait ended.
-pub type Outcome = got_permit | timed_out
+pub type Outcome = got_permit | timed_out | cancelled
 
 // Which fiber is being asked for its next step, and when and where. It has an outcome just if
 // its last step was a wait.
@@ -99,15 +99,16 @@ pub type App {
   claim every method except [end_section, unlock, fiber] {
     @scheduler.keeps_section(old @scheduler)
   }
-  // Nothing but a wait, a signal, a gift or a timeout changes a semaphore.
+  // Nothing but a wait, a signal, a gift, a timeout or a cancellation changes a semaphore.
   claim every method except [
     give_permits,
     end_section,
     begin_wait,
     set_limit,
     signal,
-    hand_permit,
+    leave_line,
     time_out,
+    cancel,
     unlock,
     fiber,
   ] { identical(@semaphores, old @semaphores) }

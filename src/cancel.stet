@@ -20,13 +20,16 @@ pub fn App.can_cancel(self, id: FiberId) -> Bool {
 }
 
 // Cancels a fiber from outside the app, as `spawn` adds one.
-internal fn App.cancel(edit self, edit world: World, fiber: FiberId) {
+internal fn App.cancel(edit self, edit kernel: Kernel, edit world: World, fiber: FiberId) {
   proved require @can_cancel(fiber)
 
   world.record(@id, :cancelled(fiber))
   @fiber(fiber.slot).standing = :stopping
   @fiber(fiber.slot).ticks_left = 0
-  if @fiber(fiber.slot).section is none and @core_of(fiber, world.processors) is some(core) {
+  if @semaphores.awaited(fiber.slot) is some(semaphore) {
+    @leave_line(edit kernel, edit world, fiber.slot, semaphore, :cancelled)
+    @ask_for_cores(edit kernel, edit world)
+  } else if @fiber(fiber.slot).section is none and @core_of(fiber, world.processors) is some(core) {
     world.processors.execute(core, fiber, world.now, 0)
   }
 }

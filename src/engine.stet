@@ -93,7 +93,7 @@ pub fn Engine.cancel(edit self, fiber: FiberId) -> Bool {
 
   if not @apps[Int(fiber.app)].can_cancel(fiber) { return false }
   @prompt = none
-  @apps[Int(fiber.app)].cancel(edit @world, fiber)
+  @apps[Int(fiber.app)].cancel(edit @kernel, edit @world, fiber)
   true
 }
 

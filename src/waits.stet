@@ -1,4 +1,4 @@
-// How an app's waits end: by a permit, or by a limit.
+// How an app's waits end: by a permit, by a limit, or by being cancelled.
 //
 // The lines are the app's own, so neither a wait nor a signal needs the kernel. Only a limit does,
 // since the app may have no core when it runs out.
@@ -99,25 +99,27 @@ fn App.signal(
     invariant @has_served(old self, semaphore, done) and @keeps_fibers(old self)
 
     slot = @semaphores.first_in_line(semaphore) else never
-    @hand_permit(edit kernel, edit world, slot, semaphore)
+    @leave_line(edit kernel, edit world, slot, semaphore, :got_permit)
   }
 
   if count > served { @semaphores.add_permits(semaphore, count - served) }
 }
 
-fn App.hand_permit(
+// Ends a wait before any limit does, and makes its fiber runnable.
+fn App.leave_line(
   edit self,
   edit kernel: Kernel,
   edit world: World,
   slot: Slot,
   semaphore: SemaphoreId,
+  outcome: Outcome,
 ) {
   proved require kernel.controls(world)
     and @agrees(kernel, world.processors, kernel.untold(@id), none)
   proved require @semaphores.awaited(slot) == semaphore
   claim kernel.controls(world) and kernel.only_served(old kernel, @id)
   claim @agrees(kernel, world.processors, kernel.untold(@id), none) and @keeps_fibers(old self)
-  claim @has_ended_wait(old self, slot, :got_permit)
+  claim @has_ended_wait(old self, slot, outcome)
   claim (old @scheduler).place(slot) is :blocked
     and @scheduler.only_moved(old @scheduler, slot, :arriving)
   claim @scheduler.holder == old @scheduler.holder and @queued() == (old self).queued() + 1
@@ -125,7 +127,7 @@ fn App.hand_permit(
 
   if @semaphores.limit(slot) is some(limit) { kernel.call_off(edit world, limit) }
   @semaphores.leave(slot)
-  @end_wait(edit world, slot, semaphore, :got_permit)
+  @end_wait(edit world, slot, semaphore, outcome)
   @scheduler.wake(slot)
 }
 
@@ -164,6 +166,7 @@ fn App.end_wait(
   world.record(@id, match outcome {
     :got_permit => :took_permit(@id_of(slot), semaphore)
     :timed_out => :timed_out(@id_of(slot), semaphore)
+    :cancelled => return  // The trace already has the cancellation.
   })
 }
 

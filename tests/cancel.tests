@@ -91,6 +91,46 @@ test "a preempted step is dropped from the ready queue too" {
   expect rig.turns_of(a) == ["0", "50"] and rig.turns_of(b) == ["0", "51 cancelled"]
 }
 
+test "a fiber leaves its line at once with no permit, and its limit is called off" {
+  var rig = Rig.new(1, [[[:wait(7)], [:timed_wait(7, 1_000_000)], [:wait(7)]]])
+  rig.run_until(10)
+  expect rig.cancel(b) and rig.machine.waiters(AppId(0), 7) == 2
+  rig.machine.give_permits(AppId(0), 7, 2)
+  expect rig.run() == 13
+    and rig.machine.stats().wakes == 0
+    and rig.machine.permits(AppId(0), 7) == 0
+  expect rig.turns_of(b) == ["1", "10 cancelled, wait cancelled"]
+  expect rig.turns_of(a) == ["0", "11, wait got_permit"]
+  expect rig.turns_of(c) == ["2", "12, wait got_permit"]
+}
+
+test "a wait that has already ended keeps its outcome" {
+  (limit, outcome) = each((50, "timed_out"), (500, "got_permit"))
+  var rig = Rig.new(1, [[[:timed_wait(7, limit)]], [[:compute(5000)]]])
+  rig.run_until(100)
+  rig.machine.give_permits(AppId(0), 7)
+  expect rig.cancel(a) and rig.run() == 5003
+  expect rig.turns_of(a) == ["0", "1001 cancelled, wait {outcome}"]
+}
+
+test "cancelling only enters the kernel to call off a limit or ask for a core" {
+  (step, limits, requests) = each(
+    (Step<Script>.compute(50), 0, 0),
+    (Step<Script>.block(50), 0, 0),
+    (Step<Script>.critical(50), 0, 0),
+    (Step<Script>.wait(7), 0, 1),
+    (Step<Script>.timed_wait(7, 50), 1, 1),
+  )
+
+  has_core = each(false, true)
+  var rig = Rig.new(1, [[[step], [:compute(if has_core { 100 } else { 1 })]]])
+  rig.run_until(10)
+  before = rig.machine.stats()
+  kernel_calls = before.kernel_calls + limits + if has_core { 0 } else { requests }
+  expect rig.cancel(a) and rig.machine.now() == 10
+  expect rig.machine.stats() == upcalls.Stats { ..before, kernel_calls }
+}
+
 test "a blocking call isn't cut short, and every later turn says that it's cancelled" {
   var rig = Rig.new(1, [List.filled(2, [:wait(1), :block(100), :signal(1)])])
   rig.cleans_up = true
