@@ -95,13 +95,15 @@ pub fn Machine.give_permits(edit self, app: AppId, semaphore: SemaphoreId, count
   @engine.give_permits(app, semaphore, count)
 }
 
-// Cancels a fiber, before a run or between two. The rest of its step is dropped, unless that's a
-// blocking call, and each of its later turns says that it's cancelled. Returns false, and does
-// nothing, if it's already cancelled, has asked to exit or is gone.
+// Cancels a fiber, before a run or between two, so that each of its later turns says so. The rest
+// of its step is dropped, unless that's a blocking call or a section that has been preempted.
+// Returns false, and does nothing, if it's already cancelled, has asked to exit or is gone.
 pub fn Machine.cancel(edit self, fiber: FiberId) -> ignorable Bool {
   require @engine.has_app(fiber.app)
 
-  @engine.cancel(fiber)
+  cancellation = @engine.cancel(fiber) else return false
+  if cancellation.unborn is some(child) { @states.remove(child) }
+  true
 }
 
 // Runs until every fiber has exited. `next_step` is the fibers' code: it's called when a fiber

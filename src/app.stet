@@ -47,6 +47,8 @@ pub data Turn {
   core: Core,
   outcome: Outcome? = none,
   is_cancelled: Bool = false,
+  // Whether its last step was a spawn or a signal that had no effect, because it was cancelled.
+  was_dropped: Bool = false,
 }
 
 pub data Waiting { fiber: FiberId, semaphore: SemaphoreId }
@@ -58,6 +60,8 @@ type Effect =
   | nothing
   | spawn(Handle)
   | wait(SemaphoreId, Time?)
+  // Takes a permit if there is one, but never joins the line.
+  | cancelled_wait(SemaphoreId)
   | signal(SemaphoreId)
   | yield
   | exit
@@ -70,13 +74,17 @@ type Fiber {
   ticks_left: Time = 0,
   // The section that it's in, or is waiting to begin.
   section: Section? = none,
-  // How its wait ended, until it begins another step.
-  outcome: Outcome? = none,
   standing: Standing = :active,
+  // The rest are about its latest step. Its next turn is told the first two.
+  outcome: Outcome? = none,
+  was_dropped: Bool = false,
+  was_recovered: Bool = false,
 }
 
 fn Fiber.forget_step(edit self) {
   @outcome = none
+  @was_dropped = false
+  @was_recovered = false
   if @standing is :stopping { @standing = :cleaning_up }
 }
 
@@ -241,11 +249,12 @@ fn App.act_on(
 }
 
 // Puts a preempted fiber straight back on a core, doing what it was when it stopped.
-fn App.resume(self, edit world: World, core: Core, saved: Registers) {
+fn App.resume(edit self, edit world: World, core: Core, saved: Registers) {
   proved require core < world.processors.fibers.size and @is_live(saved.fiber)
 
   fiber = saved.fiber
   is_holder = @holds_lock(fiber)
+  if is_holder { @fiber(fiber.slot).was_recovered = true }
   world.record(@id, if is_holder { :recovered(fiber, core) } else { :resumed(fiber, core) })
   if is_holder or @fiber(fiber.slot).section is none {
     world.processors.execute(core, fiber, world.now, @ticks_to_resume(saved))
@@ -272,7 +281,14 @@ internal fn App.turn(self, id: FiberId, now: Time, core: Core) -> Turn {
   proved require @is_live(id)
 
   fiber = @fiber(id.slot)
-  Turn { fiber: id, now, core, outcome: fiber.outcome, is_cancelled: fiber.standing is not :active }
+  Turn {
+    fiber: id,
+    now,
+    core,
+    outcome: fiber.outcome,
+    is_cancelled: fiber.standing is not :active,
+    was_dropped: fiber.was_dropped,
+  }
 }
 
 pub fn App.holds_lock(self, fiber: FiberId) -> Bool { @scheduler.holder == fiber.slot }
@@ -371,6 +387,16 @@ internal fn App.end_section(
       :carry_on
     }
     :wait(semaphore, limit) => @begin_wait(edit world, fiber, semaphore, limit, proof_only(kernel))
+    :cancelled_wait(semaphore) => {
+      has_permit = @semaphores.take_permit(semaphore)
+      @end_wait(
+        edit world,
+        fiber.slot,
+        semaphore,
+        if has_permit { :got_permit } else { :cancelled },
+      )
+      :carry_on
+    }
     :signal(semaphore) => {
       world.record(@id, :signaled(fiber, semaphore))
       @signal(edit kernel, edit world, semaphore, 1)
@@ -663,7 +689,7 @@ spec fn App.effect(self, slot: Slot) -> Effect? {
 // Whether a fiber's section can end without a call to the kernel.
 spec fn App.needs_no_kernel(self, slot: Slot) -> Bool {
   @effect(slot) is some(effect) and match effect {
-    :nothing | :yield => true
+    :nothing | :cancelled_wait(_) | :yield => true
     :spawn(_) => false
     :wait(semaphore, limit) => @semaphores.permit_count(semaphore) > 0
       or limit == 0

@@ -19,19 +19,57 @@ pub fn App.can_cancel(self, id: FiberId) -> Bool {
     and fiber.section?.effect != :exit
 }
 
-// Cancels a fiber from outside the app, as `spawn` adds one.
-internal fn App.cancel(edit self, edit kernel: Kernel, edit world: World, fiber: FiberId) {
+// Cancels a fiber from outside the app, as `spawn` adds one. If that drops a spawn, it returns the
+// child's state.
+internal fn App.cancel(
+  edit self,
+  edit kernel: Kernel,
+  edit world: World,
+  fiber: FiberId,
+) -> Handle? {
   proved require @can_cancel(fiber)
 
   world.record(@id, :cancelled(fiber))
   @fiber(fiber.slot).standing = :stopping
-  @fiber(fiber.slot).ticks_left = 0
   if @semaphores.awaited(fiber.slot) is some(semaphore) {
     @leave_line(edit kernel, edit world, fiber.slot, semaphore, :cancelled)
     @ask_for_cores(edit kernel, edit world)
-  } else if @fiber(fiber.slot).section is none and @core_of(fiber, world.processors) is some(core) {
-    world.processors.execute(core, fiber, world.now, 0)
+    none
+  } else if @must_finish_section(fiber, world.processors) {
+    edit section = @fiber(fiber.slot).section else never
+    if section.effect is :wait(semaphore, _) { section.effect = :cancelled_wait(semaphore) }
+    none
+  } else {
+    @drop_step(edit world, fiber)
   }
+}
+
+// A fiber that's preempted with the lock finishes that section, even if it's cancelled.
+fn App.must_finish_section(self, fiber: FiberId, processors: Processors) -> Bool {
+  @holds_lock(fiber) and (@fiber(fiber.slot).was_recovered or @core_of(fiber, processors) is none)
+}
+
+// Returns the state of a child that now won't be spawned. This can't reach the registers that the
+// kernel has saved, so `ticks_to_resume` drops their ticks.
+fn App.drop_step(edit self, edit world: World, id: FiberId) -> Handle? {
+  if @core_of(id, world.processors) is some(core) {
+    world.processors.execute(core, id, world.now, 0)
+  }
+
+  is_holder = @holds_lock(id)
+  edit fiber = @fiber(id.slot)
+  fiber.ticks_left = 0
+  Section { ticks, effect } = try fiber.section.take()
+  if effect is :wait(_, _) { fiber.outcome = :cancelled }
+  fiber.was_dropped = effect is :spawn(_) | :signal(_)
+  if is_holder {
+    // It lets go of the lock in the usual way, when the machine next runs.
+    fiber.section = Section { ticks, effect: :nothing }
+  } else {
+    @scheduler.withdraw(id.slot)
+  }
+
+  if effect is :spawn(child) { child } else { none }
 }
 
 // The scheduler alone can't say which core a fiber is on. An app that has lost its last core hasn't

@@ -17,6 +17,9 @@ import ./world { World }
 
 pub data Prompt { turn: Turn, state: Handle }
 
+// `unborn` is the state of a child whose spawn was dropped.
+pub data Cancellation { unborn: Handle? }
+
 pub type Engine {
   cores: CoreCount,
   switch_ticks: Ticks,
@@ -87,14 +90,14 @@ pub fn Engine.give_permits(edit self, app: AppId, semaphore: SemaphoreId, count:
   proof keeps_others(@apps, app, @kernel, @world, old @kernel, old @world)
 }
 
-// Returns false if it did nothing.
-pub fn Engine.cancel(edit self, fiber: FiberId) -> Bool {
+// Returns none if it did nothing.
+pub fn Engine.cancel(edit self, fiber: FiberId) -> Cancellation? {
   require @has_app(fiber.app)
 
-  if not @apps[Int(fiber.app)].can_cancel(fiber) { return false }
+  if not @apps[Int(fiber.app)].can_cancel(fiber) { return none }
   @prompt = none
-  @apps[Int(fiber.app)].cancel(edit @kernel, edit @world, fiber)
-  true
+  unborn = @apps[Int(fiber.app)].cancel(edit @kernel, edit @world, fiber)
+  Cancellation { unborn }
 }
 
 // Runs until a fiber has to be asked for its next step, or else as far as the clock goes or to

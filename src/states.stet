@@ -17,6 +17,11 @@ pub fn States.add(edit self, take state: State) -> Handle {
   handle
 }
 
+pub fn States.remove(edit self, handle: Handle) {
+  @set(handle, none)
+  @vacancies.push(handle)
+}
+
 pub fn States.get(self, handle: Handle) -> edit State {
   @find(handle) else panic("a fiber keeps its state until it exits")
 }
@@ -33,8 +38,7 @@ pub inline fn States.follow(edit self, fiber: Handle, take step: Step<State>) ->
     :signal(semaphore) => :signal(semaphore)
     :yield => :yield
     :exit => {
-      @set(fiber, none)
-      @vacancies.push(fiber)
+      @remove(fiber)
       :exit
     }
   }

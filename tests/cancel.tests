@@ -57,6 +57,7 @@ fn Rig.turns_of(self, fiber: Size) -> List<Text> {
     var text = "{turn.now}"
     if turn.is_cancelled { text += " cancelled" }
     if turn.outcome is some(outcome) { text += ", wait {outcome.name}" }
+    if turn.was_dropped { text += ", dropped" }
     text
   })
 }
@@ -181,4 +182,67 @@ test "a turn that stopped a run says that it's cancelled when it's asked again" 
   var rig = Rig.new(1, [[[:compute(10)]]])
   expect rig.machine.run((edit _, _) => fail Stop {}) fails Stop {}
   expect rig.cancel(a) and rig.run() == 1 and rig.turns_of(a) == ["0 cancelled"]
+}
+
+// Each kind of step that needs the lock, and what the next turn says if it's dropped.
+fn each_section() -> (Step<Script>, Text) {
+  cases: List<(Step<Script>, Text)> = [
+    (:critical(10), "cancelled"),
+    (:yield, "cancelled"),
+    (:spawn(Script { steps: [] }), "cancelled, dropped"),
+    (:signal(7), "cancelled, dropped"),
+    (:wait(7), "cancelled, wait cancelled"),
+    (:timed_wait(8, 0), "cancelled, wait cancelled"),
+    (:timed_wait(8, 99), "cancelled, wait cancelled"),
+  ]
+
+  cases[each(0..cases.size)]
+}
+
+test "a section that hasn't been preempted is cut short, and has no effect" {
+  (step, says) = each_section()
+  var rig = Rig.new(1, [[[step], []]], switch_ticks: 10)
+  rig.machine.give_permits(AppId(0), 7)
+  rig.run_until(5)
+  expect rig.cancel(a) and rig.run() == 25 and rig.machine.permits(AppId(0), 7) == 1
+  expect rig.turns_of(a) == ["0", "5 {says}"] and rig.turns_of(b) == ["15"]
+}
+
+test "a fiber stops waiting for the lock, and its holder isn't disturbed" {
+  (step, says) = each_section()
+  var rig = Rig.new(2, [[[:critical(100)], [step]]])
+  rig.machine.give_permits(AppId(0), 7)
+  rig.run_until(5)
+  expect rig.cancel(b) and rig.run() == 102 and rig.machine.permits(AppId(0), 7) == 1
+  expect rig.turns_of(a) == ["0", "100"] and rig.turns_of(b) == ["0", "5 {says}"]
+}
+
+test "a preempted holder finishes its section, if it's cancelled before or after it's recovered" {
+  var rig = Rig.new(1, [[[:critical(150)]], [[:compute(1000)]]], quantum: 100)
+  rig.run_until(each(100, 150, 200, 249))
+  expect rig.cancel(a) and rig.run() == 1152 and rig.turns_of(a) == ["0", "250 cancelled"]
+}
+
+test "a preempted section has its effect, but puts no cancelled fiber in line" {
+  (step, permits, says, permits_left) = each(
+    (Step<Script>.signal(7), 0, "cancelled", 1),
+    (Step<Script>.wait(7), 1, "cancelled, wait got_permit", 0),
+    (Step<Script>.wait(7), 0, "cancelled, wait cancelled", 0),
+    (Step<Script>.timed_wait(7, 5000), 0, "cancelled, wait cancelled", 0),
+  )
+
+  var rig = Rig.new(1, [[[step]], [[:compute(1000)]]], quantum: 100, switch_ticks: 150)
+  if permits > 0 { rig.machine.give_permits(AppId(0), 7) }
+  rig.run_until(150)
+  expect rig.cancel(a) and rig.run() == 1450 and rig.turns_of(a) == ["0", "250 {says}"]
+  expect rig.machine.permits(AppId(0), 7) == permits_left
+}
+
+test "an upcall's interruption protects just the section that it came in" {
+  var rig = Rig.new(1, [[[:block(5)], [:critical(10), :critical(10)]]])
+  (time, turns) = each((4, "0; 4 cancelled"), (5, "0; 10 cancelled"), (15, "0; 10; 15 cancelled"))
+  rig.run_until(time)
+  expect rig.cancel(b)
+  _ = rig.run()
+  expect rig.turns_of(b).join("; ") == turns
 }
