@@ -13,12 +13,16 @@ type Status = runnable | queued | running(Core) | blocked
 // How the ticks have been spent since the fiber began its latest step.
 data FiberBook {
   status: Status = :runnable,
+  // It's none before the first, and once cancelling has dropped it.
   step: Step<Script>? = none,
   running: Int = 0,
   holding: Int = 0,
   blocked: Int = 0,
   outcome: Outcome? = none,
   signals: Int = 0,
+  was_dropped: Bool = false,
+  was_preempted_with_lock: Bool = false,
+  was_cancelled_in_step: Bool = false,
 }
 
 // The semaphore and the limit of its latest step, which has to be a wait.
@@ -29,6 +33,8 @@ fn FiberBook.wait(self) -> (Int, Int?) {
     else => panic("the fiber isn't in a wait")
   }
 }
+
+fn FiberBook.is_waiting(self) -> Bool { @step is some(:wait(_) | :timed_wait(_, _)) }
 
 // Whether its blocking call has ended, or its limit has run out.
 fn FiberBook.is_due_to_wake(self) -> Bool {
@@ -50,7 +56,7 @@ fn FiberBook.is_done(self, switch_ticks: Int) -> Bool {
 type News = gained(Core) | lost(Core) | blocked(FiberId) | woke(FiberId) | preempted(FiberId)
 
 // A fiber that its app knows to be runnable, but hasn't yet put in the ready queue.
-data Arrival { fiber: FiberId, was_preempted: Bool = false, had_gift: Bool = false }
+data Arrival { fiber: FiberId, was_preempted: Bool = false, is_from_outside: Bool = false }
 
 data SemaphoreBook { permits: Int = 0, line: List<FiberId> = [] }
 
@@ -80,6 +86,7 @@ pub data Auditor {
   last_contexts: Map<Core, Context> = Map(),
   apps: Map<AppId, AppBook> = Map(),
   fibers: Map<FiberId, FiberBook> = Map(),
+  cancelled: Set<FiberId> = Set(),
   semaphores: Map<(AppId, Int), SemaphoreBook> = Map(),
   // The gifts that the test has made, until they're seen: the app, the semaphore and the count.
   gifts: List<(AppId, Int, Int)> = [],
@@ -102,6 +109,7 @@ pub data Auditor {
 // Every event before its turn has to have been seen.
 pub fn Auditor.see_step(edit self, turn: Turn, step: Step<Script>) {
   expect turn.now == @now and @fiber(turn.fiber).status == :running(turn.core)
+  expect turn.is_cancelled == @cancelled.has(turn.fiber) and not @sleepers.has(turn.fiber)
   @expect_next_to_act(turn.fiber)
   if step is not :compute(_) and step is not :block(_) {
     @app(turn.fiber.app).waiters.push(turn.fiber)
@@ -109,7 +117,7 @@ pub fn Auditor.see_step(edit self, turn: Turn, step: Step<Script>) {
 
   switch_ticks = @switch_ticks
   edit book = @fiber(turn.fiber)
-  expect turn.outcome == book.outcome
+  expect turn.outcome == book.outcome and turn.was_dropped == book.was_dropped
   if book.step is some(last) {
     match last {
       :compute(ticks) => expect (book.running, book.holding, book.blocked) == (ticks, 0, 0)
@@ -121,6 +129,8 @@ pub fn Auditor.see_step(edit self, turn: Turn, step: Step<Script>) {
         expect book.holding == switch_ticks and book.outcome is not none
       :exit => panic("a fiber ran after it exited")
     }
+  } else {
+    expect (book.running, book.holding, book.blocked) == (0, 0, 0)
   }
 
   book = FiberBook { status: book.status, step }
@@ -162,6 +172,7 @@ pub fn Auditor.see_event(edit self, event: Event) {
     :preempted(fiber) => {
       :running(core) = @move(fiber, :runnable) else panic("a fiber was preempted with no core")
       @last_stopped = (fiber, core)
+      if @app(app).holder == fiber { @fiber(fiber).was_preempted_with_lock = true }
       @app(app).untold.push(:preempted(fiber))
       @app(app).frozen += 1
     }
@@ -216,8 +227,13 @@ pub fn Auditor.see_event(edit self, event: Event) {
       @expect_next_to_act(fiber)
       expect @app(app).holder.take() == fiber
       @expect_sound_lines()
+      edit book = @fiber(fiber)
+      if book.was_cancelled_in_step and book.is_waiting() and book.outcome != :got_permit {
+        book.outcome = :cancelled
+      }
     }
     :yielded(fiber) => {
+      expect @fiber(fiber).step is some(:yield)
       :running(core) = @move(fiber, :runnable) else panic("a fiber yielded with no core")
       @app(app).arrivals.push(Arrival { fiber })
       @switching = core
@@ -226,7 +242,7 @@ pub fn Auditor.see_event(edit self, event: Event) {
       expect @fiber(fiber).step is some(:exit) and @fiber(fiber).holding == @switch_ticks
       _ = @fibers.swap_remove(fiber)
     }
-    :cancelled(_) => panic("an audited run cancels nothing")
+    :cancelled(fiber) => @see_cancellation(fiber)
     :given(semaphore, permits) => {
       expect @gifts.remove(0) == (app, semaphore, permits)
       @semaphore(app, semaphore).permits += permits
@@ -251,7 +267,7 @@ pub fn Auditor.see_event(edit self, event: Event) {
       @sleepers.push(fiber)
     }
     :called_off(fiber) => {
-      expect @is_in_line(fiber) and @sleepers.has(fiber)
+      expect (@is_in_line(fiber) or @fiber(fiber).outcome == :cancelled) and @sleepers.has(fiber)
       @sleepers.retain(other => other != fiber)
     }
   }
@@ -259,6 +275,32 @@ pub fn Auditor.see_event(edit self, event: Event) {
   // A stretch can end in the middle of a tick.
   if event.kind is :granted(_) | :released(_) and @granted(app) >= @runnable(app) {
     @leads.retain((pair, _) => pair.0 != app and pair.1 != app)
+  }
+}
+
+pub fn Auditor.can_cancel(self, fiber: FiberId) -> Bool {
+  @fibers.get(fiber) is some(book) and book.step != :exit and not @cancelled.has(fiber)
+}
+
+fn Auditor.see_cancellation(edit self, fiber: FiberId) {
+  expect @can_cancel(fiber)
+  @cancelled.add(fiber)
+  @fiber(fiber).was_cancelled_in_step = true
+  book = @fiber(fiber)
+  if @is_in_line(fiber) {
+    expect @move(fiber, :runnable) is :blocked
+    @see_outcome(fiber, book.wait().0, :cancelled)
+    @semaphore(fiber.app, book.wait().0).line.retain(other => other != fiber)
+    @app(fiber.app).arrivals.push(Arrival { fiber, is_from_outside: true })
+  } else if book.step is some(:compute(_))
+      or @app(fiber.app).waiters.has(fiber)
+      or (@app(fiber.app).holder == fiber and not book.was_preempted_with_lock) {
+    @app(fiber.app).waiters.retain(other => other != fiber)
+    @fiber(fiber) = FiberBook {
+      status: book.status,
+      outcome: if book.is_waiting() { :cancelled } else { none },
+      was_dropped: book.step is some(:spawn(_) | :signal(_)),
+    }
   }
 }
 
@@ -275,7 +317,7 @@ fn Auditor.see_permit_taken(edit self, fiber: FiberId, semaphore: Int) {
   // It's first in line, and its limit hasn't run out but has been called off.
   expect book.line.remove(0) == fiber and @move(fiber, :runnable) is :blocked
   expect not @fiber(fiber).is_due_to_wake() and not @sleepers.has(fiber)
-  @app(fiber.app).arrivals.push(Arrival { fiber, had_gift: @is_gift })
+  @app(fiber.app).arrivals.push(Arrival { fiber, is_from_outside: @is_gift })
 }
 
 fn Auditor.see_timeout(edit self, fiber: FiberId, semaphore: Int) {
@@ -341,10 +383,10 @@ pub fn Auditor.end_tick(edit self, machine: Machine<Script>) {
       } else {
         expect running == granted and @next_to_lock(app) is none
 
-        // Only a fiber that was spawned or given a permit from outside may still be on its way to
-        // the queue.
+        // Only a fiber that was spawned, given a permit or cancelled from outside may still be on
+        // its way to the queue.
         for arrival in @app(app).arrivals {
-          expect @fiber(arrival.fiber).step is none or arrival.had_gift
+          expect @fiber(arrival.fiber).step is none or arrival.is_from_outside
         }
       }
     }

@@ -1,5 +1,5 @@
 import random { Rng }
-import upcalls { AppId, Machine, Step, Time, Turn }
+import upcalls { AppId, FiberId, Machine, Step, Time, Turn }
 import ./auditor { Auditor }
 import ./scripts { Script, follow, machine_with, random_fiber, random_semaphore, run_or_stick }
 
@@ -38,6 +38,21 @@ fn give(
   auditor.gifts.push((app, semaphore, count))
 }
 
+// Cancels a live fiber, or one that has been cancelled before and may be gone.
+fn cancel_any(edit machine: Machine<Script>, edit auditor: Auditor, edit rng: Rng) {
+  for event in machine.take_events() { auditor.see_event(event) }
+  fibers = if rng.chance(0.9) { auditor.fibers.keys() } else { auditor.cancelled.keys() }
+  fiber = rng.choice(fibers) else return
+  is_expected = auditor.can_cancel(fiber)
+  expect machine.cancel(fiber) == is_expected
+  events = machine.take_events()
+  expect if is_expected { events[0].kind == :cancelled(fiber) } else { events == [] }
+  for at, event in events {
+    expect at == 0 or event.kind == :called_off(fiber) or event.kind is :requested(_)
+    auditor.see_event(event)
+  }
+}
+
 test "every rule holds at every tick, as apps compete for the cores" (seed: u64) {
   audit_random_run(seed, has_semaphores: false)
 }
@@ -46,7 +61,11 @@ test "every rule holds at every tick, as fibers wait for each other" (seed: u64)
   audit_random_run(seed, has_semaphores: true)
 }
 
-fn audit_random_run(seed: u64, has_semaphores: Bool) {
+test "every rule holds at every tick, as fibers are cancelled" (seed: u64) {
+  audit_random_run(seed, has_semaphores: each(false, true), has_cancellations: true)
+}
+
+fn audit_random_run(seed: u64, has_semaphores: Bool, has_cancellations: Bool = false) {
   var rng = random.new(seed)
   (cores, apps, quantum) = (1 + rng.below(6), 1 + rng.below(4), 1 + rng.below(8))
   switch_ticks = 1 + rng.below(3)
@@ -54,6 +73,12 @@ fn audit_random_run(seed: u64, has_semaphores: Bool) {
   var auditor = Auditor { cores, quantum, switch_ticks }
 
   for tick in 0..10_000 {
+    // A run that fails leaves the machine in the middle of a tick.
+    if has_cancellations and rng.chance(0.05) {
+      _ = machine.run_until(tick, (edit _, _) => fail Paused {}) catch Paused {} {}
+      cancel_any(edit machine, edit auditor, edit rng)
+    }
+
     run_audited(edit machine, edit auditor, tick)
     while tick < 40 and rng.chance(0.25) {
       machine.spawn(AppId(rng.below(apps)), Script {
@@ -64,6 +89,10 @@ fn audit_random_run(seed: u64, has_semaphores: Bool) {
     if has_semaphores and rng.chance(0.04) {
       (app, semaphore) = (AppId(rng.below(apps)), random_semaphore(edit rng))
       give(edit machine, edit auditor, app, semaphore, 1 + rng.below(3))
+    }
+
+    while has_cancellations and rng.chance(0.15) {
+      cancel_any(edit machine, edit auditor, edit rng)
     }
 
     run_audited(edit machine, edit auditor, tick)
