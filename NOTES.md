@@ -37,7 +37,7 @@
 - Within a tick the kernel acts first, and then the fibers, lowest core first. Calls and time limits that end together wake in the order that they were made or set.
 - A fiber's value is dropped as soon as it returns `:exit`, though it counts as live until it has had the lock.
 - The clock stops at the largest Int. `run` does all that fits before then, and fails with `OutOfTime` if any work is left. A time limit that would run out later counts as work. Fibers that are stuck at that very last tick are out of time too, since no permit could let them finish.
-- A fiber leaves its line in the tick that its limit runs out, even if its app has no core. It only joins the ready queue once the app is told, so a fiber that I spawn or give a permit to in between goes ahead of it.
+- A fiber leaves its line in the tick that its limit runs out, even if its app has no core. It only joins the ready queue once the app is told, so a fiber that I spawn, give a permit to or cancel out of a line in between goes ahead of it.
 - Permits that I give between runs take effect at once, even during a section. Each limit that they call off is a kernel call, and the trace shows the gift as one event with its count.
 - A semaphore can hold more permits than fit in an Int, so they're counted in an i128.
 - A wait with a limit of zero never joins the line. Its timeout is in the trace, but isn't a wake.

@@ -1,5 +1,5 @@
 import upcalls { AppId, CoreCount, FiberId, Machine, Step, Ticks, Time, Turn }
-import ./scripts { Script, follow, machine_with }
+import ./scripts { Script, follow, machine_with, spawned_fibers }
 
 // A machine, its fibers in order of spawning, and every turn that they've had.
 data Rig {
@@ -21,9 +21,7 @@ fn Rig.new(
   switch_ticks: Ticks = 1,
 ) -> Rig {
   var machine = machine_with(cores, apps, quantum, switch_ticks)
-  fibers = machine.take_events()
-    .filter_map(event => if event.kind is :spawned(fiber) { fiber } else { none })
-  Rig { machine, fibers }
+  Rig { fibers: spawned_fibers(machine.take_events()), machine }
 }
 
 fn Rig.cancel(edit self, fiber: Size) -> Bool { @machine.cancel(@fibers[fiber]) }

@@ -3,7 +3,7 @@
 
 import random
 import upcalls { AppId, Step }
-import ./scripts { Script, exits, follow, machine_with, random_fiber, run_or_stick }
+import ./scripts { Script, exits, follow, machine_with, random_fiber, run_or_stick, spawned_fibers }
 
 // A semaphore's line is just the sleepers that await it, in the order that they fell asleep.
 data Sleeper<T> { who: T, wakes_at: Int?, awaits: Int? = none }
@@ -89,7 +89,17 @@ test "one app on one core runs as plain round robin would" (seed: u64) {
 }
 
 // The first task in an app's queue is the one that's running, or that will be when the app next is.
-data Task { app: Int, number: Int, script: Script, step: Step<Script>? = none, ticks_left: Int = 0 }
+data Task {
+  app: Int,
+  number: Int,
+  script: Script,
+  step: Step<Script>? = none,
+  ticks_left: Int = 0,
+  was_preempted: Bool = false,
+  is_cancelled: Bool = false,
+}
+
+data Cancellation { time: Int, app: Int, number: Int }
 
 data TimeSharing {
   quantum: Int,
@@ -99,6 +109,8 @@ data TimeSharing {
   spawned: List<Int>,
   permits: List<Map<Int, Int>>,
   finished: List<List<(Int, Int)>>,
+  // How many of its queue's last tasks have woken since it had the core.
+  newly_woken: List<Int>,
   // The apps that have work. The first has had the core since `since`.
   line: List<Int> = [],
   since: Int = 0,
@@ -106,7 +118,12 @@ data TimeSharing {
 }
 
 // Apps take turns with one core, and each app's tasks take turns within that.
-fn time_sharing(apps: [List<List<Step<Script>>>], quantum: Int, switch_ticks: Int) -> TimeSharing {
+fn time_sharing(
+  apps: [List<List<Step<Script>>>],
+  quantum: Int,
+  switch_ticks: Int,
+  cancellations: [Cancellation],
+) -> TimeSharing {
   var model = TimeSharing {
     quantum,
     switch_ticks,
@@ -114,6 +131,7 @@ fn time_sharing(apps: [List<List<Step<Script>>>], quantum: Int, switch_ticks: In
     spawned: List.filled(apps.size, 0),
     permits: List.filled(apps.size, Map()),
     finished: List.filled(apps.size, []),
+    newly_woken: List.filled(apps.size, 0),
   }
 
   for app, fibers in apps {
@@ -121,32 +139,63 @@ fn time_sharing(apps: [List<List<Step<Script>>>], quantum: Int, switch_ticks: In
   }
 
   var now = 0
-  while not model.line.is_empty() or model.asleep.any(sleeper => sleeper.wakes_at is not none) {
-    model.tick(now)
+  while not model.line.is_empty()
+      or model.asleep.any(sleeper => sleeper.wakes_at is not none)
+      or cancellations.any(each => each.time >= now) {
+    model.settle(now)
+    for cancellation in cancellations.filter(each => each.time == now) {
+      model.cancel(cancellation.app, cancellation.number)
+      model.settle(now)
+    }
+
+    if model.line.first() is some(app) { model.queues[app][0].ticks_left -= 1 }
     now += 1
   }
 
   model
 }
 
-fn TimeSharing.tick(edit self, now: Int) {
+// Does all that takes no time.
+fn TimeSharing.settle(edit self, now: Int) {
   if @line.is_empty() { @since = now }
-  for sleeper in @asleep.filter(sleeper => sleeper.wakes_at == now) { @enqueue(sleeper.who) }
+  for sleeper in @asleep.filter(sleeper => sleeper.wakes_at == now) {
+    @enqueue(sleeper.who)
+    @queues[sleeper.who.app][0].was_preempted = true
+    @newly_woken[sleeper.who.app] += 1
+  }
+
   @asleep.retain(sleeper => sleeper.wakes_at != now)
   if @line.size > 1 and now - @since >= @quantum {
+    @queues[@line[0]][0].was_preempted = true
     @line.push(@line.remove(0))
     @since = now
   }
 
   while @line.first() is some(app) {
+    @newly_woken[app] = 0
     if @queues[app].is_empty() {
       @line.remove(0)
       @since = now
     } else if @queues[app][0].ticks_left == 0 {
       @advance(@queues[app].remove(0), now)
     } else {
-      @queues[app][0].ticks_left -= 1
       return
+    }
+  }
+}
+
+fn TimeSharing.cancel(edit self, app: Int, number: Int) {
+  if @asleep.find_where(each => each.who.app == app and each.who.number == number) is some(at) {
+    if replace(edit @asleep[at].who.is_cancelled, true) or @asleep[at].awaits is none { return }
+    @queues[app].insert(@queues[app].size - @newly_woken[app], @asleep.remove(at).who)
+    @line.push_unique(app)
+  } else if edit @queues[app].first_where(each => each.number == number) is some(task) {
+    if replace(edit task.is_cancelled, true) or task.step is some(:exit) { return }
+    if task.step is some(:compute(_)) or not task.was_preempted {
+      task.step = none
+      task.ticks_left = 0
+    } else if task.step is some(:wait(semaphore) | :timed_wait(semaphore, _)) {
+      task.step = :timed_wait(semaphore, 0)
     }
   }
 }
@@ -176,7 +225,7 @@ fn TimeSharing.advance(edit self, take task: Task, now: Int) {
     :spawn(_) | :wait(_) | :timed_wait(_, _) | :signal(_) | :yield | :exit => @switch_ticks
   }
 
-  @queues[task.app].insert(0, Task { ..task, step })
+  @queues[task.app].insert(0, Task { ..task, step, was_preempted: false })
 }
 
 fn TimeSharing.spawn(edit self, app: Int, script: Script) {
@@ -204,10 +253,23 @@ test "apps that share one core run as plain time sharing would" (seed: u64) {
     _ => List.filled_by(rng.below(4), _ => random_fiber(edit rng, has_semaphores)),
   )
   var machine = machine_with(1, apps, quantum, switch_ticks)
+  fibers = spawned_fibers(machine.take_events())
+  var cancellations = List<Cancellation>()
+  for _ in 0..each(0, 10) {
+    fiber = rng.choice(fibers) else break
+    machine.run_until(machine.now() + rng.below(20), follow)
+    machine.cancel(fiber)
+    cancellations.push(Cancellation {
+      time: machine.now(),
+      app: Int(fiber.app),
+      number: fiber.number,
+    })
+  }
+
   expect run_or_stick(edit machine) == [] or has_semaphores
   events = machine.take_events()
   expect List.filled_by(apps.size, app => exits(events, AppId(app)))
-    == time_sharing(apps, quantum, switch_ticks).finished
+    == time_sharing(apps, quantum, switch_ticks, cancellations).finished
 }
 
 test "with a core for every fiber, no step waits for another fiber's" (seed: u64) {

@@ -2,7 +2,7 @@
 
 import random { Rng }
 import upcalls {
-  AppId, Event, Machine, Options, Outcome, Step, Stuck, Ticks, CoreCount, Turn, Waiting,
+  AppId, Event, FiberId, Machine, Options, Outcome, Step, Stuck, Ticks, CoreCount, Turn, Waiting,
 }
 
 pub data Script { steps: List<Step<Script>>, done: Size = 0 }
@@ -29,6 +29,10 @@ pub fn add_app(edit machine: Machine<Script>, fibers: [List<Step<Script>>]) -> A
   app = machine.add_app()
   for steps in fibers { machine.spawn(app, Script { steps }) }
   app
+}
+
+pub fn spawned_fibers(events: [Event]) -> List<FiberId> {
+  events.filter_map(event => if event.kind is :spawned(fiber) { fiber } else { none })
 }
 
 // Returns the number of each of an app's fibers that exited, and when it did.
