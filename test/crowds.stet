@@ -1,7 +1,8 @@
-// Waiting, signaling and calling off a limit have to stay fast with a million waiters. Each run
-// here takes about a second, and would take hours if one of those searched the line or the limits.
+// Waiting, signaling, cancelling and calling off a limit have to stay fast with a million waiters.
+// Each run here takes about a second, and would take hours if one of those searched a line or the
+// limits.
 
-import upcalls { AppId, Machine, Step, Stuck }
+import upcalls { AppId, CoreCount, Machine, Step, Stuck, Waiting }
 
 type Role = waiter(Int, Int?) | signaler(Int) | done
 
@@ -80,11 +81,38 @@ fn get_stuck() {
   check("all get permits", run(edit machine) == million)
 }
 
+fn cancel_stuck_in_reverse() {
+  var machine = machine_with(million, _ => :waiter(1, none)), waiting = List<Waiting>()
+  _ = run(edit machine) catch Stuck(stuck) { waiting = stuck.waiting }
+  check("all get stuck", waiting.size == million and machine.now() == million)
+  for each in reverse waiting { check("each is cancelled", machine.cancel(each.fiber)) }
+  machine.run((edit _, turn) => {
+    check("turns go in order of cancelling", turn.fiber == waiting.pop()?.fiber)
+    check("each turn says so", turn.is_cancelled and turn.outcome == :cancelled)
+    :exit
+  })
+
+  check("all exit", waiting.is_empty() and machine.now() == 2 * million)
+}
+
+// Each fiber has a core, and all but the first are waiting for the lock.
+fn cancel_spinners(cores: CoreCount) {
+  var machine = Machine<Role>.new(cores)
+  _ = machine.add_app()
+  fibers = List.filled_by(cores, _ => machine.spawn(app, :done))
+  machine.run_until(1, (edit _, _) => :critical(far))
+  for fiber in reverse fibers { machine.cancel(fiber) }
+  _ = run(edit machine)
+  check("each only needs the lock to exit", machine.now() == 1 + cores)
+}
+
 fn main() {
   start = Clock.monotonic()
   signal_each_in_reverse(500_000)
   signal_each_in_reverse(million)
   time_out_of_one_line()
   get_stuck()
+  cancel_stuck_in_reverse()
+  cancel_spinners(million)
   check("it takes under a minute", Clock.monotonic() - start < 1m)
 }
