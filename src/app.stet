@@ -120,6 +120,8 @@ pub type App {
     unlock,
     fiber,
   ] { identical(@semaphores, old @semaphores) }
+  // Only `cancel` makes a fiber cancelled, and it stays so until it exits.
+  claim every method except [cancel, end_section, unlock, fiber] { @keeps_cancellations(old self) }
 
 pub fn App.new(id: AppId, machine_cores: CoreCount, switch_ticks: Ticks) -> App {
   App { id, machine_cores, switch_ticks }
@@ -266,6 +268,7 @@ fn App.resume(edit self, edit world: World, core: Core, saved: Registers) {
 // A fiber may have been cancelled since the kernel saved its registers.
 fn App.ticks_to_resume(self, saved: Registers) -> Time {
   proved require @is_live(saved.fiber)
+  claim @is_cancelled(saved.fiber) or result == saved.ticks_left
 
   is_dropped = @fiber(saved.fiber.slot).standing is :stopping and not @holds_lock(saved.fiber)
   if is_dropped { 0 } else { saved.ticks_left }
@@ -279,6 +282,7 @@ internal fn App.state(self, fiber: FiberId) -> Handle {
 
 internal fn App.turn(self, id: FiberId, now: Time, core: Core) -> Turn {
   proved require @is_live(id)
+  claim result.is_cancelled == @is_cancelled(id)
 
   fiber = @fiber(id.slot)
   Turn {
@@ -363,6 +367,9 @@ internal fn App.end_section(
   // The section is over, and the fiber has ended just if it asked to exit.
   claim @effect(fiber.slot) is none
   claim @is_live(fiber) == ((old self).effect(fiber.slot) != :exit)
+  claim every other: FiberId {
+    @is_cancelled(other) == ((old self).is_cancelled(other) and @is_live(other))
+  }
 
   // The fibers that arrived during the section go to the ready queue now.
   claim @scheduler.inbox_size() == 0
@@ -371,6 +378,7 @@ internal fn App.end_section(
   claim match (old self).effect(fiber.slot) {
     some(:signal(semaphore)) => @has_signaled(old self, semaphore, 1)
     some(:wait(semaphore, limit)) => @has_waited(old self, fiber.slot, semaphore, limit)
+    some(:cancelled_wait(semaphore)) => @has_tried(old self, fiber.slot, semaphore, :cancelled)
     else => identical(@semaphores, old @semaphores)
   }
 
@@ -435,6 +443,11 @@ inline fn App.unlock(
     and @live_fibers == old @live_fibers - Int(ending is :exit)
     and @is_live(fiber) == (ending is not :exit)
   claim ending is :exit or @keeps_outcomes(old self)
+  claim every slot: Slot {
+    @cancelled_at(slot)
+      == if slot == fiber.slot and ending is :exit { none } else { (old self).cancelled_at(slot) }
+  }
+
   claim if ending is :wait(semaphore) {
     @semaphores.has_joined(old @semaphores, fiber.slot, semaphore) and @waits_forever(fiber)
   } else {

@@ -10,8 +10,9 @@ type Standing =
   // It has begun a step since then, and such steps run as usual.
   | cleaning_up
 
-// Whether a fiber is live, hasn't been cancelled and hasn't asked to exit.
 pub fn App.can_cancel(self, id: FiberId) -> Bool {
+  claim result == (@is_live(id) and not @is_cancelled(id) and not @is_exiting(id))
+
   id.app == @id
     and @fibers.get(id.slot) is some(some(fiber))
     and fiber.number == id.number
@@ -27,7 +28,35 @@ internal fn App.cancel(
   edit world: World,
   fiber: FiberId,
 ) -> Handle? {
+  proved require kernel.controls(world) and @is_settled(kernel, world.processors)
   proved require @can_cancel(fiber)
+  claim kernel.controls(world) and @is_settled(kernel, world.processors)
+  claim kernel.only_served(old kernel, @id) and world.processors.only_ran(old world.processors, @id)
+  claim @is_cancelled(fiber)
+
+  // No other fiber's step is touched, and no permit moves.
+  claim @keeps_others(old self, fiber.slot)
+    and only_stopped(fiber, world.processors, old world.processors)
+  claim @semaphores.keeps_others(old @semaphores, fiber.slot)
+  claim every semaphore: SemaphoreId {
+    @semaphores.permit_count(semaphore) == (old @semaphores).permit_count(semaphore)
+  }
+
+  // A fiber leaves its line at once. On a core, its work ends now, unless it has a section to
+  // finish.
+  claim if (old self).is_in_line(fiber) {
+    @has_ended_wait(old self, fiber.slot, :cancelled) and @place(fiber) is :arriving
+  }
+
+  claim if (old self).must_finish_section(fiber, old world.processors) {
+    identical(world.processors, old world.processors)
+  } else {
+    has_stopped(fiber, world)
+  }
+
+  // It only enters the kernel to call off a limit or ask for a core.
+  claim (old self).is_in_line(fiber) or stays_out_of_kernel()
+  claim Kernel.release never called and Kernel.block never called and Kernel.set_limit never called
 
   world.record(@id, :cancelled(fiber))
   @fiber(fiber.slot).standing = :stopping
@@ -40,18 +69,27 @@ internal fn App.cancel(
     if section.effect is :wait(semaphore, _) { section.effect = :cancelled_wait(semaphore) }
     none
   } else {
-    @drop_step(edit world, fiber)
+    @drop_step(edit world, fiber, proof_only(kernel))
   }
 }
 
 // A fiber that's preempted with the lock finishes that section, even if it's cancelled.
 fn App.must_finish_section(self, fiber: FiberId, processors: Processors) -> Bool {
+  proved require @has_tables() and @is_live(fiber)
+
   @holds_lock(fiber) and (@fiber(fiber.slot).was_recovered or @core_of(fiber, processors) is none)
 }
 
 // Returns the state of a child that now won't be spawned. This can't reach the registers that the
 // kernel has saved, so `ticks_to_resume` drops their ticks.
-fn App.drop_step(edit self, edit world: World, id: FiberId) -> Handle? {
+fn App.drop_step(edit self, edit world: World, id: FiberId, kernel: ProofOnly<Kernel>) -> Handle? {
+  proved require kernel.controls(world) and @is_settled(kernel, world.processors) and @is_live(id)
+  claim kernel.controls(world) and @is_settled(kernel, world.processors)
+  claim world.processors.only_ran(old world.processors, @id)
+  claim @keeps_others(old self, id.slot)
+    and only_stopped(id, world.processors, old world.processors)
+  claim has_stopped(id, world)
+
   if @core_of(id, world.processors) is some(core) {
     world.processors.execute(core, id, world.now, 0)
   }
@@ -75,6 +113,46 @@ fn App.drop_step(edit self, edit world: World, id: FiberId) -> Handle? {
 // The scheduler alone can't say which core a fiber is on. An app that has lost its last core hasn't
 // been told, and that core may now have another app's fiber.
 fn App.core_of(self, fiber: FiberId, processors: Processors) -> Core? {
+  proved require fiber.slot < @scheduler.places.size
+
   :running(core) = @scheduler.places[fiber.slot] else return none
   if processors.fibers.get(core) is some(loaded) and loaded == fiber { core } else { none }
+}
+
+pub spec fn App.is_cancelled(self, fiber: FiberId) -> Bool { @cancelled_at(fiber.slot) == fiber }
+
+pub spec fn App.is_exiting(self, fiber: FiberId) -> Bool { @effect(fiber.slot) == :exit }
+
+// The fiber in a slot, if it has been cancelled.
+spec fn App.cancelled_at(self, slot: Slot) -> FiberId? {
+  if @fiber_at(slot)?.standing == :active { none } else { @id_at(slot) }
+}
+
+spec fn App.fiber_at(self, slot: Slot) -> Fiber? { @fibers.get(slot) else none }
+
+spec fn App.keeps_cancellations(self, before: App) -> Bool {
+  every slot: Slot { @cancelled_at(slot) == before.cancelled_at(slot) }
+}
+
+// Whether every fiber but one is just as it was, and in the same place.
+spec fn App.keeps_others(self, before: App, slot: Slot) -> Bool {
+  every other: Slot {
+    other == slot
+      or (@fiber_at(other) == before.fiber_at(other)
+        and @scheduler.place(other) == before.scheduler.place(other))
+  }
+}
+
+// Whether each core has the fiber that it had, and only one fiber's work ends at a new time.
+pub spec fn only_stopped(fiber: FiberId, processors: Processors, before: Processors) -> Bool {
+  every core: Core {
+    processors.fiber(core) == before.fiber(core)
+      and (processors.fiber(core) == fiber or processors.ends(core) == before.ends(core))
+  }
+}
+
+spec fn has_stopped(fiber: FiberId, world: World) -> Bool {
+  every core: Core {
+    if world.processors.fiber(core) == fiber { world.processors.ends(core) == u64(world.now) }
+  }
 }

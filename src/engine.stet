@@ -6,7 +6,7 @@
 
 part rules
 
-import ./app { App, Step, Turn, Waiting }
+import ./app { App, Step, Turn, Waiting, only_stopped }
 import ./events { Event, Stats }
 import ./ids {
   AppId, Core, CoreCount, Deadline, FiberId, Gift, Handle, LimitId, Permits, SemaphoreId, Slot,
@@ -42,6 +42,11 @@ pub type Engine {
   }
   claim @busy_apps == @apps.count(app => app.live_fibers > 0)
   claim if @prompt is some(Prompt { turn, .. }) { @is_due(turn, false) }
+  // A turn says that its fiber is cancelled just if it is.
+  claim if @prompt is some(Prompt { turn, .. }) {
+    @apps.get(Int(turn.fiber.app)) is some(app)
+      and turn.is_cancelled == app.is_cancelled(turn.fiber)
+  }
 
 pub fn Engine.new(
   cores: CoreCount,
@@ -93,10 +98,19 @@ pub fn Engine.give_permits(edit self, app: AppId, semaphore: SemaphoreId, count:
 // Returns none if it did nothing.
 pub fn Engine.cancel(edit self, fiber: FiberId) -> Cancellation? {
   require @has_app(fiber.app)
+  claim (result is not none) == (old self).app(fiber.app).can_cancel(fiber)
+  claim result is not none or identical(self, old self)
+  claim every other: FiberId {
+    @is_cancelled(other)
+      == ((old self).is_cancelled(other) or (other == fiber and result is not none))
+  }
+
+  claim @now() == old @now() and only_stopped(fiber, @world.processors, old @world.processors)
 
   if not @apps[Int(fiber.app)].can_cancel(fiber) { return none }
   @prompt = none
   unborn = @apps[Int(fiber.app)].cancel(edit @kernel, edit @world, fiber)
+  proof keeps_others(@apps, fiber.app, @kernel, @world, old @kernel, old @world)
   Cancellation { unborn }
 }
 
@@ -117,7 +131,6 @@ pub fn Engine.advance(edit self, end: Time?) {
       app = @apps[Int(fiber.app)]
       if not app.holds_lock(fiber) {
         @prompt = Prompt { turn: app.turn(fiber, @world.now, core), state: app.state(fiber) }
-
         return
       }
 
@@ -284,6 +297,10 @@ pub spec fn Engine.is_stuck(self) -> Bool {
 
 spec fn Engine.is_live(self, fiber: FiberId) -> Bool {
   @has_app(fiber.app) and @app(fiber.app).is_live(fiber)
+}
+
+spec fn Engine.is_cancelled(self, fiber: FiberId) -> Bool {
+  @has_app(fiber.app) and @app(fiber.app).is_cancelled(fiber)
 }
 
 // Whether a fiber's work on a core ends just now, and its app has heard all of its news.

@@ -279,7 +279,7 @@ pub spec fn Scheduler.is_waiting(self, slot: Slot) -> Bool { @requests(slot) > 0
 
 // How many of a fiber's requests for the lock stand.
 spec fn Scheduler.requests(self, slot: Slot) -> Int {
-  @waiters.items().count(each => each == Request { slot, round: @round(slot) })
+  copies(@waiters.items(), Request { slot, round: @round(slot) })
 }
 
 // Whether a fiber is using a core to wait for the lock.
@@ -307,4 +307,4 @@ pub spec fn Scheduler.only_moved(self, before: Scheduler, slot: Slot, to: Place)
   @place(slot) == to and every other: Slot { other == slot or @place(other) == before.place(other) }
 }
 
-spec fn copies(queue: [Slot], slot: Slot) -> Int { queue.count(each => each == slot) }
+spec fn copies<T: Exact + Equal>(queue: [T], item: T) -> Int { queue.count(each => each == item) }

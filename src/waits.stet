@@ -119,7 +119,7 @@ fn App.leave_line(
   proved require @semaphores.awaited(slot) == semaphore
   claim kernel.controls(world) and kernel.only_served(old kernel, @id)
   claim @agrees(kernel, world.processors, kernel.untold(@id), none) and @keeps_fibers(old self)
-  claim @has_ended_wait(old self, slot, outcome)
+  claim @has_ended_wait(old self, slot, outcome) and @keeps_others(old self, slot)
   claim (old @scheduler).place(slot) is :blocked
     and @scheduler.only_moved(old @scheduler, slot, :arriving)
   claim @scheduler.holder == old @scheduler.holder and @queued() == (old self).queued() + 1
@@ -159,6 +159,7 @@ fn App.end_wait(
 ) {
   proved require @id_at(slot) is not none
   claim @keeps_fibers(old self) and @only_ended(old self, slot, outcome)
+  claim @keeps_others(old self, slot)
   claim @fibers.size == old @fibers.size
   claim @fibers.count(fiber => fiber is not none) == (old @fibers).count(fiber => fiber is not none)
 
@@ -238,15 +239,27 @@ spec fn App.has_waited(
   semaphore: SemaphoreId,
   limit: Time?,
 ) -> Bool {
+  if before.semaphores.permit_count(semaphore) > 0 or limit == 0 {
+    @has_tried(before, slot, semaphore, :timed_out)
+  } else {
+    @keeps_outcomes(before)
+      and @semaphores.has_joined(before.semaphores, slot, semaphore)
+      and (@semaphores.limit(slot) is none) == (limit is none)
+  }
+}
+
+// Whether a fiber has taken a permit if there was one, and otherwise has ended its wait with
+// `failure`.
+spec fn App.has_tried(
+  self,
+  before: App,
+  slot: Slot,
+  semaphore: SemaphoreId,
+  failure: Outcome,
+) -> Bool {
   has_permit = before.semaphores.permit_count(semaphore) > 0
   @semaphores.added_permits(before.semaphores, semaphore, -Int(has_permit))
-    and if has_permit or limit == 0 {
-      @only_ended(before, slot, if has_permit { :got_permit } else { :timed_out })
-        and @semaphores.awaited(slot) is none
-        and @semaphores.keeps_others(before.semaphores, slot)
-    } else {
-      @keeps_outcomes(before)
-        and @semaphores.has_joined(before.semaphores, slot, semaphore)
-        and (@semaphores.limit(slot) is none) == (limit is none)
-    }
+    and @only_ended(before, slot, if has_permit { :got_permit } else { failure })
+    and @semaphores.awaited(slot) is none
+    and @semaphores.keeps_others(before.semaphores, slot)
 }
