@@ -256,7 +256,6 @@ fn Scheduler.drop_withdrawn(edit self) {
   claim every slot: Slot { @requests(slot) == (old self).requests(slot) }
 
   while @waiters.first() is some(first) and not @stands(first) {
-    invariant every slot: Slot { @requests(slot) == (old self).requests(slot) }
     decreases @waiters.size
 
     @waiters.pop_front()
