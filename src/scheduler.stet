@@ -254,6 +254,8 @@ pub fn Scheduler.unlock(edit self, slot: Slot, ending: Ending) {
 
 fn Scheduler.drop_withdrawn(edit self) {
   claim every slot: Slot { @requests(slot) == (old self).requests(slot) }
+  claim @waiters.size <= old @waiters.size
+    and @waiters.items() == (old @waiters.items())[old @waiters.size - @waiters.size..]
 
   while @waiters.first() is some(first) and not @stands(first) {
     decreases @waiters.size
