@@ -31,7 +31,7 @@ fn main() {
 }
 ```
 
-A fiber is a value of your own type, in place of a stack. Its code is the function that you give to `run`, which gets that value and a `Turn` (the fiber's id, the time, the core and, after a wait, its outcome), and returns the fiber's next step. The id is the one that `spawn` returned, and can be compared or used as a Map's key. Time is counted in ticks, and a step takes at least one.
+A fiber is a value of your own type, in place of a stack. Its code is the function that you give to `run`, which gets that value and a `Turn` (the fiber's id, the time, the core, whether it's cancelled and, after a wait, its outcome), and returns the fiber's next step. The id is the one that `spawn` returned, and can be compared or used as a Map's key. Time is counted in ticks, and a step takes at least one.
 
 | Step | What the fiber does |
 |-|-|
@@ -52,6 +52,7 @@ Keep `:critical` steps short. The lock guards the ready queue, so a long one del
 | `Machine<State>.new(cores, options)` | Makes a machine. The options can be left out. |
 | `add_app()`, `spawn(app, state)` | Add an app or a fiber, before a run or between two. |
 | `give_permits(app, semaphore, count)` | Gives permits before a run or between two, as so many signals that take no time. The count can be left out, and is then 1. |
+| `cancel(fiber)` | Cancels a fiber before a run or between two. It returns false, and does nothing, if the fiber is already cancelled, has asked to exit or is gone. |
 | `run(next_step)` | Runs until every fiber has exited, or else fails with `Stuck` or `OutOfTime`. It passes on a failure of `next_step`, and can then be called again. |
 | `run_until(time, next_step)` | Runs up to and including a time. |
 | `now()`, `live_fibers(app)`, `granted_cores(app)`, `running_contexts(app)` | Say how things stand. |
@@ -160,9 +161,65 @@ fn main() {
 }
 ```
 
-- **Outcomes.** In the turn after a wait, `turn.outcome` is `:got_permit` or `:timed_out`. In any other, it's none.
+- **Outcomes.** In the turn after a wait, `turn.outcome` is `:got_permit`, `:timed_out` or `:cancelled`. In any other, it's none.
 - **Limits.** A limit is counted from when the fiber joins the line, and running out is a wake, as when a blocking call ends. It beats any signal in that tick or later, even if the app has no core. Setting a limit is one kernel call, and so is calling it off. Otherwise a wait or a signal only enters the kernel to ask for a core or give one back.
-- **Getting stuck.** If every fiber that's left is waiting with no limit, `run` fails with `Stuck`, whose `waiting` lists each with its semaphore, by app and then in order of spawning. The clock stays where the last work ended, and you can give permits and run again. If time has run out too, it fails with `OutOfTime` instead. `run_until` never fails for being stuck.
+- **Getting stuck.** If every fiber that's left is waiting with no limit, `run` fails with `Stuck`, whose `waiting` lists each with its semaphore, by app and then in order of spawning. The clock stays where the last work ended, and you can give permits or cancel fibers, and run again. If time has run out too, it fails with `OutOfTime` instead. `run_until` never fails for being stuck.
+
+## Cancelling a fiber
+Cancelling takes no time, and is one `:cancelled` event in the trace. It doesn't end the fiber. Each of its later turns has `is_cancelled`, so that its own code can clean up and exit, and the steps that it asks for from then on run as usual.
+
+```stet
+import local/upcalls { Machine, Step, Turn }
+
+type Request = connect | query | disconnect | done
+
+const pool = 1
+
+fn serve(edit request: Request, turn: Turn) -> Step<Request> {
+  match request {
+    :connect => {
+      request = :query
+      if turn.is_cancelled { :exit } else { :wait(pool) }
+    }
+    :query if turn.outcome != :got_permit => :exit
+    :query if not turn.is_cancelled => {
+      request = :disconnect
+      :compute(1_000_000)
+    }
+    // A request that has a connection gives it back, even if it's cancelled.
+    :query | :disconnect => {
+      request = :done
+      :signal(pool)
+    }
+    :done => if turn.was_dropped { :signal(pool) } else { :exit }
+  }
+}
+
+fn main() {
+  var machine = Machine<Request>.new(2)
+  app = machine.add_app()
+  machine.give_permits(app, pool)
+  requests = [machine.spawn(app, :connect), machine.spawn(app, :connect)]
+
+  // One is computing and the other is in line when their clients hang up.
+  machine.run_until(100, serve)
+  for fiber in requests { machine.cancel(fiber) }
+  machine.run(serve)
+
+  // This prints "103 ticks, 1 connection free".
+  Console.print("{machine.now()} ticks, {machine.permits(app, pool)} connection free")
+}
+```
+
+| If the fiber is | Then |
+|-|-|
+| On a core | The rest of its step is dropped. It keeps the core, and has its next turn in the same tick. |
+| Queued or preempted | The rest of its step is dropped, and it keeps its place. |
+| In a semaphore's line | It leaves with no permit and the outcome `:cancelled`, and goes to the back of the ready queue. Any limit is called off, and there's no wake. |
+| In a blocking call | It wakes when it would have. |
+| In a section that has been preempted | It finishes that section first, as every preempted holder of the lock does, even if it's back on a core. The step has its effect, except that a wait that finds no permit ends as `:cancelled`. |
+
+A step that's dropped has no effect. If it was a `:signal` or a `:spawn`, the next turn has `was_dropped`, so that the fiber can ask again. If it was a wait, the outcome is `:cancelled`. A cancelled fiber whose outcome is `:got_permit` does have that permit.
 
 ## How cores are shared
 An app's *core-ticks* are the cores that it's granted, added up over every tick. An app is *short* while it has more runnable fibers than cores.
@@ -190,8 +247,9 @@ These hold for any number of cores, apps and fibers, and whatever steps the fibe
 - **Switches.** Of the steps, only `:block` enters the kernel as it begins. The end of a section only does if it has spawned a fiber, handed a permit to one in line or put its own in line with a limit, or if it leaves a core with no fiber to run. So a yield never does.
 - **Sharing.** After a run, an app only has fewer cores than it can use if none is free, and no app has two more than it. It keeps at most one core waiting for each of its queued fibers.
 - **Equal time.** After a run on two or more cores, the usages of two short apps are at most a quantum apart. While both want more cores, the gap changes just as the difference in their core-ticks does: no request, release or move changes it.
-- **Permits.** Nobody is in line while a permit is left. A signal or a gift hands its permits to the fibers that have been in line longest, one each, and the semaphore keeps exactly the rest. A wait takes one permit if there is one, and otherwise joins the back of the line, or times out if its limit is zero. Nothing else that an app does changes a count of permits.
+- **Permits.** Nobody is in line while a permit is left. A signal or a gift hands its permits to the fibers that have been in line longest, one each, and the semaphore keeps exactly the rest. A wait that isn't dropped takes one permit if there is one, and otherwise joins the back of the line, or ends at once if its limit is zero or its section was cancelled. Nothing else that an app does changes a count of permits.
 - **Waits.** A wait can't end twice. A fiber that's in line has no wake on its way and no limit that has run out, and the kernel keeps no limit for a fiber that has left its line.
+- **Cancelling.** It does something just if the fiber is live, isn't cancelled and hasn't asked to exit. It then marks that fiber and no other, nothing else that an app does sets or clears a live fiber's mark, and a turn has `is_cancelled` just if its fiber is marked. The fiber leaves any semaphore's line with no permit, or else its work on a core ends now, unless it has a section to finish. The call changes no other fiber's core, ticks left, section or place in a semaphore's line, and only enters the kernel for a fiber that was in line.
 - **Finishing.** If `run` succeeds, every fiber has exited. It can't stop early on a lost wake. It only fails with `Stuck` if fibers are left and every one is in line with no limit. It only fails with `OutOfTime` if a fiber is left that isn't waiting like that, or if any is left at the clock's last tick. A section ends its fiber just if the step was `:exit`.
 - **Panics.** Every index and precondition inside the package is met, apart from those under "What's checked as it runs".
 
@@ -203,11 +261,12 @@ These hold for any number of cores, apps and fibers, and whatever steps the fibe
 - That a new core is kept for a quantum, that an app with no core waits at most a quantum for each other app, and that ties go in order of arrival.
 - That `next_step` is given the right fiber's value. That's the job of the generic code around the engine (upcalls.stet and src/states.stet), whose claims are proved for this project's own fibers.
 - That a wait's outcome reaches the fiber's next `Turn` and no other, and that `Stuck` lists the right fibers in order.
+- That a cancelled fiber's preempted step is dropped and its later steps aren't, that just the preempted sections are finished, that blocking calls are left alone, and that `was_dropped` is right.
 - That `stats()` and the events are right.
 
-An independent auditor (tests/auditor.tests) checks the rules, the order of every queue, every two short apps' core-ticks, each `Turn` and the counts at every tick of random runs. Runs on one core are compared with plain round robin and time sharing, and runs with a core for every fiber with the sums of their steps. The auditor and the one-core models are each run with semaphores and without. test/crowds.stet runs a million waiters. test/user.sh releases a program that adds the package and runs the examples above, and test/outside.sh runs the tests in tests/ from such a program.
+An independent auditor (tests/auditor.tests) checks the rules, the order of every queue, every two short apps' core-ticks, each `Turn` and the counts at every tick of random runs. Runs on one core are compared with plain round robin and time sharing, and runs with a core for every fiber with the sums of their steps. The auditor and the one-core models are each run with semaphores and without. The auditor and the time-sharing model are also run with cancellations. test/crowds.stet runs and cancels a million waiters. test/user.sh releases a program that adds the package and runs the examples above, and test/outside.sh runs the tests in tests/ from such a program.
 
 ## What's checked as it runs
-It's a panic to ask for less than one core or one tick, to give less than one permit or set a negative limit, to run until a time that has passed, or to name an app that the machine doesn't have. A machine makes its tables for every core at the start, so it can't have more cores than fit in memory.
+It's a panic to ask for less than one core or one tick, to give less than one permit or set a negative limit, to run until a time that has passed, or to name an app that the machine doesn't have, even by a fiber's id. A machine makes its tables for every core at the start, so it can't have more cores than fit in memory.
 
-`stet add` also reports 2 panics and 21 guards. The panics are lookups of a fiber's value, which only a bug in the package could reach. The guards are on counters, which would take at least 2^56 events to overflow.
+`stet add` also reports 2 panics and 22 guards. The panics are lookups of a fiber's value, which only a bug in the package could reach. The guards are on counters, which would take at least 2^56 events to overflow.
