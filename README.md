@@ -235,7 +235,9 @@ The kernel keeps each app's *usage*: how long it has had more cores than another
 - **Waiting.** An app with a runnable fiber and no core waits at most one quantum for each other app. On a machine with one core no turn is cut short, so apps just go in order of arrival.
 
 ## What's proved
-These hold for any number of cores, apps and fibers, and whatever steps the fibers take. Those about how things stand are claims on the whole machine (src/engine.stet), which src/rules.stet spells out. Those about what one upcall, step or move of a fiber does, such as Order and Switches, are claims on the function that does it. "After a run" means after `run` or `run_until` has returned without failing.
+These hold for any number of cores, apps and fibers, and whatever steps the fibers take. Those about how things stand are claims on the whole machine (src/engine.stet), which src/rules.stet spells out. Those about what one upcall, step or move of a fiber does, such as Order and Switches, are claims on the function that does it. "After a run" means that `run` or `run_until` has returned without failing, and you haven't spawned, given permits or cancelled since.
+
+The rules for a wait, a signal and an exit are proved for the step that the app has on record as the section ends. It's only tested that preempting or cancelling a fiber leaves the right step on record.
 
 - **Contexts.** An app has exactly as many running contexts as granted cores, and those are the cores that the allocator has given it. A core only executes its own app's fibers. After a run, each granted core has one of them, or else a context that's waiting for the app's lock.
 - **The pool.** An upcall starts on a context that wasn't running. The pool has two for each core, and never runs out.
@@ -247,9 +249,10 @@ These hold for any number of cores, apps and fibers, and whatever steps the fibe
 - **Switches.** Of the steps, only `:block` enters the kernel as it begins. The end of a section only does if it has spawned a fiber, handed a permit to one in line or put its own in line with a limit, or if it leaves a core with no fiber to run. So a yield never does.
 - **Sharing.** After a run, an app only has fewer cores than it can use if none is free, and no app has two more than it. It keeps at most one core waiting for each of its queued fibers.
 - **Equal time.** After a run on two or more cores, the usages of two short apps are at most a quantum apart. While both want more cores, the gap changes just as the difference in their core-ticks does: no request, release or move changes it.
-- **Permits.** Nobody is in line while a permit is left. A signal or a gift hands its permits to the fibers that have been in line longest, one each, and the semaphore keeps exactly the rest. A wait that isn't dropped takes one permit if there is one, and otherwise joins the back of the line, or ends at once if its limit is zero or its section was cancelled. Nothing else that an app does changes a count of permits.
-- **Waits.** A wait can't end twice. A fiber that's in line has no wake on its way and no limit that has run out, and the kernel keeps no limit for a fiber that has left its line.
-- **Cancelling.** It does something just if the fiber is live, isn't cancelled and hasn't asked to exit. It then marks that fiber and no other, nothing else that an app does sets or clears a live fiber's mark, and a turn has `is_cancelled` just if its fiber is marked. The fiber leaves any semaphore's line with no permit, or else its work on a core ends now, unless it has a section to finish. The call changes no other fiber's core, ticks left, section or place in a semaphore's line, and only enters the kernel for a fiber that was in line.
+- **Permits.** Nobody is in line while a permit is left. A signal or a gift hands its permits to the fibers that have been in line longest, one each, and the semaphore keeps exactly the rest. A wait takes one permit if there is one. If there's none, it joins the back of the line, or times out at once if its limit is zero. Nothing else that an app does changes a count of permits.
+- **Waits.** A wait can't both get a permit and time out. A fiber that's in line has no wake on its way and no limit that has run out, and the kernel keeps no limit for a fiber that has left its line.
+- **Cancelling.** `cancel` changes nothing if the fiber is already cancelled, has asked to exit or is gone. Otherwise each of that fiber's later turns has `is_cancelled`, and no turn has it for any other reason. A fiber in a semaphore's line leaves at once, with no permit. One on a core stops work at once, unless it holds the lock.
+- **Cancelling spares other fibers.** The call changes no other fiber's core, ticks left, section or place in a semaphore's line, and no count of permits. It only enters the kernel for a fiber that was in such a line.
 - **Finishing.** If `run` succeeds, every fiber has exited. It can't stop early on a lost wake. It only fails with `Stuck` if fibers are left and every one is in line with no limit. It only fails with `OutOfTime` if a fiber is left that isn't waiting like that, or if any is left at the clock's last tick. A section ends its fiber just if the step was `:exit`.
 - **Panics.** Every index and precondition inside the package is met, apart from those under "What's checked as it runs".
 
@@ -261,7 +264,10 @@ These hold for any number of cores, apps and fibers, and whatever steps the fibe
 - That a new core is kept for a quantum, that an app with no core waits at most a quantum for each other app, and that ties go in order of arrival.
 - That `next_step` is given the right fiber's value. That's the job of the generic code around the engine (upcalls.stet and src/states.stet), whose claims are proved for this project's own fibers.
 - That a wait's outcome reaches the fiber's next `Turn` and no other, and that `Stuck` lists the right fibers in order.
-- That a cancelled fiber's preempted step is dropped and its later steps aren't, that just the preempted sections are finished, that blocking calls are left alone, and that `was_dropped` is right.
+- That cancelling lets a preempted holder of the lock finish its section, and cuts any other section short.
+- That a dropped step has no effect, that a cancelled wait never joins a line, and that a wait that had already ended keeps its outcome.
+- That a cancelled fiber keeps its place in the ready queue and loses the rest of a preempted step, and that its blocking call and its later steps aren't cut short.
+- That `was_dropped` is right, and so is what `cancel` returns.
 - That `stats()` and the events are right.
 
 An independent auditor (tests/auditor.tests) checks the rules, the order of every queue, every two short apps' core-ticks, each `Turn` and the counts at every tick of random runs. Runs on one core are compared with plain round robin and time sharing, and runs with a core for every fiber with the sums of their steps. The auditor and the one-core models are each run with semaphores and without. The auditor and the time-sharing model are also run with cancellations. test/crowds.stet runs and cancels a million waiters. test/user.sh releases a program that adds the package and runs the examples above, and test/outside.sh runs the tests in tests/ from such a program.
