@@ -1,8 +1,7 @@
 # Notes
 
 ## Open questions about the spec
-- **Should cancelling cut a section short?** The ticket drops the rest of a step "even if it was preempted partway", but rule 2, from SPEC.md, has a preempted holder of the lock finish its section. Rule 2 wins on just those inputs: a section that has been preempted is finished, and any other is cut short. It may be that every section should be finished.
-- **Should cancelling drop a signal?** It does, like any other step, so a fiber that was returning a connection still has it. Its next turn has `was_dropped`, and its code has to signal again.
+None.
 
 ## Rules that always hold
 1. My app has exactly as many running contexts as it has been granted cores.
@@ -42,6 +41,8 @@
 - A semaphore can hold more permits than fit in an Int, so they're counted in an i128.
 - A wait with a limit of zero never joins the line. Its timeout is in the trace, but isn't a wake.
 - A fiber that I cancel while it waits for the lock loses its place in that line. One whose section is cut short lets go of the lock in the same tick, once I run again. Neither step has its effect, and the value of a child that wasn't spawned is dropped at once.
+- After a cancel, only a section that has been preempted is finished. Any other is cut short.
+- A cancelled signal is dropped, like any other step, and the fiber's next turn says so. So a fiber that was returning a connection still has it, and has to signal again.
 - A section counts as preempted even if it was only interrupted for an upcall, or is running again. If I cancel its fiber, it still has all its ticks and its effect, except that a wait that finds no permit ends as cancelled, and keeps its core.
 - A wait that had ended before I cancelled its fiber keeps its outcome, and any permit.
 - The kernel still acts first when I run again, so a cancelled fiber can lose its core to another app before it has its turn.
