@@ -1,6 +1,6 @@
 // How much time apps get when they compete for cores, with the default options.
 
-import upcalls { AppId, CoreCount, Machine, Step, Time }
+import upcalls { AppId, CoreCount, Machine, Step, Ticks, Time }
 import ./scripts { Script, add_app, exits, follow, machine_with }
 
 fn long_fibers(count: Size) -> List<List<Step<Script>>> {
@@ -93,4 +93,35 @@ test "ten thousand busy apps share the cost of one that keeps waking" {
   round: List<Step<Script>> = [:block(1), :compute(1)]
   _ = add_app(edit machine, [List.filled(10_000, round).flat_map(steps => steps)])
   expect widest_gap(core_ticks(edit machine, 100, 20_000)) <= 2000
+}
+
+// One fiber that computes and then blocks, again and again until `end`.
+fn blocking_fiber(computes: Ticks, blocks: Ticks, end: Time) -> List<Step<Script>> {
+  round: List<Step<Script>> = [:compute(computes), :block(blocks)]
+  List.filled(end / computes + 1, round).flat_map(steps => steps)
+}
+
+test "three identical apps that block briefly get equal time on two cores" {
+  (blocks, end) = (each(1, 10), each(900_000, 9_000_000))
+  var machine = machine_with(2, List.filled(3, [blocking_fiber(1000, blocks, end)]))
+  expect widest_gap(core_ticks(edit machine, 3, end)) <= 6000
+}
+
+test "five identical apps that block get equal time on four cores" {
+  var machine = machine_with(4, List.filled(5, [blocking_fiber(1000, 100, 900_000)]))
+  expect widest_gap(core_ticks(edit machine, 5, 900_000)) <= 10_000
+}
+
+test "an app saves nothing up while it's asleep" {
+  busy: List<Step<Script>> = [:compute(1_000_000)]
+  var machine = machine_with(2, [[busy], [busy], [[:block(500_000), :compute(1_000_000)]]])
+  machine.run_until(501_000, follow)
+  totals = core_ticks(edit machine, 3, 591_000)
+  expect totals.sum() == 180_000
+  expect widest_gap(totals) <= 6000
+}
+
+test "on one core, an app that blocks waits a quantum to get the core again" {
+  var machine = machine_with(1, [[blocking_fiber(10, 1, 900_000)], [[:compute(1_000_000)]]])
+  expect core_ticks(edit machine, 2, 900_000) == [8920, 891_080]
 }
