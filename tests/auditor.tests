@@ -70,6 +70,10 @@ data AppBook {
   starved_for: Int = 0,
   // When it last gained a core.
   gained_at: Int = 0,
+  // How many cores the kernel has heard that it can use.
+  wanted: Int = 0,
+  // Only `expect_repayment` changes this, so no block, wake or move of a core does.
+  owed: Int = 0,
   // How many fibers the kernel has stopped, with no core lost and no fiber run in their place.
   frozen: Int = 0,
   spawned: Int = 0,
@@ -149,12 +153,14 @@ pub fn Auditor.see_event(edit self, event: Event) {
   match event.kind {
     :granted(core) => {
       expect core < @cores and not @owners.has(core)
-      if @loser.take() is some(loser) { @expect_may_take(app, loser) }
+      expect @next_to_gain().has(app)
+      if @loser.take() is some(loser) { expect @may_take(app, loser, @granted(loser) + 1) }
       @owners[core] = app
       @app(app).gained_at = @now
       @app(app).untold.push(:gained(core))
     }
     :revoked(core) => {
+      expect @next_to_lose().has(app)
       expect @owners.swap_remove(core) == app
       @app(app).untold.push(:lost(core))
       @loser = app
@@ -162,11 +168,12 @@ pub fn Auditor.see_event(edit self, event: Event) {
     :released(core) => {
       expect @owners.swap_remove(core) == app and not @is_busy(core)
       _ = @last_contexts.swap_remove(core)
+      @app(app).wanted = @granted(app)
 
       // The app has run all that it could, so new work in the same tick begins a new wait.
       @app(app).starved_for = 0
     }
-    :requested(_) => {}
+    :requested(cores) => @app(app).wanted = max(@app(app).wanted, cores)
     :upcall(upcall) => @see_upcall(upcall)
     :recycled(context) => expect @contexts.swap_remove(context) == app
     :preempted(fiber) => {
@@ -185,6 +192,7 @@ pub fn Auditor.see_event(edit self, event: Event) {
       expect @move(fiber, :runnable) is :blocked
       expect @next_to_wake() == fiber and not @is_in_line(fiber)
       @app(app).untold.push(:woke(fiber))
+      @app(app).wanted = max(@app(app).wanted, @granted(app) + 1)
       @sleepers.retain(other => other != fiber)
     }
     :spawned(fiber) => {
@@ -401,6 +409,7 @@ pub fn Auditor.end_tick(edit self, machine: Machine<Script>) {
   }
 
   @expect_equal_time(short)
+  @expect_repayment()
   for fiber in @fibers.keys() {
     is_holder = @app(fiber.app).holder == fiber
     edit book = @fiber(fiber)
@@ -428,12 +437,53 @@ fn Auditor.expect_equal_time(edit self, short: [AppId]) {
   @leads = leads
 }
 
-// A core has just been taken from `loser`. It must have had two more than the taker, or else one
-// more and no new core for a quantum.
-fn Auditor.expect_may_take(self, taker: AppId, loser: AppId) {
-  gap = @granted(loser) + 1 - @granted(taker)
-  expect gap >= 2 or (gap == 1 and @now - @app(loser).gained_at >= @quantum)
+// If some apps have more cores than one that wants another, it's not yet time to take one of those.
+// Each of those apps is repaid a tick. If one was owed nothing, the others that have or want such a
+// core are owed a tick more, up to a quantum.
+fn Auditor.expect_repayment(edit self) {
+  poor = @next_to_gain().first() else return
+  most = @granted(@next_to_lose()[0])
+  if most == @granted(poor) { return }
+  expect @next_to_lose().any(rich => not @may_take(poor, rich, most))
+  if @cores == 1 { return }
+
+  is_unearned = @app(@next_to_lose()[0]).owed == 0
+  for app in @apps.keys() {
+    has_odd_core = @granted(app) == most
+    earns = is_unearned and (has_odd_core or @wants_core(app))
+    @app(app).owed = min(@app(app).owed + Int(earns) - Int(has_odd_core), @quantum)
+  }
 }
+
+// Of the apps that want a core and have the fewest, those that are owed the most.
+fn Auditor.next_to_gain(self) -> List<AppId> {
+  lowest(
+    @apps.keys().filter(app => @wants_core(app)),
+    app => (@granted(app), -@app(app).owed),
+  )
+}
+
+// Of the apps that have the most cores, those that are owed the least.
+fn Auditor.next_to_lose(self) -> List<AppId> {
+  lowest(@apps.keys(), app => (-@granted(app), @app(app).owed))
+}
+
+fn lowest(apps: [AppId], rank: fn(AppId) -> (Int, Int)) -> List<AppId> {
+  least = apps.map(app => rank(app)).min()
+  apps.filter(app => rank(app) == least)
+}
+
+// The loser must have two more cores than the taker. Or else it has one more, has had no new core
+// for a quantum, and is owed no more than the taker.
+fn Auditor.may_take(self, taker: AppId, loser: AppId, loser_cores: Int) -> Bool {
+  gap = loser_cores - @granted(taker)
+  gap >= 2
+    or (gap == 1
+      and @now - @app(loser).gained_at >= @quantum
+      and @app(loser).owed <= @app(taker).owed)
+}
+
+fn Auditor.wants_core(self, app: AppId) -> Bool { @granted(app) < @app(app).wanted }
 
 fn count(edit stats: Stats, kind: EventKind) {
   stats.upcalls += Int(kind is :upcall(_))

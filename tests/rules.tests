@@ -132,22 +132,30 @@ test "every rule holds in a long run, as busy apps compete with ones that wait" 
   audit_long_run(seed, has_semaphores: true)
 }
 
-fn audit_long_run(seed: u64, has_semaphores: Bool) {
+test "every rule holds in a long run, as apps that all block compete" (seed: u64) {
+  audit_long_run(seed, has_semaphores: false, busy_apps: 0)
+}
+
+fn audit_long_run(seed: u64, has_semaphores: Bool, busy_apps: Size = 2) {
   var rng = random.new(seed)
   (cores, apps, quantum, ticks) = (1 + rng.below(7), 3 + rng.below(4), 2 + rng.below(5), 500)
   var machine = machine_with(cores, List.filled(apps, []), quantum)
   var auditor = Auditor { cores, quantum, switch_ticks: 1 }
 
-  // The first two apps are busy. Each of the others has some fibers of one kind, and may start
+  // The first few apps are busy. Each of the others has some fibers of one kind, and may start
   // late.
-  starts =
-    List.filled_by(apps, app => if app < 2 or rng.chance(0.7) { 0 } else { rng.below(ticks) })
+  starts = List.filled_by(apps, app => if app < busy_apps or rng.chance(0.7) {
+    0
+  } else {
+    rng.below(ticks)
+  })
+
   for tick in 0..ticks {
     run_audited(edit machine, edit auditor, tick)
     for app in 0..apps {
       if starts[app] != tick { continue }
-      is_steady = app < 2 or rng.chance(0.25)
-      for _ in 0..if app < 2 { cores + 1 } else { 1 + rng.below(3) } {
+      is_steady = app < busy_apps or rng.chance(0.25)
+      for _ in 0..if app < busy_apps { cores + 1 } else { 1 + rng.below(3) } {
         script = if is_steady {
           Script { steps: [:compute(ticks)] }
         } else {
