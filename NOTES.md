@@ -1,7 +1,7 @@
 # Notes
 
 ## Open questions about the spec
-None.
+- **Should an app earn time on a request that it no longer needs?** An app isn't meant to earn while it has all the cores that it can use. But a request stands until the app gives a core back, and the kernel only knows by that request that it's short. So an app whose fibers have since blocked can go on earning, up to a quantum, and that time now survives like any other. It's no more than it would have earned without blocking. To stop it, an app would have to tell the kernel when it needs fewer cores.
 
 ## Rules that always hold
 1. My app has exactly as many running contexts as it has been granted cores.
@@ -18,9 +18,11 @@ None.
 12. A run only says that it's stuck if no fiber could ever move again.
 13. Every turn that a fiber has after I cancel it says so, and no other turn does.
 14. Cancelling one fiber never cuts short another's step.
+15. Blocking never earns my app time. Time that it's owed survives its blocking calls, up to a quantum, unless that would break rule 8, make an app wait more than a quantum for each other app to get a core, or take a new core away within a quantum.
 
 ## Other rules
-- Apps have equal shares of the cores that they can use, with no weights.
+- Apps have no weights. They aren't promised equal shares, beyond rules 8 and 15.
+- The kernel isn't told why a core is given back, so owed time also survives a wait on a semaphore, or a spell with no fibers at all.
 - A blocked fiber keeps no context. The kernel saves its registers, and recycles the context at once.
 - An app hears that it lost its last core when it gets its next one. A section that was cut short waits until then too.
 - An app's fibers are cooperative: one keeps its turn until it blocks, yields, joins a semaphore's line or exits. A preempted fiber goes to the front of the ready queue, and any other to the back.

@@ -62,7 +62,7 @@ Keep `:critical` steps short. The lock guards the ready queue, so a long one del
 
 | Field of `Options` | Default | Meaning |
 |-|-|-|
-| `quantum` | 1000 | Apps get equal shares of the cores that they can use, and take turns of at least this many ticks with the rest. |
+| `quantum` | 1000 | When the cores don't divide evenly, apps take turns of at least this many ticks with the rest. It's also the most time that an app can be owed. |
 | `switch_ticks` | 1 | How long a spawn, a wait, a signal, a yield or an exit holds the scheduler's lock. |
 | `is_tracing` | false | Whether to keep events. src/events.stet lists their kinds. |
 
@@ -226,13 +226,17 @@ An app's *core-ticks* are the cores that it's granted, added up over every tick.
 
 **Over any stretch in which two apps are both short throughout, their core-ticks differ by at most two quanta for each app on the machine,** however long it lasts and whatever the others do. The policy below keeps them within two quanta in all. The bound doesn't cover an app while it's asleep, not yet started, or has a core for every runnable fiber.
 
-The kernel keeps each app's *usage*: how long it has had more cores than another app that wanted one. So cores that nobody else wanted cost nothing.
+**That doesn't make every app's share equal.** An app that gives a core back may wait a quantum for each other app to get one again, so one that often blocks can get far less than it could use. On one core, an app that repeats compute 10, block 1 gets 1% of the time beside one that only computes. Even identical apps can drift apart: on eight cores, five apps that each have three fibers that repeat compute 200, block 100 have between 1,349,200 and 1,500,300 core-ticks by tick 900,000.
 
-- **Who gains.** The short app with the fewest cores does, and of those the one with the least usage. So an app whose turn was cut short is repaid.
-- **Who loses.** The app with the most cores does, and of those the one with the most usage. For this choice, an app that has all the cores it can use is charged whenever any app is, so it saves up no credit. Ties go in order of arrival.
-- **When.** A core moves at once if it's free, or if its app has two more than the short one. If it has just one more, the core moves once that app has gained none for a quantum, and has caught up with the short one's usage.
-- **Joining the line.** An app that becomes short starts at the back, with as much usage as any other short app. But one that has as many cores as any other, or is short because it lost one, keeps any credit that it earned while it was short.
-- **Waiting.** An app with a runnable fiber and no core waits at most one quantum for each other app. On a machine with one core no turn is cut short, so apps just go in order of arrival.
+An app has an *odd core* while it has more cores than another app that wants one. The kernel keeps how much time each app is *owed*, which is how far it has fallen behind in its turns with those. So cores that nobody else wanted cost nothing.
+
+- **Earning.** An app starts with nothing owed. While an app that's owed nothing has an odd core, each app that wants a core and has no odd one earns a tick for each tick. At any other time, each app that has an odd core is repaid a tick for each tick.
+- **Blocking.** Time that an app is owed survives its blocking calls. It earns none while it's asleep, or has all the cores that it has asked for.
+- **The cap.** No app is owed more than a quantum. So one that comes back with time owed, and then has to wait out another's new core, loses whatever would go over that.
+- **Who gains.** The short app with the fewest cores does, and of those the one that's owed the most. So an app whose turn was cut short is repaid.
+- **Who loses.** The app with the most cores does, and of those the one that's owed the least. Ties go in order of arrival, except that an app that would be owed more but for the cap gains first.
+- **When.** A core moves at once if it's free, or if its app has two more than the short one. If it has just one more, the core moves once that app has gained none for a quantum, and is owed no more than the short one.
+- **Waiting.** An app with a runnable fiber and no core waits at most one quantum for each other app. On a machine with one core no turn is cut short, so no app is ever owed anything, and they just go in order of arrival.
 
 ## What's proved
 These hold for any number of cores, apps and fibers, and whatever steps the fibers take. Those about how things stand are claims on the whole machine (src/engine.stet), which src/rules.stet spells out. Those about what one upcall, step or move of a fiber does, such as Order and Switches, are claims on the function that does it. "After a run" means that `run` or `run_until` has returned without failing, and you haven't spawned, given permits or cancelled since.
@@ -248,7 +252,8 @@ The rules for a wait, a signal and an exit are proved for the step that the app 
 - **Blocking.** After a run, each of an app's cores is making progress unless its lock is held, however many fibers are blocked. If it's held, a fiber that's interrupted for an upcall gets its core straight back, unless the holder needs that core.
 - **Switches.** Of the steps, only `:block` enters the kernel as it begins. The end of a section only does if it has spawned a fiber, handed a permit to one in line or put its own in line with a limit, or if it leaves a core with no fiber to run. So a yield never does.
 - **Sharing.** After a run, an app only has fewer cores than it can use if none is free, and no app has two more than it. It keeps at most one core waiting for each of its queued fibers.
-- **Equal time.** After a run on two or more cores, the usages of two short apps are at most a quantum apart. While both want more cores, the gap changes just as the difference in their core-ticks does: no request, release or move changes it.
+- **Owed time.** No request, release or move of a core changes what any app is owed, which is never more than a quantum. It only rises while the app wants more cores, and only falls while it has an odd core, by at most a tick for each tick. A new app is owed nothing.
+- **Equal time.** On two or more cores, while two apps both want more, the gap between what they're owed changes just as the difference in their core-ticks does, apart from what the cap takes. The cap only takes from time that an app was already owed as it became short.
 - **Permits.** Nobody is in line while a permit is left. A signal or a gift hands its permits to the fibers that have been in line longest, one each, and the semaphore keeps exactly the rest. A wait takes one permit if there is one. If there's none, it joins the back of the line, or times out at once if its limit is zero. Nothing else that an app does changes a count of permits.
 - **Waits.** A wait can't both get a permit and time out. A fiber that's in line has no wake on its way and no limit that has run out, and the kernel keeps no limit for a fiber that has left its line.
 - **Cancelling.** `cancel` changes nothing if the fiber is already cancelled, has asked to exit or is gone. Otherwise each of that fiber's later turns has `is_cancelled`, and no turn has it for any other reason. A fiber in a semaphore's line leaves at once, with no permit. One on a core stops work at once, unless it holds the lock.
@@ -261,6 +266,7 @@ The rules for a wait, a signal and an exit are proved for the step that the app 
 - That each step does what it says and gets exactly its ticks, even if it's preempted, that calls and limits wake on time and in order, and that the lowest core goes first.
 - That the engine adds no kernel call of its own to a switch.
 - That "Equal time" adds up to the bound on core-ticks over a whole stretch, and that the bound holds on one core.
+- That an app earns and is repaid exactly as "Earning" says, and that cores move by what the apps are owed.
 - That a new core is kept for a quantum, that an app with no core waits at most a quantum for each other app, and that ties go in order of arrival.
 - That `next_step` is given the right fiber's value. That's the job of the generic code around the engine (upcalls.stet and src/states.stet), whose claims are proved for this project's own fibers.
 - That a wait's outcome reaches the fiber's next `Turn` and no other, and that `Stuck` lists the right fibers in order.
@@ -270,7 +276,7 @@ The rules for a wait, a signal and an exit are proved for the step that the app 
 - That `was_dropped` is right, and so is what `cancel` returns.
 - That `stats()` and the events are right.
 
-An independent auditor (tests/auditor.tests) checks the rules, the order of every queue, every two short apps' core-ticks, each `Turn` and the counts at every tick of random runs. Runs on one core are compared with plain round robin and time sharing, and runs with a core for every fiber with the sums of their steps. The auditor and the one-core models are each run with semaphores and without. The auditor and the time-sharing model are also run with cancellations. test/crowds.stet runs and cancels a million waiters. test/user.sh releases a program that adds the package and runs the examples above, and test/outside.sh runs the tests in tests/ from such a program.
+An independent auditor (tests/auditor.tests) checks the rules, the order of every queue, every two short apps' core-ticks, what each app is owed, each `Turn` and the counts at every tick of random runs. Runs on one core are compared with plain round robin and time sharing, and runs with a core for every fiber with the sums of their steps. The auditor and the one-core models are each run with semaphores and without. The auditor and the time-sharing model are also run with cancellations. test/crowds.stet runs and cancels a million waiters. test/user.sh releases a program that adds the package and runs the examples above, and test/outside.sh runs the tests in tests/ from such a program.
 
 ## What's checked as it runs
 It's a panic to ask for less than one core or one tick, to give less than one permit or set a negative limit, to run until a time that has passed, or to name an app that the machine doesn't have, even by a fiber's id. A machine makes its tables for every core at the start, so it can't have more cores than fit in memory.

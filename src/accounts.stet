@@ -8,35 +8,74 @@ spec fn Allocator.gained_at(self, app: AppId) -> Int {
   if @has_app(app) { @shares[Int(app)].gained_at } else { 0 }
 }
 
-// An app that has only just caught up with the richest may be about to ask for more.
-spec fn Allocator.is_competing(self, app: AppId, now: Int) -> Bool {
-  @wants_more(app)
-    or (@held(app) > 0
-      and @gained_at(app) == now
-      and every other: AppId { @held(other) <= @held(app) })
+spec fn Allocator.line_at_joining(self, app: AppId) -> Int {
+  if @has_app(app) { @shares[Int(app)].line_at_joining } else { 0 }
+}
+
+spec fn Allocator.has_richer(self, app: AppId) -> Bool {
+  any other: AppId { @held(other) > @held(app) }
+}
+
+spec fn Allocator.has_odd_core(self, app: AppId) -> Bool {
+  any other: AppId { @wants_more(other) and @held(other) < @held(app) }
+}
+
+// One of the richest apps may have been short all along and only just told, so it doesn't join
+// anew.
+spec fn Allocator.line_for(self, app: AppId) -> Int {
+  if @has_richer(app) { @back_of_line } else { @line_at_joining(app) }
+}
+
+spec fn Allocator.uncapped_usage_of(self, app: AppId) -> Int {
+  if @has_app(app) { @uncapped_usage_in(@shares[Int(app)]) } else { @back_of_line }
+}
+
+spec fn Allocator.uncapped_usage_in(self, share: Share) -> Int {
+  held = share.cores.size
+  share.usage_offset
+    + if held < share.wanted {
+      @clocks.get(held) else 0
+    } else {
+      @back_of_line + (@repaid.get(held) else 0)
+    }
 }
 
 spec fn Allocator.usage_of(self, app: AppId) -> Int {
-  if @has_app(app) and @held(app) < @clocks.size {
-    @shares[Int(app)].usage_offset + @clocks[@held(app)]
-  } else {
-    0
-  }
+  max(@uncapped_usage_of(app), @back_of_line - @quantum)
 }
 
-spec fn Allocator.standing_of(self, app: AppId) -> Int {
-  if @has_app(app) and not @wants_more(app) {
-    @shares[Int(app)].standing_offset + @total_clock
-  } else {
-    @usage_of(app)
-  }
+spec fn Allocator.owed(self, app: AppId) -> Int { @back_of_line - @usage_of(app) }
+
+spec fn Allocator.is_usage(self, usage: Int) -> Bool {
+  @back_of_line - @quantum <= usage <= @back_of_line
 }
 
-// Whether no app has been charged for more time than has passed.
+// Whether the clocks for a number of cores have counted no more time than has passed.
+spec fn Allocator.has_clock(self, held: Int) -> Bool {
+  0 <= held < @clocks.size
+    and held < @repaid.size
+    and @clocks[held] <= @charged_at
+    and @back_of_line + @repaid[held] <= @charged_at
+}
+
+// Whether an app is in the line. Only a hungry one can have fallen more than a quantum behind.
 spec fn Allocator.has_account(self, app: AppId) -> Bool {
   @has_app(app)
-    and @held(app) < @clocks.size
-    and 0 <= @usage_of(app) <= @standing_of(app) <= @total_clock
+    and @has_clock(@held(app))
+    and 0 <= @uncapped_usage_of(app) <= @back_of_line
+    and (@wants_more(app) or @is_usage(@uncapped_usage_of(app)))
+}
+
+// How many apps have fallen more than a quantum behind.
+spec fn Allocator.excess_count(self) -> Int {
+  @shares.count(share => @uncapped_usage_in(share) < @back_of_line - @quantum)
+}
+
+// Whether none of those could be charged, which would repay it more than a quantum.
+spec fn Allocator.is_written_off(self) -> Bool {
+  every app: AppId {
+    @held(app) == 0 or @has_richer(app) or @uncapped_usage_of(app) == @usage_of(app)
+  }
 }
 
 spec fn Allocator.is_poorest(self, app: AppId) -> Bool {
@@ -50,31 +89,53 @@ spec fn Allocator.is_poorest(self, app: AppId) -> Bool {
 
 spec fn Allocator.is_richest(self, app: AppId) -> Bool {
   @held(app) > 0 and every other: AppId {
-    @held(app) > @held(other)
-      or (@held(app) == @held(other) and @standing_of(app) >= @standing_of(other))
+    @held(app) > @held(other) or (@held(app) == @held(other) and @usage_of(app) >= @usage_of(other))
   }
 }
 
-// Whether no app is more than a quantum ahead of another. A richer one only gets ahead after it has
-// gained a core, so by the time that it's a quantum ahead, it can be made to give one up.
+// Whether a richer app has only got ahead of a hungry one since it gained a core, apart from the
+// time that the hungry one carried into the line. So by the time that it's a quantum ahead, it can
+// be made to give one up.
 spec fn Allocator.is_level(self) -> Bool {
   opaque
-  (@positions.size > 1 or @total_clock == 0) and every app: AppId {
-    (usage, standing, age) = (@usage_of(app), @standing_of(app), @charged_at - @gained_at(app))
-    if @has_app(app) {
-      age >= 0
-        and @back_of_line - @quantum <= standing <= min(usage, @back_of_line) + age
-        and usage <= @back_of_line + if @wants_more(app) { 0 } else { @quantum }
-        and every other: AppId {
-          if @has_app(other) {
-            gap = if @wants_more(other) { @held(app) - @held(other) } else { 0 }
-            usage <= @standing_of(other) + @quantum
-              and (gap < 1 or standing <= @usage_of(other) + age)
-              // One that's two cores behind has only just joined the line.
-              and (gap < 2 or @usage_of(other) == @back_of_line)
-          }
-        }
+  (@positions.size > 1 or @back_of_line == 0) and every app: AppId {
+    age = @charged_at - @gained_at(app)
+    age >= 0 and every other: AppId {
+      if @wants_more(other) and @held(app) > @held(other) {
+        @usage_of(app) <= @usage_of(other) + @carried(other) + age
+      }
     }
+  }
+}
+
+// Whether each app is owed what it was, whatever it has asked for, gained or given back. Only time
+// changes that: an app earns while it's hungry, and is repaid while it has an odd core.
+spec fn Allocator.keeps_credit(self, before: Allocator, now: Int) -> Bool {
+  opaque
+  elapsed = now - before.charged_at
+  every app: AppId {
+    earned = @owed(app) - before.owed(app)
+    0 <= @owed(app) <= @quantum
+      and earned <= (if before.wants_more(app) { elapsed } else { 0 })
+      and -earned <= (if before.has_odd_core(app) { elapsed } else { 0 })
+  }
+}
+
+// Whether no hungry app has had its lead over another changed, except by losing time that it
+// carried into the line, and that would have left it owed more than a quantum.
+spec fn Allocator.keeps_leads(self, before: Allocator, now: Int) -> Bool {
+  opaque
+  every app: AppId {
+    (@line_at_joining(app) == before.line_at_joining(app)
+        or (not before.wants_more(app)
+          and before.has_richer(app)
+          and @line_at_joining(app) == @back_of_line))
+      and every other: AppId {
+        if @owners.size > 1 and before.wants_more(app) and before.wants_more(other) {
+          @lead(app, other, now) <= before.lead(app, other, now)
+            or (@owed(app) == @quantum and @usage_of(app) <= before.line_at_joining(app))
+        }
+      }
   }
 }
 
@@ -105,7 +166,7 @@ spec fn Allocator.has_caught_up(self, ticks: Int) -> Bool {
           and @is_richest(rich)
           and @is_poorest(poor)
           and @held(rich) == @held(poor) + 1 {
-        @standing_of(rich) + ticks >= @usage_of(poor)
+        @usage_of(rich) + ticks >= @usage_of(poor)
       }
     }
   }
@@ -116,7 +177,7 @@ spec fn Allocator.stays_level(self, ticks: Int) -> Bool {
   every rich: AppId {
     every poor: AppId {
       if @wants_more(poor) and @held(rich) > @held(poor) {
-        @standing_of(rich) + ticks <= @usage_of(poor) + @quantum
+        @usage_of(rich) + ticks <= @usage_of(poor) + @carried(poor) + @quantum
       }
     }
   }
@@ -126,21 +187,30 @@ spec fn Allocator.stays_level(self, ticks: Int) -> Bool {
 spec fn Allocator.only_reranked(self, before: Allocator, app: AppId, usage: Int) -> Bool {
   @has_app(app)
     and @usage_of(app) == usage
-    and @standing_of(app) == usage
-    and @app_count() == before.app_count()
+    and @line_at_joining(app) == before.line_at_joining(app)
+    and @keeps_line(before)
+    and every other: AppId { other == app or @keeps_share(before, other) }
+}
+
+// Whether every app has the cores, the wants and the usage that it had.
+spec fn Allocator.only_reordered(self, before: Allocator) -> Bool {
+  @keeps_line(before) and every app: AppId { @keeps_share(before, app) }
+}
+
+spec fn Allocator.keeps_line(self, before: Allocator) -> Bool {
+  @app_count() == before.app_count()
     and @positions.size == before.positions.size
     and @quantum == before.quantum
-    and @total_clock == before.total_clock
     and @charged_at == before.charged_at
     and @back_of_line == before.back_of_line
-    and every other: AppId {
-      other == app
-        or (@held(other) == before.held(other)
-          and @demand(other) == before.demand(other)
-          and @gained_at(other) == before.gained_at(other)
-          and @usage_of(other) == before.usage_of(other)
-          and @standing_of(other) == before.standing_of(other))
-    }
+}
+
+spec fn Allocator.keeps_share(self, before: Allocator, app: AppId) -> Bool {
+  @held(app) == before.held(app)
+    and @demand(app) == before.demand(app)
+    and @gained_at(app) == before.gained_at(app)
+    and @usage_of(app) == before.usage_of(app)
+    and @line_at_joining(app) == before.line_at_joining(app)
 }
 
 spec fn Allocator.is_ranked(self) -> Bool { @is_ranked_except(none) }
@@ -148,34 +218,25 @@ spec fn Allocator.is_ranked(self) -> Bool { @is_ranked_except(none) }
 // Whether the accounts and the rankings are up to date, except perhaps for one app.
 spec fn Allocator.is_ranked_except(self, stale: AppId?) -> Bool {
   @clocks.size == @positions.size + 1
-    and (every clock in @clocks { clock <= @total_clock })
-    and @clocks[0] == 0
-    and @back_of_line <= @total_clock <= @charged_at
+    and (every held in 0..@clocks.size { @has_clock(held) })
+    and @repaid.get(0) == 0
     and (every key: Size {
       key < @shares.size
         or (@hungry.entry(key) is none
           and @hungry_holders.entry(key) is none
-          and @content_holders.entry(key) is none)
+          and @content_holders.entry(key) is none
+          and @creditors.entry(key) is none)
     })
     and every key, share in @shares {
       (held, is_hungry) = (share.cores.size, share.cores.size < share.wanted)
-      major = @positions.size - held
+      (major, offset) = (@positions.size - held, share.usage_offset)
       stale == AppId(key)
         or (held <= share.wanted
           and @has_account(AppId(key))
-          and is_listed(@hungry.entry(key), is_hungry, held, share.usage_offset)
-          and is_listed(
-            @hungry_holders.entry(key),
-            held > 0 and is_hungry,
-            major,
-            -share.usage_offset,
-          )
-          and is_listed(
-            @content_holders.entry(key),
-            held > 0 and not is_hungry,
-            major,
-            -share.standing_offset,
-          ))
+          and is_listed(@hungry.entry(key), is_hungry, held, offset)
+          and is_listed(@hungry_holders.entry(key), held > 0 and is_hungry, major, -offset)
+          and is_listed(@content_holders.entry(key), held > 0 and not is_hungry, major, -offset)
+          and is_listed(@creditors.entry(key), held > 0 and is_hungry, major, offset))
     }
 }
 
@@ -187,46 +248,19 @@ spec fn is_listed(entry: Entry?, belongs: Bool, major: Int, minor: Int) -> Bool 
   }
 }
 
-// An app that becomes hungry starts at the back, unless it's one of the richest.
-proof fn Allocator.level_after_joining(self, before: Allocator, app: AppId, usage: Int) {
-  require before.is_level() and before.has_account(app) and @only_reranked(before, app, usage)
-  require @held(app) == before.held(app) and @gained_at(app) == before.gained_at(app)
-  require if every other: AppId { before.held(other) <= before.held(app) } {
-    usage == min(before.standing_of(app), @back_of_line)
-      or (usage == @back_of_line and @held(app) == 0)
-  } else {
-    usage == @back_of_line
-  }
-
-  claim @is_level()
-}
-
-// An app that's left hungry by losing a core has to have been the richest.
-proof fn Allocator.level_after_loss(self, before: Allocator, app: AppId) {
-  require before.is_level() and before.has_account(app)
-  require @only_reranked(before, app, min(before.standing_of(app), @back_of_line))
-  require @held(app) == before.held(app) - 1 and @gained_at(app) == before.gained_at(app)
-  require not @wants_more(app) or before.is_richest(app)
-  claim @is_level()
-}
-
-// Once the apps have been charged, their leads only change if their usage does.
-proof fn Allocator.leads_after_change(self, charged: Allocator, before: Allocator, now: Int) {
-  require charged.keeps_leads(before, now) and @owners.size == charged.owners.size
-  require @charged_at == now and charged.charged_at == now
+// Once the apps have been charged, their accounts only change if their usage does.
+proof fn Allocator.accounts_after_change(self, charged: Allocator, before: Allocator, now: Int) {
+  require charged.keeps_accounts(before, now) and @owners.size == charged.owners.size
+  require @keeps_line(charged) and @charged_at == now
   require every app: AppId {
-    if before.is_competing(app, now) { @usage_of(app) == charged.usage_of(app) }
+    @usage_of(app) == charged.usage_of(app)
+      and (@line_at_joining(app) == charged.line_at_joining(app)
+        or (not before.wants_more(app)
+          and before.has_richer(app)
+          and @line_at_joining(app) == @back_of_line))
   }
 
-  claim @keeps_leads(before, now)
-}
-
-// A competing app has earned all of its standing, so it keeps just its usage.
-proof fn Allocator.standing_is_earned(self, now: Int) {
-  require @is_level() and @is_ranked() and @charged_at == now
-  claim every app: AppId {
-    if @is_competing(app, now) { @standing_of(app) == @usage_of(app) <= @back_of_line }
-  }
+  claim @keeps_accounts(before, now)
 }
 
 // An app that asks for more when it's already hungry changes nobody's place.
@@ -239,7 +273,7 @@ proof fn Allocator.deadline_stands(self, before: Allocator) {
     @held(app) == before.held(app)
       and @wants_more(app) == before.wants_more(app)
       and @usage_of(app) == before.usage_of(app)
-      and @standing_of(app) == before.standing_of(app)
+      and @line_at_joining(app) == before.line_at_joining(app)
   }
 
   claim @is_deadline(@due)

@@ -6,8 +6,11 @@
 //
 // An app's usage is how long it has had an odd core. Among apps with as many cores as each other,
 // the least usage gains first and the most loses first. An odd core moves once its app has gained
-// no core for a quantum, and has caught up with the poorer app's usage. So no hungry app's usage
-// gets more than a quantum ahead of another's.
+// no core for a quantum, and has caught up with the poorer app's usage.
+//
+// The highest usage is the back of the line, and an app is owed however far it's behind that, up to
+// a quantum. A content app's usage moves along with the back of the line, so it keeps what it's
+// owed and earns no more.
 
 part accounts
 
@@ -21,10 +24,11 @@ type Share {
   wanted: Size = 0,
   cores: List<Core> = [],
   gained_at: Time = 0,
-  // Its `usage` and its `standing` are kept as offsets from clocks, so that one addition charges
-  // many apps and leaves them in order.
+  // Its usage is kept as an offset from a clock, so that one addition charges many apps and leaves
+  // them in order.
   usage_offset: Int = 0,
-  standing_offset: Int = 0,
+  // Where the back of the line was when it last became hungry behind a richer app.
+  line_at_joining: ProofOnly<Time> = proof_only(0),
 }
 
 pub type Allocator {
@@ -36,20 +40,22 @@ pub type Allocator {
   positions: List<Size>,
   // The fewest cores first, and then the least usage.
   hungry: Ranking = Ranking.new(),
-  // The most cores first, and then the highest standing. There are two, since a content app's
-  // standing can rise while a hungry one's doesn't.
+  // The most cores first, and then the most usage. There are two, since they go by different
+  // clocks.
   hungry_holders: Ranking = Ranking.new(),
   content_holders: Ranking = Ranking.new(),
-  // Numbers the arrivals in all three. Their times could tie, and the same app would lose every
+  // The hungry holders again, but with the most cores and then the least usage first.
+  creditors: Ranking = Ranking.new(),
+  // Numbers the arrivals in all four. Their times could tie, and the same app would lose every
   // tie.
   arrivals: Int = 0,
   // By number of cores: how long the apps with that many have had odd ones.
   clocks: List<Time>,
-  // How long any app has had one.
-  total_clock: Time = 0,
+  // By number of cores: for how much of that time the back of the line stood still.
+  repaid: List<Time>,
   // When the clocks were last brought up to date.
   charged_at: Time = 0,
-  // The usage that a newcomer starts with. No hungry app has more, and it's fixed within a tick.
+  // The usage that a new app starts with. No app has more.
   back_of_line: Time = 0,
   // What `find_deadline` last returned, since the engine asks for it at every step.
   due: Deadline? = none,
@@ -76,6 +82,7 @@ pub fn Allocator.new(cores: CoreCount, quantum: Ticks) -> Allocator {
     free,
     positions: List.filled(cores, 0),
     clocks: List.filled(cores + 1, 0),
+    repaid: List.filled(cores + 1, 0),
     owners: proof_only(List.filled(cores, none)),
   }
 }
@@ -84,8 +91,14 @@ internal fn Allocator.add_app(edit self) -> AppId {
   proved require @is_valid()
   claim Int(result) == (old self).app_count() and @app_count() == (old self).app_count() + 1
   claim @owners == old @owners and @keeps_demands(old self)
+  claim @owed(result) == 0 and every app: AppId { @owed(app) == (old self).owed(app) }
 
   @shares.push(Share {})
+  prove every app: AppId {
+    @keeps_share(old self, app) and @uncapped_usage_of(app) == (old self).uncapped_usage_of(app)
+  }
+
+  proof @deadline_stands(old self)
   AppId(@shares.size - 1)
 }
 
@@ -105,7 +118,7 @@ internal fn Allocator.request(edit self, app: AppId, wanted: Size, now: Time) {
   proved require @is_valid() and @has_app(app) and @is_on_time(now)
   claim @owners == old @owners and @app_count() == (old self).app_count() and @is_on_time(now)
   claim @only_demands(old self, app, max((old self).demand(app), wanted))
-  claim @keeps_leads(old self, now)
+  claim @keeps_accounts(old self, now)
 
   if wanted <= @shares[Int(app)].wanted { return }
 
@@ -116,43 +129,31 @@ internal fn Allocator.request(edit self, app: AppId, wanted: Size, now: Time) {
     return
   }
 
-  // Nor must one of the richest, which may have been short all along and only just told. Any other
-  // starts at the back, so that it has neither credit nor debt.
   @charge(now)
   spec charged = self
-  is_richest = @richest() is some(richest) and @cores_of(richest).size == @cores_of(app).size
-  usage = if is_richest { @kept_usage(app) } else { @back_of_line }
+  usage = @usage(app)
+  @shares[Int(app)].line_at_joining = proof_only(@line_for(app))
   @shares[Int(app)].wanted = wanted
   @rerank(app, usage)
-  proof {
-    @level_after_joining(charged, app, usage)
-    charged.standing_is_earned(now)
-  }
-
-  @due = @find_deadline()
-  proof @leads_after_change(charged, old self, now)
+  @plan()
+  proof @accounts_after_change(charged, old self, now)
 }
 
 // Takes back a core that its app has no use for, which also withdraws the app's request for more.
 internal fn Allocator.release(edit self, app: AppId, core: Core, now: Time) {
   proved require @is_valid() and @is_on_time(now) and core < @owners.size and @owners[core] == app
-  claim @is_on_time(now) and @keeps_leads(old self, now)
+  claim @is_on_time(now) and @keeps_accounts(old self, now)
   claim @owners == (old @owners).with_item_at(core, none) and @app_count() == (old self).app_count()
   claim @has_app(app) and @only_demands(old self, app, @held(app))
 
   @charge(now)
   spec charged = self
-  usage = @kept_usage(app)
+  usage = @usage(app)
   @shares[Int(app)].wanted = @cores_of(app).size - 1
   @remove_core(app, core, usage)
   @free.push(core)
-  proof {
-    @level_after_loss(charged, app)
-    charged.standing_is_earned(now)
-  }
-
-  @due = @find_deadline()
-  proof @leads_after_change(charged, old self, now)
+  @plan()
+  proof @accounts_after_change(charged, old self, now)
 }
 
 // Returns when a core should next move, if nothing else changes. That may be in the past.
@@ -168,7 +169,7 @@ internal fn Allocator.next_deadline(self) -> Deadline? {
 internal fn Allocator.next_move(edit self, now: Time) -> Move? {
   proved require @is_valid() and @is_on_time(now)
   claim @app_count() == (old self).app_count() and @keeps_demands(old self) and @is_on_time(now)
-  claim @keeps_leads(old self, now)
+  claim @keeps_accounts(old self, now)
   claim if result is some(Move { core, from, to }) {
     core < @owners.size
       and (old @owners).get(core) == some(from)
@@ -191,17 +192,43 @@ internal fn Allocator.next_move(edit self, now: Time) -> Move? {
     loser = @richest() else never
     last = @cores_of(loser).last() else never
     prove @held(loser) > @held(to)
-    prove @held(loser) > @held(to) + 1 or @standing_of(loser) >= @usage_of(to)
-    @remove_core(loser, last, @kept_usage(loser))
-    proof @level_after_loss(charged, loser)
+    prove @held(loser) > @held(to) + 1 or @usage_of(loser) >= @usage_of(to)
+    @remove_core(loser, last, @usage(loser))
     from = loser
     last
   }
 
   @add_core(to, core, now)
-  @due = @find_deadline()
-  proof @leads_after_change(charged, old self, now)
+  @plan()
+  proof @accounts_after_change(charged, old self, now)
   Move { core, from, to }
+}
+
+// Gets ready for time to pass. This comes after any change.
+fn Allocator.plan(edit self) {
+  proved require @has_lists() and @is_ranked() and @has_free_list() and @is_level()
+  claim @is_valid() and @only_reordered(old self)
+
+  @write_off()
+  @due = @find_deadline()
+}
+
+// An app that comes back with time owed may have to wait out another's new core, and so fall more
+// than a quantum behind. `usage` ignores the excess, which has to be dropped before the app can be
+// charged. That waits until it's one of the richest, so that it's done just once for each wait.
+fn Allocator.write_off(edit self) {
+  proved require @has_lists() and @is_ranked() and @is_level()
+  claim @has_lists() and @is_ranked() and @is_level()
+  claim @is_written_off() and @only_reordered(old self)
+
+  while @creditors.first() is some(creditor) {
+    invariant @has_lists() and @is_ranked() and @is_level() and @only_reordered(old self)
+    decreases @excess_count()
+
+    app = AppId(creditor.key)
+    if @usage(app) == @uncapped_usage(app) or not @is_among_richest(app) { return }
+    @rerank(app, @usage(app))
+  }
 }
 
 fn Allocator.find_deadline(self) -> Deadline? {
@@ -215,7 +242,7 @@ fn Allocator.find_deadline(self) -> Deadline? {
   match @cores_of(richest).size - @cores_of(poorest).size {
     0 => none
     1 => {
-      behind = max(@usage(poorest) - @standing(richest), 0)
+      behind = max(@usage(poorest) - @usage(richest), 0)
       turn_ends = deadline(@shares[Int(richest)].gained_at, @quantum)
       if behind == 0 { turn_ends } else { max(turn_ends, deadline(@charged_at, behind)) }
     }
@@ -246,14 +273,14 @@ fn Allocator.richest(self) -> AppId? {
 
   hungry = @hungry_holders.first() else return AppId((try @content_holders.first()).key)
   content = @content_holders.first() else return AppId(hungry.key)
-  first = if is_before(@by_standing(hungry), @by_standing(content)) { hungry } else { content }
+  first = if is_before(@by_usage(hungry), @by_usage(content)) { hungry } else { content }
   AppId(first.key)
 }
 
-fn Allocator.by_standing(self, holder: Entry) -> Entry {
+fn Allocator.by_usage(self, holder: Entry) -> Entry {
   proved require @has_account(AppId(holder.key))
 
-  Entry { ..holder, minor: -@standing(AppId(holder.key)) }
+  Entry { ..holder, minor: -@usage(AppId(holder.key)) }
 }
 
 fn Allocator.is_hungry(self, app: AppId) -> Bool {
@@ -262,34 +289,37 @@ fn Allocator.is_hungry(self, app: AppId) -> Bool {
   @shares[Int(app)].wanted > @cores_of(app).size
 }
 
+fn Allocator.is_among_richest(self, app: AppId) -> Bool {
+  proved require @has_lists() and @is_ranked() and @has_app(app)
+
+  @richest() is some(richest) and @cores_of(richest).size == @cores_of(app).size
+}
+
 fn Allocator.usage(self, app: AppId) -> Time {
   proved require @has_account(app)
   claim result == @usage_of(app)
 
-  @shares[Int(app)].usage_offset + @clocks[@cores_of(app).size]
+  max(@uncapped_usage(app), @back_of_line - @quantum)
 }
 
-// How soon an app should lose a core. For a hungry app that's its usage. A content app's rises
-// whenever any app has an odd core, or it would fall behind the rest and so save up credit.
-fn Allocator.standing(self, app: AppId) -> Time {
+fn Allocator.uncapped_usage(self, app: AppId) -> Time {
   proved require @has_account(app)
-  claim result == @standing_of(app)
 
-  if @is_hungry(app) { @usage(app) } else { @shares[Int(app)].standing_offset + @total_clock }
+  @shares[Int(app)].usage_offset + @clock(app)
 }
 
-// The usage that an app goes on with. A standing that it didn't earn is no debt, so this stops at
-// the back of the line.
-fn Allocator.kept_usage(self, app: AppId) -> Time {
-  proved require @has_account(app)
+// What an app's usage is counted from.
+fn Allocator.clock(self, app: AppId) -> Time {
+  proved require @has_app(app) and @has_clock(@held(app))
 
-  min(@standing(app), @back_of_line)
+  held = @cores_of(app).size
+  if @is_hungry(app) { @clocks[held] } else { @back_of_line + @repaid[held] }
 }
 
 // Charges the apps that have odd cores for the time until now. This comes before any change.
 fn Allocator.charge(edit self, now: Time) {
   proved require @is_valid() and @is_on_time(now)
-  claim @is_ranked() and @is_level() and @charged_at == now and @keeps_leads(old self, now)
+  claim @is_ranked() and @is_level() and @charged_at == now and @keeps_accounts(old self, now)
   claim if old @due is some(due) and due <= now { @has_caught_up(0) }
 
   elapsed = now - replace(edit @charged_at, now)
@@ -301,17 +331,10 @@ fn Allocator.charge(edit self, now: Time) {
   most = @cores_of(richest).size
   if most == @cores_of(poorest).size { return }
 
+  repaid = min(@back_of_line - @usage(richest), elapsed)
   @clocks[most] += elapsed
-  @total_clock += elapsed
-  @extend_line(@hungry_holders.first())
-  @extend_line(@content_holders.first())
-}
-
-// Moves the back of the line as far as a holder's usage.
-fn Allocator.extend_line(edit self, holder: Entry?) {
-  proved require if holder is some(entry) { @has_account(AppId(entry.key)) }
-
-  if holder is some(entry) { @back_of_line = max(@back_of_line, @usage(AppId(entry.key))) }
+  @repaid[most] += repaid
+  @back_of_line += elapsed - repaid
 }
 
 fn Allocator.add_core(edit self, app: AppId, core: Core, now: Time) {
@@ -336,7 +359,7 @@ fn Allocator.remove_core(edit self, app: AppId, core: Core, usage: Time) {
     and @is_ranked_except(app)
     and core < @owners.size
     and @owners[core] == app
-  proved require @held(app) - 1 <= @demand(app) and usage <= @total_clock
+  proved require @held(app) - 1 <= @demand(app) and @is_usage(usage)
   claim @has_lists() and @is_ranked() and @keeps_demands(old self)
   claim @owners == (old @owners).with_item_at(core, none) and @shares.size == old @shares.size
   claim @only_reranked(old self, app, usage)
@@ -353,7 +376,7 @@ fn Allocator.remove_core(edit self, app: AppId, core: Core, usage: Time) {
 // Sets an app's usage and its place in each ranking, after its cores or its wants have changed.
 fn Allocator.rerank(edit self, app: AppId, usage: Time) {
   proved require @has_lists() and @has_app(app) and @is_ranked_except(app)
-  proved require @held(app) <= @demand(app) and usage <= @total_clock
+  proved require @held(app) <= @demand(app) and @is_usage(usage)
   claim @has_lists()
     and @is_ranked()
     and @keeps_demands(old self)
@@ -362,17 +385,14 @@ fn Allocator.rerank(edit self, app: AppId, usage: Time) {
   claim @held(app) == (old self).held(app) and @gained_at(app) == (old self).gained_at(app)
 
   (key, held, arrival) = (Size(app), @cores_of(app).size, @next_arrival())
-  (usage_offset, standing_offset) = (usage - @clocks[held], usage - @total_clock)
-  @shares[key].usage_offset = usage_offset
-  @shares[key].standing_offset = standing_offset
+  offset = usage - @clock(app)
+  @shares[key].usage_offset = offset
 
   (is_hungry, major) = (@is_hungry(app), u64(@positions.size - held))
-  @hungry.set(Entry { key, major: u64(held), minor: usage_offset, arrival }, is_hungry)
-  @hungry_holders.set(Entry { key, major, minor: -usage_offset, arrival }, held > 0 and is_hungry)
-  @content_holders.set(
-    Entry { key, major, minor: -standing_offset, arrival },
-    held > 0 and not is_hungry,
-  )
+  @hungry.set(Entry { key, major: u64(held), minor: offset, arrival }, is_hungry)
+  @hungry_holders.set(Entry { key, major, minor: -offset, arrival }, held > 0 and is_hungry)
+  @content_holders.set(Entry { key, major, minor: -offset, arrival }, held > 0 and not is_hungry)
+  @creditors.set(Entry { key, major, minor: offset, arrival }, held > 0 and is_hungry)
 }
 
 fn Allocator.next_arrival(edit self) -> Int {
@@ -420,22 +440,19 @@ pub spec fn Allocator.lead(self, app: AppId, other: AppId, now: Int) -> Int {
   @usage_of(app) - @usage_of(other) + (@held(app) - @held(other)) * (now - @charged_at)
 }
 
-// Whether no app that's competing for cores has had its lead over another changed.
-pub spec fn Allocator.keeps_leads(self, before: Allocator, now: Int) -> Bool {
-  opaque
-  every app: AppId {
-    every other: AppId {
-      if @owners.size > 1 and before.is_competing(app, now) and before.is_competing(other, now) {
-        @lead(app, other, now) == before.lead(app, other, now)
-      }
-    }
-  }
+// How much of the time that an app was owed as it joined the line it has yet to be repaid, or lose.
+pub spec fn Allocator.carried(self, app: AppId) -> Int {
+  max(@line_at_joining(app) - @usage_of(app), 0)
+}
+
+pub spec fn Allocator.keeps_accounts(self, before: Allocator, now: Int) -> Bool {
+  @keeps_credit(before, now) and @keeps_leads(before, now)
 }
 
 pub proof fn Allocator.lead_is_small(self, app: AppId, other: AppId, now: Int) {
   require @is_valid() and @is_on_time(now) and @owners.size > 1
   require @held(app) < @demand(app) and @held(other) < @demand(other)
-  claim -@quantum <= @lead(app, other, now) <= @quantum
+  claim @lead(app, other, now) <= @quantum + @carried(other)
 }
 
 // Whether the clock hasn't gone back, or moved on past a deadline.
@@ -444,7 +461,12 @@ pub spec fn Allocator.is_on_time(self, now: Int) -> Bool {
 }
 
 pub spec fn Allocator.is_valid(self) -> Bool {
-  @has_lists() and @is_ranked() and @has_free_list() and @is_level() and @is_deadline(@due)
+  @has_lists()
+    and @is_ranked()
+    and @has_free_list()
+    and @is_level()
+    and @is_written_off()
+    and @is_deadline(@due)
 }
 
 spec fn Allocator.has_free_list(self) -> Bool {

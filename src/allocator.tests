@@ -149,3 +149,45 @@ test "apps that join the line in the same tick start level" {
   allocator.request(AppId(2), 6, 9)
   expect allocator.usage(AppId(2)) == allocator.usage(AppId(3))
 }
+
+// What each app is owed at a given time.
+fn Allocator.debts(self, now: Time) -> List<Int> {
+  var charged = self
+  charged.charge(now)
+  List.filled_by(@shares.size, app => charged.back_of_line - charged.usage(AppId(app)))
+}
+
+test "an app that gives its core back keeps what it's owed, and earns no more" {
+  var allocator = allocator_for(2, [1, 1, 1])
+  allocator.give_back(AppId(0), 4)
+  expect allocator.settle(4) == [0, 1, 1]
+  allocator.give_back(AppId(2), 4)
+  allocator.request(AppId(0), 1, 4)
+  allocator.request(allocator.add_app(), 1, 4)
+  for now in 4..=1000 {
+    expect allocator.settle(now)[2] == 0 and allocator.debts(now)[2] == 4
+  }
+
+  allocator.request(AppId(2), 1, 1000)
+  expect allocator.debts(1000)[2] == 4
+}
+
+test "an app that waits out a new core is owed a quantum at most, and is repaid just that" {
+  var allocator = allocator_for(5, [5, 3, 0, 0])
+  expect allocator.settle(10) == [2, 3, 0, 0]
+
+  // The second app gives its odd core back while it's owed a whole quantum, and then asks again.
+  allocator.give_back(AppId(1), 10)
+  expect allocator.settle(10) == [3, 2, 0, 0]
+  allocator.request(AppId(1), 3, 10)
+  expect allocator.settle(15) == [3, 2, 0, 0] and allocator.debts(15)[1] == 10
+
+  // It comes to have the only odd core, without gaining one.
+  for app in 2..4 {
+    allocator.give_back(AppId(0), 15)
+    allocator.request(AppId(app), 2, 15)
+  }
+
+  expect allocator.settle(15) == [1, 2, 1, 1]
+  expect allocator.debts(18)[1] == 7
+}

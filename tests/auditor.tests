@@ -457,10 +457,7 @@ fn Auditor.expect_repayment(edit self) {
 
 // Of the apps that want a core and have the fewest, those that are owed the most.
 fn Auditor.next_to_gain(self) -> List<AppId> {
-  lowest(
-    @apps.keys().filter(app => @wants_core(app)),
-    app => (@granted(app), -@app(app).owed),
-  )
+  lowest(@apps.keys().filter(app => @wants_core(app)), app => (@granted(app), -@app(app).owed))
 }
 
 // Of the apps that have the most cores, those that are owed the least.

@@ -125,3 +125,10 @@ test "on one core, an app that blocks waits a quantum to get the core again" {
   var machine = machine_with(1, [[blocking_fiber(10, 1, 900_000)], [[:compute(1_000_000)]]])
   expect core_ticks(edit machine, 2, 900_000) == [8920, 891_080]
 }
+
+// README.md gives these figures, as the limit of equal shares.
+test "identical apps that often give cores back can still drift apart" {
+  var machine = machine_with(8, List.filled(5, List.filled(3, blocking_fiber(200, 100, 900_000))))
+  totals = core_ticks(edit machine, 5, 900_000)
+  expect (totals.min(), totals.max()) == (1_349_200, 1_500_300)
+}
