@@ -383,6 +383,8 @@ fn Allocator.rerank(edit self, app: AppId, usage: Time) {
     and @shares.size == old @shares.size
   claim @only_reranked(old self, app, usage)
   claim @held(app) == (old self).held(app) and @gained_at(app) == (old self).gained_at(app)
+  claim @excess_count()
+    == (old self).excess_count() - Int((old self).uncapped_usage_of(app) < @back_of_line - @quantum)
 
   (key, held, arrival) = (Size(app), @cores_of(app).size, @next_arrival())
   offset = usage - @clock(app)
