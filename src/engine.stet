@@ -26,8 +26,8 @@ pub type Engine {
   kernel: Kernel,
   world: World,
   apps: List<App> = [],
-  // How many have live fibers, so that a run needn't look at them all to see if it has finished.
-  busy_apps: Size = 0,
+  // Those that have live fibers, so that the end of a run needn't look at the rest.
+  busy_apps: Set<AppId> = Set(),
   // The fiber that `advance` stopped at, until it's given its step.
   pub readonly prompt: Prompt? = none,
 }
@@ -40,7 +40,9 @@ pub type Engine {
       and app.machine_cores == @cores
       and app.is_settled(@kernel, @world.processors)
   }
-  claim @busy_apps == @apps.count(app => app.live_fibers > 0)
+  claim every app: AppId {
+    @busy_apps.has(app) == (Int(app) < @apps.size and @apps[Int(app)].live_fibers > 0)
+  }
   claim if @prompt is some(Prompt { turn, .. }) { @is_due(turn, false) }
   // A turn says that its fiber is cancelled just if it is.
   claim if @prompt is some(Prompt { turn, .. }) {
@@ -81,7 +83,7 @@ pub fn Engine.spawn(edit self, app: AppId, state: Handle) -> FiberId {
   claim @live_fibers(app) == (old self).live_fibers(app) + 1
 
   @prompt = none
-  if @apps[Int(app)].live_fibers == 0 { @busy_apps += 1 }
+  if @apps[Int(app)].live_fibers == 0 { @busy_apps.add(app) }
   fiber = @apps[Int(app)].spawn(edit @kernel, edit @world, state)
   fiber
 }
@@ -158,7 +160,7 @@ pub fn Engine.begin_step(edit self, step: Step<Handle>) {
 pub fn Engine.is_finished(self) -> Bool {
   claim result == @has_no_fibers()
 
-  @busy_apps == 0
+  @busy_apps.is_empty()
 }
 
 // Whether the clock is why the fibers that are left can't finish, once `advance` has stopped with
@@ -179,7 +181,11 @@ pub fn Engine.is_out_of_time(self) -> Bool {
 }
 
 // The fibers that are in lines, by app and then in order of spawning.
-pub fn Engine.waiting_fibers(self) -> List<Waiting> { @apps.flat_map(app => app.waiting_fibers()) }
+pub fn Engine.waiting_fibers(self) -> List<Waiting> {
+  var busy = @busy_apps.keys()
+  busy.sort_by_int(app => Int(app))
+  busy.flat_map(app => @apps[Int(app)].waiting_fibers())
+}
 
 pub fn Engine.now(self) -> Time { @world.now }
 
@@ -272,7 +278,7 @@ fn Engine.end_section(edit self, turn: Turn) {
   app = turn.fiber.app
   proof @app(app).counts_fiber(turn.fiber)
   @apps[Int(app)].end_section(edit @kernel, edit @world, turn.core, turn.fiber)
-  if @apps[Int(app)].live_fibers == 0 { @busy_apps -= 1 }
+  if @apps[Int(app)].live_fibers == 0 { @busy_apps.swap_remove(app) }
   proof keeps_others(@apps, app, @kernel, @world, old @kernel, old @world)
 }
 

@@ -77,6 +77,25 @@ pub fn Semaphores.first_in_line(self, semaphore: SemaphoreId) -> Slot? {
   @lines.get(semaphore)?.first
 }
 
+// Every fiber that's in a line. This follows the lines, since most slots may be vacant.
+pub fn Semaphores.waiting_slots(self) -> List<Slot> {
+  claim every slot in result { @awaited(slot) is not none }
+
+  var slots = List<Slot>()
+  for _, line in @lines {
+    var next: Slot? = line.first
+    while next is some(slot) {
+      invariant if next is some(at) { @awaited(at) is not none }
+      decreases if next is some(at) { @arrivals - @arrival(at) } else { 0 }
+
+      slots.push(slot)
+      next = @waiters[slot]?.next
+    }
+  }
+
+  slots
+}
+
 internal fn Semaphores.add_permits(edit self, semaphore: SemaphoreId, count: Gift) {
   proved require @waiter_count(semaphore) == 0
   claim @added_permits(old self, semaphore, count)

@@ -28,8 +28,8 @@ internal fn App.waiting_fibers(self) -> List<Waiting> {
   proved require @has_tables()
 
   var waiting = List<Waiting>()
-  for slot in 0..@fibers.size {
-    semaphore = @semaphores.awaited(slot) else continue
+  for slot in @semaphores.waiting_slots() {
+    semaphore = @semaphores.awaited(slot) else never
     waiting.push(Waiting { fiber: @id_of(slot), semaphore })
   }
 
