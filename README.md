@@ -72,7 +72,7 @@ The demo prints each upcall as two apps compete for two cores:
 
 bench/main.stet is built in the same way. It measured 70 to 90 ns for a yield, 250 ns for a block with its wake, and 180 to 710 ns a step on mixed loads of up to 1,024 cores, 10,000 apps or a million fibers, in 155 MB at most. Waits with limits and their signals took 230 ns a step with 10,000 fibers, and 900 ns with a million, in 270 MB.
 
-Two things cost more than that. Passing the lock searches past each preempted waiter, so if an app loses thousands of cores while its fibers wait for the lock, the time grows with the square of the cores: 3 ms for a run on 1,000, and 15 s on 80,000. Until a preempted waiter runs again, the search passes any cancelled ones behind it too. And while apps take turns with a core, every quantum is simulated, however long their steps are.
+One thing costs more than that. While apps take turns with a core, every quantum is simulated, however long their steps are.
 
 ## Waiting for other fibers
 Any Int names a semaphore, and each app has its own. One starts with no permits, and takes no memory while it has no permits or waiters. A wait or a signal holds the scheduler's lock for `switch_ticks`, and takes effect as that section ends. A waiting fiber is live, but isn't runnable and uses no core. Permits go in order of line, and a fiber that's handed one goes to the back of the ready queue.

@@ -2,8 +2,13 @@
 //
 // An upcall can come while the lock is held. So a fiber that becomes runnable first goes in an
 // inbox, which needs no lock, and is admitted to the ready queue once the lock is free.
+//
+// A fiber that asks for the lock takes a numbered ticket, and each ticket is called just once. If
+// its fiber has been preempted, it's passed over, and goes ahead of the line once it runs again. So
+// no search for the next holder meets the same preempted or cancelled fiber twice.
 
 import ./ids { Core, SemaphoreId, Slot }
+import ./ranking { Entry, Ranking }
 
 pub type Place =
   | vacant
@@ -19,9 +24,6 @@ pub type Place =
 // What a fiber does as it lets go of the lock.
 pub type Ending = carry_on | yield | wait(SemaphoreId) | exit
 
-// A place in line for the lock. It stands for as long as its round is its slot's.
-type Request { slot: Slot, round: Size }
-
 pub type Scheduler {
   // By slot.
   pub readonly places: List<Place> = [],
@@ -29,10 +31,13 @@ pub type Scheduler {
   inbox: Deque<Slot> = Deque(),
   ready: Deque<Slot> = Deque(),
   pub readonly holder: Slot? = none,
-  // The fibers that have asked for the lock, oldest first. One that's preempted keeps its place.
-  waiters: Deque<Request> = Deque(),
-  // By slot: how many requests have been withdrawn. It only reaches the slots that have had one.
-  rounds: List<Size> = [],
+  // By slot: a fiber's place in line for the lock. One that's preempted keeps it.
+  tickets: List<Size?> = [],
+  next_ticket: Size = 0,
+  // Who took each ticket that has yet to be called, oldest first. Some may have withdrawn.
+  uncalled: Deque<Slot> = Deque(),
+  // The fibers that were passed over and are running again, by ticket.
+  passed_over: Ranking = Ranking.new(),
   pub readonly runnable: Int = 0,
 }
   // A fiber is queued exactly once, where its place says, or else not at all.
@@ -46,13 +51,33 @@ pub type Scheduler {
   claim @runnable == @places.count(place => place is not :vacant and place is not :blocked)
   // The lock's holder is never left in a queue, where it would wait for its own lock.
   claim if @holder is some(slot) { @place(slot) is :running(_) }
-  // A fiber is in line for the lock at most once, and only while it's runnable and doesn't have it.
-  claim every slot: Slot {
-    @requests(slot)
-      <= Int(@place(slot) is not :vacant and @place(slot) is not :blocked and @holder != slot)
+  // A fiber is only in line for the lock while it's runnable and doesn't have it.
+  claim @tickets.size == @places.size and every slot: Slot {
+    if @is_waiting(slot) {
+      @place(slot) is not :vacant and @place(slot) is not :blocked and @holder != slot
+    }
   }
-  // A request that was withdrawn never stands again.
-  claim every request in @waiters.items() { request.round <= @round(request.slot) }
+  // Each one that's running can be found, by its ticket or else among those that were passed over.
+  claim every slot in @uncalled.items() { slot < @places.size }
+  claim @uncalled.size <= @next_ticket and every slot: Slot {
+    if @ticket(slot) is some(ticket) and ticket >= @called() {
+      @uncalled.items().get(ticket - @called()) == slot
+    }
+  }
+  claim every slot: Slot {
+    @passed_over.entry(slot)
+      == if @is_spinning(slot) and @ticket(slot) is some(ticket) and ticket < @called() {
+        by_ticket(slot, ticket)
+      } else {
+        none
+      }
+  }
+  // A fiber keeps its place in that line until it gets the lock or withdraws.
+  claim every pub method except [withdraw, pass_lock] {
+    every slot: Slot {
+      not (old self).is_waiting(slot) or @ticket(slot) == (old self).ticket(slot)
+    }
+  }
   // Until a section ends, nothing else gets the lock or touches the ready queue.
   claim every pub method except [unlock] { @keeps_section(old self) }
   // Only a wake gets a blocked fiber going again.
@@ -71,6 +96,7 @@ pub fn Scheduler.spawn(edit self) -> Slot {
 
   slot = @vacancies.pop() else {
     @places.push(:vacant)
+    @tickets.push(none)
     Slot(@places.size - 1)
   }
 
@@ -112,6 +138,7 @@ pub fn Scheduler.preempt(edit self, slot: Slot, upcall_core: Core, may_have_core
     return true
   }
 
+  @passed_over.remove(slot)
   @places[slot] = :preempted
   @inbox.push_back(slot)
   false
@@ -158,7 +185,12 @@ pub fn Scheduler.dispatch(edit self, core: Core) -> Slot? {
   }
 
   if @holder is not none { return none }
+  called = @called()
   slot = try @ready.pop_front()
+  if @tickets[slot] is some(ticket) and ticket < called {
+    @passed_over.put(by_ticket(slot, ticket))
+  }
+
   @places[slot] = :running(core)
   slot
 }
@@ -166,24 +198,23 @@ pub fn Scheduler.dispatch(edit self, core: Core) -> Slot? {
 internal fn Scheduler.ask_for_lock(edit self, slot: Slot) {
   require @is_running(slot) and @holder != slot
   proved require not @is_waiting(slot)
-  claim @waiters.items() == old @waiters.items() + [Request { slot, round: @round(slot) }]
-  claim every other: Slot {
-    @is_waiting(other) == (other == slot or (old self).is_waiting(other))
+  claim @ticket(slot) is some(ticket) and @keeps_tickets(old self, slot) and every other: Slot {
+    if (old self).ticket(other) is some(earlier) { earlier < ticket }
   }
 
-  @waiters.push_back(Request { slot, round: @round(slot) })
+  @tickets[slot] = @next_ticket
+  @next_ticket += 1
+  @uncalled.push_back(slot)
 }
 
 // Takes a fiber out of the line for the lock. There may be a waiter for every core, so this doesn't
-// search for its request, which is dropped once it reaches the front.
+// search `uncalled` for it.
 pub fn Scheduler.withdraw(edit self, slot: Slot) {
   require slot < @places.size
-  claim every other: Slot {
-    @is_waiting(other) == (other != slot and (old self).is_waiting(other))
-  }
+  claim not @is_waiting(slot) and @keeps_tickets(old self, slot)
 
-  if slot >= @rounds.size { @rounds.grow_to(slot + 1, 0) }
-  @rounds[slot] += 1
+  @tickets[slot] = none
+  @passed_over.remove(slot)
 }
 
 // If the lock is free, gives it to the running fiber that has waited longest, and returns that.
@@ -192,32 +223,30 @@ pub fn Scheduler.pass_lock(edit self) -> (Slot, Core)? {
     old @holder is none
       and @holder == slot
       and @place(slot) == :running(core)
-      and (old self).is_waiting(slot)
-      and every other: Slot {
-        @is_waiting(other) == (other != slot and (old self).is_waiting(other))
-      }
+      and (old self).is_first_spinner(slot)
+      and not @is_waiting(slot)
+      and @keeps_tickets(old self, slot)
   } else {
-    identical(self, old self) and (@holder is not none or not @has_spinner())
-  }
-
-  claim if result is some((slot, _)) {
-    (old @waiters.items()).find_where(each => @stands(each) and @place(each.slot) is :running(_))
-        is some(at)
-      and (old @waiters.items())[at].slot == slot
-      and @waiters.items() == (old @waiters.items()).without(at)
+    identical(self, Scheduler { ..old self, uncalled: @uncalled })
+      and (@holder is not none or not @has_spinner())
   }
 
   if @holder is not none { return none }
-  for at in 0..@waiters.size {
-    if not @stands(@waiters[at]) { continue }
-    slot = @waiters[at].slot
-    :running(core) = @places[slot] else continue
-    @waiters.remove(at)
-    @holder = slot
-    return (slot, core)
+  var next = @passed_over.first()?.key
+  if next is some(slot) { @passed_over.remove(slot) }
+  while next is none and @uncalled.pop_front() is some(slot) {
+    invariant if next is some(found) { @places.get(found) is some(:running(_)) }
+    decreases @uncalled.size
+
+    is_called = @tickets[slot] == @next_ticket - @uncalled.size - 1
+    if is_called and @places[slot] is :running(_) { next = slot }
   }
 
-  none
+  slot = try next
+  :running(core) = @places[slot] else never
+  @tickets[slot] = none
+  @holder = slot
+  (slot, core)
 }
 
 pub fn Scheduler.unlock(edit self, slot: Slot, ending: Ending) {
@@ -232,7 +261,6 @@ pub fn Scheduler.unlock(edit self, slot: Slot, ending: Ending) {
 
   claim every other: Slot { @is_waiting(other) == (old self).is_waiting(other) }
 
-  @drop_withdrawn()
   @holder = none
   match ending {
     :carry_on => {}
@@ -252,21 +280,14 @@ pub fn Scheduler.unlock(edit self, slot: Slot, ending: Ending) {
   }
 }
 
-fn Scheduler.drop_withdrawn(edit self) {
-  claim every slot: Slot { @requests(slot) == (old self).requests(slot) }
-  claim @waiters.size <= old @waiters.size
-    and @waiters.items() == (old @waiters.items())[old @waiters.size - @waiters.size..]
+fn Scheduler.ticket(self, slot: Slot) -> Size? { try @tickets.get(slot) }
 
-  while @waiters.first() is some(first) and not @stands(first) {
-    decreases @waiters.size
+// How many tickets have been called.
+fn Scheduler.called(self) -> Int { @next_ticket - @uncalled.size }
 
-    @waiters.pop_front()
-  }
+fn by_ticket(slot: Slot, ticket: Size) -> Entry {
+  Entry { key: slot, major: u64(ticket), minor: 0 }
 }
-
-fn Scheduler.round(self, slot: Slot) -> Size { @rounds.get(slot) else 0 }
-
-fn Scheduler.stands(self, request: Request) -> Bool { request.round == @round(request.slot) }
 
 pub fn Scheduler.queued_fibers(self) -> Int { @inbox.size + @ready.size }
 
@@ -276,16 +297,26 @@ pub fn Scheduler.is_running(self, slot: Slot) -> Bool {
 
 pub spec fn Scheduler.place(self, slot: Slot) -> Place { @places.get(slot) else :vacant }
 
-pub spec fn Scheduler.is_waiting(self, slot: Slot) -> Bool { @requests(slot) > 0 }
-
-// How many of a fiber's requests for the lock stand.
-spec fn Scheduler.requests(self, slot: Slot) -> Int {
-  copies(@waiters.items(), Request { slot, round: @round(slot) })
-}
+pub spec fn Scheduler.is_waiting(self, slot: Slot) -> Bool { @ticket(slot) is not none }
 
 // Whether a fiber is using a core to wait for the lock.
+spec fn Scheduler.is_spinning(self, slot: Slot) -> Bool {
+  @is_waiting(slot) and @place(slot) is :running(_)
+}
+
 pub spec fn Scheduler.has_spinner(self) -> Bool {
-  any slot: Slot { @is_waiting(slot) and @place(slot) is :running(_) }
+  any slot: Slot { @is_spinning(slot) }
+}
+
+spec fn Scheduler.is_first_spinner(self, slot: Slot) -> Bool {
+  @is_spinning(slot) and every other: Slot {
+    if @is_spinning(other) { (@ticket(slot) else 0) <= (@ticket(other) else 0) }
+  }
+}
+
+// Whether every fiber but one has the place in line for the lock that it had, if any.
+spec fn Scheduler.keeps_tickets(self, before: Scheduler, slot: Slot) -> Bool {
+  every other: Slot { other == slot or @ticket(other) == before.ticket(other) }
 }
 
 pub spec fn Scheduler.queued_copies(self, slot: Slot) -> Int {

@@ -64,6 +64,25 @@ test "the lock skips a preempted waiter, which keeps its place in line" {
   expect scheduler.pass_lock() == (0, 0)
 }
 
+test "waiters that were passed over get the lock in their old order, ahead of newer ones" {
+  var scheduler = scheduler_with(5, 5), order = List<Slot>()
+  for slot in 0..5 { scheduler.ask_for_lock(slot) }
+  for slot in 0..3 { _ = scheduler.preempt(slot, slot, may_have_core: false) }
+  expect scheduler.pass_lock() == (3, 3)
+  scheduler.unlock(3, :carry_on)
+
+  // They run again in reverse, and one is then preempted once more.
+  expect scheduler.admit_all() == [2, 1, 0]
+  for core in 0..3 { _ = scheduler.dispatch(core) }
+  _ = scheduler.preempt(1, 1, may_have_core: false)
+  while scheduler.pass_lock() is some((slot, _)) {
+    order.push(slot)
+    scheduler.unlock(slot, :carry_on)
+  }
+
+  expect order == [0, 2, 4]
+}
+
 test "a waiter that withdraws loses its place in line, even if it asks again" {
   var scheduler = scheduler_with(4, 4), order = List<Slot>()
   for slot in 0..4 { scheduler.ask_for_lock(slot) }
@@ -74,7 +93,7 @@ test "a waiter that withdraws loses its place in line, even if it asks again" {
     scheduler.unlock(slot, :carry_on)
   }
 
-  expect order == [1, 3, 0] and scheduler.waiters.is_empty()
+  expect order == [1, 3, 0] and scheduler.uncalled.is_empty()
 }
 
 test "an exited fiber's slot is reused" {
