@@ -6,6 +6,7 @@
 part cancel, waits
 
 import ./events { Notice, Upcall, blocks, counts_after, is_for, losses, preemptions, wakes }
+import ./idle { IdleCores }
 import ./ids {
   AppId, Core, CoreCount, Deadline, FiberId, Gift, Handle, LimitId, SemaphoreId, Slot, Ticks, Time,
   deadline, fiber_id,
@@ -99,7 +100,7 @@ pub type App {
   spawned: Size = 0,
   pub readonly live_fibers: Size = 0,
   // The cores whose contexts have no fiber, and are waiting for the lock in order to get one.
-  idle: List<Core> = [],
+  idle: IdleCores = IdleCores.new(),
   // The kernel knows that the app can use at least this many cores.
   asked: Size = 0,
 }
@@ -175,7 +176,7 @@ internal fn App.handle_upcall(edit self, edit kernel: Kernel, edit world: World,
   }
 
   // The upcall may have replaced an idle context.
-  @forget_idle(upcall.core)
+  @idle.remove(upcall.core)
   if not is_core_taken { @idle.push(upcall.core) }
   @schedule(edit kernel, edit world)
 }
@@ -236,7 +237,7 @@ fn App.act_on(
 
   match notice {
     :gained_core(_) => @asked = max(@asked, upcall.granted)
-    :lost_core(core) => @forget_idle(core)
+    :lost_core(core) => @idle.remove(core)
     :blocked(fiber) => @scheduler.block(fiber.slot)
     :woke(fiber) => @scheduler.wake(fiber.slot)
     :preempted(saved) => if @scheduler.preempt(saved.fiber.slot, upcall.core, may_have_core) {
@@ -503,13 +504,14 @@ fn App.release_spare_cores(edit self, edit kernel: Kernel, edit world: World) {
   claim kernel.only_served(old kernel, @id) and @idle.size == min(old @idle.size, @queued())
   claim if old @idle.size <= @queued() { stays_out_of_kernel() and @asked == old @asked }
 
-  while @idle.size > @scheduler.queued_fibers() and @idle.pop() is some(core) {
+  while @idle.size > @scheduler.queued_fibers() and @idle.newest() is some(core) {
     invariant kernel.controls(world) and @agrees(kernel, world.processors, [], none)
     invariant kernel.only_served(old kernel, @id)
     invariant if old @idle.size <= @queued() {
       @idle.size == old @idle.size and stays_out_of_kernel() and @asked == old @asked
     }
 
+    @idle.remove(core)
     @asked = kernel.release(edit world, core)
   }
 }
@@ -525,7 +527,7 @@ fn App.switch_fibers(edit self, edit world: World, kernel: ProofOnly<Kernel>) {
   claim @scheduler.holder is not none or not @scheduler.has_spinner()
   claim if old @scheduler.holder is none {
     @scheduler.inbox_size() == 0
-      and (@idle.is_empty() or @queued() == 0)
+      and (@idle.size == 0 or @queued() == 0)
       and @idle.size - @queued() == old @idle.size - (old self).queued()
       and @idle.size <= old @idle.size
   }
@@ -560,10 +562,10 @@ fn App.dispatch_fibers(edit self, edit world: World, kernel: ProofOnly<Kernel>) 
   claim @scheduler.runnable == old @scheduler.runnable
   claim @idle.size - @queued() == old @idle.size - (old self).queued()
     and @idle.size <= old @idle.size
-  claim @scheduler.holder is not none or @idle.is_empty() or @scheduler.ready_size() == 0
+  claim @scheduler.holder is not none or @idle.size == 0 or @scheduler.ready_size() == 0
 
   // The newest idle core is served first, so that a core whose fiber yields always gets another.
-  while @idle.last() is some(core) and @scheduler.dispatch(core) is some(slot) {
+  while @idle.newest() is some(core) and @scheduler.dispatch(core) is some(slot) {
     invariant kernel.controls(world) and @agrees(kernel, world.processors, [], none)
     invariant world.processors.only_ran(old world.processors, @id)
     invariant old @scheduler.holder is none or identical(world.processors, old world.processors)
@@ -575,7 +577,7 @@ fn App.dispatch_fibers(edit self, edit world: World, kernel: ProofOnly<Kernel>) 
 
     prove @idle_copies(core) > 0
     prove kernel.owner(core) == @id and world.processors.fiber(core) is none
-    _ = @idle.pop()
+    @idle.remove(core)
     id = @id_of(slot)
     world.record(@id, :dispatched(id, core))
     edit fiber = @fiber(slot)
@@ -636,14 +638,6 @@ fn App.add_fiber(
   @live_fibers += 1
   world.record(@id, :spawned(id))
   id
-}
-
-fn App.forget_idle(edit self, core: Core) {
-  claim every other: Core {
-    @idle_copies(other) == max(0, (old self).idle_copies(other) - Int(other == core))
-  }
-
-  if @idle.find(core) is some(at) { _ = @idle.remove(at) }
 }
 
 fn App.id_of(self, slot: Slot) -> FiberId {
@@ -719,7 +713,7 @@ spec fn App.keeps_fibers(self, before: App) -> Bool {
   }
 }
 
-pub spec fn App.idle_copies(self, core: Core) -> Int { @idle.count(each => each == core) }
+pub spec fn App.idle_copies(self, core: Core) -> Int { @idle.copies(core) }
 
 spec fn App.queued(self) -> Int { @scheduler.inbox_size() + @scheduler.ready_size() }
 
@@ -742,7 +736,7 @@ pub spec fn App.is_settled(self, kernel: Kernel, processors: Processors) -> Bool
     and @agrees(kernel, processors, kernel.untold(@id), none)
     and @has_asked()
     and @idle.size <= @queued()
-    and if @scheduler.holder is none { @idle.is_empty() and not @scheduler.has_spinner() }
+    and if @scheduler.holder is none { @idle.size == 0 and not @scheduler.has_spinner() }
 }
 
 // Whether the app's view of the machine is right, apart from just what some news will tell it.
