@@ -19,6 +19,7 @@
 13. Every turn that a fiber has after I cancel it says so, and no other turn does.
 14. Cancelling one fiber never cuts short another's step.
 15. Blocking never earns my app time. Time that it's owed survives its blocking calls, up to a quantum, unless that would break rule 8, make an app wait more than a quantum for each other app to get a core, or take a new core away within a quantum.
+16. Fibers that have exited, been preempted or been cancelled don't slow the steps of the rest.
 
 ## Other rules
 - Apps have no weights. They aren't promised equal shares, beyond rules 8 and 15.

@@ -70,9 +70,11 @@ The demo prints each upcall as two apps compete for two cores:
 
     stet build demo/main.stet -o tmp/demo && tmp/demo
 
-bench/main.stet is built in the same way. It measured 70 to 90 ns for a yield, 250 ns for a block with its wake, and 180 to 710 ns a step on mixed loads of up to 1,024 cores, 10,000 apps or a million fibers, in 155 MB at most. Waits with limits and their signals took 230 ns a step with 10,000 fibers, and 900 ns with a million, in 270 MB.
+bench/main.stet is built in the same way. On a shared machine it measured 110 to 130 ns for a yield, 360 ns for a block with its wake, and 240 to 900 ns a step on mixed loads of up to 1,024 cores, 10,000 apps or a million fibers, in 180 MB at most. Waits with limits and their signals took 340 ns a step with 10,000 fibers, and 850 ns with a million, in 270 MB.
 
-One thing costs more than that. While apps take turns with a core, every quantum is simulated, however long their steps are.
+No step searches through the other fibers or cores. A waiter for the lock that's preempted or cancelled is passed over just once, and a run that ends as stuck only looks at the fibers that it lists. So 10,000 stuck runs took 4 ms after a million other fibers had exited, five million sections took 1 s beside 5,000 preempted waiters, and two million blocking calls took 2 s on a million cores, though half of them began during one section.
+
+Two things cost more. While apps take turns with a core, every quantum is simulated, however long their steps are: two apps that each compute for 10^12 ticks on one core take minutes. And `granted_cores` and `running_contexts` look at every core.
 
 ## Waiting for other fibers
 Any Int names a semaphore, and each app has its own. One starts with no permits, and takes no memory while it has no permits or waiters. A wait or a signal holds the scheduler's lock for `switch_ticks`, and takes effect as that section ends. A waiting fiber is live, but isn't runnable and uses no core. Permits go in order of line, and a fiber that's handed one goes to the back of the ready queue.
@@ -231,7 +233,7 @@ An app's *core-ticks* are the cores that it's granted, added up over every tick.
 An app has an *odd core* while it has more cores than another app that wants one. The kernel keeps how much time each app is *owed*, which is how far it has fallen behind in its turns with those. So cores that nobody else wanted cost nothing.
 
 - **Earning.** An app starts with nothing owed. While an app that's owed nothing has an odd core, each app that wants a core and has no odd one earns a tick for each tick. At any other time, each app that has an odd core is repaid a tick for each tick.
-- **Blocking.** Time that an app is owed survives its blocking calls. It earns none while it's asleep, or has all the cores that it has asked for.
+- **Blocking.** Time that an app is owed survives its blocking calls. It earns none while it's asleep, or has all the cores that it has asked for. A request stands until the app gives a core back.
 - **The cap.** No app is owed more than a quantum. So one that comes back with time owed, and then has to wait out another's new core, loses whatever would go over that.
 - **Who gains.** The short app with the fewest cores does, and of those the one that's owed the most. So an app whose turn was cut short is repaid.
 - **Who loses.** The app with the most cores does, and of those the one that's owed the least. Ties go in order of arrival, except that an app that would be owed more but for the cap gains first.
@@ -252,7 +254,7 @@ The rules for a wait, a signal and an exit are proved for the step that the app 
 - **Blocking.** After a run, each of an app's cores is making progress unless its lock is held, however many fibers are blocked. If it's held, a fiber that's interrupted for an upcall gets its core straight back, unless the holder needs that core.
 - **Switches.** Of the steps, only `:block` enters the kernel as it begins. The end of a section only does if it has spawned a fiber, handed a permit to one in line or put its own in line with a limit, or if it leaves a core with no fiber to run. So a yield never does.
 - **Sharing.** After a run, an app only has fewer cores than it can use if none is free, and no app has two more than it. It keeps at most one core waiting for each of its queued fibers.
-- **Owed time.** No request, release or move of a core changes what any app is owed, which is never more than a quantum. It only rises while the app wants more cores, and only falls while it has an odd core, by at most a tick for each tick. A new app is owed nothing.
+- **Owed time.** What an app is owed only changes as time passes, by at most a tick for each tick, so giving a core back or asking for one changes nothing by itself. It only rises while the app wants more cores, and only falls while it has an odd core. It's never more than a quantum, and a new app is owed nothing.
 - **Equal time.** On two or more cores, while two apps both want more, the gap between what they're owed changes just as the difference in their core-ticks does, apart from what the cap takes. The cap only takes from time that an app was already owed as it became short.
 - **Permits.** Nobody is in line while a permit is left. A signal or a gift hands its permits to the fibers that have been in line longest, one each, and the semaphore keeps exactly the rest. A wait takes one permit if there is one. If there's none, it joins the back of the line, or times out at once if its limit is zero. Nothing else that an app does changes a count of permits.
 - **Waits.** A wait can't both get a permit and time out. A fiber that's in line has no wake on its way and no limit that has run out, and the kernel keeps no limit for a fiber that has left its line.
@@ -275,8 +277,9 @@ The rules for a wait, a signal and an exit are proved for the step that the app 
 - That a cancelled fiber keeps its place in the ready queue and loses the rest of a preempted step, and that its blocking call and its later steps aren't cut short.
 - That `was_dropped` is right, and so is what `cancel` returns.
 - That `stats()` and the events are right.
+- That no step is slowed by other fibers.
 
-An independent auditor (tests/auditor.tests) checks the rules, the order of every queue, every two short apps' core-ticks, what each app is owed, each `Turn` and the counts at every tick of random runs. Runs on one core are compared with plain round robin and time sharing, and runs with a core for every fiber with the sums of their steps. The auditor and the one-core models are each run with semaphores and without. The auditor and the time-sharing model are also run with cancellations. test/crowds.stet runs and cancels a million waiters. test/user.sh releases a program that adds the package and runs the examples above, and test/outside.sh runs the tests in tests/ from such a program.
+An independent auditor (tests/auditor.tests) checks the rules, the order of every queue, every two short apps' core-ticks, what each app is owed, each `Turn` and the counts at every tick of random runs. Runs on one core are compared with plain round robin and time sharing, and runs with a core for every fiber with the sums of their steps. The auditor and the one-core models are each run with semaphores and without. The auditor and the time-sharing model are also run with cancellations. test/crowds.stet runs and cancels a million waiters. test/speed.stet times loads beside exited, preempted and cancelled fibers against the same loads without them, and test/scaling.stet expects drawn loads to take time in proportion to their size. test/user.sh releases a program that adds the package and runs the examples above, and test/outside.sh runs the tests in tests/ from such a program.
 
 ## What's checked as it runs
 It's a panic to ask for less than one core or one tick, to give less than one permit or set a negative limit, to run until a time that has passed, or to name an app that the machine doesn't have, even by a fiber's id. A machine makes its tables for every core at the start, so it can't have more cores than fit in memory.
