@@ -244,3 +244,21 @@ test "an upcall's interruption protects just the section that it came in" {
   _ = rig.run()
   expect rig.turns_of(b).join("; ") == turns
 }
+
+test "a cancelled fiber can lose its core to another app before it has its turn" {
+  var rig = Rig.new(1, [[[:wait(1), :compute(5000)]], [[:compute(1_000_000)]]])
+  rig.cleans_up = true
+  rig.run_until(2000)
+  expect rig.cancel(a) and rig.cancel(b) and rig.run() == 7002
+  expect rig.turns_of(a) == ["0", "2000 cancelled, wait cancelled", "7001 cancelled"]
+  expect rig.turns_of(b) == ["1", "3000 cancelled"]
+}
+
+test "a preempted spawn has its child, which isn't cancelled" {
+  spawn: Step<Script> = :spawn(Script { steps: [] })
+  var rig = Rig.new(1, [[[spawn]], [[:compute(1000)]]], quantum: 100, switch_ticks: 150)
+  rig.run_until(150)
+  expect rig.cancel(a) and rig.run() == 1600
+  rig.fibers += spawned_fibers(rig.machine.take_events())
+  expect rig.turns_of(a) == ["0", "250 cancelled"] and rig.turns_of(c) == ["600"]
+}

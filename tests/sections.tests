@@ -106,3 +106,19 @@ test "losing one core during a section stops just one fiber" {
 
   expect finished == [1]
 }
+
+test "repeated long sections can keep a queued fiber from running until they stop" {
+  var machine = machine_with(3, [
+    List.filled(2, [:compute(1_000_000)]),
+    [List.filled(50, :critical(2000)), [:compute(10)]],
+  ])
+
+  var turns = List<Int>()
+  machine.run((edit script, turn) => {
+    if turn.fiber.app == AppId(1) and turn.fiber.number == 1 { turns.push(turn.now) }
+    follow(edit script, turn)
+  })
+
+  expect turns.first() == 100_001 and machine.now() == 1_050_001
+  expect exits(machine.take_events(), AppId(1)).first() == (0, 100_001)
+}

@@ -93,3 +93,13 @@ test "only the turn after a wait has an outcome, and it keeps it if the run is s
 }
 
 data Stop {}
+
+test "a permit that's given during a section is taken at once, and its fiber runs afterward" {
+  var machine = machine_with(2, [[[:wait(7), :compute(10)], [:compute(5), :critical(100)]]])
+  machine.run_until(50, follow)
+  machine.give_permits(app, 7)
+  machine.run_until(50, follow)
+  expect machine.permits(app, 7) == 0 and machine.waiters(app, 7) == 0
+  expect machine.granted_cores(app) == 2
+  expect run_for_outcomes(edit machine) == [(0, 105, :got_permit)] and machine.now() == 116
+}

@@ -132,3 +132,18 @@ test "identical apps that often give cores back can still drift apart" {
   totals = core_ticks(edit machine, 5, 900_000)
   expect (totals.min(), totals.max()) == (1_349_200, 1_500_300)
 }
+
+test "a request stands though it's no longer needed, and its core is given back in the same tick" {
+  var machine = machine_with(3, [List.filled(2, [:compute(10_000)]), []])
+  machine.run_until(0, follow)
+  machine.spawn(AppId(1), Script { steps: [:block(20_000)] })
+  machine.spawn(AppId(1), Script { steps: [:compute(10_000)] })
+  machine.run(follow)
+  moves = machine.take_events().filter(event => {
+    event.time == 1000 and event.kind is :granted(_) | :revoked(_) | :released(_)
+  })
+
+  expect moves.map(event => (Int(event.app), event.kind))
+    == [(0, :revoked(1)), (1, :granted(1)), (1, :released(1)), (0, :granted(1))]
+  expect machine.now() == 20_001 and machine.stats().preemptions == 1
+}
