@@ -4,13 +4,13 @@
 // hungry app with the fewest, from the free list or else from the app with the most. If those two
 // apps are only one core apart, the richer one has an odd core, and a move just swaps their places.
 //
-// An app's usage is how long it has had an odd core. Among apps with as many cores as each other,
-// the least usage gains first and the most loses first. An odd core moves once its app has gained
-// no core for a quantum, and has caught up with the poorer app's usage.
+// An app is owed the time that it has fallen behind in its turns with odd cores, up to a quantum.
+// Among apps with as many cores as each other, the one that's owed the most gains first, and the
+// one that's owed the least loses first. An odd core moves once its app has gained no core for a
+// quantum, and is owed no more than the poorer app.
 //
-// The highest usage is the back of the line, and an app is owed however far it's behind that, up to
-// a quantum. A content app's usage moves along with the back of the line, so it keeps what it's
-// owed and earns no more.
+// Only time changes what's owed, and only while there are odd cores. If every app that has one is
+// owed something, each of those is repaid. Otherwise each hungry app that has none earns.
 
 part accounts
 
@@ -24,12 +24,16 @@ type Share {
   wanted: Size = 0,
   cores: List<Core> = [],
   gained_at: Time = 0,
-  // Its usage is kept as an offset from a clock, so that one addition charges many apps and leaves
-  // them in order.
-  usage_offset: Int = 0,
-  // Where the back of the line was when it last became hungry behind a richer app.
-  line_at_joining: ProofOnly<Time> = proof_only(0),
+  // What it's owed is kept as an offset from `accrued`, so that one addition counts time for many
+  // apps and leaves them in order.
+  owed_offset: Int = 0,
+  // What `earned` was when it last became hungry behind a richer app.
+  earned_at_joining: ProofOnly<Time> = proof_only(0),
 }
+
+// How long the apps with some number of cores have had odd ones, while they were being repaid and
+// while poorer apps were earning.
+type OddTime { repaid: Time = 0, unearned: Time = 0 }
 
 pub type Allocator {
   pub readonly quantum: Ticks,
@@ -38,25 +42,22 @@ pub type Allocator {
   free: List<Core>,
   // By core: where it is in its app's list.
   positions: List<Size>,
-  // The fewest cores first, and then the least usage.
+  // The fewest cores first, and then the most owed.
   hungry: Ranking = Ranking.new(),
-  // The most cores first, and then the most usage. There are two, since they go by different
-  // clocks.
+  // The most cores first, and then the least owed. There are two, since only hungry apps earn.
   hungry_holders: Ranking = Ranking.new(),
   content_holders: Ranking = Ranking.new(),
-  // The hungry holders again, but with the most cores and then the least usage first.
-  creditors: Ranking = Ranking.new(),
+  // The hungry holders again, but with the most cores and then the most owed first.
+  most_owed_holders: Ranking = Ranking.new(),
   // Numbers the arrivals in all four. Their times could tie, and the same app would lose every
   // tie.
   arrivals: Int = 0,
-  // By number of cores: how long the apps with that many have had odd ones.
-  clocks: List<Time>,
-  // By number of cores: for how much of that time the back of the line stood still.
-  repaid: List<Time>,
-  // When the clocks were last brought up to date.
-  charged_at: Time = 0,
-  // The usage that a new app starts with. No app has more.
-  back_of_line: Time = 0,
+  // All that an app would have earned if it had always been hungry, and never had an odd core.
+  earned: Time = 0,
+  // By number of cores.
+  odd_times: List<OddTime>,
+  // When those two were last brought up to date.
+  counted_at: Time = 0,
   // What `find_deadline` last returned, since the engine asks for it at every step.
   due: Deadline? = none,
   // By core: whose list it's in.
@@ -81,8 +82,7 @@ pub fn Allocator.new(cores: CoreCount, quantum: Ticks) -> Allocator {
     quantum,
     free,
     positions: List.filled(cores, 0),
-    clocks: List.filled(cores + 1, 0),
-    repaid: List.filled(cores + 1, 0),
+    odd_times: List.filled(cores + 1, OddTime {}),
     owners: proof_only(List.filled(cores, none)),
   }
 }
@@ -91,11 +91,11 @@ internal fn Allocator.add_app(edit self) -> AppId {
   proved require @is_valid()
   claim Int(result) == (old self).app_count() and @app_count() == (old self).app_count() + 1
   claim @owners == old @owners and @keeps_demands(old self)
-  claim @owed(result) == 0 and every app: AppId { @owed(app) == (old self).owed(app) }
+  claim @owed_to(result) == 0 and every app: AppId { @owed_to(app) == (old self).owed_to(app) }
 
   @shares.push(Share {})
   prove every app: AppId {
-    @keeps_share(old self, app) and @uncapped_usage_of(app) == (old self).uncapped_usage_of(app)
+    @keeps_share(old self, app) and @uncapped_owed_to(app) == (old self).uncapped_owed_to(app)
   }
 
   proof @deadline_stands(old self)
@@ -129,14 +129,14 @@ internal fn Allocator.request(edit self, app: AppId, wanted: Size, now: Time) {
     return
   }
 
-  @charge(now)
-  spec charged = self
-  usage = @usage(app)
-  @shares[Int(app)].line_at_joining = proof_only(@line_for(app))
+  @count_time(now)
+  spec counted = self
+  owed = @owed(app)
+  @shares[Int(app)].earned_at_joining = proof_only(@earned_if_joining(app))
   @shares[Int(app)].wanted = wanted
-  @rerank(app, usage)
+  @rerank(app, owed)
   @plan()
-  proof @accounts_after_change(charged, old self, now)
+  proof @accounts_after_change(counted, old self, now)
 }
 
 // Takes back a core that its app has no use for, which also withdraws the app's request for more.
@@ -146,14 +146,14 @@ internal fn Allocator.release(edit self, app: AppId, core: Core, now: Time) {
   claim @owners == (old @owners).with_item_at(core, none) and @app_count() == (old self).app_count()
   claim @has_app(app) and @only_demands(old self, app, @held(app))
 
-  @charge(now)
-  spec charged = self
-  usage = @usage(app)
+  @count_time(now)
+  spec counted = self
+  owed = @owed(app)
   @shares[Int(app)].wanted = @cores_of(app).size - 1
-  @remove_core(app, core, usage)
+  @remove_core(app, core, owed)
   @free.push(core)
   @plan()
-  proof @accounts_after_change(charged, old self, now)
+  proof @accounts_after_change(counted, old self, now)
 }
 
 // Returns when a core should next move, if nothing else changes. That may be in the past.
@@ -184,23 +184,23 @@ internal fn Allocator.next_move(edit self, now: Time) -> Move? {
 
   if try @next_deadline() > u64(now) { return none }
 
-  @charge(now)
-  spec charged = self
+  @count_time(now)
+  spec counted = self
   to = @poorest() else never
   var from: AppId? = none
   core = @free.pop() else {
     loser = @richest() else never
     last = @cores_of(loser).last() else never
     prove @held(loser) > @held(to)
-    prove @held(loser) > @held(to) + 1 or @usage_of(loser) >= @usage_of(to)
-    @remove_core(loser, last, @usage(loser))
+    prove @held(loser) > @held(to) + 1 or @owed_to(loser) <= @owed_to(to)
+    @remove_core(loser, last, @owed(loser))
     from = loser
     last
   }
 
   @add_core(to, core, now)
   @plan()
-  proof @accounts_after_change(charged, old self, now)
+  proof @accounts_after_change(counted, old self, now)
   Move { core, from, to }
 }
 
@@ -213,21 +213,21 @@ fn Allocator.plan(edit self) {
   @due = @find_deadline()
 }
 
-// An app that comes back with time owed may have to wait out another's new core, and so fall more
-// than a quantum behind. `usage` ignores the excess, which has to be dropped before the app can be
-// charged. That waits until it's one of the richest, so that it's done just once for each wait.
+// An app that comes back with time owed may have to wait out another's new core, and so earn more
+// than the cap. `owed` ignores the excess, which has to be written off before the app is repaid.
+// That waits until it's one of the richest, so that it's done just once for each wait.
 fn Allocator.write_off(edit self) {
   proved require @has_lists() and @is_ranked() and @is_level()
   claim @has_lists() and @is_ranked() and @is_level()
   claim @is_written_off() and @only_reordered(old self)
 
-  while @creditors.first() is some(creditor) {
+  while @most_owed_holders.first() is some(holder) {
     invariant @has_lists() and @is_ranked() and @is_level() and @only_reordered(old self)
     decreases @excess_count()
 
-    app = AppId(creditor.key)
-    if @usage(app) == @uncapped_usage(app) or not @is_among_richest(app) { return }
-    @rerank(app, @usage(app))
+    app = AppId(holder.key)
+    if @owed(app) == @uncapped_owed(app) or not @is_among_richest(app) { return }
+    @rerank(app, @owed(app))
   }
 }
 
@@ -242,9 +242,9 @@ fn Allocator.find_deadline(self) -> Deadline? {
   match @cores_of(richest).size - @cores_of(poorest).size {
     0 => none
     1 => {
-      behind = max(@usage(poorest) - @usage(richest), 0)
+      behind = max(@owed(richest) - @owed(poorest), 0)
       turn_ends = deadline(@shares[Int(richest)].gained_at, @quantum)
-      if behind == 0 { turn_ends } else { max(turn_ends, deadline(@charged_at, behind)) }
+      if behind == 0 { turn_ends } else { max(turn_ends, deadline(@counted_at, behind)) }
     }
     else => 0
   }
@@ -273,14 +273,14 @@ fn Allocator.richest(self) -> AppId? {
 
   hungry = @hungry_holders.first() else return AppId((try @content_holders.first()).key)
   content = @content_holders.first() else return AppId(hungry.key)
-  first = if is_before(@by_usage(hungry), @by_usage(content)) { hungry } else { content }
+  first = if is_before(@by_owed(hungry), @by_owed(content)) { hungry } else { content }
   AppId(first.key)
 }
 
-fn Allocator.by_usage(self, holder: Entry) -> Entry {
+fn Allocator.by_owed(self, holder: Entry) -> Entry {
   proved require @has_account(AppId(holder.key))
 
-  Entry { ..holder, minor: -@usage(AppId(holder.key)) }
+  Entry { ..holder, minor: @owed(AppId(holder.key)) }
 }
 
 fn Allocator.is_hungry(self, app: AppId) -> Bool {
@@ -295,34 +295,35 @@ fn Allocator.is_among_richest(self, app: AppId) -> Bool {
   @richest() is some(richest) and @cores_of(richest).size == @cores_of(app).size
 }
 
-fn Allocator.usage(self, app: AppId) -> Time {
+fn Allocator.owed(self, app: AppId) -> Time {
   proved require @has_account(app)
-  claim result == @usage_of(app)
+  claim result == @owed_to(app)
 
-  max(@uncapped_usage(app), @back_of_line - @quantum)
+  min(@uncapped_owed(app), @quantum)
 }
 
-fn Allocator.uncapped_usage(self, app: AppId) -> Time {
+fn Allocator.uncapped_owed(self, app: AppId) -> Time {
   proved require @has_account(app)
 
-  @shares[Int(app)].usage_offset + @clock(app)
+  @shares[Int(app)].owed_offset + @accrued(app)
 }
 
-// What an app's usage is counted from.
-fn Allocator.clock(self, app: AppId) -> Time {
-  proved require @has_app(app) and @has_clock(@held(app))
+// What an app would have earned, less what it would have been repaid, if it had always had the
+// cores and the wants that it has now.
+fn Allocator.accrued(self, app: AppId) -> Int {
+  proved require @has_app(app) and @has_odd_time(@held(app))
 
-  held = @cores_of(app).size
-  if @is_hungry(app) { @clocks[held] } else { @back_of_line + @repaid[held] }
+  OddTime { repaid, unearned } = @odd_times[@cores_of(app).size]
+  if @is_hungry(app) { @earned - unearned - repaid } else { -repaid }
 }
 
-// Charges the apps that have odd cores for the time until now. This comes before any change.
-fn Allocator.charge(edit self, now: Time) {
+// Counts what the apps have earned and been repaid until now. This comes before any change.
+fn Allocator.count_time(edit self, now: Time) {
   proved require @is_valid() and @is_on_time(now)
-  claim @is_ranked() and @is_level() and @charged_at == now and @keeps_accounts(old self, now)
+  claim @is_ranked() and @is_level() and @counted_at == now and @keeps_accounts(old self, now)
   claim if old @due is some(due) and due <= now { @has_caught_up(0) }
 
-  elapsed = now - replace(edit @charged_at, now)
+  elapsed = now - replace(edit @counted_at, now)
 
   // On one core no turn is cut short, so there's nothing to repay, and apps go in order of arrival.
   if elapsed == 0 or @positions.size == 1 { return }
@@ -331,10 +332,12 @@ fn Allocator.charge(edit self, now: Time) {
   most = @cores_of(richest).size
   if most == @cores_of(poorest).size { return }
 
-  repaid = min(@back_of_line - @usage(richest), elapsed)
-  @clocks[most] += elapsed
-  @repaid[most] += repaid
-  @back_of_line += elapsed - repaid
+  // The apps with odd cores are repaid until one is owed nothing, and then the poorer ones earn.
+  repaid = min(@owed(richest), elapsed)
+  earned = elapsed - repaid
+  @odd_times[most].repaid += repaid
+  @odd_times[most].unearned += earned
+  @earned += earned
 }
 
 fn Allocator.add_core(edit self, app: AppId, core: Core, now: Time) {
@@ -342,27 +345,27 @@ fn Allocator.add_core(edit self, app: AppId, core: Core, now: Time) {
   proved require core < @owners.size and @owners[core] is none and @held(app) < @demand(app)
   claim @has_lists() and @is_ranked() and @keeps_demands(old self)
   claim @owners == (old @owners).with_item_at(core, app) and @shares.size == old @shares.size
-  claim @only_reranked(old self, app, (old self).usage_of(app))
+  claim @only_reranked(old self, app, (old self).owed_to(app))
   claim @held(app) == (old self).held(app) + 1 and @gained_at(app) == now
 
-  usage = @usage(app)
+  owed = @owed(app)
   edit share = @shares[Int(app)]
   share.gained_at = now
   @positions[core] = share.cores.size
   share.cores.push(core)
   @owners = proof_only(@owners.with_item_at(core, app))
-  @rerank(app, usage)
+  @rerank(app, owed)
 }
 
-fn Allocator.remove_core(edit self, app: AppId, core: Core, usage: Time) {
+fn Allocator.remove_core(edit self, app: AppId, core: Core, owed: Time) {
   proved require @has_lists()
     and @is_ranked_except(app)
     and core < @owners.size
     and @owners[core] == app
-  proved require @held(app) - 1 <= @demand(app) and @is_usage(usage)
+  proved require @held(app) - 1 <= @demand(app) and @can_owe(owed)
   claim @has_lists() and @is_ranked() and @keeps_demands(old self)
   claim @owners == (old @owners).with_item_at(core, none) and @shares.size == old @shares.size
-  claim @only_reranked(old self, app, usage)
+  claim @only_reranked(old self, app, owed)
   claim @held(app) == (old self).held(app) - 1 and @gained_at(app) == (old self).gained_at(app)
 
   edit cores = @shares[Int(app)].cores
@@ -370,31 +373,32 @@ fn Allocator.remove_core(edit self, app: AppId, core: Core, usage: Time) {
   _ = cores.swap_remove(at)
   if at < cores.size { @positions[cores[at]] = at }
   @owners = proof_only(@owners.with_item_at(core, none))
-  @rerank(app, usage)
+  @rerank(app, owed)
 }
 
-// Sets an app's usage and its place in each ranking, after its cores or its wants have changed.
-fn Allocator.rerank(edit self, app: AppId, usage: Time) {
+// Sets what an app is owed and its place in each ranking, after its cores or its wants have
+// changed.
+fn Allocator.rerank(edit self, app: AppId, owed: Time) {
   proved require @has_lists() and @has_app(app) and @is_ranked_except(app)
-  proved require @held(app) <= @demand(app) and @is_usage(usage)
+  proved require @held(app) <= @demand(app) and @can_owe(owed)
   claim @has_lists()
     and @is_ranked()
     and @keeps_demands(old self)
     and @shares.size == old @shares.size
-  claim @only_reranked(old self, app, usage)
+  claim @only_reranked(old self, app, owed)
   claim @held(app) == (old self).held(app) and @gained_at(app) == (old self).gained_at(app)
   claim @excess_count()
-    == (old self).excess_count() - Int((old self).uncapped_usage_of(app) < @back_of_line - @quantum)
+    == (old self).excess_count() - Int((old self).uncapped_owed_to(app) > @quantum)
 
   (key, held, arrival) = (Size(app), @cores_of(app).size, @next_arrival())
-  offset = usage - @clock(app)
-  @shares[key].usage_offset = offset
+  offset = owed - @accrued(app)
+  @shares[key].owed_offset = offset
 
   (is_hungry, major) = (@is_hungry(app), u64(@positions.size - held))
-  @hungry.set(Entry { key, major: u64(held), minor: offset, arrival }, is_hungry)
-  @hungry_holders.set(Entry { key, major, minor: -offset, arrival }, held > 0 and is_hungry)
-  @content_holders.set(Entry { key, major, minor: -offset, arrival }, held > 0 and not is_hungry)
-  @creditors.set(Entry { key, major, minor: offset, arrival }, held > 0 and is_hungry)
+  @hungry.set(Entry { key, major: u64(held), minor: -offset, arrival }, is_hungry)
+  @hungry_holders.set(Entry { key, major, minor: offset, arrival }, held > 0 and is_hungry)
+  @content_holders.set(Entry { key, major, minor: offset, arrival }, held > 0 and not is_hungry)
+  @most_owed_holders.set(Entry { key, major, minor: -offset, arrival }, held > 0 and is_hungry)
 }
 
 fn Allocator.next_arrival(edit self) -> Int {
@@ -435,20 +439,20 @@ pub spec fn Allocator.only_demands(self, before: Allocator, app: AppId, wanted: 
     and every other: AppId { other == app or @demand(other) == before.demand(other) }
 }
 
-// How far one app's usage is ahead of another's. Between calls, it changes just as the difference
-// in their core-ticks does.
+// How much less one app is owed than another. Between calls, it changes just as the difference in
+// their core-ticks does.
 pub spec fn Allocator.lead(self, app: AppId, other: AppId, now: Int) -> Int {
   opaque
-  @usage_of(app) - @usage_of(other) + (@held(app) - @held(other)) * (now - @charged_at)
+  @owed_to(other) - @owed_to(app) + (@held(app) - @held(other)) * (now - @counted_at)
 }
 
-// How much of the time that an app was owed as it joined the line it has yet to be repaid, or lose.
+// How much of the time that an app was owed as it became hungry it has yet to be repaid, or lose.
 pub spec fn Allocator.carried(self, app: AppId) -> Int {
-  max(@line_at_joining(app) - @usage_of(app), 0)
+  max(@owed_to(app) - (@earned - @earned_at_joining(app)), 0)
 }
 
 pub spec fn Allocator.keeps_accounts(self, before: Allocator, now: Int) -> Bool {
-  @keeps_credit(before, now) and @keeps_leads(before, now)
+  @keeps_owed(before, now) and @keeps_leads(before, now)
 }
 
 pub proof fn Allocator.lead_is_small(self, app: AppId, other: AppId, now: Int) {
@@ -459,7 +463,7 @@ pub proof fn Allocator.lead_is_small(self, app: AppId, other: AppId, now: Int) {
 
 // Whether the clock hasn't gone back, or moved on past a deadline.
 pub spec fn Allocator.is_on_time(self, now: Int) -> Bool {
-  @charged_at == now or (@charged_at < now and if @due is some(due) { now <= due })
+  @counted_at == now or (@counted_at < now and if @due is some(due) { now <= due })
 }
 
 pub spec fn Allocator.is_valid(self) -> Bool {

@@ -97,7 +97,7 @@ test "a turn that's cut short is made up, and then lasts a whole quantum" {
   expect allocator.next_deadline() == 70
 }
 
-test "an app that had all that it could use has no credit when it has to take turns" {
+test "an app that had all that it could use is owed nothing when it has to take turns" {
   var allocator = allocator_for(4, [1, 4, 4, 0, 0])
   for round in 0..=100 { expect allocator.settle(round * quantum)[0] == 1 }
   for app in 3..5 { allocator.request(AppId(app), 1, 100 * quantum) }
@@ -147,14 +147,14 @@ test "apps that join the line in the same tick start level" {
   allocator.request(AppId(3), 6, 9)
   allocator.give_back(AppId(1), 9)
   allocator.request(AppId(2), 6, 9)
-  expect allocator.usage(AppId(2)) == allocator.usage(AppId(3))
+  expect allocator.owed(AppId(2)) == allocator.owed(AppId(3))
 }
 
 // What each app is owed at a given time.
-fn Allocator.debts(self, now: Time) -> List<Int> {
-  var charged = self
-  charged.charge(now)
-  List.filled_by(@shares.size, app => charged.back_of_line - charged.usage(AppId(app)))
+fn Allocator.owed_at(self, now: Time) -> List<Int> {
+  var counted = self
+  counted.count_time(now)
+  List.filled_by(@shares.size, app => counted.owed(AppId(app)))
 }
 
 test "an app that gives its core back keeps what it's owed, and earns no more" {
@@ -165,11 +165,11 @@ test "an app that gives its core back keeps what it's owed, and earns no more" {
   allocator.request(AppId(0), 1, 4)
   allocator.request(allocator.add_app(), 1, 4)
   for now in 4..=1000 {
-    expect allocator.settle(now)[2] == 0 and allocator.debts(now)[2] == 4
+    expect allocator.settle(now)[2] == 0 and allocator.owed_at(now)[2] == 4
   }
 
   allocator.request(AppId(2), 1, 1000)
-  expect allocator.debts(1000)[2] == 4
+  expect allocator.owed_at(1000)[2] == 4
 }
 
 test "an app that waits out a new core is owed a quantum at most, and is repaid just that" {
@@ -180,7 +180,7 @@ test "an app that waits out a new core is owed a quantum at most, and is repaid 
   allocator.give_back(AppId(1), 10)
   expect allocator.settle(10) == [3, 2, 0, 0]
   allocator.request(AppId(1), 3, 10)
-  expect allocator.settle(15) == [3, 2, 0, 0] and allocator.debts(15)[1] == 10
+  expect allocator.settle(15) == [3, 2, 0, 0] and allocator.owed_at(15)[1] == 10
 
   // It comes to have the only odd core, without gaining one.
   for app in 2..4 {
@@ -189,5 +189,5 @@ test "an app that waits out a new core is owed a quantum at most, and is repaid 
   }
 
   expect allocator.settle(15) == [1, 2, 1, 1]
-  expect allocator.debts(18)[1] == 7
+  expect allocator.owed_at(18)[1] == 7
 }

@@ -349,8 +349,8 @@ pub spec fn Kernel.allocated_cores(self, app: AppId) -> Int { @allocator.held(ap
 
 pub spec fn Kernel.demand(self, app: AppId) -> Int { @allocator.demand(app) }
 
-// Whether the allocator has charged one app no more than a quantum more than another, apart from
-// the time that the other was already owed as it became short.
+// Whether one app is owed at most a quantum less than another, apart from the time that the other
+// was already owed as it became short.
 pub spec fn Kernel.is_level(self, app: AppId, other: AppId, now: Int) -> Bool {
   @allocator.lead(app, other, now) <= @allocator.quantum + @allocator.carried(other)
 }

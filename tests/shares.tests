@@ -66,7 +66,7 @@ test "three busy apps get equal time beside a small one" {
   expect widest_gap(core_ticks(edit machine, 3, 900_000)) <= 8000
 }
 
-test "an app gets no credit for cores that it didn't want, and no debt for spare ones" {
+test "an app earns nothing for cores that it didn't want, and spare ones cost it nothing" {
   var machine = machine_with(4, [long_fibers(1), long_fibers(8), []])
   expect core_ticks(edit machine, 3, 50_000) == [50_000, 150_000, 0]
   for steps in long_fibers(7) { machine.spawn(AppId(0), Script { steps }) }
