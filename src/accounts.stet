@@ -33,9 +33,8 @@ spec fn Allocator.uncapped_owed_to(self, app: AppId) -> Int {
 spec fn Allocator.uncapped_owed_in(self, share: Share) -> Int {
   held = share.cores.size
   odd_time = @odd_times.get(held) else OddTime {}
-  share.owed_offset
-    - odd_time.repaid
-    + if held < share.wanted { @earned - odd_time.unearned } else { 0 }
+  earned = if held < share.wanted { @earned - odd_time.unearned } else { 0 }
+  share.owed_offset + earned - odd_time.repaid
 }
 
 spec fn Allocator.owed_to(self, app: AppId) -> Int { min(@uncapped_owed_to(app), @quantum) }
@@ -88,7 +87,7 @@ spec fn Allocator.is_richest(self, app: AppId) -> Bool {
 // be made to give one up.
 spec fn Allocator.is_level(self) -> Bool {
   opaque
-  (@positions.size > 1 or @earned == 0) and every app: AppId {
+  (@core_count() > 1 or @earned == 0) and every app: AppId {
     age = @counted_at - @gained_at(app)
     age >= 0 and every other: AppId {
       if @wants_more(other) and @held(app) > @held(other) {
@@ -189,7 +188,7 @@ spec fn Allocator.only_reordered(self, before: Allocator) -> Bool {
 
 spec fn Allocator.keeps_line(self, before: Allocator) -> Bool {
   @app_count() == before.app_count()
-    and @positions.size == before.positions.size
+    and @core_count() == before.core_count()
     and @quantum == before.quantum
     and @counted_at == before.counted_at
     and @earned == before.earned
@@ -207,7 +206,7 @@ spec fn Allocator.is_ranked(self) -> Bool { @is_ranked_except(none) }
 
 // Whether the accounts and the rankings are up to date, except perhaps for one app.
 spec fn Allocator.is_ranked_except(self, stale: AppId?) -> Bool {
-  @odd_times.size == @positions.size + 1
+  @odd_times.size == @core_count() + 1
     and (every held in 0..@odd_times.size { @has_odd_time(held) })
     and @odd_times[0].repaid == 0
     and (every key: Size {
@@ -219,14 +218,16 @@ spec fn Allocator.is_ranked_except(self, stale: AppId?) -> Bool {
     })
     and every key, share in @shares {
       (held, is_hungry) = (share.cores.size, share.cores.size < share.wanted)
-      (major, offset) = (@positions.size - held, share.owed_offset)
+      (is_hungry_holder, is_content_holder) = (held > 0 and is_hungry, held > 0 and not is_hungry)
+      (fewest_cores, most_cores) = (held, u64.max_value() - held)
+      (least_owed, most_owed) = (share.owed_offset, -share.owed_offset)
       stale == AppId(key)
         or (held <= share.wanted
           and @has_account(AppId(key))
-          and is_listed(@hungry.entry(key), is_hungry, held, -offset)
-          and is_listed(@hungry_holders.entry(key), held > 0 and is_hungry, major, offset)
-          and is_listed(@content_holders.entry(key), held > 0 and not is_hungry, major, offset)
-          and is_listed(@most_owed_holders.entry(key), held > 0 and is_hungry, major, -offset))
+          and is_listed(@hungry.entry(key), is_hungry, fewest_cores, most_owed)
+          and is_listed(@hungry_holders.entry(key), is_hungry_holder, most_cores, least_owed)
+          and is_listed(@content_holders.entry(key), is_content_holder, most_cores, least_owed)
+          and is_listed(@most_owed_holders.entry(key), is_hungry_holder, most_cores, most_owed))
     }
 }
 

@@ -15,6 +15,7 @@
 part accounts
 
 import ./ids { AppId, Core, CoreCount, Deadline, Ticks, Time, deadline }
+import ./ranks { Rank }
 import ./ranking { Entry, Ranking, is_before }
 
 // `from` is none if the core was free.
@@ -42,12 +43,13 @@ pub type Allocator {
   free: List<Core>,
   // By core: where it is in its app's list.
   positions: List<Size>,
-  // The fewest cores first, and then the most owed.
+  // The hungry apps. The first is the next to gain a core.
   hungry: Ranking = Ranking.new(),
-  // The most cores first, and then the least owed. There are two, since only hungry apps earn.
+  // The apps that have cores, in the order that they'd lose them. Only hungry apps earn, so one
+  // ranking of both kinds wouldn't stay in order.
   hungry_holders: Ranking = Ranking.new(),
   content_holders: Ranking = Ranking.new(),
-  // The hungry holders again, but with the most cores and then the most owed first.
+  // The hungry holders again, in the order that `write_off` needs.
   most_owed_holders: Ranking = Ranking.new(),
   // Numbers the arrivals in all four. Their times could tie, and the same app would lose every
   // tie.
@@ -273,15 +275,20 @@ fn Allocator.richest(self) -> AppId? {
 
   hungry = @hungry_holders.first() else return AppId((try @content_holders.first()).key)
   content = @content_holders.first() else return AppId(hungry.key)
-  first = if is_before(@by_owed(hungry), @by_owed(content)) { hungry } else { content }
+  first = if is_before(@as_loser(hungry), @as_loser(content)) { hungry } else { content }
   AppId(first.key)
 }
 
-fn Allocator.by_owed(self, holder: Entry) -> Entry {
+// Ranks a holder by what it's owed, since a hungry app's offset and a content one's don't compare.
+fn Allocator.as_loser(self, holder: Entry) -> Entry {
   proved require @has_account(AppId(holder.key))
 
-  Entry { ..holder, minor: @owed(AppId(holder.key)) }
+  app = AppId(holder.key)
+  cores = @cores_of(app).size
+  Rank { app: Size(app), cores, owed: @owed(app), arrival: holder.arrival }.most_cores_least_owed()
 }
+
+fn Allocator.core_count(self) -> Size { @positions.size }
 
 fn Allocator.is_hungry(self, app: AppId) -> Bool {
   proved require @has_app(app)
@@ -326,7 +333,7 @@ fn Allocator.count_time(edit self, now: Time) {
   elapsed = now - replace(edit @counted_at, now)
 
   // On one core no turn is cut short, so there's nothing to repay, and apps go in order of arrival.
-  if elapsed == 0 or @positions.size == 1 { return }
+  if elapsed == 0 or @core_count() == 1 { return }
   poorest = @poorest() else return
   richest = @richest() else return
   most = @cores_of(richest).size
@@ -390,15 +397,16 @@ fn Allocator.rerank(edit self, app: AppId, owed: Time) {
   claim @excess_count()
     == (old self).excess_count() - Int((old self).uncapped_owed_to(app) > @quantum)
 
-  (key, held, arrival) = (Size(app), @cores_of(app).size, @next_arrival())
   offset = owed - @accrued(app)
-  @shares[key].owed_offset = offset
+  @shares[Int(app)].owed_offset = offset
 
-  (is_hungry, major) = (@is_hungry(app), u64(@positions.size - held))
-  @hungry.set(Entry { key, major: u64(held), minor: -offset, arrival }, is_hungry)
-  @hungry_holders.set(Entry { key, major, minor: offset, arrival }, held > 0 and is_hungry)
-  @content_holders.set(Entry { key, major, minor: offset, arrival }, held > 0 and not is_hungry)
-  @most_owed_holders.set(Entry { key, major, minor: -offset, arrival }, held > 0 and is_hungry)
+  cores = @cores_of(app).size
+  rank = Rank { app: Size(app), cores, owed: offset, arrival: @next_arrival() }
+  (is_hungry, is_holder) = (@is_hungry(app), cores > 0)
+  @hungry.set(rank.fewest_cores_most_owed(), is_hungry)
+  @hungry_holders.set(rank.most_cores_least_owed(), is_holder and is_hungry)
+  @content_holders.set(rank.most_cores_least_owed(), is_holder and not is_hungry)
+  @most_owed_holders.set(rank.most_cores_most_owed(), is_holder and is_hungry)
 }
 
 fn Allocator.next_arrival(edit self) -> Int {
