@@ -10,12 +10,12 @@ pub module
 // user's release would be refused (test/user.sh).
 must only panic explicitly
 
-import ./src/app as apps
 import ./src/engine { Engine }
 import ./src/events
 import ./src/ids
 import ./src/processors
 import ./src/states { States }
+import ./src/turns
 
 pub type AppId = ids.AppId
 pub type FiberId = ids.FiberId
@@ -27,10 +27,10 @@ pub type Ticks = ids.Ticks
 pub type SemaphoreId = ids.SemaphoreId
 pub type Gift = ids.Gift
 pub type Permits = ids.Permits
-pub type Step<State: Owned> = apps.Step<State>
-pub type Turn = apps.Turn
-pub type Outcome = apps.Outcome
-pub type Waiting = apps.Waiting
+pub type Step<State: Owned> = turns.Step<State>
+pub type Turn = turns.Turn
+pub type Outcome = turns.Outcome
+pub type Waiting = turns.Waiting
 pub type Upcall = events.Upcall
 pub type Notice = events.Notice
 pub type Registers = processors.Registers

@@ -6,13 +6,14 @@
 
 part rules
 
-import ./app { App, Step, Turn, Waiting, only_stopped }
+import ./app { App, only_stopped }
 import ./events { Event, Stats }
 import ./ids {
   AppId, Core, CoreCount, Deadline, FiberId, Gift, Handle, LimitId, Permits, SemaphoreId, Slot,
   Ticks, Time, earlier,
 }
 import ./kernel { Kernel }
+import ./turns { Step, Turn, Waiting }
 import ./world { World }
 
 pub data Prompt { turn: Turn, state: Handle }

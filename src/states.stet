@@ -1,7 +1,7 @@
 // The fibers' own values, which the apps only know by their handles.
 
-import ./app { Step }
 import ./ids { Handle }
+import ./turns { Step }
 
 pub type States<State: Owned> { values: List<State?> = [], vacancies: List<Handle> = [] }
 
