@@ -11,13 +11,6 @@ spec fn stays_out_of_kernel() -> Bool {
     and Kernel.call_off never called
 }
 
-// Whether a core that was interrupted during a section has its fiber again, or else the holder.
-spec fn gave_core_back(upcall: Upcall, holder: Slot?, processors: Processors) -> Bool {
-  if holder is not none and upcall.notices.last() is some(:preempted(saved)) {
-    processors.fiber(upcall.core) is some(fiber) and (fiber == saved.fiber or holder == fiber.slot)
-  }
-}
-
 // Where the scheduler thinks that a fiber is. One that has exited is vacant, even if its slot
 // isn't.
 pub spec fn App.place(self, fiber: FiberId) -> Place {
