@@ -19,6 +19,13 @@ import ./semaphores { Semaphores }
 import ./turns { Outcome, Step, Turn, Waiting }
 import ./world { World }
 
+type Standing =
+  | active
+  // It has been cancelled, and has yet to begin another step.
+  | stopping
+  // It has begun a step since then, and such steps run as usual.
+  | cleaning_up
+
 type Fiber {
   // The rest of its id is its app and its slot.
   number: Size,

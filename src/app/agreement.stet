@@ -40,11 +40,10 @@ spec fn App.effect(self, slot: Slot) -> Effect? {
 // Whether a fiber's section can end without a call to the kernel.
 spec fn App.needs_no_kernel(self, slot: Slot) -> Bool {
   @effect(slot) is some(effect) and match effect {
-    :nothing | :cancelled_wait(_) | :yield => true
+    :nothing | :yield => true
     :spawn(_) => false
-    :wait(semaphore, limit) => @semaphores.permit_count(semaphore) > 0
-      or limit == 0
-      or (limit is none and @idle.size < @queued())
+    :wait(semaphore, limit) =>
+      @skips_line(slot, semaphore, limit) or (limit is none and @idle.size < @queued())
     :signal(semaphore) => @semaphores.waiter_count(semaphore) == 0
     :exit => @idle.size < @queued()
   }

@@ -3,13 +3,6 @@
 
 part of app
 
-type Standing =
-  | active
-  // It has been cancelled, and has yet to begin another step.
-  | stopping
-  // It has begun a step since then, and such steps run as usual.
-  | cleaning_up
-
 pub fn App.can_cancel(self, id: FiberId) -> Bool {
   claim result == (@is_live(id) and not @is_cancelled(id) and not @is_exiting(id))
 
@@ -65,8 +58,6 @@ internal fn App.cancel(
     @ask_for_cores(edit kernel, edit world)
     none
   } else if @must_finish_section(fiber, world.processors) {
-    edit section = @fiber(fiber.slot).section else never
-    if section.effect is :wait(semaphore, _) { section.effect = :cancelled_wait(semaphore) }
     none
   } else {
     @drop_step(edit world, fiber, proof_only(kernel))
@@ -122,6 +113,9 @@ fn App.core_of(self, fiber: FiberId, processors: Processors) -> Core? {
 pub spec fn App.is_cancelled(self, fiber: FiberId) -> Bool { @cancelled_at(fiber.slot) == fiber }
 
 pub spec fn App.is_exiting(self, fiber: FiberId) -> Bool { @effect(fiber.slot) == :exit }
+
+// Whether a fiber has been cancelled since its latest step began.
+spec fn App.is_stopping(self, slot: Slot) -> Bool { @fiber_at(slot)?.standing == :stopping }
 
 // The fiber in a slot, if it has been cancelled.
 spec fn App.cancelled_at(self, slot: Slot) -> FiberId? {

@@ -9,8 +9,6 @@ type Effect =
   | nothing
   | spawn(Handle)
   | wait(SemaphoreId, Time?)
-  // Takes a permit if there is one, but never joins the line.
-  | cancelled_wait(SemaphoreId)
   | signal(SemaphoreId)
   | yield
   | exit
@@ -27,7 +25,8 @@ internal fn App.begin_step(
   claim kernel.controls(world) and @is_settled(kernel, world.processors)
   claim kernel.only_served(old kernel, @id) and world.processors.only_ran(old world.processors, @id)
 
-  // The step that begins is the one that the fiber asked for.
+  // The step that begins is the one that the fiber asked for, even if it has been cancelled.
+  claim step is :block(_) or not @is_stopping(fiber.slot)
   claim match step {
     :compute(ticks) => world.processors.fiber(core) == fiber
       and world.processors.ends(core) is some(ends)
@@ -96,7 +95,6 @@ internal fn App.end_section(
   claim match (old self).effect(fiber.slot) {
     some(:signal(semaphore)) => @has_signaled(old self, semaphore, 1)
     some(:wait(semaphore, limit)) => @has_waited(old self, fiber.slot, semaphore, limit)
-    some(:cancelled_wait(semaphore)) => @has_tried(old self, fiber.slot, semaphore, :cancelled)
     else => identical(@semaphores, old @semaphores)
   }
 
@@ -113,16 +111,6 @@ internal fn App.end_section(
       :carry_on
     }
     :wait(semaphore, limit) => @begin_wait(edit world, fiber, semaphore, limit, proof_only(kernel))
-    :cancelled_wait(semaphore) => {
-      has_permit = @semaphores.take_permit(semaphore)
-      @end_wait(
-        edit world,
-        fiber.slot,
-        semaphore,
-        if has_permit { :got_permit } else { :cancelled },
-      )
-      :carry_on
-    }
     :signal(semaphore) => {
       world.record(@id, :signaled(fiber, semaphore))
       @signal(edit kernel, edit world, semaphore, 1)

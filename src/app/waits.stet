@@ -49,7 +49,7 @@ fn App.begin_wait(
   proved require @agrees(kernel, world.processors, [], none) and @is_live(fiber)
   proved require @holds_lock(fiber)
   claim @agrees(kernel, world.processors, [], none) and @keeps_fibers(old self)
-  claim if (old @semaphores).permit_count(semaphore) > 0 or limit == 0 {
+  claim if (old self).skips_line(fiber.slot, semaphore, limit) {
     result is :carry_on and @has_waited(old self, fiber.slot, semaphore, limit)
   } else {
     result == :wait(semaphore)
@@ -57,9 +57,18 @@ fn App.begin_wait(
       and identical(@semaphores, old @semaphores)
   }
 
-  has_permit = @semaphores.take_permit(semaphore)
-  if not has_permit and limit != 0 { return :wait(semaphore) }
-  @end_wait(edit world, fiber.slot, semaphore, if has_permit { :got_permit } else { :timed_out })
+  outcome: Outcome = if @semaphores.take_permit(semaphore) {
+    :got_permit
+  } else if @fiber(fiber.slot).standing is :stopping {
+    // It was cancelled, but had been preempted with the lock, so its section had to finish.
+    :cancelled
+  } else if limit == 0 {
+    :timed_out
+  } else {
+    return :wait(semaphore)
+  }
+
+  @end_wait(edit world, fiber.slot, semaphore, outcome)
   :carry_on
 }
 
@@ -230,8 +239,13 @@ spec fn App.has_served(self, before: App, semaphore: SemaphoreId, count: Int) ->
   }
 }
 
+// Whether a fiber's wait will end without its joining the line.
+spec fn App.skips_line(self, slot: Slot, semaphore: SemaphoreId, limit: Time?) -> Bool {
+  @semaphores.permit_count(semaphore) > 0 or @is_stopping(slot) or limit == 0
+}
+
 // Whether a fiber has taken a permit if there was one, and otherwise has joined the back of the
-// line, or has timed out if its limit is zero.
+// line, unless its wait was cancelled or its limit is zero.
 spec fn App.has_waited(
   self,
   before: App,
@@ -239,8 +253,9 @@ spec fn App.has_waited(
   semaphore: SemaphoreId,
   limit: Time?,
 ) -> Bool {
-  if before.semaphores.permit_count(semaphore) > 0 or limit == 0 {
-    @has_tried(before, slot, semaphore, :timed_out)
+  failure: Outcome = if before.is_stopping(slot) { :cancelled } else { :timed_out }
+  if before.skips_line(slot, semaphore, limit) {
+    @has_tried(before, slot, semaphore, failure)
   } else {
     @keeps_outcomes(before)
       and @semaphores.has_joined(before.semaphores, slot, semaphore)
