@@ -46,25 +46,23 @@ internal fn App.begin_step(
 
   prove @place(fiber) == :running(core) and @id_at(fiber.slot) == fiber
   @fiber(fiber.slot).forget_step()
-  section = match step {
+  effect: Effect = match step {
     :compute(ticks) => return world.processors.execute(core, fiber, world.now, ticks)
     :block(ticks) => {
       upcall = kernel.block(edit world, core, ticks)
       return @handle_upcall(edit kernel, edit world, upcall)
     }
-    :critical(ticks) => Section { ticks, effect: :nothing }
-    :spawn(child) => Section { ticks: @switch_ticks, effect: :spawn(child) }
-    :wait(semaphore) => Section { ticks: @switch_ticks, effect: :wait(semaphore, none) }
-    :timed_wait(semaphore, limit) => Section {
-      ticks: @switch_ticks,
-      effect: :wait(semaphore, limit),
-    }
-    :signal(semaphore) => Section { ticks: @switch_ticks, effect: :signal(semaphore) }
-    :yield => Section { ticks: @switch_ticks, effect: :yield }
-    :exit => Section { ticks: @switch_ticks, effect: :exit }
+    :critical(_) => :nothing
+    :spawn(child) => :spawn(child)
+    :wait(semaphore) => :wait(semaphore, none)
+    :timed_wait(semaphore, limit) => :wait(semaphore, limit)
+    :signal(semaphore) => :signal(semaphore)
+    :yield => :yield
+    :exit => :exit
   }
 
-  @fiber(fiber.slot).section = section
+  ticks = if step is :critical(length) { length } else { @switch_ticks }
+  @fiber(fiber.slot).section = Section { ticks, effect }
   @scheduler.ask_for_lock(fiber.slot)
   world.processors.spin(core, fiber)
   @switch_fibers(edit world, proof_only(kernel))
