@@ -44,7 +44,9 @@ pub type Engine {
   claim every app: AppId {
     @busy_apps.has(app) == (Int(app) < @apps.size and @apps[Int(app)].live_fibers > 0)
   }
-  claim if @prompt is some(Prompt { turn, .. }) { @is_due(turn, false) }
+  claim if @prompt is some(Prompt { turn, .. }) {
+    turn.now == @world.now and @is_due(turn.core, turn.fiber, holds_lock: false)
+  }
   // A turn says that its fiber is cancelled just if it is.
   claim if @prompt is some(Prompt { turn, .. }) {
     @apps.get(Int(turn.fiber.app)) is some(app)
@@ -137,7 +139,7 @@ pub fn Engine.advance(edit self, end: Time?) {
         return
       }
 
-      @end_section(Turn { fiber, now: @world.now, core })
+      @end_section(core, fiber)
     } else if @next_deadline() is some(next) and next <= u64(last) {
       @move_clock(Time(next))
     } else {
@@ -272,13 +274,13 @@ fn Engine.move_clock(edit self, time: Time) {
   }
 }
 
-fn Engine.end_section(edit self, turn: Turn) {
-  proved require @prompt is none and @is_due(turn, true)
+fn Engine.end_section(edit self, core: Core, fiber: FiberId) {
+  proved require @prompt is none and @is_due(core, fiber, holds_lock: true)
   claim terminates
 
-  app = turn.fiber.app
-  proof @app(app).counts_fiber(turn.fiber)
-  @apps[Int(app)].end_section(edit @kernel, edit @world, turn.core, turn.fiber)
+  app = fiber.app
+  proof @app(app).counts_fiber(fiber)
+  @apps[Int(app)].end_section(edit @kernel, edit @world, core, fiber)
   if @apps[Int(app)].live_fibers == 0 { @busy_apps.swap_remove(app) }
   proof keeps_others(@apps, app, @kernel, @world, old @kernel, old @world)
 }
@@ -311,11 +313,10 @@ spec fn Engine.is_cancelled(self, fiber: FiberId) -> Bool {
 }
 
 // Whether a fiber's work on a core ends just now, and its app has heard all of its news.
-spec fn Engine.is_due(self, turn: Turn, holds_lock: Bool) -> Bool {
-  @has_app(turn.fiber.app)
-    and @apps[Int(turn.fiber.app)].holds_lock(turn.fiber) == holds_lock
+spec fn Engine.is_due(self, core: Core, fiber: FiberId, holds_lock: Bool) -> Bool {
+  @has_app(fiber.app)
+    and @apps[Int(fiber.app)].holds_lock(fiber) == holds_lock
     and @kernel.has_told_all()
-    and turn.now == @world.now
-    and @world.processors.fiber(turn.core) == turn.fiber
-    and @world.processors.ends(turn.core) == u64(turn.now)
+    and @world.processors.fiber(core) == fiber
+    and @world.processors.ends(core) == u64(@world.now)
 }
