@@ -85,7 +85,7 @@ spec fn Allocator.is_richest(self, app: AppId) -> Bool {
 // Whether a richer app has only got ahead of a hungry one since it gained a core, apart from the
 // time that the hungry one carried into the line. So by the time that it's a quantum ahead, it can
 // be made to give one up.
-spec fn Allocator.is_level(self) -> Bool {
+spec fn Allocator.are_leads_recent(self) -> Bool {
   opaque
   (@core_count() > 1 or @earned == 0) and every app: AppId {
     age = @counted_at - @gained_at(app)
@@ -139,7 +139,7 @@ spec fn Allocator.is_deadline(self, due: Deadline?) -> Bool {
           and (not @free.is_empty() or any other: AppId { @held(other) > @held(app) })
       })
       and @has_caught_up(max(time - @counted_at, 0))
-      and (time <= @counted_at or @stays_level(time - @counted_at))
+      and (time <= @counted_at or @leads_stay_small(time - @counted_at))
   } else {
     @is_fair() and every app: AppId {
       every other: AppId { not @wants_more(app) or @held(other) <= @held(app) }
@@ -162,7 +162,7 @@ spec fn Allocator.has_caught_up(self, ticks: Int) -> Bool {
 }
 
 // Whether every app with an odd core can keep it for this many more ticks.
-spec fn Allocator.stays_level(self, ticks: Int) -> Bool {
+spec fn Allocator.leads_stay_small(self, ticks: Int) -> Bool {
   every rich: AppId {
     every poor: AppId {
       if @wants_more(poor) and @held(rich) > @held(poor) {
@@ -177,16 +177,17 @@ spec fn Allocator.only_reranked(self, before: Allocator, app: AppId, owed: Int) 
   @has_app(app)
     and @owed_to(app) == owed
     and @earned_at_joining(app) == before.earned_at_joining(app)
-    and @keeps_line(before)
+    and @keeps_totals(before)
     and every other: AppId { other == app or @keeps_share(before, other) }
 }
 
 // Whether every app has the cores, the wants and the time owed that it had.
 spec fn Allocator.only_reordered(self, before: Allocator) -> Bool {
-  @keeps_line(before) and every app: AppId { @keeps_share(before, app) }
+  @keeps_totals(before) and every app: AppId { @keeps_share(before, app) }
 }
 
-spec fn Allocator.keeps_line(self, before: Allocator) -> Bool {
+// Whether the machine has the same size and quantum, and no more time has been counted.
+spec fn Allocator.keeps_totals(self, before: Allocator) -> Bool {
   @app_count() == before.app_count()
     and @core_count() == before.core_count()
     and @quantum == before.quantum
@@ -242,7 +243,7 @@ spec fn is_listed(entry: Entry?, belongs: Bool, major: Int, minor: Int) -> Bool 
 // Once the time has been counted, the accounts only change if what's owed does.
 proof fn Allocator.accounts_after_change(self, counted: Allocator, before: Allocator, now: Int) {
   require counted.keeps_accounts(before, now) and @owners.size == counted.owners.size
-  require @keeps_line(counted) and @counted_at == now
+  require @keeps_totals(counted) and @counted_at == now
   require every app: AppId {
     @owed_to(app) == counted.owed_to(app)
       and (@earned_at_joining(app) == counted.earned_at_joining(app)

@@ -208,7 +208,7 @@ internal fn Allocator.next_move(edit self, now: Time) -> Move? {
 
 // Gets ready for time to pass. This comes after any change.
 fn Allocator.plan(edit self) {
-  proved require @has_lists() and @is_ranked() and @has_free_list() and @is_level()
+  proved require @has_lists() and @is_ranked() and @has_free_list() and @are_leads_recent()
   claim @is_valid() and @only_reordered(old self)
 
   @write_off()
@@ -219,12 +219,12 @@ fn Allocator.plan(edit self) {
 // than the cap. `owed` ignores the excess, which has to be written off before the app is repaid.
 // That waits until it's one of the richest, so that it's done just once for each wait.
 fn Allocator.write_off(edit self) {
-  proved require @has_lists() and @is_ranked() and @is_level()
-  claim @has_lists() and @is_ranked() and @is_level()
+  proved require @has_lists() and @is_ranked() and @are_leads_recent()
+  claim @has_lists() and @is_ranked() and @are_leads_recent()
   claim @is_written_off() and @only_reordered(old self)
 
   while @most_owed_holders.first() is some(holder) {
-    invariant @has_lists() and @is_ranked() and @is_level() and @only_reordered(old self)
+    invariant @has_lists() and @is_ranked() and @are_leads_recent() and @only_reordered(old self)
     decreases @excess_count()
 
     app = AppId(holder.key)
@@ -234,7 +234,7 @@ fn Allocator.write_off(edit self) {
 }
 
 fn Allocator.find_deadline(self) -> Deadline? {
-  proved require @has_lists() and @is_ranked() and @has_free_list() and @is_level()
+  proved require @has_lists() and @is_ranked() and @has_free_list() and @are_leads_recent()
   claim @is_deadline(result)
 
   poorest = try @poorest()
@@ -327,7 +327,10 @@ fn Allocator.accrued(self, app: AppId) -> Int {
 // Counts what the apps have earned and been repaid until now. This comes before any change.
 fn Allocator.count_time(edit self, now: Time) {
   proved require @is_valid() and @is_on_time(now)
-  claim @is_ranked() and @is_level() and @counted_at == now and @keeps_accounts(old self, now)
+  claim @is_ranked()
+    and @are_leads_recent()
+    and @counted_at == now
+    and @keeps_accounts(old self, now)
   claim if old @due is some(due) and due <= now { @has_caught_up(0) }
 
   elapsed = now - replace(edit @counted_at, now)
@@ -478,7 +481,7 @@ pub spec fn Allocator.is_valid(self) -> Bool {
   @has_lists()
     and @is_ranked()
     and @has_free_list()
-    and @is_level()
+    and @are_leads_recent()
     and @is_written_off()
     and @is_deadline(@due)
 }

@@ -97,7 +97,7 @@ pub fn Engine.give_permits(edit self, app: AppId, semaphore: SemaphoreId, count:
 
   @prompt = none
   @apps[Int(app)].give_permits(edit @kernel, edit @world, semaphore, count)
-  proof keeps_others(@apps, app, @kernel, @world, old @kernel, old @world)
+  proof other_apps_stay_settled(@apps, app, @kernel, @world, old @kernel, old @world)
 }
 
 // Returns none if it did nothing.
@@ -115,7 +115,7 @@ pub fn Engine.cancel(edit self, fiber: FiberId) -> Cancellation? {
   if not @apps[Int(fiber.app)].can_cancel(fiber) { return none }
   @prompt = none
   unborn = @apps[Int(fiber.app)].cancel(edit @kernel, edit @world, fiber)
-  proof keeps_others(@apps, fiber.app, @kernel, @world, old @kernel, old @world)
+  proof other_apps_stay_settled(@apps, fiber.app, @kernel, @world, old @kernel, old @world)
   Cancellation { unborn }
 }
 
@@ -157,7 +157,7 @@ pub fn Engine.begin_step(edit self, step: Step<Handle>) {
   Prompt { turn, .. } = @prompt.take() else never
   app = turn.fiber.app
   @apps[Int(app)].begin_step(edit @kernel, edit @world, turn.core, turn.fiber, step)
-  proof keeps_others(@apps, app, @kernel, @world, old @kernel, old @world)
+  proof other_apps_stay_settled(@apps, app, @kernel, @world, old @kernel, old @world)
 }
 
 pub fn Engine.is_finished(self) -> Bool {
@@ -244,7 +244,7 @@ fn Engine.make_upcall(edit self) -> Bool {
   upcall = sent else return false
   spec (kernel, world) = (@kernel, @world)
   @apps[Int(upcall.app)].handle_upcall(edit @kernel, edit @world, upcall)
-  proof keeps_others(@apps, upcall.app, @kernel, @world, kernel, world)
+  proof other_apps_stay_settled(@apps, upcall.app, @kernel, @world, kernel, world)
 
   true
 }
@@ -282,7 +282,7 @@ fn Engine.end_section(edit self, core: Core, fiber: FiberId) {
   proof @app(app).counts_fiber(fiber)
   @apps[Int(app)].end_section(edit @kernel, edit @world, core, fiber)
   if @apps[Int(app)].live_fibers == 0 { @busy_apps.swap_remove(app) }
-  proof keeps_others(@apps, app, @kernel, @world, old @kernel, old @world)
+  proof other_apps_stay_settled(@apps, app, @kernel, @world, old @kernel, old @world)
 }
 
 fn Engine.next_deadline(self) -> Deadline? {

@@ -279,7 +279,7 @@ fn Kernel.preempt(edit self, edit world: World, core: Core) {
     and core < world.processors.fibers.size
     and world.processors.is_on_time(world.now)
   proved require if world.processors.fiber(core) is some(fiber) { @has_app(fiber.app) }
-  claim @has_notices() and @keeps_line(old self)
+  claim @has_notices() and @forgets_no_app(old self)
   claim world.processors.only_changed(old world.processors, core)
   claim world.processors.fiber(core) is none and world.processors.ends(core) is none
   claim @reported_fibers(world, old self, old world, none) and @reported_cores(old self, none)
@@ -307,7 +307,7 @@ fn Kernel.upcall_in_place(edit self, edit world: World, core: Core) -> Upcall {
 
 fn Kernel.post(edit self, app: AppId, notice: Notice) {
   proved require @has_notices() and @has_app(app) and is_for(notice, app)
-  claim @has_notices() and @keeps_line(old self)
+  claim @has_notices() and @forgets_no_app(old self)
   claim @untold(app) == (old self).untold(app) + [notice]
   claim every other: AppId { other == app or @untold(other) == (old self).untold(other) }
 
@@ -324,7 +324,7 @@ fn Kernel.deliver(
   context: Context,
 ) -> Upcall {
   proved require @has_notices() and @has_app(app) and @allocator.has_app(app)
-  claim @has_notices() and @keeps_line(old self) and @untold(app) == []
+  claim @has_notices() and @forgets_no_app(old self) and @untold(app) == []
   claim result.app == app and result.core == core and result.context == context
   claim result.granted == @allocator.held(app)
   claim every other: AppId { @news(other, result) == (old self).untold(other) }
@@ -351,7 +351,7 @@ pub spec fn Kernel.demand(self, app: AppId) -> Int { @allocator.demand(app) }
 
 // Whether one app is owed at most a quantum less than another, apart from the time that the other
 // was already owed as it became short.
-pub spec fn Kernel.is_level(self, app: AppId, other: AppId, now: Int) -> Bool {
+pub spec fn Kernel.has_small_lead(self, app: AppId, other: AppId, now: Int) -> Bool {
   @allocator.lead(app, other, now) <= @allocator.quantum + @allocator.carried(other)
 }
 
@@ -529,7 +529,7 @@ pub spec fn Kernel.controls(self, world: World) -> Bool {
 pub spec fn Kernel.is_valid(self) -> Bool {
   @has_tables()
     and @has_notices()
-    and (every app: AppId { @allocator.held(app) == 0 or @is_in_line(app) })
+    and (every app: AppId { @allocator.held(app) == 0 or @will_be_told(app) })
     // A block is reported at once, and an app with a wake to hear of is in line for a core.
     and every fiber: FiberId {
       blocks(@untold(fiber.app), fiber) == 0
@@ -558,14 +558,15 @@ spec fn Kernel.has_notices(self) -> Bool {
   }
 }
 
-// Whether an app is in line to be told all that it has to be.
-spec fn Kernel.is_in_line(self, app: AppId) -> Bool {
+// Whether an app has no notices, or else is listed as having some.
+spec fn Kernel.will_be_told(self, app: AppId) -> Bool {
   @untold(app) == [] or @uninformed.items().has(app)
 }
 
-spec fn Kernel.keeps_line(self, before: Kernel) -> Bool {
+// Whether every app that was going to be told its notices still is.
+spec fn Kernel.forgets_no_app(self, before: Kernel) -> Bool {
   @app_count() == before.app_count() and every app: AppId {
-    if before.is_in_line(app) { @is_in_line(app) }
+    if before.will_be_told(app) { @will_be_told(app) }
   }
 }
 
@@ -576,7 +577,7 @@ pub proof fn Kernel.find_core(self, app: AppId) {
 pub proof fn Kernel.lead_is_small(self, world: World, app: AppId, other: AppId) {
   require @controls(world) and @cores.grants.size > 1
   require @allocated_cores(app) < @demand(app) and @allocated_cores(other) < @demand(other)
-  claim @is_level(app, other, world.now)
+  claim @has_small_lead(app, other, world.now)
 
   @allocator.lead_is_small(app, other, world.now)
 }

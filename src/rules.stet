@@ -75,7 +75,7 @@ pub proof fn Engine.short_apps_are_level(self, app: AppId, other: AppId) {
   require @granted_cores(app) < @app(app).scheduler.runnable
   require @granted_cores(other) < @app(other).scheduler.runnable
   require app != other
-  claim @kernel.is_level(app, other, @world.now)
+  claim @kernel.has_small_lead(app, other, @world.now)
 
   @shares_are_fair(app)
   @shares_are_fair(other)
@@ -168,7 +168,7 @@ proof fn Engine.stops_when_stuck(self) {
 }
 
 // One app's work leaves the others as settled as they were.
-proof fn keeps_others(
+proof fn other_apps_stay_settled(
   apps: [App],
   served: AppId,
   kernel: Kernel,

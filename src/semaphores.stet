@@ -209,7 +209,7 @@ pub spec fn Semaphores.has_joined(
   semaphore: SemaphoreId,
 ) -> Bool {
   @awaited(slot) == semaphore
-    and @keeps_others(before, slot)
+    and @keeps_other_waiters(before, slot)
     and @added_waiters(before, semaphore, 1)
     and @added_permits(before, semaphore, 0)
     and every other: Slot {
@@ -221,7 +221,7 @@ pub spec fn Semaphores.has_joined(
 pub spec fn Semaphores.has_left(self, before: Semaphores, slot: Slot) -> Bool {
   before.awaited(slot) is some(semaphore)
     and @awaited(slot) is none
-    and @keeps_others(before, slot)
+    and @keeps_other_waiters(before, slot)
     and @added_waiters(before, semaphore, -1)
     and @added_permits(before, semaphore, 0)
 }
@@ -232,11 +232,11 @@ pub spec fn Semaphores.only_limited(self, before: Semaphores, slot: Slot) -> Boo
     and identical(@lines, before.lines)
     and @awaited(slot) == before.awaited(slot)
     and @arrival(slot) == before.arrival(slot)
-    and @keeps_others(before, slot)
+    and @keeps_other_waiters(before, slot)
 }
 
 // Whether every fiber but one has the place in line and the limit that it had.
-pub spec fn Semaphores.keeps_others(self, before: Semaphores, slot: Slot) -> Bool {
+pub spec fn Semaphores.keeps_other_waiters(self, before: Semaphores, slot: Slot) -> Bool {
   every other: Slot {
     other == slot
       or (@awaited(other) == before.awaited(other)

@@ -28,9 +28,9 @@ internal fn App.cancel(
   claim @is_cancelled(fiber)
 
   // No other fiber's step is touched, and no permit moves.
-  claim @keeps_others(old self, fiber.slot)
+  claim @keeps_other_fibers(old self, fiber.slot)
     and only_stopped(fiber, world.processors, old world.processors)
-  claim @semaphores.keeps_others(old @semaphores, fiber.slot)
+  claim @semaphores.keeps_other_waiters(old @semaphores, fiber.slot)
   claim every semaphore: SemaphoreId {
     @semaphores.permit_count(semaphore) == (old @semaphores).permit_count(semaphore)
   }
@@ -77,7 +77,7 @@ fn App.drop_step(edit self, edit world: World, id: FiberId, kernel: ProofOnly<Ke
   proved require kernel.controls(world) and @is_settled(kernel, world.processors) and @is_live(id)
   claim kernel.controls(world) and @is_settled(kernel, world.processors)
   claim world.processors.only_ran(old world.processors, @id)
-  claim @keeps_others(old self, id.slot)
+  claim @keeps_other_fibers(old self, id.slot)
     and only_stopped(id, world.processors, old world.processors)
   claim has_stopped(id, world)
 
@@ -129,7 +129,7 @@ spec fn App.keeps_cancellations(self, before: App) -> Bool {
 }
 
 // Whether every fiber but one is just as it was, and in the same place.
-spec fn App.keeps_others(self, before: App, slot: Slot) -> Bool {
+spec fn App.keeps_other_fibers(self, before: App, slot: Slot) -> Bool {
   every other: Slot {
     other == slot
       or (@fiber_at(other) == before.fiber_at(other)

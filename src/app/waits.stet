@@ -128,7 +128,7 @@ fn App.leave_line(
   proved require @semaphores.awaited(slot) == semaphore
   claim kernel.controls(world) and kernel.only_served(old kernel, @id)
   claim @agrees(kernel, world.processors, kernel.untold(@id), none) and @keeps_fibers(old self)
-  claim @has_ended_wait(old self, slot, outcome) and @keeps_others(old self, slot)
+  claim @has_ended_wait(old self, slot, outcome) and @keeps_other_fibers(old self, slot)
   claim (old @scheduler).place(slot) is :blocked
     and @scheduler.only_moved(old @scheduler, slot, :arriving)
   claim @scheduler.holder == old @scheduler.holder and @queued() == (old self).queued() + 1
@@ -168,7 +168,7 @@ fn App.end_wait(
 ) {
   proved require @id_at(slot) is not none
   claim @keeps_fibers(old self) and @only_ended(old self, slot, outcome)
-  claim @keeps_others(old self, slot)
+  claim @keeps_other_fibers(old self, slot)
   claim @fibers.size == old @fibers.size
   claim @fibers.count(fiber => fiber is not none) == (old @fibers).count(fiber => fiber is not none)
 
@@ -195,6 +195,7 @@ spec fn App.only_ended(self, before: App, slot: Slot, outcome: Outcome) -> Bool 
   }
 }
 
+// Whether a fiber is in a semaphore's line.
 pub spec fn App.is_in_line(self, fiber: FiberId) -> Bool {
   @is_live(fiber) and @semaphores.awaited(fiber.slot) is not none
 }
@@ -276,5 +277,5 @@ spec fn App.has_tried(
   @semaphores.added_permits(before.semaphores, semaphore, -Int(has_permit))
     and @only_ended(before, slot, if has_permit { :got_permit } else { failure })
     and @semaphores.awaited(slot) is none
-    and @semaphores.keeps_others(before.semaphores, slot)
+    and @semaphores.keeps_other_waiters(before.semaphores, slot)
 }
