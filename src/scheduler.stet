@@ -2,13 +2,9 @@
 //
 // An upcall can come while the lock is held. So a fiber that becomes runnable first goes in an
 // inbox, which needs no lock, and is admitted to the ready queue once the lock is free.
-//
-// A fiber that asks for the lock takes a numbered ticket, and each ticket is called just once. If
-// its fiber has been preempted, it's passed over, and goes ahead of the line once it runs again. So
-// no search for the next holder meets the same preempted or cancelled fiber twice.
 
 import ./ids { Core, SemaphoreId, Slot }
-import ./ranking { Entry, Ranking }
+import ./lock_line { LockLine }
 
 pub type Place =
   | vacant
@@ -31,13 +27,7 @@ pub type Scheduler {
   inbox: Deque<Slot> = Deque(),
   ready: Deque<Slot> = Deque(),
   pub readonly holder: Slot? = none,
-  // By slot: a fiber's place in line for the lock. One that's preempted keeps it.
-  tickets: List<Size?> = [],
-  next_ticket: Size = 0,
-  // Who took each ticket that has yet to be called, oldest first. Some may have withdrawn.
-  uncalled: Deque<Slot> = Deque(),
-  // The fibers that were passed over and are running again, by ticket.
-  passed_over: Ranking = Ranking.new(),
+  lock_line: LockLine = LockLine.new(),
   pub readonly runnable: Int = 0,
 }
   // A fiber is queued exactly once, where its place says, or else not at all.
@@ -52,26 +42,13 @@ pub type Scheduler {
   // The lock's holder is never left in a queue, where it would wait for its own lock.
   claim if @holder is some(slot) { @place(slot) is :running(_) }
   // A fiber is only in line for the lock while it's runnable and doesn't have it.
-  claim @tickets.size == @places.size and every slot: Slot {
+  claim @lock_line.slot_count() == @places.size and every slot: Slot {
     if @is_waiting(slot) {
       @place(slot) is not :vacant and @place(slot) is not :blocked and @holder != slot
     }
   }
-  // Each one that's running can be found, by its ticket or else among those that were passed over.
-  claim every slot in @uncalled.items() { slot < @places.size }
-  claim @uncalled.size <= @next_ticket and every slot: Slot {
-    if @ticket(slot) is some(ticket) and ticket >= @called() {
-      @uncalled.items().get(ticket - @called()) == slot
-    }
-  }
-  claim every slot: Slot {
-    @passed_over.entry(slot)
-      == if @is_spinning(slot) and @ticket(slot) is some(ticket) and ticket < @called() {
-        by_ticket(slot, ticket)
-      } else {
-        none
-      }
-  }
+  // That line knows which of its fibers are running.
+  claim every slot: Slot { @lock_line.is_spinning(slot) == @is_spinning(slot) }
   // A fiber keeps its place in that line until it gets the lock or withdraws.
   claim every pub method except [withdraw, pass_lock] {
     every slot: Slot {
@@ -96,7 +73,7 @@ pub fn Scheduler.spawn(edit self) -> Slot {
 
   slot = @vacancies.pop() else {
     @places.push(:vacant)
-    @tickets.push(none)
+    @lock_line.add_slot()
     Slot(@places.size - 1)
   }
 
@@ -138,7 +115,8 @@ pub fn Scheduler.preempt(edit self, slot: Slot, upcall_core: Core, may_have_core
     return true
   }
 
-  @passed_over.remove(slot)
+  // It may be waiting for the lock, which mustn't go to a fiber that has no core.
+  @lock_line.suspend(slot)
   @places[slot] = :preempted
   @inbox.push_back(slot)
   false
@@ -184,13 +162,13 @@ pub fn Scheduler.dispatch(edit self, core: Core) -> Slot? {
     (old self).place(slot) is :ready and @ready.items() == (old @ready.items())[1..]
   }
 
-  if @holder is not none { return none }
-  called = @called()
-  slot = try @ready.pop_front()
-  if @tickets[slot] is some(ticket) and ticket < called {
-    @passed_over.put(by_ticket(slot, ticket))
-  }
+  claim every slot: Slot { @is_waiting(slot) == (old self).is_waiting(slot) }
 
+  if @holder is not none { return none }
+  slot = try @ready.pop_front()
+
+  // If it was preempted as it waited for the lock, it can now have that again.
+  @lock_line.resume(slot)
   @places[slot] = :running(core)
   slot
 }
@@ -202,19 +180,15 @@ internal fn Scheduler.ask_for_lock(edit self, slot: Slot) {
     if (old self).ticket(other) is some(earlier) { earlier < ticket }
   }
 
-  @tickets[slot] = @next_ticket
-  @next_ticket += 1
-  @uncalled.push_back(slot)
+  @lock_line.join(slot)
 }
 
-// Takes a fiber out of the line for the lock. There may be a waiter for every core, so this doesn't
-// search `uncalled` for it.
+// Takes a fiber out of the line for the lock.
 pub fn Scheduler.withdraw(edit self, slot: Slot) {
   require slot < @places.size
   claim not @is_waiting(slot) and @keeps_tickets(old self, slot)
 
-  @tickets[slot] = none
-  @passed_over.remove(slot)
+  @lock_line.leave(slot)
 }
 
 // If the lock is free, gives it to the running fiber that has waited longest, and returns that.
@@ -223,28 +197,18 @@ pub fn Scheduler.pass_lock(edit self) -> (Slot, Core)? {
     old @holder is none
       and @holder == slot
       and @place(slot) == :running(core)
-      and (old self).is_first_spinner(slot)
+      and (old @lock_line).is_first_spinner(slot)
       and not @is_waiting(slot)
       and @keeps_tickets(old self, slot)
   } else {
-    identical(self, Scheduler { ..old self, uncalled: @uncalled })
+    identical(self, Scheduler { ..old self, lock_line: @lock_line })
+      and @lock_line.only_dequeued(old @lock_line)
       and (@holder is not none or not @has_spinner())
   }
 
   if @holder is not none { return none }
-  var next = @passed_over.first()?.key
-  if next is some(slot) { @passed_over.remove(slot) }
-  while next is none and @uncalled.pop_front() is some(slot) {
-    invariant if next is some(found) { @places.get(found) is some(:running(_)) }
-    decreases @uncalled.size
-
-    is_called = @tickets[slot] == @next_ticket - @uncalled.size - 1
-    if is_called and @places[slot] is :running(_) { next = slot }
-  }
-
-  slot = try next
+  slot = try @lock_line.take_next()
   :running(core) = @places[slot] else never
-  @tickets[slot] = none
   @holder = slot
   (slot, core)
 }
@@ -280,15 +244,6 @@ pub fn Scheduler.unlock(edit self, slot: Slot, ending: Ending) {
   }
 }
 
-fn Scheduler.ticket(self, slot: Slot) -> Size? { try @tickets.get(slot) }
-
-// How many tickets have been called.
-fn Scheduler.called(self) -> Int { @next_ticket - @uncalled.size }
-
-fn by_ticket(slot: Slot, ticket: Size) -> Entry {
-  Entry { key: slot, major: u64(ticket), minor: 0 }
-}
-
 pub fn Scheduler.queued_fibers(self) -> Int { @inbox.size + @ready.size }
 
 pub fn Scheduler.is_running(self, slot: Slot) -> Bool {
@@ -296,6 +251,8 @@ pub fn Scheduler.is_running(self, slot: Slot) -> Bool {
 }
 
 pub spec fn Scheduler.place(self, slot: Slot) -> Place { @places.get(slot) else :vacant }
+
+spec fn Scheduler.ticket(self, slot: Slot) -> Size? { @lock_line.ticket(slot) }
 
 pub spec fn Scheduler.is_waiting(self, slot: Slot) -> Bool { @ticket(slot) is not none }
 
@@ -306,12 +263,6 @@ spec fn Scheduler.is_spinning(self, slot: Slot) -> Bool {
 
 pub spec fn Scheduler.has_spinner(self) -> Bool {
   any slot: Slot { @is_spinning(slot) }
-}
-
-spec fn Scheduler.is_first_spinner(self, slot: Slot) -> Bool {
-  @is_spinning(slot) and every other: Slot {
-    if @is_spinning(other) { (@ticket(slot) else 0) <= (@ticket(other) else 0) }
-  }
 }
 
 // Whether every fiber but one has the place in line for the lock that it had, if any.

@@ -93,7 +93,7 @@ test "a waiter that withdraws loses its place in line, even if it asks again" {
     scheduler.unlock(slot, :carry_on)
   }
 
-  expect order == [1, 3, 0] and scheduler.uncalled.is_empty()
+  expect order == [1, 3, 0]
 }
 
 test "an exited fiber's slot is reused" {
