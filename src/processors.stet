@@ -43,8 +43,8 @@ internal fn Processors.spin(edit self, core: Core, fiber: FiberId) {
   @timers.remove(core)
 }
 
-// Takes a core's fiber off it, if it has one.
-internal fn Processors.halt(edit self, core: Core, now: Time) -> Registers? {
+// Takes a core's fiber off it, if it has one. This is inline because every switch goes through it.
+internal inline fn Processors.halt(edit self, core: Core, now: Time) -> Registers? {
   proved require core < @fibers.size and @is_on_time(now)
   claim result?.fiber == (old self).fiber(core)
   claim if result is some(saved) {
