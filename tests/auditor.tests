@@ -79,6 +79,9 @@ data AppBook {
   spawned: Int = 0,
 }
 
+// Notes that the app has lost a core or run a fiber, which accounts for one that was stopped.
+fn AppBook.thaw(edit self) { @frozen = max(0, @frozen - 1) }
+
 pub data Auditor {
   cores: Int,
   quantum: Int,
@@ -141,149 +144,206 @@ pub fn Auditor.see_step(edit self, turn: Turn, step: Step<Script>) {
 }
 
 pub fn Auditor.see_event(edit self, event: Event) {
-  app = event.app
   expect event.time == @now
   count(edit @stats, event.kind)
-  if event.kind is :upcall(_) | :requested(_) | :released(_) { expect @switching is none }
-  if event.kind is :readied(_) | :dispatched(_, _) | :locked(_) { expect @app(app).holder is none }
-  if event.kind is :revoked(_) | :dispatched(_, _) | :recovered(_, _) | :resumed(_, _) {
-    @app(app).frozen = max(0, @app(app).frozen - 1)
-  }
 
+  app = event.app
   match event.kind {
-    :granted(core) => {
-      expect core < @cores and not @owners.has(core)
-      expect @next_to_gain().has(app)
-      if @loser.take() is some(loser) { expect @may_take(app, loser, @granted(loser) + 1) }
-      @owners[core] = app
-      @app(app).gained_at = @now
-      @app(app).untold.push(:gained(core))
-    }
-    :revoked(core) => {
-      expect @next_to_lose().has(app)
-      expect @owners.swap_remove(core) == app
-      @app(app).untold.push(:lost(core))
-      @loser = app
-    }
-    :released(core) => {
-      expect @owners.swap_remove(core) == app and not @is_busy(core)
-      _ = @last_contexts.swap_remove(core)
-      @app(app).wanted = @granted(app)
-
-      // The app has run all that it could, so new work in the same tick begins a new wait.
-      @app(app).starved_for = 0
-    }
-    :requested(cores) => @app(app).wanted = max(@app(app).wanted, cores)
+    :granted(core) => @see_grant(app, core)
+    :revoked(core) => @see_revocation(app, core)
     :upcall(upcall) => @see_upcall(upcall)
-    :recycled(context) => expect @contexts.swap_remove(context) == app
-    :preempted(fiber) => {
-      :running(core) = @move(fiber, :runnable) else panic("a fiber was preempted with no core")
-      @last_stopped = (fiber, core)
-      if @app(app).holder == fiber { @fiber(fiber).was_preempted_with_lock = true }
-      @app(app).untold.push(:preempted(fiber))
-      @app(app).frozen += 1
-    }
-    :blocked(fiber) => {
-      expect @move(fiber, :blocked) is :running(_)
-      @app(app).untold.push(:blocked(fiber))
-      @sleepers.push(fiber)
-    }
-    :woke(fiber) => {
-      expect @move(fiber, :runnable) is :blocked
-      expect @next_to_wake() == fiber and not @is_in_line(fiber)
-      @app(app).untold.push(:woke(fiber))
-      @app(app).wanted = max(@app(app).wanted, @granted(app) + 1)
-      @sleepers.retain(other => other != fiber)
-    }
-    :spawned(fiber) => {
-      _ = @apps.get_or_insert(app, AppBook {})
-      expect fiber.app == app and fiber.number == @app(app).spawned
-      @app(app).spawned += 1
-      @app(app).arrivals.push(Arrival { fiber })
-      @fibers[fiber] = FiberBook {}
-    }
-    :readied(fiber) => {
-      expect @move(fiber, :queued) is :runnable
-      edit book = @app(app)
-      arrival = book.arrivals.remove(0)
-      expect arrival.fiber == fiber
-      if arrival.was_preempted { book.ready.insert(0, fiber) } else { book.ready.push(fiber) }
-    }
-    :dispatched(fiber, core) => {
-      expect @owners.get(core) == app and not @is_busy(core)
-      expect @move(fiber, :running(core)) is :queued
-      expect @app(app).arrivals == [] and @app(app).ready.first() == fiber
-      @app(app).ready.remove(0)
-      if @switching == core { @switching = none }
-    }
-    :recovered(fiber, core) => {
-      expect @owners.get(core) == app and not @is_busy(core) and @app(app).holder == fiber
-      expect @move(fiber, :running(core)) is :runnable
-    }
-    :resumed(fiber, core) => {
-      expect @owners.get(core) == app and not @is_busy(core) and @last_stopped == (fiber, core)
-      expect @app(app).holder is some(holder) and @fiber(holder).status is :running(_)
-      expect @move(fiber, :running(core)) is :runnable
-      expect @app(app).arrivals.pop() == Arrival { fiber, was_preempted: true }
-    }
-    :locked(fiber) => {
-      expect @app(app).arrivals == [] and @next_to_lock(app) == fiber
-      @app(app).waiters.retain(other => other != fiber)
-      @app(app).holder = fiber
-    }
-    :unlocked(fiber) => {
-      @expect_next_to_act(fiber)
-      expect @app(app).holder.take() == fiber
-      @expect_sound_lines()
-      edit book = @fiber(fiber)
-      if book.was_cancelled_in_step and book.is_waiting() and book.outcome != :got_permit {
-        book.outcome = :cancelled
-      }
-    }
-    :yielded(fiber) => {
-      expect @fiber(fiber).step is some(:yield)
-      :running(core) = @move(fiber, :runnable) else panic("a fiber yielded with no core")
-      @app(app).arrivals.push(Arrival { fiber })
-      @switching = core
-    }
-    :exited(fiber) => {
-      expect @fiber(fiber).step is some(:exit) and @fiber(fiber).holding == @switch_ticks
-      _ = @fibers.swap_remove(fiber)
-    }
+    :recycled(context) => @see_recycling(app, context)
+    :preempted(fiber) => @see_preemption(app, fiber)
+    :woke(fiber) => @see_wake(app, fiber)
+    :requested(cores) => @see_request(app, cores)
+    :released(core) => @see_release(app, core)
+    :blocked(fiber) => @see_block(app, fiber)
+    :set_limit(fiber, ticks) => @see_limit_set(fiber, ticks)
+    :called_off(fiber) => @see_limit_called_off(fiber)
+    :spawned(fiber) => @see_spawn(app, fiber)
+    :readied(fiber) => @see_admission(app, fiber)
+    :dispatched(fiber, core) => @see_dispatch(app, fiber, core)
+    :locked(fiber) => @see_lock(app, fiber)
+    :recovered(fiber, core) => @see_recovery(app, fiber, core)
+    :resumed(fiber, core) => @see_resumption(app, fiber, core)
+    :unlocked(fiber) => @see_unlock(app, fiber)
+    :yielded(fiber) => @see_yield(app, fiber)
+    :exited(fiber) => @see_exit(fiber)
     :cancelled(fiber) => @see_cancellation(fiber)
-    :given(semaphore, permits) => {
-      expect @gifts.remove(0) == (app, semaphore, permits)
-      @semaphore(app, semaphore).permits += permits
-      @is_gift = true
-    }
-    :signaled(fiber, semaphore) => {
-      expect @is_ending_section(fiber) and @fiber(fiber).step == :signal(semaphore)
-      @fiber(fiber).signals += 1
-      @semaphore(app, semaphore).permits += 1
-      @is_gift = false
-    }
+    :given(semaphore, permits) => @see_gift(app, semaphore, permits)
+    :signaled(fiber, semaphore) => @see_signal(app, fiber, semaphore)
+    :joined_line(fiber, semaphore) => @see_line_joined(app, fiber, semaphore)
     :took_permit(fiber, semaphore) => @see_permit_taken(fiber, semaphore)
     :timed_out(fiber, semaphore) => @see_timeout(fiber, semaphore)
-    :joined_line(fiber, semaphore) => {
-      (awaited, limit) = @fiber(fiber).wait()
-      expect awaited == semaphore and limit != 0 and @fiber(fiber).outcome is none
-      expect @move(fiber, :blocked) is :running(_) and @semaphore(app, semaphore).permits == 0
-      @semaphore(app, semaphore).line.push(fiber)
-    }
-    :set_limit(fiber, ticks) => {
-      expect @is_in_line(fiber) and @fiber(fiber).wait().1 == ticks and not @sleepers.has(fiber)
-      @sleepers.push(fiber)
-    }
-    :called_off(fiber) => {
-      expect (@is_in_line(fiber) or @fiber(fiber).outcome == :cancelled) and @sleepers.has(fiber)
-      @sleepers.retain(other => other != fiber)
-    }
   }
+}
 
-  // A stretch can end in the middle of a tick.
-  if event.kind is :granted(_) | :released(_) and @granted(app) >= @runnable(app) {
-    @leads.retain((pair, _) => pair.0 != app and pair.1 != app)
+fn Auditor.see_grant(edit self, app: AppId, core: Core) {
+  expect core < @cores and not @owners.has(core)
+  expect @next_to_gain().has(app)
+  if @loser.take() is some(loser) { expect @may_take(app, loser, @granted(loser) + 1) }
+  @owners[core] = app
+  @app(app).gained_at = @now
+  @app(app).untold.push(:gained(core))
+  @end_stretch_unless_short(app)
+}
+
+fn Auditor.see_revocation(edit self, app: AppId, core: Core) {
+  @app(app).thaw()
+  expect @next_to_lose().has(app)
+  expect @owners.swap_remove(core) == app
+  @app(app).untold.push(:lost(core))
+  @loser = app
+}
+
+fn Auditor.see_upcall(edit self, upcall: Upcall) {
+  @expect_no_switch()
+  expect @owners.get(upcall.core) == upcall.app and not @is_busy(upcall.core)
+  expect upcall.granted == @granted(upcall.app)
+  expect upcall.context < 2 * @cores and not @contexts.has(upcall.context)
+  expect @last_contexts.get(upcall.core) != upcall.context
+  @contexts[upcall.context] = upcall.app
+  @last_contexts[upcall.core] = upcall.context
+
+  told = upcall.notices.map(notice => match notice {
+    :gained_core(core) => News.gained(core)
+    :lost_core(core) => News.lost(core)
+    :blocked(fiber) => News.blocked(fiber)
+    :woke(fiber) => News.woke(fiber)
+    :preempted(saved) => News.preempted(saved.fiber)
+  })
+
+  expect not told.is_empty() and told == @app(upcall.app).untold
+  edit book = @app(upcall.app)
+  book.untold.clear()
+  for news in told {
+    if news is :woke(fiber) { book.arrivals.push(Arrival { fiber }) }
+    if news is :preempted(fiber) and book.holder != fiber {
+      book.arrivals.push(Arrival { fiber, was_preempted: true })
+    }
   }
+}
+
+fn Auditor.see_recycling(edit self, app: AppId, context: Context) {
+  expect @contexts.swap_remove(context) == app
+}
+
+fn Auditor.see_preemption(edit self, app: AppId, fiber: FiberId) {
+  :running(core) = @move(fiber, :runnable) else panic("a fiber was preempted with no core")
+  @last_stopped = (fiber, core)
+  if @app(app).holder == fiber { @fiber(fiber).was_preempted_with_lock = true }
+  @app(app).untold.push(:preempted(fiber))
+  @app(app).frozen += 1
+}
+
+fn Auditor.see_wake(edit self, app: AppId, fiber: FiberId) {
+  expect @move(fiber, :runnable) is :blocked
+  expect @next_to_wake() == fiber and not @is_in_line(fiber)
+  @app(app).untold.push(:woke(fiber))
+  @app(app).wanted = max(@app(app).wanted, @granted(app) + 1)
+  @sleepers.retain(other => other != fiber)
+}
+
+fn Auditor.see_request(edit self, app: AppId, cores: Int) {
+  @expect_no_switch()
+  @app(app).wanted = max(@app(app).wanted, cores)
+}
+
+fn Auditor.see_release(edit self, app: AppId, core: Core) {
+  @expect_no_switch()
+  expect @owners.swap_remove(core) == app and not @is_busy(core)
+  _ = @last_contexts.swap_remove(core)
+  @app(app).wanted = @granted(app)
+  @end_stretch_unless_short(app)
+
+  // The app has run all that it could, so new work in the same tick begins a new wait.
+  @app(app).starved_for = 0
+}
+
+fn Auditor.see_block(edit self, app: AppId, fiber: FiberId) {
+  expect @move(fiber, :blocked) is :running(_)
+  @app(app).untold.push(:blocked(fiber))
+  @sleepers.push(fiber)
+}
+
+fn Auditor.see_limit_set(edit self, fiber: FiberId, ticks: Int) {
+  expect @is_in_line(fiber) and @fiber(fiber).wait().1 == ticks and not @sleepers.has(fiber)
+  @sleepers.push(fiber)
+}
+
+fn Auditor.see_limit_called_off(edit self, fiber: FiberId) {
+  expect (@is_in_line(fiber) or @fiber(fiber).outcome == :cancelled) and @sleepers.has(fiber)
+  @sleepers.retain(other => other != fiber)
+}
+
+fn Auditor.see_spawn(edit self, app: AppId, fiber: FiberId) {
+  _ = @apps.get_or_insert(app, AppBook {})
+  expect fiber.app == app and fiber.number == @app(app).spawned
+  @app(app).spawned += 1
+  @app(app).arrivals.push(Arrival { fiber })
+  @fibers[fiber] = FiberBook {}
+}
+
+fn Auditor.see_admission(edit self, app: AppId, fiber: FiberId) {
+  @expect_free_lock(app)
+  expect @move(fiber, :queued) is :runnable
+  edit book = @app(app)
+  arrival = book.arrivals.remove(0)
+  expect arrival.fiber == fiber
+  if arrival.was_preempted { book.ready.insert(0, fiber) } else { book.ready.push(fiber) }
+}
+
+fn Auditor.see_dispatch(edit self, app: AppId, fiber: FiberId, core: Core) {
+  @expect_free_lock(app)
+  @app(app).thaw()
+  expect @owners.get(core) == app and not @is_busy(core)
+  expect @move(fiber, :running(core)) is :queued
+  expect @app(app).arrivals == [] and @app(app).ready.first() == fiber
+  @app(app).ready.remove(0)
+  if @switching == core { @switching = none }
+}
+
+fn Auditor.see_lock(edit self, app: AppId, fiber: FiberId) {
+  @expect_free_lock(app)
+  expect @app(app).arrivals == [] and @next_to_lock(app) == fiber
+  @app(app).waiters.retain(other => other != fiber)
+  @app(app).holder = fiber
+}
+
+fn Auditor.see_recovery(edit self, app: AppId, fiber: FiberId, core: Core) {
+  @app(app).thaw()
+  expect @owners.get(core) == app and not @is_busy(core) and @app(app).holder == fiber
+  expect @move(fiber, :running(core)) is :runnable
+}
+
+fn Auditor.see_resumption(edit self, app: AppId, fiber: FiberId, core: Core) {
+  @app(app).thaw()
+  expect @owners.get(core) == app and not @is_busy(core) and @last_stopped == (fiber, core)
+  expect @app(app).holder is some(holder) and @fiber(holder).status is :running(_)
+  expect @move(fiber, :running(core)) is :runnable
+  expect @app(app).arrivals.pop() == Arrival { fiber, was_preempted: true }
+}
+
+fn Auditor.see_unlock(edit self, app: AppId, fiber: FiberId) {
+  @expect_next_to_act(fiber)
+  expect @app(app).holder.take() == fiber
+  @expect_sound_lines()
+  edit book = @fiber(fiber)
+  if book.was_cancelled_in_step and book.is_waiting() and book.outcome != :got_permit {
+    book.outcome = :cancelled
+  }
+}
+
+fn Auditor.see_yield(edit self, app: AppId, fiber: FiberId) {
+  expect @fiber(fiber).step is some(:yield)
+  :running(core) = @move(fiber, :runnable) else panic("a fiber yielded with no core")
+  @app(app).arrivals.push(Arrival { fiber })
+  @switching = core
+}
+
+fn Auditor.see_exit(edit self, fiber: FiberId) {
+  expect @fiber(fiber).step is some(:exit) and @fiber(fiber).holding == @switch_ticks
+  _ = @fibers.swap_remove(fiber)
 }
 
 pub fn Auditor.can_cancel(self, fiber: FiberId) -> Bool {
@@ -310,6 +370,26 @@ fn Auditor.see_cancellation(edit self, fiber: FiberId) {
       was_dropped: book.step is some(:spawn(_) | :signal(_)),
     }
   }
+}
+
+fn Auditor.see_gift(edit self, app: AppId, semaphore: Int, permits: Int) {
+  expect @gifts.remove(0) == (app, semaphore, permits)
+  @semaphore(app, semaphore).permits += permits
+  @is_gift = true
+}
+
+fn Auditor.see_signal(edit self, app: AppId, fiber: FiberId, semaphore: Int) {
+  expect @is_ending_section(fiber) and @fiber(fiber).step == :signal(semaphore)
+  @fiber(fiber).signals += 1
+  @semaphore(app, semaphore).permits += 1
+  @is_gift = false
+}
+
+fn Auditor.see_line_joined(edit self, app: AppId, fiber: FiberId, semaphore: Int) {
+  (awaited, limit) = @fiber(fiber).wait()
+  expect awaited == semaphore and limit != 0 and @fiber(fiber).outcome is none
+  expect @move(fiber, :blocked) is :running(_) and @semaphore(app, semaphore).permits == 0
+  @semaphore(app, semaphore).line.push(fiber)
 }
 
 fn Auditor.see_permit_taken(edit self, fiber: FiberId, semaphore: Int) {
@@ -340,6 +420,12 @@ fn Auditor.see_outcome(edit self, fiber: FiberId, semaphore: Int, outcome: Outco
   expect @fiber(fiber).wait().0 == semaphore and @fiber(fiber).outcome is none
   @fiber(fiber).outcome = outcome
 }
+
+// Switching from one fiber to another never enters the kernel.
+fn Auditor.expect_no_switch(self) { expect @switching is none }
+
+// Until a section ends, nothing else gets the lock or touches the ready queue.
+fn Auditor.expect_free_lock(self, app: AppId) { expect @app(app).holder is none }
 
 // Nobody is in line while a permit is left, and the kernel has the limit of each that has one.
 fn Auditor.expect_sound_lines(self) {
@@ -437,6 +523,11 @@ fn Auditor.expect_equal_time(edit self, short: [AppId]) {
   @leads = leads
 }
 
+// A stretch in which an app is short can end in the middle of a tick.
+fn Auditor.end_stretch_unless_short(edit self, app: AppId) {
+  if not @is_short(app) { @leads.retain((pair, _) => pair.0 != app and pair.1 != app) }
+}
+
 // If some apps have more cores than one that wants another, it's not yet time to take one of those.
 // Each of those apps is repaid a tick. If one was owed nothing, the others that have or want such a
 // core are owed a tick more, up to a quantum.
@@ -492,33 +583,6 @@ fn count(edit stats: Stats, kind: EventKind) {
   stats.recoveries += Int(kind is :recovered(_, _))
 }
 
-fn Auditor.see_upcall(edit self, upcall: Upcall) {
-  expect @owners.get(upcall.core) == upcall.app and not @is_busy(upcall.core)
-  expect upcall.granted == @granted(upcall.app)
-  expect upcall.context < 2 * @cores and not @contexts.has(upcall.context)
-  expect @last_contexts.get(upcall.core) != upcall.context
-  @contexts[upcall.context] = upcall.app
-  @last_contexts[upcall.core] = upcall.context
-
-  told = upcall.notices.map(notice => match notice {
-    :gained_core(core) => News.gained(core)
-    :lost_core(core) => News.lost(core)
-    :blocked(fiber) => News.blocked(fiber)
-    :woke(fiber) => News.woke(fiber)
-    :preempted(saved) => News.preempted(saved.fiber)
-  })
-
-  expect not told.is_empty() and told == @app(upcall.app).untold
-  edit book = @app(upcall.app)
-  book.untold.clear()
-  for news in told {
-    if news is :woke(fiber) { book.arrivals.push(Arrival { fiber }) }
-    if news is :preempted(fiber) and book.holder != fiber {
-      book.arrivals.push(Arrival { fiber, was_preempted: true })
-    }
-  }
-}
-
 // Within a tick the kernel acts first, and then the fibers, lowest core first.
 fn Auditor.expect_next_to_act(self, fiber: FiberId) {
   expect @next_to_wake() is none
@@ -549,6 +613,8 @@ fn Auditor.granted(self, app: AppId) -> Int { @owners.count((_, owner) => owner 
 fn Auditor.runnable(self, app: AppId) -> Int {
   @fibers.count((fiber, book) => fiber.app == app and book.status is not :blocked)
 }
+
+fn Auditor.is_short(self, app: AppId) -> Bool { @granted(app) < @runnable(app) }
 
 fn Auditor.is_busy(self, core: Core) -> Bool {
   @fibers.any((_, book) => book.status == :running(core))
