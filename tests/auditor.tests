@@ -1,5 +1,8 @@
 // Follows a machine's events tick by tick, and expects each rule in NOTES.md to hold. It keeps its
 // own books, and shares no code with the package.
+//
+// A `see_` function checks one kind of event and enters it in the books. An `expect_` function
+// checks one rule and changes nothing. A `count_` function only adds a tick to the books.
 
 import upcalls {
   AppId, Context, Core, Event, EventKind, FiberId, Machine, Outcome, Stats, Step, Turn, Upcall,
@@ -72,7 +75,7 @@ data AppBook {
   gained_at: Int = 0,
   // How many cores the kernel has heard that it can use.
   wanted: Int = 0,
-  // Only `expect_repayment` changes this, so no block, wake or move of a core does.
+  // Only `count_owed_time` changes this, so no block, wake or move of a core does.
   owed: Int = 0,
   // How many fibers the kernel has stopped, with no core lost and no fiber run in their place.
   frozen: Int = 0,
@@ -444,16 +447,33 @@ pub fn Auditor.stuck_fibers(self) -> List<Waiting>? {
   waiting.sorted_by(each => (Int(each.fiber.app), each.fiber.number))
 }
 
-// Checks the state that a tick ends in, and charges that tick to the fibers.
+// Checks the state that a tick ends in, counts that tick, and then checks the totals.
 pub fn Auditor.end_tick(edit self, machine: Machine<Script>) {
-  expect machine.now() == @now and machine.stats() == @stats and @loser is none
-  expect @gifts == [] and @next_to_wake() is none
+  @expect_same_answers(machine)
+  @expect_nothing_overdue()
   @expect_sound_lines()
-  var short = List<AppId>()
-  most = @apps.map((app, _) => @granted(app)).max() else 0
+  @expect_fair_shares()
   for app in @apps.keys() {
+    @expect_context_for_each_core(app)
+    @expect_all_told(app)
+    @expect_progress(app)
+  }
+
+  @count_starving()
+  @count_leads()
+  @count_owed_time()
+  @count_fiber_ticks()
+  @now += 1
+
+  @expect_no_starving()
+  @expect_equal_time()
+}
+
+// What the machine says of itself matches its events.
+fn Auditor.expect_same_answers(self, machine: Machine<Script>) {
+  expect machine.now() == @now and machine.stats() == @stats
+  for app, _ in @apps {
     granted = @granted(app)
-    expect @contexts.count((_, owner) => owner == app) == granted
     expect machine.granted_cores(app) == granted and machine.running_contexts(app) == granted
     expect machine.live_fibers(app) == @fibers.count((fiber, _) => fiber.app == app)
     for semaphore in semaphore_ids {
@@ -461,61 +481,78 @@ pub fn Auditor.end_tick(edit self, machine: Machine<Script>) {
       expect machine.permits(app, semaphore) == book.permits
       expect machine.waiters(app, semaphore) == book.line.size
     }
-
-    running = @fibers.count((fiber, book) => fiber.app == app and book.status is :running(_))
-    runnable = @runnable(app)
-    expect granted <= runnable and @app(app).frozen == 0
-    if runnable > granted {
-      expect @owners.size == @cores and granted >= most - 1
-      short.push(app)
-    }
-
-    if granted > 0 {
-      expect @app(app).untold == []
-      if @app(app).holder is some(holder) {
-        expect @fibers.get(holder)?.status is some(:running(_))
-      } else {
-        expect running == granted and @next_to_lock(app) is none
-
-        // Only a fiber that was spawned, given a permit or cancelled from outside may still be on
-        // its way to the queue.
-        for arrival in @app(app).arrivals {
-          expect @fiber(arrival.fiber).step is none or arrival.is_from_outside
-        }
-      }
-    }
-
-    @app(app).starved_for = if granted == 0 and runnable > 0 {
-      @app(app).starved_for + 1
-    } else {
-      0
-    }
-
-    expect @app(app).starved_for <= (@apps.size - 1) * @quantum
   }
-
-  @expect_equal_time(short)
-  @expect_repayment()
-  for fiber in @fibers.keys() {
-    is_holder = @app(fiber.app).holder == fiber
-    edit book = @fiber(fiber)
-    if book.status is :blocked { book.blocked += 1 }
-    if book.status is :running(_) {
-      book.running += 1
-      book.holding += Int(is_holder)
-    }
-  }
-
-  @now += 1
 }
 
-// Charges a tick to the apps that are short of cores, none of which may pull ahead of another.
-fn Auditor.expect_equal_time(edit self, short: [AppId]) {
+// Each core that was taken has been given, each gift has been seen, and each wake has come.
+fn Auditor.expect_nothing_overdue(self) {
+  expect @loser is none and @gifts == [] and @next_to_wake() is none
+}
+
+// No app has more cores than it can use, and one is only short if none is free and no app has two
+// more. If there are odd cores, it's not yet time to move one.
+fn Auditor.expect_fair_shares(self) {
+  most = @most_granted()
+  for app, _ in @apps {
+    expect @granted(app) <= @runnable(app)
+    if @is_short(app) { expect @owners.size == @cores and @granted(app) >= most - 1 }
+  }
+
+  if @next_to_gain().first() is some(poor) and @granted(poor) < most {
+    expect @next_to_lose().any(rich => not @may_take(poor, rich, most))
+  }
+}
+
+fn Auditor.expect_context_for_each_core(self, app: AppId) {
+  expect @contexts.count((_, owner) => owner == app) == @granted(app)
+}
+
+// An app that has a core has heard all of its news.
+fn Auditor.expect_all_told(self, app: AppId) { expect @app(app).untold == [] or @granted(app) == 0 }
+
+// No fiber is left frozen by an upcall. If the app has cores, its lock's holder is on one, or else
+// they all have fibers and nothing is waiting for the lock.
+fn Auditor.expect_progress(self, app: AppId) {
+  expect @app(app).frozen == 0
+  if @granted(app) == 0 { return }
+  if @app(app).holder is some(holder) {
+    expect @fibers.get(holder)?.status is some(:running(_))
+    return
+  }
+
+  running = @fibers.count((fiber, book) => fiber.app == app and book.status is :running(_))
+  expect running == @granted(app) and @next_to_lock(app) is none
+
+  // Only a fiber that was spawned, given a permit or cancelled from outside may still be on its way
+  // to the queue.
+  for arrival in @app(app).arrivals {
+    expect @fiber(arrival.fiber).step is none or arrival.is_from_outside
+  }
+}
+
+// An app with no core waits at most a quantum for each other app.
+fn Auditor.expect_no_starving(self) {
+  for _, book in @apps { expect book.starved_for <= (@apps.size - 1) * @quantum }
+}
+
+// No app that's short of cores pulls ahead of another.
+fn Auditor.expect_equal_time(self) {
+  for _, lead in @leads { expect lead <= 2 * @quantum }
+}
+
+fn Auditor.count_starving(edit self) {
+  for app in @apps.keys() {
+    is_starving = @granted(app) == 0 and @runnable(app) > 0
+    @app(app).starved_for = if is_starving { @app(app).starved_for + 1 } else { 0 }
+  }
+}
+
+fn Auditor.count_leads(edit self) {
+  short = @apps.keys().filter(app => @is_short(app))
   var leads = Map<(AppId, AppId), Int>()
   for app in short {
     for other in short {
       lead = (@leads.get((app, other)) else 0) + @granted(app) - @granted(other)
-      expect lead <= 2 * @quantum
       leads[(app, other)] = max(lead, 0)
     }
   }
@@ -528,21 +565,30 @@ fn Auditor.end_stretch_unless_short(edit self, app: AppId) {
   if not @is_short(app) { @leads.retain((pair, _) => pair.0 != app and pair.1 != app) }
 }
 
-// If some apps have more cores than one that wants another, it's not yet time to take one of those.
-// Each of those apps is repaid a tick. If one was owed nothing, the others that have or want such a
-// core are owed a tick more, up to a quantum.
-fn Auditor.expect_repayment(edit self) {
+// If some apps have more cores than one that wants another, each of those is repaid a tick. If one
+// was owed nothing, the others that have or want such a core are owed a tick more, up to a quantum.
+fn Auditor.count_owed_time(edit self) {
   poor = @next_to_gain().first() else return
-  most = @granted(@next_to_lose()[0])
-  if most == @granted(poor) { return }
-  expect @next_to_lose().any(rich => not @may_take(poor, rich, most))
-  if @cores == 1 { return }
+  most = @most_granted()
+  if most == @granted(poor) or @cores == 1 { return }
 
   is_unearned = @app(@next_to_lose()[0]).owed == 0
   for app in @apps.keys() {
     has_odd_core = @granted(app) == most
     earns = is_unearned and (has_odd_core or @wants_core(app))
     @app(app).owed = min(@app(app).owed + Int(earns) - Int(has_odd_core), @quantum)
+  }
+}
+
+fn Auditor.count_fiber_ticks(edit self) {
+  for fiber in @fibers.keys() {
+    is_holder = @app(fiber.app).holder == fiber
+    edit book = @fiber(fiber)
+    if book.status is :blocked { book.blocked += 1 }
+    if book.status is :running(_) {
+      book.running += 1
+      book.holding += Int(is_holder)
+    }
   }
 }
 
@@ -586,7 +632,7 @@ fn count(edit stats: Stats, kind: EventKind) {
 // Within a tick the kernel acts first, and then the fibers, lowest core first.
 fn Auditor.expect_next_to_act(self, fiber: FiberId) {
   expect @next_to_wake() is none
-  for app, book in @apps { expect book.untold == [] or @granted(app) == 0 }
+  for app, _ in @apps { @expect_all_told(app) }
 
   due = @fibers.filter_map((id, book) => {
     if book.status is :running(core) and book.is_done(@switch_ticks) { (core, id) } else { none }
@@ -609,6 +655,8 @@ fn Auditor.move(edit self, fiber: FiberId, to: Status) -> Status {
 }
 
 fn Auditor.granted(self, app: AppId) -> Int { @owners.count((_, owner) => owner == app) }
+
+fn Auditor.most_granted(self) -> Int { @apps.map((app, _) => @granted(app)).max() else 0 }
 
 fn Auditor.runnable(self, app: AppId) -> Int {
   @fibers.count((fiber, book) => fiber.app == app and book.status is not :blocked)
