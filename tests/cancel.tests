@@ -1,5 +1,5 @@
 import upcalls { AppId, CoreCount, FiberId, Machine, Step, Ticks, Time, Turn }
-import ./scripts { Script, follow, machine_with, spawned_fibers }
+import ./scripts { Script, Stop, follow, machine_with, spawned_fibers }
 
 // A machine, its fibers in order of spawning, and every turn that they've had.
 data Rig {
@@ -173,8 +173,6 @@ test "cancelling does nothing to a fiber that has asked to exit, with the lock o
   rig.run_until(5)
   expect not rig.cancel(each(a, b)) and rig.run() == 20 and rig.turns.size == 2
 }
-
-data Stop {}
 
 test "a turn that stopped a run says that it's cancelled when it's asked again" {
   var rig = Rig.new(1, [[[:compute(10)]]])

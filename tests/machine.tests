@@ -1,5 +1,5 @@
 import upcalls { AppId, Machine, OutOfTime, Step }
-import ./scripts { Script, add_app, exits, follow, machine_with }
+import ./scripts { Script, Stop, add_app, exits, follow, machine_with }
 
 test "a blocking call doesn't hold up the other fibers, even on one core" {
   var machine = machine_with(1, [[[:block(100)], [:compute(10)], [:compute(10)]]])
@@ -69,8 +69,6 @@ test "a fiber that polls lets the clock reach the fiber that it's waiting for" {
 
   expect machine.now() == 53
 }
-
-data Stop {}
 
 test "a run that a fiber stops can be resumed" {
   var machine = machine_with(1, [[[:compute(5), :compute(5)]]])

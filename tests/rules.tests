@@ -1,29 +1,29 @@
 import random { Rng }
 import upcalls { AppId, FiberId, Machine, Step, Time, Turn }
 import ./auditor { Auditor }
-import ./scripts { Script, follow, machine_with, random_fiber, random_semaphore, run_or_stick }
-
-data Paused {}
+import ./scripts {
+  Script, Stop, follow, machine_with, random_fiber, random_semaphore, repeated, run_or_stick,
+}
 
 // Events can't be taken during a run. So it's stopped before each step, for the auditor to catch
 // up, and then has to resume with the same turn.
 fn run_audited(edit machine: Machine<Script>, edit auditor: Auditor, end: Time) {
-  var paused_at: Turn? = none
+  var stopped_at: Turn? = none
   loop {
     _ = machine.run_until(end, (edit script, turn) => {
-      expected = paused_at.take() else {
-        paused_at = turn
-        fail Paused {}
+      expected = stopped_at.take() else {
+        stopped_at = turn
+        fail Stop {}
       }
 
       expect turn == expected
       step = follow(edit script, turn)
       auditor.see_step(turn, step)
       step
-    }) catch Paused {} {}
+    }) catch Stop {} {}
 
     for event in machine.take_events() { auditor.see_event(event) }
-    if paused_at is none { return }
+    if stopped_at is none { return }
   }
 }
 
@@ -75,7 +75,7 @@ fn audit_random_run(seed: u64, has_semaphores: Bool, has_cancellations: Bool = f
   for tick in 0..10_000 {
     // A run that fails leaves the machine in the middle of a tick.
     if has_cancellations and rng.chance(0.05) {
-      _ = machine.run_until(tick, (edit _, _) => fail Paused {}) catch Paused {} {}
+      _ = machine.run_until(tick, (edit _, _) => fail Stop {}) catch Stop {} {}
       cancel_any(edit machine, edit auditor, edit rng)
     }
 
@@ -121,7 +121,7 @@ fn repeating(edit rng: Rng, quantum: Int, ticks: Size, has_semaphores: Bool) -> 
     if rng.chance(0.6) { Step<Script>.block(length) } else { :compute(length) }
   })
 
-  Script { steps: List.filled(ticks, round).flat_map(steps => steps) }
+  Script { steps: repeated(round, ticks) }
 }
 
 test "every rule holds in a long run, as busy apps compete with ones that come and go" (seed: u64) {

@@ -7,10 +7,17 @@ import upcalls {
 
 pub data Script { steps: List<Step<Script>>, done: Size = 0 }
 
+// A fiber's code fails with this in order to stop a run at its turn.
+pub data Stop {}
+
 pub fn follow(edit script: Script, _turn: Turn) -> Step<Script> {
   step = script.steps.get(script.done) else return :exit
   script.done += 1
   step
+}
+
+pub fn repeated(round: List<Step<Script>>, times: Size) -> List<Step<Script>> {
+  List.filled(times, round).flat_map(steps => steps)
 }
 
 // Each app is a list of fibers, and each fiber is a list of steps.

@@ -1,5 +1,5 @@
 import upcalls { AppId, Step }
-import ./scripts { Script, follow, machine_with, run_for_outcomes }
+import ./scripts { Script, Stop, follow, machine_with, run_for_outcomes }
 
 const app = AppId(0)
 
@@ -91,8 +91,6 @@ test "only the turn after a wait has an outcome, and it keeps it if the run is s
 
   expect run_for_outcomes(edit machine) == [(0, 1, :got_permit)]
 }
-
-data Stop {}
 
 test "a permit that's given during a section is taken at once, and its fiber runs afterward" {
   var machine = machine_with(2, [[[:wait(7), :compute(10)], [:compute(5), :critical(100)]]])

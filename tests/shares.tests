@@ -1,7 +1,7 @@
 // How much time apps get when they compete for cores, with the default options.
 
 import upcalls { AppId, CoreCount, Machine, Step, Ticks, Time }
-import ./scripts { Script, add_app, exits, follow, machine_with }
+import ./scripts { Script, add_app, exits, follow, machine_with, repeated }
 
 fn long_fibers(count: Size) -> List<List<Step<Script>>> {
   List.filled(count, [:compute(100_000_000)])
@@ -15,7 +15,7 @@ fn busy_and_small(
   rounds: Size = 3000,
 ) -> Machine<Script> {
   var machine = machine_with(cores, List.filled(busy, long_fibers(8)))
-  _ = add_app(edit machine, [List.filled(rounds, round).flat_map(steps => steps)])
+  _ = add_app(edit machine, [repeated(round, rounds)])
   machine
 }
 
@@ -83,22 +83,20 @@ test "apps that can each use just one core take turns" {
 
 test "an app is repaid even if the odd core is all that it lacks" {
   var machine = machine_with(3, [long_fibers(2), long_fibers(each(2, 8))])
-  _ = add_app(edit machine, [List.filled(1000, reads_and_writes).flat_map(steps => steps)])
+  _ = add_app(edit machine, [repeated(reads_and_writes, 1000)])
   expect widest_gap(core_ticks(edit machine, 2, 800_000)) <= 6000
 }
 
 // Each wake and each block changes which apps have odd cores, so that mustn't visit them all.
 test "ten thousand busy apps share the cost of one that keeps waking" {
   var machine = machine_with(20_000, List.filled(10_000, long_fibers(3)))
-  round: List<Step<Script>> = [:block(1), :compute(1)]
-  _ = add_app(edit machine, [List.filled(10_000, round).flat_map(steps => steps)])
+  _ = add_app(edit machine, [repeated([:block(1), :compute(1)], 10_000)])
   expect widest_gap(core_ticks(edit machine, 100, 20_000)) <= 2000
 }
 
 // One fiber that computes and then blocks, again and again until `end`.
 fn blocking_fiber(computes: Ticks, blocks: Ticks, end: Time) -> List<Step<Script>> {
-  round: List<Step<Script>> = [:compute(computes), :block(blocks)]
-  List.filled(end / computes + 1, round).flat_map(steps => steps)
+  repeated([:compute(computes), :block(blocks)], end / computes + 1)
 }
 
 test "three identical apps that block briefly get equal time on two cores" {
