@@ -2,21 +2,16 @@
 // Each run here takes about a second, and would take hours if one of those searched a line or the
 // limits.
 
-import upcalls { AppId, CoreCount, Machine, Step, Stuck, Waiting }
+import upcalls { AppId, CoreCount, Machine, Step, Turn }
+import /tests/support { check, run_or_stick }
 
 type Role = waiter(Int, Int?) | signaler(Int) | done
-
-data Failed { check: Text }
 
 const app = AppId(0)
 const far = 1_000_000_000
 const million = 1_000_000
 
-fn check(name: Str, holds: Bool) {
-  if not holds { fail Failed { check: name } }
-}
-
-fn machine_with(waiters: Size, waiter: fn(Int) -> Role) -> Machine<Role> {
+fn crowd_of(waiters: Size, waiter: fn(Int) -> Role) -> Machine<Role> {
   var machine = Machine<Role>.new(1)
   _ = machine.add_app()
   for number in 0..waiters { machine.spawn(app, waiter(number)) }
@@ -24,7 +19,7 @@ fn machine_with(waiters: Size, waiter: fn(Int) -> Role) -> Machine<Role> {
 }
 
 // A signaler counts down through the semaphores below its number.
-fn next_step(edit role: Role) -> Step<Role> {
+fn next_step(edit role: Role, _turn: Turn) -> Step<Role> {
   match replace(edit role, :done) {
     :waiter(semaphore, some(limit)) => :timed_wait(semaphore, limit)
     :waiter(semaphore, none) => :wait(semaphore)
@@ -41,14 +36,14 @@ fn run(edit machine: Machine<Role>) -> Int {
   var permits = 0
   machine.run((edit role, turn) => {
     permits += Int(turn.outcome == :got_permit)
-    next_step(edit role)
+    next_step(edit role, turn)
   })
 
   permits
 }
 
 fn signal_each_in_reverse(waiters: Size) {
-  var machine = machine_with(waiters, number => :waiter(number, far))
+  var machine = crowd_of(waiters, number => :waiter(number, far))
   machine.spawn(app, :signaler(waiters))
   check("each gets its permit", run(edit machine) == waiters)
   check(
@@ -59,11 +54,11 @@ fn signal_each_in_reverse(waiters: Size) {
 
 // Every other fiber leaves from the middle of one line, the last one first.
 fn time_out_of_one_line() {
-  var machine = machine_with(million, number => {
+  var machine = crowd_of(million, number => {
     :waiter(7, if number % 2 == 0 { far } else { 4 * million - 3 * number })
   })
 
-  machine.run_until(5 * million, (edit role, _) => next_step(edit role))
+  machine.run_until(5 * million, next_step)
   check("half time out", machine.stats().wakes == million / 2)
   for left in reverse 0..million / 2 {
     machine.give_permits(app, 7)
@@ -74,16 +69,15 @@ fn time_out_of_one_line() {
 }
 
 fn get_stuck() {
-  var machine = machine_with(million, number => :waiter(number % 3, none)), listed = 0
-  _ = run(edit machine) catch Stuck(stuck) { listed = stuck.waiting.size }
-  check("all are listed", listed == million)
+  var machine = crowd_of(million, number => :waiter(number % 3, none))
+  check("all are listed", run_or_stick(edit machine, next_step).size == million)
   for semaphore in 0..3 { machine.give_permits(app, semaphore, million) }
   check("all get permits", run(edit machine) == million)
 }
 
 fn cancel_stuck_in_reverse() {
-  var machine = machine_with(million, _ => :waiter(1, none)), waiting = List<Waiting>()
-  _ = run(edit machine) catch Stuck(stuck) { waiting = stuck.waiting }
+  var machine = crowd_of(million, _ => :waiter(1, none))
+  var waiting = run_or_stick(edit machine, next_step)
   check("all get stuck", waiting.size == million and machine.now() == million)
   for each in reverse waiting { check("each is cancelled", machine.cancel(each.fiber)) }
   machine.run((edit _, turn) => {

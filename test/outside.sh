@@ -12,7 +12,7 @@ rm -rf src/*.tests test
 stet add "$package" local/upcalls
 
 mkdir tests
-for file in "$package"/tests/*.tests; do
+for file in "$package"/tests/*; do
   sed 's|^import upcalls|import local/upcalls|' "$file" > "tests/${file##*/}"
 done
 

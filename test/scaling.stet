@@ -3,7 +3,8 @@
 // proportion to the crowd. An argument sets how many loads are drawn.
 
 import random { Rng }
-import upcalls { AppId, FiberId, Machine, Options, Step, Stuck, Turn, Waiting }
+import upcalls { AppId, FiberId, Machine, Options, Step, Turn, Waiting }
+import /tests/support { run_or_stick }
 
 type Action =
   | compute
@@ -101,11 +102,7 @@ fn next_step(load: Load, size: Size, edit role: Role, turn: Turn) -> Step<Role> 
 
 // Returns the fibers that are left stuck.
 fn run(load: Load, size: Size, edit machine: Machine<Role>) -> List<Waiting> {
-  machine.run((edit role, turn) => next_step(load, size, edit role, turn)) catch Stuck(stuck) {
-    return stuck.waiting
-  }
-
-  []
+  run_or_stick(edit machine, (edit role, turn) => next_step(load, size, edit role, turn))
 }
 
 // Returns how long each stage took. Every length of time grows with the size, so the number of

@@ -1,33 +1,28 @@
 // Loads that have to be about as quick as a plainer twin, whatever other fibers have been through.
 
-import upcalls { AppId, FiberId, Machine, Step, Stuck, Turn, Waiting }
-
-data Failed { check: Text }
+import upcalls { AppId, FiberId, Machine, Step, Turn, Waiting }
+import /tests/support { check, run_or_stick }
 
 const first = AppId(0)
 const second = AppId(1)
 const million = 1_000_000
 
-fn check(name: Str, holds: Bool) {
-  if not holds { fail Failed { check: name } }
-}
-
-// Each fiber's value counts its steps.
-fn machine_with(cores: Size, fibers: Size) -> (Machine<Int>, List<FiberId>) {
+// The fibers are all the first app's, and each one's value counts its steps.
+fn two_apps(cores: Size, fibers: Size) -> (Machine<Int>, List<FiberId>) {
   var machine = Machine<Int>.new(cores)
   for _ in 0..2 { _ = machine.add_app() }
   ids = List.filled_by(fibers, _ => machine.spawn(first, 0))
   (machine, ids)
 }
 
-fn time(work: fn() fails Failed) -> Duration {
+fn time<E>(work: fn() fails E) -> Duration fails E {
   start = Clock.monotonic()
   work()
   Clock.monotonic() - start
 }
 
 // Another script may be hogging the machine, so a load gets three tries.
-fn is_about_as_quick(name: Str, load: fn(Bool) -> Duration fails Failed) -> Bool {
+fn is_about_as_quick<E>(name: Str, load: fn(Bool) -> Duration fails E) -> Bool fails E {
   for _ in 0..3 {
     (plain, troubled) = (load(false), load(true))
     Log.line("{name}: {troubled.ms()} ms, against {plain.ms()} ms")
@@ -37,30 +32,18 @@ fn is_about_as_quick(name: Str, load: fn(Bool) -> Duration fails Failed) -> Bool
   false
 }
 
-fn finish(edit machine: Machine<Int>, next_step: fn(edit Int, Turn) -> Step<Int>) {
-  machine.run((edit steps, turn) => next_step(edit steps, turn)) catch e {
-    fail Failed { check: "{e}" }
-  }
-}
-
-fn stuck_fibers(edit machine: Machine<Int>) -> List<Waiting> {
-  _ = machine.run((edit _, _) => :wait(1)) catch e {
-    if e is Stuck(stuck) { return stuck.waiting }
-  }
-
-  []
-}
+fn always_wait(edit _steps: Int, _turn: Turn) -> Step<Int> { :wait(1) }
 
 fn stuck_runs(after_exits: Bool) -> Duration {
   exits = if after_exits { million } else { 0 }
-  var machine = machine_with(1, exits).0
-  finish(edit machine, (edit _, _) => :exit)
+  var machine = two_apps(1, exits).0
+  machine.run((edit _, _) => :exit)
   waiting = [Waiting { fiber: machine.spawn(first, 0), semaphore: 1 }]
-  check("the first run is stuck", stuck_fibers(edit machine) == waiting)
+  check("the first run is stuck", run_or_stick(edit machine, always_wait) == waiting)
   took = time(() => {
     for _ in 0..10_000 {
       machine.give_permits(first, 1)
-      check("each run lists just the one fiber", stuck_fibers(edit machine) == waiting)
+      check("each run lists just the one fiber", run_or_stick(edit machine, always_wait) == waiting)
     }
   })
 
@@ -69,11 +52,11 @@ fn stuck_runs(after_exits: Bool) -> Duration {
 }
 
 fn sections(has_rival: Bool) -> Duration {
-  var machine = machine_with(10_000, 10_000).0
+  var machine = two_apps(10_000, 10_000).0
   took = time(() => {
     machine.run_until(0, section_step)
     for _ in 0..if has_rival { 5000 } else { 0 } { machine.spawn(second, 0) }
-    finish(edit machine, section_step)
+    machine.run(section_step)
   })
 
   check(
@@ -93,7 +76,7 @@ fn section_step(edit steps: Int, turn: Turn) -> Step<Int> {
 }
 
 fn blocking_calls(are_cancelled: Bool) -> Duration {
-  var (machine, fibers) = machine_with(10_000, 10_000)
+  var (machine, fibers) = two_apps(10_000, 10_000)
   took = time(() => {
     machine.run_until(0, blocking_step)
     for _ in 0..5000 { machine.spawn(second, 0) }
@@ -102,7 +85,7 @@ fn blocking_calls(are_cancelled: Bool) -> Duration {
       for fiber in fibers { machine.cancel(fiber) }
     }
 
-    finish(edit machine, blocking_step)
+    machine.run(blocking_step)
   })
 
   check("each call wakes", machine.stats().wakes == 10 * million)
@@ -124,8 +107,8 @@ fn blocking_step(edit steps: Int, turn: Turn) -> Step<Int> {
 }
 
 fn calls_on_a_million_cores(during_section: Bool) -> Duration {
-  var machine = machine_with(million, 2 * million).0
-  took = time(() => finish(edit machine, (edit steps, turn) => {
+  var machine = two_apps(million, 2 * million).0
+  took = time(() => machine.run((edit steps, turn) => {
     steps += 1
     if steps > 1 { return :exit }
     if turn.fiber.number > 0 { return :block(100) }

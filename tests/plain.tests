@@ -3,7 +3,8 @@
 
 import random
 import upcalls { AppId, Step }
-import ./scripts { Script, exits, follow, machine_with, random_fiber, run_or_stick, spawned_fibers }
+import ./scripts { Script, exits, follow, machine_with, random_fiber, spawned_fibers }
+import ./support { run_or_stick }
 
 // A semaphore's line is just the sleepers that await it, in the order that they fell asleep.
 data Sleeper<T> { who: T, wakes_at: Int?, awaits: Int? = none }
@@ -84,7 +85,7 @@ test "one app on one core runs as plain round robin would" (seed: u64) {
   has_semaphores = each(false, true)
   fibers = List.filled_by(1 + rng.below(8), _ => random_fiber(edit rng, has_semaphores))
   var machine = machine_with(1, [fibers], quantum: 3)
-  expect run_or_stick(edit machine) == [] or has_semaphores
+  expect run_or_stick(edit machine, follow) == [] or has_semaphores
   expect exits(machine.take_events()) == round_robin(fibers.map(steps => Script { steps }))
 }
 
@@ -266,7 +267,7 @@ test "apps that share one core run as plain time sharing would" (seed: u64) {
     })
   }
 
-  expect run_or_stick(edit machine) == [] or has_semaphores
+  expect run_or_stick(edit machine, follow) == [] or has_semaphores
   events = machine.take_events()
   expect List.filled_by(apps.size, app => exits(events, AppId(app)))
     == time_sharing(apps, quantum, switch_ticks, cancellations).finished

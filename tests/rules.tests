@@ -1,9 +1,8 @@
 import random { Rng }
 import upcalls { AppId, FiberId, Machine, Step, Time, Turn }
 import ./auditor { Auditor }
-import ./scripts {
-  Script, Stop, follow, machine_with, random_fiber, random_semaphore, repeated, run_or_stick,
-}
+import ./scripts { Script, Stop, follow, machine_with, random_fiber, random_semaphore, repeated }
+import ./support { run_or_stick }
 
 // Events can't be taken during a run. So it's stopped before each step, for the auditor to catch
 // up, and then has to resume with the same turn.
@@ -97,7 +96,7 @@ fn audit_random_run(seed: u64, has_semaphores: Bool, has_cancellations: Bool = f
 
     run_audited(edit machine, edit auditor, tick)
     if auditor.stuck_fibers() is some(stuck) and stuck.first() is some(first) {
-      expect run_or_stick(edit machine) == stuck and machine.now() == tick
+      expect run_or_stick(edit machine, follow) == stuck and machine.now() == tick
       give(edit machine, edit auditor, first.fiber.app, first.semaphore, 1)
       run_audited(edit machine, edit auditor, tick)
     }
@@ -177,7 +176,7 @@ test "jumping from one deadline to the next gives the same run as visiting every
   apps = List.filled_by(3, _ => List.filled_by(3, _ => random_fiber(edit rng, has_semaphores)))
   var jumping = machine_with(1 + rng.below(5), apps, 1 + rng.below(8))
   var ticking = copy jumping
-  stuck = run_or_stick(edit jumping)
+  stuck = run_or_stick(edit jumping, follow)
   expect has_semaphores or stuck == []
 
   // Nothing more happens after a run has stopped, even if it's stuck.

@@ -1,9 +1,7 @@
 // Fibers that follow a fixed list of steps, and then exit.
 
 import random { Rng }
-import upcalls {
-  AppId, Event, FiberId, Machine, Options, Outcome, Step, Stuck, Ticks, CoreCount, Turn, Waiting,
-}
+import upcalls { AppId, Event, FiberId, Machine, Options, Outcome, Step, Ticks, CoreCount, Turn }
 
 pub data Script { steps: List<Step<Script>>, done: Size = 0 }
 
@@ -104,11 +102,4 @@ pub fn run_for_outcomes(edit machine: Machine<Script>) -> List<(Int, Int, Outcom
   })
 
   outcomes
-}
-
-// Runs until every fiber has exited, or else until those that are left are stuck, and returns
-// those.
-pub fn run_or_stick(edit machine: Machine<Script>) -> List<Waiting> {
-  machine.run(follow) catch Stuck(stuck) { return stuck.waiting }
-  []
 }

@@ -1,9 +1,10 @@
 import upcalls { AppId, Machine, OutOfTime, Step, Stuck }
-import ./scripts { Script, follow, machine_with, run_or_stick }
+import ./scripts { Script, follow, machine_with }
+import ./support { run_or_stick }
 
 // Runs a machine that should get stuck. Returns each fiber's app, number and semaphore.
 fn stuck_fibers(edit machine: Machine<Script>) -> List<(Int, Int, Int)> {
-  run_or_stick(edit machine)
+  run_or_stick(edit machine, follow)
     .map(each => (Int(each.fiber.app), Int(each.fiber.number), each.semaphore))
 }
 
