@@ -1,5 +1,5 @@
 import upcalls { AppId, Step }
-import ./scripts { Script, Stop, follow, machine_with, run_for_outcomes }
+import ./scripts { Script, Stop, follow, machine_with, repeated, run_for_outcomes }
 
 const app = AppId(0)
 
@@ -25,7 +25,7 @@ test "a waiting fiber is live but has no core, and gets one back with its permit
 
 test "a signaler can't take back the permit that it gave to the line" {
   round: List<Step<Script>> = [:wait(1), :block(100), :signal(1)]
-  var machine = machine_with(1, [List.filled(3, round + round)])
+  var machine = machine_with(1, [List.filled(3, repeated(round, 2))])
   machine.give_permits(app, 1)
   machine.run(follow)
   calls = machine.take_events().filter_map(event => {
@@ -100,4 +100,10 @@ test "a permit that's given during a section is taken at once, and its fiber run
   expect machine.permits(app, 7) == 0 and machine.waiters(app, 7) == 0
   expect machine.granted_cores(app) == 2
   expect run_for_outcomes(edit machine) == [(0, 105, :got_permit)] and machine.now() == 116
+}
+
+test "a parent waits once for each of its children, which overlap" {
+  child = Script { steps: [:compute(100), :signal(0)] }
+  var machine = machine_with(4, [[repeated([:spawn(child)], 3) + repeated([:wait(0)], 3)]])
+  expect run_for_outcomes(edit machine).last() == (0, 108, :got_permit)
 }

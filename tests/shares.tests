@@ -124,7 +124,7 @@ test "on one core, an app that blocks waits a quantum to get the core again" {
   expect core_ticks(edit machine, 2, 900_000) == [8920, 891_080]
 }
 
-// README.md gives these figures, as the limit of equal shares.
+// README.md warns of this.
 test "identical apps that often give cores back can still drift apart" {
   var machine = machine_with(8, List.filled(5, List.filled(3, blocking_fiber(200, 100, 900_000))))
   totals = core_ticks(edit machine, 5, 900_000)
