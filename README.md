@@ -33,7 +33,7 @@ fn main() {
 }
 ```
 
-A fiber is a value of your own type, in place of a stack. Its code is the function that you give to `run`, which gets that value and a `Turn`, and returns the fiber's next step. The turn has the fiber's id, the time and the core. Every step takes at least one tick.
+A fiber is a value of your own type, in place of a stack. Its code is the function that you give to `run`, which gets that value and a `Turn`, and returns the fiber's next step. The turn has the fiber's id, the time and the core. An id can be compared, or used as a Map's key. Every step takes at least one tick.
 
 | Step | What the fiber does |
 |-|-|
@@ -73,7 +73,7 @@ You can make any of these calls before a run or between two.
 To see each upcall as two apps compete for two cores, run `stet run demo/main.stet` in this folder.
 
 ## Waiting and cancelling
-Any Int names a semaphore, and each app has its own. A semaphore starts with no permits. In this connection pool, each permit stands for a connection:
+Any Int names a semaphore, and each app has its own. A semaphore starts with no permits, and takes no memory while it has no permits or waiters. In this connection pool, each permit stands for a connection:
 
 ```stet
 import local/upcalls { Machine, Step, Turn }
@@ -119,7 +119,7 @@ fn main() {
 }
 ```
 
-**Waiting.** A waiting fiber uses no core. Permits go in order of line, and a fiber that's handed one goes to the back of the ready queue. In the turn after a wait, `turn.outcome` is `:got_permit`, `:timed_out` or `:cancelled`, and in any other it's none. To wait for its children, a parent can wait once for each on a semaphore that they signal, such as its own `turn.fiber.number`.
+**Waiting.** A waiting fiber is live, but uses no core. Permits go in order of line, and a fiber that's handed one goes to the back of the ready queue. In the turn after a wait, `turn.outcome` is `:got_permit`, `:timed_out` or `:cancelled`, and in any other it's none. To wait for its children, a parent can wait once for each on a semaphore that they signal, such as its own `turn.fiber.number`.
 
 **Time limits.** A limit is counted from when the fiber joins the line, and running out is a wake, as when a blocking call ends. It beats any signal in that tick or later, even if the app has no core. Setting a limit is one kernel call, and so is calling it off.
 
@@ -145,7 +145,7 @@ A step that's dropped has no effect. If it was a `:signal` or a `:spawn`, the ne
 - It's a panic to ask for less than one core or one tick, to give less than one permit, to set a negative limit, to run until a time that has passed, or to name an app that the machine doesn't have.
 
 ## How cores are shared
-An app's *core-ticks* are its cores added up over every tick, and it's *short* while it has more runnable fibers than cores. Over any stretch in which two apps are both short throughout, their core-ticks differ by at most two quanta.
+An app's *core-ticks* are its cores added up over every tick, and it's *short* while it has more runnable fibers than cores. Over any stretch in which two apps are both short throughout, their core-ticks differ by at most two quanta for each app on the machine. The policy below keeps them within two quanta in all.
 
 Apps have no weights, but that doesn't make their shares equal. An app with no core may wait up to a quantum for each other app, so one that often blocks can get far less than it could use. Even identical apps can drift apart.
 
@@ -169,12 +169,12 @@ Two things cost more. While apps take turns with a core, every quantum is simula
 - **The lock.** Until a section ends, no other fiber gets the lock and the ready queue doesn't change. A preempted holder resumes on the upcall's core. The lock goes to the running fiber that has waited longest.
 - **Blocking.** After a run, each of an app's cores is making progress unless its lock is held, however many fibers are blocked. If it's held and the app has a core, the holder is making progress.
 - **Switches.** Only `:block` enters the kernel as it begins. The end of a section only does if it has made a fiber runnable, set a limit or left a core with no fiber to run. So a yield never does.
-- **Sharing.** After a run, an app only has fewer cores than it can use if none is free, and no app has two more than it.
+- **Sharing.** After a run, an app only has fewer cores than it can use if none is free, and no app has two more than it. It keeps at most one core waiting for each of its queued fibers.
 - **Owed time.** A new app is owed nothing, and no app is owed more than a quantum. The amount changes by at most a tick for each tick. It only rises while the app wants more cores, and only falls while it has an odd core. On two or more cores, the gap between what two apps are owed follows the difference in their core-ticks while both want more, apart from what the cap takes.
 - **Permits.** Nobody is in line while a permit is left. A signal or a gift serves the fibers that have been in line longest, and the semaphore keeps exactly the rest. A wait takes one permit if there is one, and nothing else changes a count of permits. A wait can't both get a permit and time out.
-- **Cancelling.** A turn has `is_cancelled` just if its fiber has been cancelled. A cancelled fiber leaves a semaphore's line at once, and one on a core stops work at once unless it holds the lock. The call changes no other fiber's core, ticks left, section or place in a semaphore's line.
+- **Cancelling.** A turn has `is_cancelled` just if its fiber has been cancelled. A cancelled fiber leaves a semaphore's line at once, and one on a core stops work at once unless it holds the lock. The call changes no other fiber's core, ticks left, section or place in a semaphore's line, and only enters the kernel for a fiber that was in such a line.
 - **Finishing.** If `run` succeeds, every fiber has exited. It only fails with `Stuck` if every fiber that's left is in line with no limit. It only fails with `OutOfTime` if a fiber is left that isn't waiting like that, or if any is left at the clock's last tick.
-- **Panics.** Every index and precondition inside the package is met, apart from the 2 panics and 22 guards that `stet add` reports. The panics are lookups of a fiber's value, which only a bug in the package could reach. The guards are on counters, which would take at least 2^56 events to overflow.
+- **Panics.** Apart from the caller's mistakes listed above, the package can only panic at the 2 panics and 22 guards that `stet add` reports. The panics are lookups of a fiber's value, which only a bug in the package could reach. The guards are on counters, which would take at least 2^56 events to overflow.
 
 ## What's only tested
 - A run comes to an end, and no step is slowed by other fibers.
@@ -182,12 +182,12 @@ Two things cost more. While apps take turns with a core, every quantum is simula
 - Calls and limits wake on time and in order, the lowest core goes first, and the engine adds no kernel call of its own to a switch.
 - Apps earn, are repaid, and gain and lose cores exactly as "How cores are shared" says, within its bounds on core-ticks and on waiting.
 - `next_step` gets the right fiber's value, and a wait's outcome reaches the fiber's next turn and no other.
-- The rest of "Cancelling" holds, such as which steps are dropped and which are finished.
+- A cancel drops or finishes each step as the table above says, a dropped step has no effect, and a wait that had already ended keeps its outcome.
 - `was_dropped`, `stats()`, the events, the list in `Stuck` and the result of `cancel` are right.
 
 `stet test --thorough --scripts` runs all the tests. Besides worked examples, there are four kinds:
 
 - An auditor that shares no code with the package (tests/auditor.tests) checks the rules at every tick of random runs.
 - Random runs are compared with plain schedulers that have no upcalls (tests/plain.tests).
-- The programs in test/ time large loads, of a million fibers or more.
+- The programs in test/ time large loads, of up to two million fibers.
 - The shell scripts in test/ add the package to another project, and run the tests and this page's examples from there.
