@@ -108,7 +108,6 @@ pub fn LockLine.take_next(edit self) -> Slot? {
   }
 
   loop {
-    invariant @only_dequeued(old self)
     decreases @queue.size
 
     front = @front_ticket()

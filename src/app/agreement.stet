@@ -52,7 +52,9 @@ spec fn App.needs_no_kernel(self, slot: Slot) -> Bool {
 // Whether the app has the same fibers, and their sections will have the same effects.
 spec fn App.keeps_fibers(self, before: App) -> Bool {
   every slot: Slot {
-    @id_at(slot) == before.id_at(slot) and @effect(slot) == before.effect(slot)
+    @id_at(slot) == before.id_at(slot)
+      and @effect(slot) == before.effect(slot)
+      and @is_stopping(slot) == before.is_stopping(slot)
   }
 }
 
